@@ -1,0 +1,99 @@
+// Tracks each queue's progress, and the last list on each queue that uses each block.
+//
+// A queue numbers its lists from 1, and finishes them in that order. So a queue has passed a use
+// once its count of completed lists has reached that list's number.
+
+import ./space { BlockId }
+
+pub data Progress { submitted: Size = 0, completed: Size = 0 }
+
+// The numbers of the last lists on one queue that use a block in any way, and that write to it.
+data LastUse { any_access: Size = 0, write: Size = 0 }
+
+data Wait { list: Size, block: BlockId }
+
+type Queue { progress: Progress = Progress {}, waits: Heap<Wait> = Heap() }
+
+// `last_uses` has a row for each block, and a column for each queue. A row needn't be cleared when
+// its id is reused, since the queues have passed everything in it.
+pub type Timeline { queues: List<Queue>, last_uses: List<LastUse> = [] }
+
+pub fn Timeline.new(queue_count: Size) -> Timeline {
+  Timeline { queues: List.filled_by(queue_count, _ => Queue {}) }
+}
+
+pub fn Timeline.queue_count(self) -> Size { @queues.size }
+
+pub fn Timeline.progress(self, queue: Int) -> Progress { @queues[queue].progress }
+
+// Makes room for a block's uses. Call it before passing that block to any other method.
+pub fn Timeline.track(edit self, block: BlockId) {
+  @last_uses.grow_to((Int(block) + 1) * @queues.size, LastUse {})
+}
+
+// Counts another list as submitted, and returns its number.
+pub fn Timeline.begin_list(edit self, queue: Int) -> Size {
+  @queues[queue].progress.submitted += 1
+  @queues[queue].progress.submitted
+}
+
+// Records that the queue's newest list uses a block. Returns false if that was already known.
+pub fn Timeline.record_use(edit self, queue: Int, block: BlockId) -> ignorable Bool {
+  list = @progress(queue).submitted
+  replace(edit @last_use(queue, block).any_access, list) != list
+}
+
+// Records that the queue's newest list writes to a block, which is also a use.
+pub fn Timeline.record_write(edit self, queue: Int, block: BlockId) -> ignorable Bool {
+  @last_use(queue, block).write = @progress(queue).submitted
+  @record_use(queue, block)
+}
+
+// Records that a queue has finished its lists up to this one. An old reading changes nothing.
+pub fn Timeline.complete(edit self, queue: Int, list: Size) {
+  require list <= @progress(queue).submitted
+
+  edit progress = @queues[queue].progress
+  progress.completed = max(progress.completed, list)
+}
+
+// Returns the last list on a queue that uses a block, unless the queue has passed it.
+pub fn Timeline.unfinished_use(self, queue: Int, block: BlockId) -> Size? {
+  list = @last_use(queue, block).any_access
+  if list > @progress(queue).completed { list } else { none }
+}
+
+pub fn Timeline.has_unfinished_write(self, block: BlockId) -> Bool {
+  for queue in 0..@queues.size {
+    if @last_use(queue, block).write > @progress(queue).completed { return true }
+  }
+
+  false
+}
+
+// Returns true if every queue has passed its last use of a block. Otherwise the block waits behind
+// one queue that hasn't, and `next_passed` returns it once that queue has. Others may still be
+// using it then, so ask again.
+pub fn Timeline.is_idle_or_wait(edit self, block: BlockId) -> Bool {
+  for queue in 0..@queues.size {
+    if @unfinished_use(queue, block) is some(list) {
+      @queues[queue].waits.push(Wait { list, block }, is_sooner)
+      return false
+    }
+  }
+
+  true
+}
+
+// Removes and returns a block that was waiting behind this queue, and that the queue has passed.
+pub fn Timeline.next_passed(edit self, queue: Int) -> BlockId? {
+  edit state = @queues[queue]
+  if (try state.waits.peek()).list > state.progress.completed { return none }
+  state.waits.pop(is_sooner)?.block
+}
+
+fn Timeline.last_use(self, queue: Int, block: BlockId) -> edit LastUse {
+  @last_uses[Int(block) * @queues.size + queue]
+}
+
+fn is_sooner(a: Wait, b: Wait) -> Bool { a.list < b.list }
