@@ -9,7 +9,7 @@ pub type NodeId = u32
 
 // A handle to a material, a texture or a buffer. Once that's retired, the handle is stale for good.
 // Nothing ties it to one collector, so use it only with the one that it came from.
-pub type Resource { node: NodeId, generation: u32 }
+pub type Resource { pub readonly node: NodeId, generation: u32 }
 
 pub Resource is Equal
 
@@ -84,14 +84,14 @@ pub fn Graph.set_references(edit self, node: NodeId, targets: [Resource]) {
 }
 
 // Removes every node that can't be reached from a held one, and returns the handles that they had.
-pub fn Graph.collect(edit self) -> List<(NodeId, Resource)> {
+pub fn Graph.collect(edit self) -> List<Resource> {
   @discount_suspects()
   @clear_reachable_suspects()
 
-  var dead = List<(NodeId, Resource)>()
+  var dead = List<Resource>()
   while @suspects.pop() is some(node) {
     if @nodes[node].is_suspect {
-      dead.push((node, @resource(node)))
+      dead.push(@resource(node))
       @remove(node)
     }
   }

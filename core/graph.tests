@@ -2,7 +2,7 @@ fn Graph.link(edit self, node: NodeId, targets: [NodeId]) {
   @set_references(node, targets.map(target => @resource(target)))
 }
 
-fn Graph.dead_nodes(edit self) -> List<NodeId> { @collect().map(((node, _)) => node).sorted() }
+fn Graph.dead_nodes(edit self) -> List<NodeId> { @collect().map(dead => dead.node).sorted() }
 
 test "a cycle lives while something refers to it, and dies as a whole" {
   var graph = Graph.new()
@@ -36,7 +36,7 @@ test "a stale handle doesn't find the node's next resource" {
   node = graph.add()
   stale = graph.resource(node)
   graph.release(node)
-  expect graph.collect() == [(node, stale)]
+  expect graph.collect() == [stale]
   expect graph.add() == node and graph.find(stale) is none
 }
 
