@@ -1,0 +1,212 @@
+// Plays a game against both the collector and a plain model of SPEC.md, and compares them after
+// each step. The model keeps every unfinished list whole, and works everything out from scratch. It
+// leaves the choice of addresses to the collector, and judges each one.
+
+import random
+import vram { Binding, Collector, Fence, Kind, Resource, Span, Submission }
+
+const capacity = 400
+const queue_count = 3
+
+data Alive { kind: Kind, span: Span, alignment: Int, holds: Int, references: List<Resource> }
+
+type Model {
+  alive: Map<Resource, Alive> = Map(),
+  retired: List<Resource> = [],
+  unfinished: List<Submission> = [],
+  submitted: [Int; queue_count] = [0; queue_count],
+}
+
+fn overlap(a: Span, b: Span) -> Bool {
+  a.offset < b.offset + b.size and b.offset < a.offset + a.size
+}
+
+fn Model.entry(self, resource: Resource) -> edit Alive {
+  @alive.get(resource) else panic("{resource} isn't alive")
+}
+
+fn Model.reached_from(self, roots: [Resource]) -> Set<Resource> {
+  var reached = Set.of(roots), size_before = 0
+  while reached.size > size_before {
+    size_before = reached.size
+    for resource in reached.keys() { reached.extend(@entry(resource).references) }
+  }
+
+  reached
+}
+
+// All the memory that the game or a queue could touch.
+fn Model.spans_in_use(self) -> List<Span> {
+  @alive.map((_, entry) => entry.span)
+    + @unfinished.flat_map(list => list.bindings.map(binding => binding.span))
+}
+
+fn Model.gaps(self) -> List<Span> {
+  var gaps = List<Span>(), at = 0
+  for span in (@spans_in_use() + [Span { offset: capacity, size: 0 }]).sorted_by(s => s.offset) {
+    if at < span.offset { gaps.push(Span { offset: at, size: span.offset - at }) }
+    at = max(at, span.offset + span.size)
+  }
+
+  gaps
+}
+
+fn Model.can_place(self, span: Span, size: Int, alignment: Int) -> Bool {
+  span.size == size
+    and span.offset % alignment == 0
+    and span.offset + size <= capacity
+    and not @spans_in_use().any(other => overlap(span, other))
+}
+
+fn Model.next_fence(edit self, queue: Int) -> Fence {
+  @submitted[queue] += 1
+  Fence { queue, value: @submitted[queue] }
+}
+
+fn Model.pick(self, number: u8) -> Resource? {
+  if @alive.is_empty() { none } else { @alive.keys()[Int(number) % @alive.size] }
+}
+
+fn Model.picks(self, numbers: [u8]) -> List<Resource> {
+  numbers.first_items(3).filter_map(number => @pick(number))
+}
+
+type Game { heap: Collector, model: Model = Model {} }
+
+fn Game.create(edit self, kind: Kind, size: Int, alignment: Int, references: [Resource]) {
+  has_room =
+    @model.gaps().any(gap => gap.offset.round_up(alignment) + size <= gap.offset + gap.size)
+  if not has_room {
+    expect @heap.create(kind, size, alignment, references) fails :no_room(_)
+    return
+  }
+
+  resource = @heap.create(kind, size, alignment, references)
+  span = @heap.locate(resource) else panic("a new resource has an address")
+  expect not @model.alive.has(resource)
+  expect @model.can_place(span, size, alignment)
+  @model.alive[resource] = Alive { kind, span, alignment, holds: 1, references: copy references }
+}
+
+fn Game.release(edit self, resource: Resource) {
+  if @model.entry(resource).holds == 0 {
+    expect @heap.release(resource) fails :not_held(_)
+  } else {
+    @heap.release(resource)
+    @model.entry(resource).holds -= 1
+  }
+}
+
+fn Game.submit(edit self, queue: Int, reads: [Resource], writes: [Resource]) {
+  bindings = @model.reached_from(reads + writes).map(resource => {
+    Binding { resource, span: @model.entry(resource).span, is_written: writes.has(resource) }
+  })
+
+  list = @heap.submit(queue, reads, writes)
+  expect list.fence == @model.next_fence(queue)
+  expect list.bindings.size == bindings.size and Set.of(list.bindings) == Set.of(bindings)
+  @model.unfinished.push(list)
+}
+
+fn Game.signal(edit self, fence: Fence) {
+  @heap.signal(fence)
+  @model.unfinished.retain(list => not is_passed(list.fence, fence))
+}
+
+fn is_passed(fence: Fence, signaled: Fence) -> Bool {
+  fence.queue == signaled.queue and fence.value <= signaled.value
+}
+
+fn Model.expect_retired(edit self, retired: [Resource]) {
+  reached = @reached_from(@alive.filter((_, entry) => entry.holds > 0).keys())
+  dead = @alive.keys().filter(resource => not reached.has(resource))
+  expect retired.size == dead.size and Set.of(retired) == Set.of(dead)
+  @alive.retain((resource, _) => reached.has(resource))
+  @retired.extend(dead)
+}
+
+fn Game.compare(self) {
+  gaps = @model.gaps().map(gap => gap.size)
+  expect @heap.free_bytes() == gaps.sum() and @heap.largest_gap() == (gaps.max() else 0)
+  for resource, entry in @model.alive { expect @heap.locate(resource) == entry.span }
+  for resource in @model.retired { expect @heap.locate(resource) is none }
+}
+
+type Queue = Int where 0 <= it < queue_count
+type Bytes = Int where 1 <= it <= 60
+type Shift = Int where 0 <= it <= 4
+type Lag = Int where 0 <= it <= 3
+
+// Each u8 picks one of the resources that are alive.
+type Step =
+  | create(Kind, Bytes, Shift, List<u8>)
+  | hold(u8)
+  | release(u8)
+  | set_references(u8, List<u8>)
+  | submit(Queue, List<u8>, List<u8>)
+  | signal(Queue, Lag)
+  | collect
+
+fn Game.play(edit self, step: Step) {
+  match step {
+    :create(kind, size, shift, targets) => @create(kind, size, 1 << shift, @model.picks(targets))
+    :hold(number) => if @model.pick(number) is some(resource) {
+      @heap.hold(resource)
+      @model.entry(resource).holds += 1
+    }
+    :release(number) => if @model.pick(number) is some(resource) { @release(resource) }
+    :set_references(number, targets) => if @model.pick(number) is some(resource) {
+      references = @model.picks(targets)
+      @heap.set_references(resource, references)
+      @model.entry(resource).references = references
+    }
+    :submit(queue, reads, writes) => @submit(queue, @model.picks(reads), @model.picks(writes))
+    :signal(queue, lag) => @signal(Fence { queue, value: max(@model.submitted[queue] - lag, 0) })
+    :collect => @model.expect_retired(@heap.collect())
+  }
+
+  @compare()
+}
+
+// Once the game has dropped everything and the queues have caught up, the heap is one gap again.
+fn Game.wind_down(edit self) {
+  for resource, entry in copy @model.alive {
+    for _ in 0..entry.holds { @release(resource) }
+  }
+
+  @play(:collect)
+  for queue in 0..queue_count { @play(:signal(queue, 0)) }
+  expect @heap.largest_gap() == capacity
+}
+
+test "it agrees with the model" (steps: List<Step>) {
+  var game = Game { heap: Collector.new(capacity, queue_count) }
+  for step in steps { game.play(step) }
+  game.wind_down()
+}
+
+fn random_picks(edit rng: random.Rng, most: Int) -> List<u8> { rng.bytes(rng.below(most + 1)) }
+
+// Generated lists of steps are short, and seldom fill the heap. This mix keeps it busy.
+fn random_step(edit rng: random.Rng) -> Step {
+  queue = rng.below(queue_count)
+  number = u8(rng.below(256))
+  match rng.below(20) {
+    0..=3 => {
+      targets = random_picks(edit rng, 1)
+      :create(Kind.all[rng.below(3)], 1 + rng.below(40), rng.below(4), targets)
+    }
+    4 => if rng.chance(0.3) { :hold(number) } else { :release(number) }
+    5..=8 => :release(number)
+    9 => :set_references(number, random_picks(edit rng, 2))
+    10..=12 => :submit(queue, random_picks(edit rng, 3), random_picks(edit rng, 1))
+    13..=16 => :signal(queue, rng.below(3))
+    else => :collect
+  }
+}
+
+test "it agrees with the model through a long game" (seed: u32) {
+  var game = Game { heap: Collector.new(capacity, queue_count) }, rng = random.new(seed)
+  for _ in 0..400 { game.play(random_step(edit rng)) }
+  game.wind_down()
+}
