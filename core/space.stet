@@ -8,6 +8,7 @@ import bitset { BitSet }
 
 pub type BlockId = u32
 pub type Alignment = Size where it.is_power_of_two()
+pub type Side = below | above
 
 // This block is empty and always taken. It closes the ring of blocks, and ends each bin's list.
 const edge: BlockId = 0
@@ -32,6 +33,17 @@ pub fn Span.lowest_fit(self, size: Size, alignment: Alignment) -> Span? {
 
   offset = (@offset + alignment - 1) & ~(alignment - 1)
   if offset + size <= @end() { Span { offset, size } } else { none }
+}
+
+// Returns the highest aligned part of this span that has the given size.
+pub fn Span.highest_fit(self, size: Size, alignment: Alignment) -> Span? {
+  claim if result is some(part) {
+    part.size == size and part.offset % alignment == 0 and @contains(part)
+  }
+
+  if size > @size { return none }
+  offset = (@end() - size) & ~(alignment - 1)
+  if offset >= @offset { Span { offset, size } } else { none }
 }
 
 pub fn Span.contains(self, part: Span) -> Bool { @offset <= part.offset and part.end() <= @end() }
@@ -64,6 +76,14 @@ pub fn Space.new(capacity: Size) -> Space {
 }
 
 pub fn Space.span(self, block: BlockId) -> Span { @blocks[block].span }
+
+pub fn Space.is_gap(self, block: BlockId) -> Bool { @blocks[block].is_gap }
+
+// Returns the next block on one side, or none at the end of the heap.
+pub fn Space.neighbor(self, block: BlockId, side: Side) -> BlockId? {
+  next = if side == :below { @blocks[block].below } else { @blocks[block].above }
+  if next == edge { none } else { next }
+}
 
 // Takes a block from one of the smallest gaps that can hold it. Returns none only if no gap can.
 pub fn Space.allocate(edit self, size: Size, alignment: Alignment) -> BlockId? {
@@ -136,6 +156,21 @@ pub fn Space.largest_gap(self) -> Size {
   }
 
   largest
+}
+
+// Returns up to `count` gaps, from the bin of the largest ones down.
+pub fn Space.large_gaps(self, count: Size) -> List<BlockId> {
+  var gaps = List<BlockId>()
+  for bin in reverse @filled_bins.list() {
+    var gap = @first_in_bin[bin]
+    while gap != edge {
+      if gaps.size == count { return gaps }
+      gaps.push(gap)
+      gap = @blocks[gap].next_in_bin
+    }
+  }
+
+  gaps
 }
 
 pub fn between(start: Int, end: Int) -> Span { Span { offset: start, size: end - start } }

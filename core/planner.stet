@@ -1,0 +1,108 @@
+// Chooses moves that open larger gaps.
+//
+// An opening is a run of gaps and of blocks that only wait for the queues, so it's the gap that
+// there will be once they catch up. The planner widens one by moving the block at either end of it.
+// A move has to leave an opening that's larger than each one that it joins or takes room from. So
+// the largest opening never shrinks, and the moves in a heap that's left alone come to an end.
+
+import ./space { Alignment, BlockId, Side, Space, Span, between, quick_probes }
+
+// What the planner needs to know about a taken block.
+pub type Status = fixed | movable(Alignment) | clearing
+
+// Move `source` to `destination`, which is a part of `gap`, and there will be a gap at `opened`.
+pub data Proposal { source: BlockId, gap: BlockId, destination: Span, opened: Span }
+
+// `below` and `above` are the blocks that end it, unless the heap does.
+pub data Opening { span: Span, below: BlockId?, above: BlockId? }
+
+// Returns the opening that a block is in, or would be in if it were moved.
+pub fn opening_at(space: Space, block: BlockId, status: fn(BlockId) -> Status) -> Opening {
+  lowest = last_open(space, block, :below, status)
+  highest = last_open(space, block, :above, status)
+  Opening {
+    span: between(space.span(lowest).offset, space.span(highest).end()),
+    below: space.neighbor(lowest, :below),
+    above: space.neighbor(highest, :above),
+  }
+}
+
+// Proposes the move of at most `max_bytes` that widens an opening the most.
+pub fn widen(
+  space: Space,
+  opening: Opening,
+  max_bytes: Int,
+  status: fn(BlockId) -> Status,
+) -> Proposal? {
+  var best: Proposal? = none
+  for side in Side.all {
+    source = (if side == :below { opening.below } else { opening.above }) else continue
+    if space.span(source).size > max_bytes { continue }
+    :movable(alignment) = status(source) else continue
+
+    far = space.span(last_open(space, source, side, status))
+    joined = between(min(far.offset, opening.span.offset), max(far.end(), opening.span.end()))
+    proposal = move_out_of(space, joined, source, alignment, status) else continue
+    if proposal.opened.size > (best?.opened.size else 0) { best = proposal }
+  }
+
+  best
+}
+
+// Finds a small gap for `source`, whose leaving would make `joined` one opening.
+fn move_out_of(
+  space: Space,
+  joined: Span,
+  source: BlockId,
+  alignment: Alignment,
+  status: fn(BlockId) -> Status,
+) -> Proposal? {
+  from = space.span(source)
+  (gap, destination) = try space.find_gap(from.size, joined.size, quick_probes, gap => {
+    room = space.span(gap)
+
+    // A block that slides within the opening goes to the far end of it.
+    to = try if room.offset == from.end() {
+      room.highest_fit(from.size, alignment)
+    } else {
+      room.lowest_fit(from.size, alignment)
+    }
+
+    // A gap beside a block that's clearing is part of a larger opening, which this would split.
+    is_settled = Side.all.all(side => open_neighbor(space, gap, side, status) is none)
+    if is_settled and is_gain(joined, from, room, to) { to } else { none }
+  })
+
+  Proposal { source, gap, destination, opened: left_open(joined, destination) }
+}
+
+// Whether a move leaves more room than was on either side of its source, or in the gap that it
+// uses.
+fn is_gain(joined: Span, from: Span, room: Span, to: Span) -> Bool {
+  beside = max(from.offset - joined.offset, joined.end() - from.end())
+  left_open(joined, to).size > max(beside, room.size)
+}
+
+// The largest part of an opening that a destination leaves free.
+fn left_open(opening: Span, destination: Span) -> Span {
+  if not opening.contains(destination) { return opening }
+  lower = between(opening.offset, destination.offset)
+  upper = between(destination.end(), opening.end())
+  if lower.size > upper.size { lower } else { upper }
+}
+
+fn last_open(space: Space, block: BlockId, side: Side, status: fn(BlockId) -> Status) -> BlockId {
+  var last = block
+  while open_neighbor(space, last, side, status) is some(next) { last = next }
+  last
+}
+
+fn open_neighbor(
+  space: Space,
+  block: BlockId,
+  side: Side,
+  status: fn(BlockId) -> Status,
+) -> BlockId? {
+  next = try space.neighbor(block, side)
+  if space.is_gap(next) or status(next) is :clearing { next } else { none }
+}

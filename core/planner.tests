@@ -1,0 +1,56 @@
+// A picture has a letter for each byte, and a run of one letter is a block. A dot is free, an x is
+// clearing, a capital is fixed, and an e can only move to an even offset. This widens the largest
+// gap once, and returns the picture with the source as x.
+fn after_one_move(picture: Str, max_bytes: Int = 100) -> Text? {
+  var space = Space.new(picture.size), gaps = List<BlockId>()
+  for run in picture.bytes.chunks_by(letter => letter) {
+    block = space.allocate(run.size, 1) else panic("the picture fits")
+    if run[0] == '.' { gaps.push(block) }
+  }
+
+  for gap in gaps { space.free(gap) }
+  opening = opening_at(space, space.large_gaps(1)[0], block => status_in(picture, space, block))
+  proposal = try widen(space, opening, max_bytes, block => status_in(picture, space, block))
+
+  var after = copy picture.bytes
+  from = space.span(proposal.source)
+  after[proposal.destination.offset..proposal.destination.end()].fill(picture[from.offset])
+  after[from.offset..from.end()].fill('x')
+  after.into_text()
+}
+
+fn status_in(picture: Str, space: Space, block: BlockId) -> Status {
+  match picture[space.span(block).offset] {
+    'x' => :clearing
+    'A'..='Z' => :fixed
+    'e' => :movable(2)
+    else => :movable(1)
+  }
+}
+
+test "a block between gaps goes to the smallest gap that fits" {
+  expect after_one_move(".....aa.A...B..C") == ".....xx.A...BaaC"
+}
+
+test "of the two ends, it takes the one that opens more" {
+  expect after_one_move("Aa....b...B.C") == "Aa....x...BbC"
+}
+
+test "a block slides to the far end of the gap beside it" {
+  expect after_one_move(".....aa.") == "aa...xx."
+  expect after_one_move(".aa.....") == ".xx...aa"
+  expect after_one_move("xxee.......") == "xxxx....ee."
+}
+
+test "blocks that are clearing count as open, and nothing is put among them" {
+  expect after_one_move("...xx.xaA.B") == "...xx.xxAaB"
+  expect after_one_move("...aA.xB") is none
+}
+
+test "nothing moves if it can't, or if that would open nothing" {
+  expect after_one_move("...AA..") is none
+  expect after_one_move("...aa..", max_bytes: 1) is none
+  expect after_one_move("..aaa..") is none
+  expect after_one_move("....aa") is none
+  expect after_one_move("A...eeB..C") is none
+}
