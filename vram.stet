@@ -5,12 +5,14 @@
 
 pub module
 
+part moves
+
 import ./core/graph { Graph, NodeId }
+import ./core/planner
 import ./core/space { BlockId, Space }
 import ./core/timeline { Timeline }
 
 pub type Alignment = space.Alignment
-
 pub type Resource = graph.Resource
 pub type Span = space.Span
 pub type Kind = material | texture | buffer
@@ -50,8 +52,12 @@ Refusal is Shown {
 
 // What a taken block is for.
 type Role =
-  | home     // New work finds its resource here.
-  | dropped  // Its resource has been retired.
+  | home              // New work finds its resource here.
+  | leaving(BlockId)  // It's still a home, and is being copied to that block.
+  | arriving          // It will be a home once its copy has finished.
+  | dropped           // Its resource has been retired.
+  | vacated           // Its resource has moved away.
+  | abandoned         // It was arriving when its resource was written to or retired.
 
 type Tenant { resource: Resource, kind: Kind, alignment: Alignment, role: Role }
 
@@ -117,6 +123,7 @@ pub fn Collector.set_references(edit self, resource: Resource, references: [Reso
 }
 
 // Returns where a list would find a resource if it were submitted now, or none if it's retired.
+// The answer holds until the next `signal`.
 pub fn Collector.locate(self, resource: Resource) -> Span? {
   @space.span(@homes[try @graph.find(resource)])
 }
@@ -153,20 +160,25 @@ pub fn Collector.submit(
   Submission { fence, bindings }
 }
 
-// Records that a queue has finished every list up to a fence, and frees what was waiting for that.
-// It's fine to skip fences, or to repeat an old one.
+// Records that a queue has finished every list up to a fence, and finishes the moves and frees the
+// memory that were waiting for that. It's fine to skip fences, or to repeat an old one.
 pub fn Collector.signal(edit self, fence: Fence) fails Refusal {
   @check_queue(fence.queue)
   if fence.value > @timeline.progress(fence.queue).submitted { fail :not_submitted(fence) }
   @timeline.complete(fence.queue, fence.value)
-  while @timeline.next_passed(fence.queue) is some(block) { @free_when_idle(block) }
+  while @timeline.next_passed(fence.queue) is some(block) { @settle_when_idle(block) }
 }
 
 // Retires every resource that the game can't reach, and returns their handles, which are now stale.
 // Each one's memory is free as soon as no unfinished list uses it.
 pub fn Collector.collect(edit self) -> List<Resource> {
   dead = @graph.collect()
-  for resource in dead { @retire(@homes[resource.node], :dropped) }
+  for resource in dead {
+    home = @homes[resource.node]
+    @abandon_move(home)
+    @retire(home, :dropped)
+  }
+
   dead
 }
 
@@ -191,6 +203,7 @@ fn Collector.bind_read(edit self, queue: Int, node: NodeId, edit bindings: List<
 }
 
 fn Collector.bind_write(edit self, queue: Int, node: NodeId, edit bindings: List<Binding>) {
+  @abandon_move(@homes[node])  // The copy might miss this write.
   if @timeline.record_write(queue, @homes[node]) { bindings.push(@binding(node, is_written: true)) }
 }
 
@@ -211,13 +224,19 @@ fn Collector.occupy(edit self, block: BlockId, tenant: Tenant) {
 // No later list uses a retired block, so its last uses are final.
 fn Collector.retire(edit self, block: BlockId, role: Role) {
   @tenant(block).role = role
-  @free_when_idle(block)
+  @settle_when_idle(block)
 }
 
-// This is the only way that memory is freed.
-fn Collector.free_when_idle(edit self, block: BlockId) {
-  if @timeline.is_idle_or_wait(block) {
-    @tenants[block] = none
-    @space.free(block)
+// This is the only way that memory is freed, or that a move takes effect. If a queue hasn't passed
+// the block yet, `signal` calls this again when it has.
+fn Collector.settle_when_idle(edit self, block: BlockId) {
+  if not @timeline.is_idle_or_wait(block) { return }
+  match @tenant(block).role {
+    :arriving => @finish_move(block)
+    :dropped | :vacated | :abandoned => {
+      @tenants[block] = none
+      @space.free(block)
+    }
+    :home | :leaving(_) => panic("a home doesn't wait for the queues")
   }
 }

@@ -1,5 +1,6 @@
 const graphics = 0
 const compute = 1
+const transfer = 2
 
 test "a dropped texture's memory waits for every queue that uses it" {
   var heap = Collector.new(100, 2)
@@ -85,4 +86,106 @@ test "numbers that are out of range are refused" {
   expect heap.submit(each(-1, 2)) fails :unknown_queue(_)
   expect heap.signal(Fence { queue: 2, value: 0 }) fails :unknown_queue(2)
   expect heap.signal(Fence { queue: graphics, value: 1 }) fails :not_submitted(_)
+}
+
+// The heap has a gap of 40, a texture of 20 and a gap of 30, so the texture is worth moving.
+fn split_heap() -> (Collector, Resource) {
+  var heap = Collector.new(90, 3)
+  [filler, texture] = [heap.create(:buffer, 40, 1), heap.create(:texture, 20, 1)]
+  heap.release(filler)
+  _ = heap.collect()
+  (heap, texture)
+}
+
+fn Collector.copies_within(edit self, bytes: Size) -> Copies? {
+  @end_frame(transfer, Budget { bytes }).copies
+}
+
+fn Collector.start_copy(edit self) -> Fence {
+  @copies_within(20)?.fence else panic("nothing moved")
+}
+
+const old_home = Span { offset: 40, size: 20 }
+const new_home = Span { offset: 70, size: 20 }
+
+test "new work sees a move once it's copied, and the old home waits for its readers" {
+  var (heap, texture) = split_heap()
+  copied = Fence { queue: transfer, value: 1 }
+  move = Move { resource: texture, from: old_home, to: new_home }
+  expect heap.copies_within(20) == Copies { fence: copied, moves: [move] }
+
+  during = heap.submit(graphics, [texture])
+  expect during.bindings[0].span == old_home
+  heap.signal(copied)
+  expect heap.submit(graphics, [texture]).bindings[0].span == new_home
+  expect heap.largest_gap() == 40
+  heap.signal(during.fence)
+  expect heap.largest_gap() == 70 and heap.copies_within(20) is none
+}
+
+test "a resource is moved while it's being read, but not while it's being written" {
+  var (heap, texture) = split_heap()
+  written = heap.submit(each(graphics, compute, transfer), writes: [texture]).fence
+  _ = heap.submit(graphics, reads: [texture])
+  expect heap.copies_within(20) is none
+  heap.signal(written)
+  expect heap.copies_within(20) is not none
+}
+
+test "a write during a move abandons it, even if the write finishes first" {
+  var (heap, texture) = split_heap()
+  copied = heap.start_copy()
+  write = heap.submit(compute, writes: [texture])
+  expect write.bindings[0].span == old_home
+  heap.signal(write.fence)
+  expect heap.free_bytes() == 50
+  heap.signal(copied)
+  expect heap.locate(texture) == old_home and heap.free_bytes() == 70
+}
+
+test "an abandoned copy isn't mistaken for the next one" {
+  var (heap, texture) = split_heap()
+  abandoned = heap.start_copy()
+  heap.signal(heap.submit(compute, writes: [texture]).fence)
+  copied = heap.start_copy()
+  heap.signal(abandoned)
+  expect heap.locate(texture) == old_home
+  heap.signal(copied)
+  expect heap.locate(texture) == Span { offset: 0, size: 20 } and heap.largest_gap() == 70
+}
+
+test "both ends of a dead resource's move wait for the copy" {
+  var (heap, texture) = split_heap()
+  copied = heap.start_copy()
+  heap.release(texture)
+  expect heap.collect() == [texture] and heap.free_bytes() == 50
+  heap.signal(copied)
+  expect heap.largest_gap() == 90
+}
+
+test "a frame that can't afford a move uses no fence" {
+  var (heap, _) = split_heap()
+  budget = each(Budget { bytes: 19 }, Budget { bytes: 20, moves: 0 }, Budget { bytes: 20, gaps: 0 })
+  expect heap.end_frame(transfer, budget).copies is none
+  expect heap.submit(transfer).fence.value == 1
+}
+
+test "a frame with an unknown copy queue collects nothing" {
+  var (heap, texture) = split_heap()
+  heap.release(texture)
+  expect heap.end_frame(3, Budget { bytes: 20 }) fails :unknown_queue(3)
+  expect heap.locate(texture) == old_home
+}
+
+test "a checkerboard becomes one gap, however far behind the copies run" {
+  lag = each(0, 3)
+  var heap = Collector.new(2000, 3), frames = 0, fences = Deque<Fence>()
+  textures = List.filled_by(200, _ => heap.create(:texture, 10, 1))
+  for at in 0..200 by 2 { heap.release(textures[at]) }
+  while heap.largest_gap() < 1000 {
+    if heap.copies_within(50) is some(copies) { fences.push_back(copies.fence) }
+    if frames >= lag and fences.pop_front() is some(fence) { heap.signal(fence) }
+    frames += 1
+    expect frames <= 16
+  }
 }

@@ -5,7 +5,7 @@
 // A move has to leave an opening that's larger than each one that it joins or takes room from. So
 // the largest opening never shrinks, and the moves in a heap that's left alone come to an end.
 
-import ./space { Alignment, BlockId, Side, Space, Span, between, quick_probes }
+import ./space { Alignment, BlockId, Side, Space, Span, between }
 
 // What the planner needs to know about a taken block.
 pub type Status = fixed | movable(Alignment) | clearing
@@ -49,7 +49,8 @@ pub fn widen(
   best
 }
 
-// Finds a small gap for `source`, whose leaving would make `joined` one opening.
+// Finds a small gap for `source`, whose leaving would make `joined` one opening. A distant gap is
+// better, since the opening may grow over a near one, and the block would have to move again.
 fn move_out_of(
   space: Space,
   joined: Span,
@@ -58,7 +59,7 @@ fn move_out_of(
   status: fn(BlockId) -> Status,
 ) -> Proposal? {
   from = space.span(source)
-  (gap, destination) = try space.find_gap(from.size, joined.size, quick_probes, gap => {
+  (gap, destination) = try space.distant_fit(from.size, joined.size, avoid: from.offset, gap => {
     room = space.span(gap)
 
     // A block that slides within the opening goes to the far end of it.

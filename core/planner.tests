@@ -54,3 +54,8 @@ test "nothing moves if it can't, or if that would open nothing" {
   expect after_one_move("....aa") is none
   expect after_one_move("A...eeB..C") is none
 }
+
+test "of equal gaps, a block goes to the farthest" {
+  expect after_one_move("...aA.B.C.D") == "...xA.B.CaD"
+  expect after_one_move("D.C.B.Aa...") == "DaC.B.Ax..."
+}

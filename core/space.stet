@@ -17,8 +17,8 @@ const edge: BlockId = 0
 const bin_bits = 4
 const bin_count = bin_of(1 << 56) + 1
 
-// How many gaps of each bin a quick search looks at.
-pub const quick_probes = 4
+// How many gaps a quick search looks at, from one end of a bin.
+const quick_probes = 4
 
 // A range of addresses.
 pub data Span { offset: Size, size: Size }
@@ -53,15 +53,17 @@ type Block {
   is_gap: Bool = false,
   below: BlockId = edge,
   above: BlockId = edge,
-  previous_in_bin: BlockId = edge,
-  next_in_bin: BlockId = edge,
+  newer: BlockId = edge,  // A gap's neighbors in its bin.
+  older: BlockId = edge,
 }
+
+type Bin { newest: BlockId = edge, oldest: BlockId = edge }
 
 // No two gaps are ever next to each other.
 pub type Space {
   blocks: List<Block>,
   spare_ids: List<BlockId> = [],
-  first_in_bin: List<BlockId> = List.filled(bin_count, edge),
+  bins: List<Bin> = List.filled(bin_count, Bin {}),
   filled_bins: BitSet = BitSet.new(),
   pub readonly free_bytes: Size,
 }
@@ -90,37 +92,53 @@ pub fn Space.allocate(edit self, size: Size, alignment: Alignment) -> BlockId? {
   require size > 0
 
   // Only a heap that's nearly full needs the second search, which looks at every gap that might do.
-  for probes in [quick_probes, Int.max_value()] {
-    found = @find_gap(size, @free_bytes, probes, gap => @span(gap).lowest_fit(size, alignment))
-    if found is some((gap, part)) { return @carve(gap, part) }
+  found = @first_fit(size, alignment, quick_probes) else @first_fit(size, alignment, @blocks.size)
+  (gap, part) = try found
+  @carve(gap, part)
+}
+
+// Looks at up to `probes` gaps of each bin that could hold the size.
+fn Space.first_fit(self, size: Size, alignment: Alignment, probes: Int) -> (BlockId, Span)? {
+  for bin in @filled_bins.iter_from(bin_of(size)) {
+    var gap = @bins[bin].newest
+    for _ in 0..probes {
+      if @span(gap).lowest_fit(size, alignment) is some(part) { return (gap, part) }
+      gap = @blocks[gap].older
+      if gap == edge { break }
+    }
   }
 
   none
 }
 
-// Offers gaps to `choose` until it picks a part of one. It goes through the bins for the sizes from
-// `smallest` to `largest`, and offers at most `probes` gaps of each.
-pub fn Space.find_gap(
+// Goes through the bins for the sizes from `smallest` to `largest`, and offers a few gaps of each
+// to `choose`. In the first bin where that picks any parts, it returns the farthest from `avoid`.
+//
+// Gaps that were freed together are often close together, so it tries both ends of each bin.
+pub fn Space.distant_fit(
   self,
   smallest: Size,
   largest: Size,
-  probes: Int,
+  avoid: Size,
   choose: fn(BlockId) -> Span?,
 ) -> (BlockId, Span)? {
-  last_bin = bin_of(largest)
-  var bin = try @filled_bins.first_from(bin_of(smallest))
-  while bin <= last_bin {
-    var gap = @first_in_bin[bin], probes_left = probes
-    while gap != edge and probes_left > 0 {
-      if choose(gap) is some(part) { return (gap, part) }
-      gap = @blocks[gap].next_in_bin
-      probes_left -= 1
-    }
+  var best: (BlockId, Span)? = none, best_distance = -1
+  for bin in @filled_bins.iter_from(bin_of(smallest)) {
+    if best is not none or bin > bin_of(largest) { break }
+    var Bin { newest, oldest } = @bins[bin]
+    for probe in 0..2 * quick_probes {
+      gap = if probe % 2 == 0 { newest } else { oldest }
+      if choose(gap) is some(part) and (part.offset - avoid).abs() > best_distance {
+        best = (gap, part)
+        best_distance = (part.offset - avoid).abs()
+      }
 
-    bin = try @filled_bins.first_from(bin + 1)
+      if newest == oldest { break }
+      if gap == newest { newest = @blocks[gap].older } else { oldest = @blocks[gap].newer }
+    }
   }
 
-  none
+  best
 }
 
 // Takes a part of a gap. What's left on either side stays free.
@@ -149,10 +167,10 @@ pub fn Space.free(edit self, block: BlockId) {
 
 pub fn Space.largest_gap(self) -> Size {
   bin = @filled_bins.last() else return 0
-  var largest: Size = 0, gap = @first_in_bin[bin]
+  var largest: Size = 0, gap = @bins[bin].newest
   while gap != edge {
     largest = max(largest, @span(gap).size)
-    gap = @blocks[gap].next_in_bin
+    gap = @blocks[gap].older
   }
 
   largest
@@ -162,11 +180,11 @@ pub fn Space.largest_gap(self) -> Size {
 pub fn Space.large_gaps(self, count: Size) -> List<BlockId> {
   var gaps = List<BlockId>()
   for bin in reverse @filled_bins.list() {
-    var gap = @first_in_bin[bin]
+    var gap = @bins[bin].newest
     while gap != edge {
       if gaps.size == count { return gaps }
       gaps.push(gap)
-      gap = @blocks[gap].next_in_bin
+      gap = @blocks[gap].older
     }
   }
 
@@ -201,23 +219,25 @@ fn Space.remove_gap(edit self, gap: BlockId) -> Span {
 
 fn Space.add_to_bin(edit self, gap: BlockId) {
   bin = bin_of(@span(gap).size)
-  next = replace(edit @first_in_bin[bin], gap)
-  if next == edge { @filled_bins.add(bin) } else { @blocks[next].previous_in_bin = gap }
+  older = replace(edit @bins[bin].newest, gap)
+  if older != edge {
+    @blocks[older].newer = gap
+  } else {
+    @bins[bin].oldest = gap
+    @filled_bins.add(bin)
+  }
+
   edit block = @blocks[gap]
   block.is_gap = true
-  block.previous_in_bin = edge
-  block.next_in_bin = next
+  block.newer = edge
+  block.older = older
 }
 
 fn Space.remove_from_bin(edit self, gap: BlockId) {
-  Block { span, previous_in_bin: previous, next_in_bin: next, .. } = @blocks[gap]
+  Block { span, newer, older, .. } = @blocks[gap]
+  bin = bin_of(span.size)
   @blocks[gap].is_gap = false
-  if next != edge { @blocks[next].previous_in_bin = previous }
-  if previous != edge {
-    @blocks[previous].next_in_bin = next
-  } else {
-    bin = bin_of(span.size)
-    @first_in_bin[bin] = next
-    if next == edge { @filled_bins.remove(bin) }
-  }
+  if older == edge { @bins[bin].oldest = newer } else { @blocks[older].newer = newer }
+  if newer == edge { @bins[bin].newest = older } else { @blocks[newer].older = older }
+  if older == edge and newer == edge { @filled_bins.remove(bin) }
 }

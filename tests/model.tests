@@ -3,17 +3,21 @@
 // leaves the choice of addresses to the collector, and judges each one.
 
 import random
-import vram { Binding, Collector, Fence, Kind, Resource, Span, Submission }
+import vram { Binding, Budget, Collector, Fence, Kind, Move, Resource, Span, Submission }
 
 const capacity = 400
 const queue_count = 3
 
 data Alive { kind: Kind, span: Span, alignment: Int, holds: Int, references: List<Resource> }
 
+// A copy is spoiled if its resource has been written to since it was scheduled.
+data Copying { fence: Fence, move: Move, is_spoiled: Bool = false }
+
 type Model {
   alive: Map<Resource, Alive> = Map(),
   retired: List<Resource> = [],
   unfinished: List<Submission> = [],
+  copying: List<Copying> = [],
   submitted: [Int; queue_count] = [0; queue_count],
 }
 
@@ -39,11 +43,14 @@ fn Model.reached_from(self, roots: [Resource]) -> Set<Resource> {
 fn Model.spans_in_use(self) -> List<Span> {
   @alive.map((_, entry) => entry.span)
     + @unfinished.flat_map(list => list.bindings.map(binding => binding.span))
+    + @copying.flat_map(job => [job.move.from, job.move.to])
 }
 
-fn Model.gaps(self) -> List<Span> {
+fn Model.gaps(self) -> List<Span> { gaps_between(@spans_in_use()) }
+
+fn gaps_between(spans: [Span]) -> List<Span> {
   var gaps = List<Span>(), at = 0
-  for span in (@spans_in_use() + [Span { offset: capacity, size: 0 }]).sorted_by(s => s.offset) {
+  for span in (spans + [Span { offset: capacity, size: 0 }]).sorted_by(s => s.offset) {
     if at < span.offset { gaps.push(Span { offset: at, size: span.offset - at }) }
     at = max(at, span.offset + span.size)
   }
@@ -106,11 +113,56 @@ fn Game.submit(edit self, queue: Int, reads: [Resource], writes: [Resource]) {
   expect list.fence == @model.next_fence(queue)
   expect list.bindings.size == bindings.size and Set.of(list.bindings) == Set.of(bindings)
   @model.unfinished.push(list)
+  for edit job in @model.copying {
+    if writes.has(job.move.resource) { job.is_spoiled = true }
+  }
 }
 
 fn Game.signal(edit self, fence: Fence) {
   @heap.signal(fence)
   @model.unfinished.retain(list => not is_passed(list.fence, fence))
+  for job in @model.copying.filter(job => is_passed(job.fence, fence) and not job.is_spoiled) {
+    if edit @model.alive.get(job.move.resource) is some(entry) { entry.span = job.move.to }
+  }
+
+  @model.copying.retain(job => not is_passed(job.fence, fence))
+}
+
+// Returns whether the frame moved anything.
+fn Game.end_frame(edit self, queue: Int, budget: Budget) -> ignorable Bool {
+  frame = @heap.end_frame(queue, budget)
+  @model.expect_retired(frame.retired)
+  copies = frame.copies else return false
+  expect copies.fence == @model.next_fence(queue)
+  expect 1 <= copies.moves.size <= budget.moves
+  expect copies.moves.sum(move => move.to.size) <= budget.bytes
+  for move in copies.moves {
+    entry = @model.entry(move.resource)
+    expect move.from == entry.span and @model.can_place(move.to, entry.span.size, entry.alignment)
+    expect not @model.is_being_written(move.resource)
+    expect not @model.copying.any(job => job.move.resource == move.resource and not job.is_spoiled)
+    before = @model.eventual_gaps()
+    @model.copying.push(Copying { fence: copies.fence, move })
+    expect @model.eventual_gaps() > before
+  }
+
+  true
+}
+
+fn Model.is_being_written(self, resource: Resource) -> Bool {
+  @unfinished.any(
+    list => list.bindings.any(bound => bound.resource == resource and bound.is_written)
+  )
+}
+
+// The sizes of the gaps that there will be once the queues catch up, from the largest down.
+fn Model.eventual_gaps(self) -> List<Size> {
+  spans = @alive.map((resource, entry) => {
+    pending = @copying.first_where(job => job.move.resource == resource and not job.is_spoiled)
+    pending?.move.to else entry.span
+  })
+
+  gaps_between(spans).map(gap => gap.size).sorted().reversed()
 }
 
 fn is_passed(fence: Fence, signaled: Fence) -> Bool {
@@ -135,6 +187,7 @@ fn Game.compare(self) {
 type Queue = Int where 0 <= it < queue_count
 type Bytes = Int where 1 <= it <= 60
 type Shift = Int where 0 <= it <= 4
+type MoveCount = Int where 0 <= it <= 4
 type Lag = Int where 0 <= it <= 3
 
 // Each u8 picks one of the resources that are alive.
@@ -146,6 +199,7 @@ type Step =
   | submit(Queue, List<u8>, List<u8>)
   | signal(Queue, Lag)
   | collect
+  | end_frame(Queue, u8, MoveCount)
 
 fn Game.play(edit self, step: Step) {
   match step {
@@ -163,6 +217,7 @@ fn Game.play(edit self, step: Step) {
     :submit(queue, reads, writes) => @submit(queue, @model.picks(reads), @model.picks(writes))
     :signal(queue, lag) => @signal(Fence { queue, value: max(@model.submitted[queue] - lag, 0) })
     :collect => @model.expect_retired(@heap.collect())
+    :end_frame(queue, bytes, moves) => @end_frame(queue, Budget { bytes, moves })
   }
 
   @compare()
@@ -201,7 +256,8 @@ fn random_step(edit rng: random.Rng) -> Step {
     9 => :set_references(number, random_picks(edit rng, 2))
     10..=12 => :submit(queue, random_picks(edit rng, 3), random_picks(edit rng, 1))
     13..=16 => :signal(queue, rng.below(3))
-    else => :collect
+    17 => :collect
+    else => :end_frame(queue, u8(rng.below(100)), rng.below(5))
   }
 }
 
@@ -209,4 +265,14 @@ test "it agrees with the model through a long game" (seed: u32) {
   var game = Game { heap: Collector.new(capacity, queue_count) }, rng = random.new(seed)
   for _ in 0..400 { game.play(random_step(edit rng)) }
   game.wind_down()
+}
+
+test "the moves in a heap that's left alone come to an end" (seed: u32) {
+  var game = Game { heap: Collector.new(capacity, queue_count) }, rng = random.new(seed), frames = 0
+  for _ in 0..100 { game.play(random_step(edit rng)) }
+  while game.end_frame(0, Budget { bytes: 60 }) {
+    for queue in 0..queue_count { game.play(:signal(queue, 1)) }
+    frames += 1
+    expect frames < 50
+  }
 }

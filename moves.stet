@@ -1,0 +1,103 @@
+// Defragments the heap by copies that run on one of the device's queues.
+//
+// A move reserves a destination, and new work goes on using the source until the copy's fence is
+// signaled. Then the resource's home changes, and the source waits for its readers like any other
+// retired block.
+
+part of vram
+
+// What one frame may spend on defragmenting.
+pub data Budget {
+  bytes: Size,  // A resource that's larger than this stays where it is.
+  moves: Size = 8,
+  // How many of the largest gaps to try to widen. This limits the processor's time.
+  gaps: Size = 64,
+}
+
+// The two spans have the same size, and don't overlap.
+pub data Move { resource: Resource, from: Span, to: Span }
+
+// A command list for the game to give to the device, in order with that queue's other lists.
+pub data Copies { fence: Fence, moves: List<Move> }
+
+// `copies` is none if the frame moves nothing.
+pub data Frame { retired: List<Resource>, copies: Copies? }
+
+// Collects, and then schedules this frame's moves on `copy_queue`. Call it once in each frame.
+pub fn Collector.end_frame(edit self, copy_queue: Int, budget: Budget) -> Frame fails Refusal {
+  @check_queue(copy_queue)
+  retired = @collect()
+  Frame { retired, copies: @schedule_moves(copy_queue, budget) }
+}
+
+fn Collector.schedule_moves(edit self, queue: Int, budget: Budget) -> Copies? {
+  var moves = List<Move>(), bytes_left = budget.bytes, tried = List<Span>()
+  for gap in @space.large_gaps(budget.gaps) {
+    if moves.size == budget.moves or bytes_left == 0 { break }
+
+    // An earlier move may have taken this gap, or it may be in an opening that has had its turn.
+    if not @space.is_gap(gap) or tried.any(span => span.contains(@space.span(gap))) { continue }
+
+    var opening = @opening_at(gap)
+    while moves.size < budget.moves {
+      proposal = planner.widen(@space, opening, bytes_left, block => @status(block)) else break
+      if moves.is_empty() { _ = @timeline.begin_list(queue) }
+      move = @begin_move(queue, proposal)
+      bytes_left -= move.from.size
+      moves.push(move)
+      opening = @opening_at(proposal.source)
+    }
+
+    tried.push(opening.span)
+  }
+
+  if moves.is_empty() { return none }
+  Copies { fence: Fence { queue, value: @timeline.progress(queue).submitted }, moves }
+}
+
+fn Collector.opening_at(self, block: BlockId) -> planner.Opening {
+  planner.opening_at(@space, block, other => @status(other))
+}
+
+fn Collector.status(self, block: BlockId) -> planner.Status {
+  tenant = @tenant(block)
+  match tenant.role {
+    :home => if @timeline.has_unfinished_write(block) { :fixed } else { :movable(tenant.alignment) }
+    :arriving => :fixed
+    :leaving(_) | :dropped | :vacated | :abandoned => :clearing
+  }
+}
+
+// Adds a move to the queue's newest list, which reads the source and writes the destination.
+fn Collector.begin_move(edit self, queue: Int, proposal: planner.Proposal) -> Move {
+  require @tenant(proposal.source).role is :home,
+    not @timeline.has_unfinished_write(proposal.source)
+
+  source = proposal.source
+  tenant = @tenant(source)
+  move = Move { resource: tenant.resource, from: @space.span(source), to: proposal.destination }
+  destination = @space.carve(proposal.gap, proposal.destination)
+  @occupy(destination, Tenant { ..tenant, role: :arriving })
+  @tenant(source).role = :leaving(destination)
+  @timeline.record_use(queue, source)
+  @timeline.record_write(queue, destination)
+  @settle_when_idle(destination)
+  move
+}
+
+// The copy has finished, and nothing has written to the source since it was scheduled.
+fn Collector.finish_move(edit self, destination: BlockId) {
+  edit tenant = @tenant(destination)
+  tenant.role = :home
+  source = replace(edit @homes[tenant.resource.node], destination)
+  @retire(source, :vacated)
+}
+
+// If a home is being copied, this makes sure that the copy is never used. The device may still be
+// writing to the destination, which is already waiting for that.
+fn Collector.abandon_move(edit self, home: BlockId) {
+  if @tenant(home).role is :leaving(destination) {
+    @tenant(destination).role = :abandoned
+    @tenant(home).role = :home
+  }
+}
