@@ -5,8 +5,10 @@
 
 pub module
 
-part moves
+part moves, report
 
+import printf
+import unicode
 import ./core/graph { Graph, NodeId }
 import ./core/planner
 import ./core/space { BlockId, Space }

@@ -189,3 +189,26 @@ test "a checkerboard becomes one gap, however far behind the copies run" {
     expect frames <= 16
   }
 }
+
+test "a report says what each queue holds, and what would be freed if it caught up" {
+  var heap = Collector.new(1 << 20, 3)
+  [sky, mesh, scratch] = [1, 2, 4].map(n => heap.create(:buffer, n << 10, 1024)) else panic("three")
+  _ = heap.submit(graphics, [sky, mesh, scratch])
+  _ = heap.submit(graphics, [sky])
+  _ = heap.submit(compute, [mesh])
+  heap.release(mesh)
+  heap.release(scratch)
+  _ = heap.collect()
+
+  report = heap.report()
+  span = Span { offset: 1024, size: 2048 }
+  holding = Holding { resource: mesh, kind: :buffer, span, purpose: :dropped, until: 1 }
+  expect report.queues[compute].holdings == [holding]
+  expect report.summary(["graphics", "compute"]) == """
+    live 1.0 KiB, arriving 0 B, retired 6.0 KiB, free 1017.0 KiB, largest gap 1017.0 KiB
+    queue     finished  blocks     held  retired  freeable
+    graphics       0/2       3  7.0 KiB  6.0 KiB   4.0 KiB
+    compute        0/1       1  2.0 KiB  2.0 KiB       0 B
+    2              0/0       0      0 B      0 B       0 B
+    """
+}

@@ -165,6 +165,15 @@ pub fn Space.free(edit self, block: BlockId) {
   @add_to_bin(block)
 }
 
+// Visits the taken blocks in order of address.
+pub fn Space.each_taken(self, visit: fn(BlockId)) {
+  var block = @blocks[edge].above
+  while block != edge {
+    if not @is_gap(block) { visit(block) }
+    block = @blocks[block].above
+  }
+}
+
 pub fn Space.largest_gap(self) -> Size {
   bin = @filled_bins.last() else return 0
   var largest: Size = 0, gap = @bins[bin].newest

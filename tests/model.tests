@@ -3,7 +3,7 @@
 // leaves the choice of addresses to the collector, and judges each one.
 
 import random
-import vram { Binding, Budget, Collector, Fence, Kind, Move, Resource, Span, Submission }
+import vram { Binding, Budget, Collector, Fence, Holding, Kind, Move, Resource, Span, Submission }
 
 const capacity = 400
 const queue_count = 3
@@ -15,10 +15,11 @@ data Copying { fence: Fence, move: Move, is_spoiled: Bool = false }
 
 type Model {
   alive: Map<Resource, Alive> = Map(),
-  retired: List<Resource> = [],
+  retired: Map<Resource, Kind> = Map(),
   unfinished: List<Submission> = [],
   copying: List<Copying> = [],
   submitted: [Int; queue_count] = [0; queue_count],
+  completed: [Int; queue_count] = [0; queue_count],
 }
 
 fn overlap(a: Span, b: Span) -> Bool {
@@ -120,6 +121,7 @@ fn Game.submit(edit self, queue: Int, reads: [Resource], writes: [Resource]) {
 
 fn Game.signal(edit self, fence: Fence) {
   @heap.signal(fence)
+  @model.completed[fence.queue] = max(@model.completed[fence.queue], fence.value)
   @model.unfinished.retain(list => not is_passed(list.fence, fence))
   for job in @model.copying.filter(job => is_passed(job.fence, fence) and not job.is_spoiled) {
     if edit @model.alive.get(job.move.resource) is some(entry) { entry.span = job.move.to }
@@ -173,15 +175,71 @@ fn Model.expect_retired(edit self, retired: [Resource]) {
   reached = @reached_from(@alive.filter((_, entry) => entry.holds > 0).keys())
   dead = @alive.keys().filter(resource => not reached.has(resource))
   expect retired.size == dead.size and Set.of(retired) == Set.of(dead)
+  for resource in dead { @retired[resource] = @entry(resource).kind }
   @alive.retain((resource, _) => reached.has(resource))
-  @retired.extend(dead)
 }
 
 fn Game.compare(self) {
   gaps = @model.gaps().map(gap => gap.size)
   expect @heap.free_bytes() == gaps.sum() and @heap.largest_gap() == (gaps.max() else 0)
   for resource, entry in @model.alive { expect @heap.locate(resource) == entry.span }
-  for resource in @model.retired { expect @heap.locate(resource) is none }
+  for resource, _ in @model.retired { expect @heap.locate(resource) is none }
+  @compare_report()
+}
+
+// Each span that a queue's unfinished lists touch, with its resource and the last of those lists.
+fn Model.held_by(self, queue: Int) -> Map<Span, (Resource, Size)> {
+  var uses = List<(Size, Span, Resource)>()
+  for list in @unfinished.filter(list => list.fence.queue == queue) {
+    for bound in list.bindings { uses.push((list.fence.value, bound.span, bound.resource)) }
+  }
+
+  for job in @copying.filter(job => job.fence.queue == queue) {
+    for span in [job.move.from, job.move.to] {
+      uses.push((job.fence.value, span, job.move.resource))
+    }
+  }
+
+  Map.of(uses.sorted_by(use => use.0), ((list, span, resource)) => (span, (resource, list)))
+}
+
+fn Model.expect_purpose(self, holding: Holding) {
+  entry = @alive.get(holding.resource)
+  expect holding.kind == (entry?.kind else @retired.get(holding.resource))
+  if @copying.first_where(job => job.move.to == holding.span) is some(job) {
+    expect holding.purpose == if job.is_spoiled or entry is none { :abandoned } else { :arriving }
+  } else if entry is some(alive) {
+    expect holding.purpose == if alive.span == holding.span { :live } else { :vacated }
+  } else {
+    expect holding.purpose is :dropped | :vacated
+  }
+}
+
+fn Game.compare_report(self) {
+  report = @heap.report()
+  arriving =
+    @model.copying.filter(job => not job.is_spoiled and @model.alive.has(job.move.resource))
+  expect report.live_bytes == @model.alive.values().sum(entry => entry.span.size)
+  expect report.arriving_bytes == arriving.sum(job => job.move.to.size)
+  expect report.free_bytes == @heap.free_bytes() and report.largest_gap == @heap.largest_gap()
+  expect report.live_bytes + report.arriving_bytes + report.retired_bytes + report.free_bytes
+    == capacity
+
+  held = List.filled_by(queue_count, queue => @model.held_by(queue))
+  for queue, entry in report.queues {
+    expect entry.submitted == @model.submitted[queue] and entry.completed == @model.completed[queue]
+    expect entry.holdings.map(h => h.span) == held[queue].keys().sorted_by(span => span.offset)
+    for holding in entry.holdings {
+      expect held[queue].get(holding.span) == (holding.resource, holding.until)
+      @model.expect_purpose(holding)
+    }
+
+    retired = entry.holdings.filter(h => h.purpose is :dropped | :vacated | :abandoned)
+    freeable = retired.filter(h => held.count(spans => spans.has(h.span)) == 1)
+    expect entry.held_bytes == entry.holdings.sum(h => h.span.size)
+    expect entry.retired_bytes == retired.sum(h => h.span.size)
+    expect entry.freeable_bytes == freeable.sum(h => h.span.size)
+  }
 }
 
 type Queue = Int where 0 <= it < queue_count
