@@ -42,6 +42,8 @@ fn Collector.schedule_moves(edit self, queue: Int, budget: Budget) -> Copies? {
     while moves.size < budget.moves {
       proposal = planner.widen(@space, opening, bytes_left, block => @status(block)) else break
       if moves.is_empty() { _ = @timeline.begin_list(queue) }
+
+      // allow(slow-guard): the check looks at one counter for each queue, a few times in a frame.
       move = @begin_move(queue, proposal)
       bytes_left -= move.from.size
       moves.push(move)
@@ -81,12 +83,14 @@ fn Collector.begin_move(edit self, queue: Int, proposal: planner.Proposal) -> Mo
   @tenant(source).role = :leaving(destination)
   @timeline.record_use(queue, source)
   @timeline.record_write(queue, destination)
-  @settle_when_idle(destination)
+  @finish_move_when_copied(destination)
   move
 }
 
-// The copy has finished, and nothing has written to the source since it was scheduled.
-fn Collector.finish_move(edit self, destination: BlockId) {
+// This is the only way that a move takes effect. The copy is the destination's only use, so until
+// that has finished, the destination waits, and `signal` calls this again.
+fn Collector.finish_move_when_copied(edit self, destination: BlockId) {
+  if not @timeline.is_idle_or_wait(destination) { return }
   edit tenant = @tenant(destination)
   tenant.role = :home
   source = replace(edit @homes[tenant.resource.node], destination)

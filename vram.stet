@@ -168,7 +168,13 @@ pub fn Collector.signal(edit self, fence: Fence) fails Refusal {
   @check_queue(fence.queue)
   if fence.value > @timeline.progress(fence.queue).submitted { fail :not_submitted(fence) }
   @timeline.complete(fence.queue, fence.value)
-  while @timeline.next_passed(fence.queue) is some(block) { @settle_when_idle(block) }
+  while @timeline.next_passed(fence.queue) is some(block) {
+    match @tenant(block).role {
+      :arriving => @finish_move_when_copied(block)
+      :dropped | :vacated | :abandoned => @free_when_idle(block)
+      :home | :leaving(_) => panic("a home doesn't wait for the queues")
+    }
+  }
 }
 
 // Retires every resource that the game can't reach, and returns their handles, which are now stale.
@@ -226,19 +232,14 @@ fn Collector.occupy(edit self, block: BlockId, tenant: Tenant) {
 // No later list uses a retired block, so its last uses are final.
 fn Collector.retire(edit self, block: BlockId, role: Role) {
   @tenant(block).role = role
-  @settle_when_idle(block)
+  @free_when_idle(block)
 }
 
-// This is the only way that memory is freed, or that a move takes effect. If a queue hasn't passed
-// the block yet, `signal` calls this again when it has.
-fn Collector.settle_when_idle(edit self, block: BlockId) {
-  if not @timeline.is_idle_or_wait(block) { return }
-  match @tenant(block).role {
-    :arriving => @finish_move(block)
-    :dropped | :vacated | :abandoned => {
-      @tenants[block] = none
-      @space.free(block)
-    }
-    :home | :leaving(_) => panic("a home doesn't wait for the queues")
+// This is the only way that memory is freed. If a queue hasn't passed the block yet, `signal` calls
+// this again when it has.
+fn Collector.free_when_idle(edit self, block: BlockId) {
+  if @timeline.is_idle_or_wait(block) {
+    @tenants[block] = none
+    @space.free(block)
   }
 }
