@@ -145,20 +145,17 @@ pub fn Collector.submit(
   @check_all(writes)
   @check_all(reads)
 
-  // The list is traced now and not at each collection, since references may change while it runs.
   fence = Fence { queue, value: @timeline.begin_list(queue) }
-  var bindings = List<Binding>(), traced = 0
-  for resource in writes { @bind_write(queue, resource.node, edit bindings) }
-  for resource in reads { @bind_read(queue, resource.node, edit bindings) }
-  while traced < bindings.size {
-    node = bindings[traced].resource.node
-    for at in 0..@graph.references(node).size {
-      @bind_read(queue, @graph.references(node)[at], edit bindings)
-    }
-
-    traced += 1
+  var nodes = List<NodeId>()
+  for resource in writes {
+    home = @homes[resource.node]
+    @abandon_move(home)  // The copy might miss this write.
+    if @timeline.record_write(queue, home) { nodes.push(resource.node) }
   }
 
+  written_count = nodes.size
+  @trace_reads(queue, reads, edit nodes)
+  bindings = List.filled_by(nodes.size, at => @binding(nodes[at], is_written: at < written_count))
   Submission { fence, bindings }
 }
 
@@ -206,13 +203,22 @@ fn Collector.check_queue(self, queue: Int) fails Refusal {
   if not 0 <= queue < @timeline.queue_count() { fail :unknown_queue(queue) }
 }
 
-fn Collector.bind_read(edit self, queue: Int, node: NodeId, edit bindings: List<Binding>) {
-  if @timeline.record_use(queue, @homes[node]) { bindings.push(@binding(node, is_written: false)) }
-}
+// Records that the queue's newest list uses `reads`, and all that they and `nodes` reach, and adds
+// those to `nodes`. A list is traced once and not at each collection, since references may change
+// while it runs.
+fn Collector.trace_reads(edit self, queue: Int, reads: [Resource], edit nodes: List<NodeId>) {
+  for resource in reads {
+    if @timeline.record_use(queue, @homes[resource.node]) { nodes.push(resource.node) }
+  }
 
-fn Collector.bind_write(edit self, queue: Int, node: NodeId, edit bindings: List<Binding>) {
-  @abandon_move(@homes[node])  // The copy might miss this write.
-  if @timeline.record_write(queue, @homes[node]) { bindings.push(@binding(node, is_written: true)) }
+  var traced = 0
+  while nodes.get(traced) is some(node) {
+    for target in @graph.references(node) {
+      if @timeline.record_use(queue, @homes[target]) { nodes.push(target) }
+    }
+
+    traced += 1
+  }
 }
 
 fn Collector.binding(self, node: NodeId, is_written: Bool) -> Binding {

@@ -7,16 +7,19 @@ import ./space { BlockId }
 
 pub data Progress { submitted: Size = 0, completed: Size = 0 }
 
-// The numbers of the last lists on one queue that use a block in any way, and that write to it.
-data LastUse { any_access: Size = 0, write: Size = 0 }
-
 data Wait { list: Size, block: BlockId }
 
-type Queue { progress: Progress = Progress {}, waits: Heap<Wait> = Heap() }
+// `last_use` and `last_write` have a list's number for each block. They needn't be cleared when a
+// block's id is reused, since the queue has passed those numbers. Each queue has its own, so that
+// submitting a list touches as few cache lines as it can.
+type Queue {
+  progress: Progress = Progress {},
+  last_use: List<Size> = [],
+  last_write: List<Size> = [],
+  waits: Heap<Wait> = Heap(),
+}
 
-// `last_uses` has a row for each block, and a column for each queue. A row needn't be cleared when
-// its id is reused, since the queues have passed everything in it.
-pub type Timeline { queues: List<Queue>, last_uses: List<LastUse> = [] }
+pub type Timeline { queues: List<Queue> }
 
 pub fn Timeline.new(queue_count: Size) -> Timeline {
   Timeline { queues: List.filled_by(queue_count, _ => Queue {}) }
@@ -28,7 +31,10 @@ pub fn Timeline.progress(self, queue: Int) -> Progress { @queues[queue].progress
 
 // Makes room for a block's uses. Call it before passing that block to any other method.
 pub fn Timeline.track(edit self, block: BlockId) {
-  @last_uses.grow_to((Int(block) + 1) * @queues.size, LastUse {})
+  for edit state in @queues {
+    state.last_use.grow_to(Int(block) + 1, 0)
+    state.last_write.grow_to(Int(block) + 1, 0)
+  }
 }
 
 // Counts another list as submitted, and returns its number.
@@ -40,12 +46,12 @@ pub fn Timeline.begin_list(edit self, queue: Int) -> Size {
 // Records that the queue's newest list uses a block. Returns false if that was already known.
 pub fn Timeline.record_use(edit self, queue: Int, block: BlockId) -> ignorable Bool {
   list = @progress(queue).submitted
-  replace(edit @last_use(queue, block).any_access, list) != list
+  replace(edit @queues[queue].last_use[block], list) != list
 }
 
 // Records that the queue's newest list writes to a block, which is also a use.
 pub fn Timeline.record_write(edit self, queue: Int, block: BlockId) -> ignorable Bool {
-  @last_use(queue, block).write = @progress(queue).submitted
+  @queues[queue].last_write[block] = @progress(queue).submitted
   @record_use(queue, block)
 }
 
@@ -59,16 +65,12 @@ pub fn Timeline.complete(edit self, queue: Int, list: Size) {
 
 // Returns the last list on a queue that uses a block, unless the queue has passed it.
 pub fn Timeline.unfinished_use(self, queue: Int, block: BlockId) -> Size? {
-  list = @last_use(queue, block).any_access
+  list = @queues[queue].last_use[block]
   if list > @progress(queue).completed { list } else { none }
 }
 
 pub fn Timeline.has_unfinished_write(self, block: BlockId) -> Bool {
-  for queue in 0..@queues.size {
-    if @last_use(queue, block).write > @progress(queue).completed { return true }
-  }
-
-  false
+  @queues.any(state => state.last_write[block] > state.progress.completed)
 }
 
 // Returns true if every queue has passed its last use of a block. Otherwise the block waits behind
@@ -90,10 +92,6 @@ pub fn Timeline.next_passed(edit self, queue: Int) -> BlockId? {
   edit state = @queues[queue]
   if (try state.waits.peek()).list > state.progress.completed { return none }
   state.waits.pop(is_sooner)?.block
-}
-
-fn Timeline.last_use(self, queue: Int, block: BlockId) -> edit LastUse {
-  @last_uses[Int(block) * @queues.size + queue]
 }
 
 fn is_sooner(a: Wait, b: Wait) -> Bool { a.list < b.list }
