@@ -31,12 +31,12 @@ pub fn Collector.end_frame(edit self, copy_queue: Int, budget: Budget) -> Frame 
 }
 
 fn Collector.schedule_moves(edit self, queue: Int, budget: Budget) -> Copies? {
-  var moves = List<Move>(), bytes_left = budget.bytes, tried = List<Span>()
+  var moves = List<Move>(), bytes_left = budget.bytes, tried = BitSet.new()
   for gap in @space.large_gaps(budget.gaps) {
     if moves.size == budget.moves or bytes_left == 0 { break }
 
     // An earlier move may have taken this gap, or it may be in an opening that has had its turn.
-    if not @space.is_gap(gap) or tried.any(span => span.contains(@space.span(gap))) { continue }
+    if not @space.is_gap(gap) or tried.has(gap) { continue }
 
     var opening = @opening_at(gap)
     while moves.size < budget.moves {
@@ -50,7 +50,7 @@ fn Collector.schedule_moves(edit self, queue: Int, budget: Budget) -> Copies? {
       opening = @opening_at(proposal.source)
     }
 
-    tried.push(opening.span)
+    @space.each_between(opening.below, opening.above, block => { tried.add(block) })
   }
 
   if moves.is_empty() { return none }

@@ -41,7 +41,10 @@ pub fn Collector.report(self) -> Report {
   })
 
   var report = Report { free_bytes: @free_bytes(), largest_gap: @largest_gap(), queues }
-  @space.each_taken(block => @add_to_report(block, edit report))
+  @space.each_between(none, none, block => {
+    if not @space.is_gap(block) { @add_to_report(block, edit report) }
+  })
+
   report
 }
 

@@ -7,6 +7,7 @@ pub module
 
 part moves, report
 
+import bitset { BitSet }
 import printf
 import unicode
 import ./core/graph { Graph, NodeId }

@@ -212,3 +212,10 @@ test "a report says what each queue holds, and what would be freed if it caught 
     2              0/0       0      0 B      0 B       0 B
     """
 }
+
+test "a frame can try every gap of a large heap in which nothing fits" {
+  var heap = Collector.new(50_000 * 5, 3)
+  pairs = List.filled_by(50_000, _ => (heap.create(:buffer, 1, 1), heap.create(:texture, 4, 1)))
+  for (filler, _) in pairs { heap.release(filler) }
+  expect heap.end_frame(transfer, Budget { bytes: 100, gaps: 50_000 }).copies is none
+}

@@ -165,11 +165,11 @@ pub fn Space.free(edit self, block: BlockId) {
   @add_to_bin(block)
 }
 
-// Visits the taken blocks in order of address.
-pub fn Space.each_taken(self, visit: fn(BlockId)) {
-  var block = @blocks[edge].above
-  while block != edge {
-    if not @is_gap(block) { visit(block) }
+// Visits the blocks between two others, in order of address. None stands for an end of the heap.
+pub fn Space.each_between(self, below: BlockId?, above: BlockId?, visit: fn(BlockId)) {
+  var block = @blocks[below else edge].above
+  while block != (above else edge) {
+    visit(block)
     block = @blocks[block].above
   }
 }
