@@ -25,14 +25,24 @@ pub data Frame { retired: List<Resource>, copies: Copies? }
 
 // Collects, and then schedules this frame's moves on `copy_queue`. Call it once in each frame.
 pub fn Collector.end_frame(edit self, copy_queue: Int, budget: Budget) -> Frame fails Refusal {
+  claim if succeeds and result.copies is some(copies) { is_within(copies.moves, budget) }
+
   @check_queue(copy_queue)
   retired = @collect()
   Frame { retired, copies: @schedule_moves(copy_queue, budget) }
 }
 
+spec fn is_within(moves: [Move], budget: Budget) -> Bool {
+  moves.size <= budget.moves and moves.sum(move => move.to.size) <= budget.bytes
+}
+
 fn Collector.schedule_moves(edit self, queue: Int, budget: Budget) -> Copies? {
+  claim if result is some(copies) { is_within(copies.moves, budget) }
+
   var moves = List<Move>(), bytes_left = budget.bytes, tried = BitSet.new()
   for gap in @space.large_gaps(budget.gaps) {
+    invariant moves.size <= budget.moves and moves.sum(m => m.to.size) + bytes_left == budget.bytes
+
     if moves.size == budget.moves or bytes_left == 0 { break }
 
     // An earlier move may have taken this gap, or it may be in an opening that has had its turn.
@@ -40,12 +50,15 @@ fn Collector.schedule_moves(edit self, queue: Int, budget: Budget) -> Copies? {
 
     var opening = @opening_at(gap)
     while moves.size < budget.moves {
+      invariant moves.size <= budget.moves
+        and moves.sum(m => m.to.size) + bytes_left == budget.bytes
+
       proposal = planner.widen(@space, opening, bytes_left, block => @status(block)) else break
       if moves.is_empty() { _ = @timeline.begin_list(queue) }
 
       // allow(slow-guard): the check looks at one counter for each queue, a few times in a frame.
       move = @begin_move(queue, proposal)
-      bytes_left -= move.from.size
+      bytes_left -= move.to.size
       moves.push(move)
       opening = @opening_at(proposal.source)
     }
@@ -90,6 +103,8 @@ fn Collector.begin_move(edit self, queue: Int, proposal: planner.Proposal) -> Mo
 // This is the only way that a move takes effect. The copy is the destination's only use, so until
 // that has finished, the destination waits, and `signal` calls this again.
 fn Collector.finish_move_when_copied(edit self, destination: BlockId) {
+  claim if not (old @timeline).has_passed(destination) { @homes == old @homes }
+
   if not @timeline.is_idle_or_wait(destination) { return }
   edit tenant = @tenant(destination)
   tenant.role = :home

@@ -15,6 +15,8 @@ import ./core/planner
 import ./core/space { BlockId, Space }
 import ./core/timeline { Timeline }
 
+claim never uses Space.free except [Collector.free_when_idle]
+
 pub type Alignment = space.Alignment
 pub type Resource = graph.Resource
 pub type Span = space.Span
@@ -242,9 +244,10 @@ fn Collector.retire(edit self, block: BlockId, role: Role) {
   @free_when_idle(block)
 }
 
-// This is the only way that memory is freed. If a queue hasn't passed the block yet, `signal` calls
-// this again when it has.
+// If a queue hasn't passed the block yet, `signal` calls this again when it has.
 fn Collector.free_when_idle(edit self, block: BlockId) {
+  claim before Space.free(_, freed) { (old @timeline).has_passed(freed) }
+
   if @timeline.is_idle_or_wait(block) {
     @tenants[block] = none
     @space.free(block)

@@ -9,6 +9,7 @@ pub type NodeId = u32
 
 // A handle to a material, a texture or a buffer. Once that's retired, the handle is stale for good.
 // Nothing ties it to one collector, so use it only with the one that it came from.
+// `node` is small, and no two live resources share it, so it can index a table of the game's own.
 pub type Resource { pub readonly node: NodeId, generation: u32 }
 
 pub Resource is Equal

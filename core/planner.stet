@@ -34,6 +34,8 @@ pub fn widen(
   max_bytes: Int,
   status: fn(BlockId) -> Status,
 ) -> Proposal? {
+  claim if result is some(proposal) { proposal.destination.size <= max_bytes }
+
   var best: Proposal? = none
   for side in Side.all {
     source = (if side == :below { opening.below } else { opening.above }) else continue

@@ -73,10 +73,19 @@ pub fn Timeline.has_unfinished_write(self, block: BlockId) -> Bool {
   @queues.any(state => state.last_write[block] > state.progress.completed)
 }
 
+// Whether every queue has finished the last list that was recorded as using a block.
+pub spec fn Timeline.has_passed(self, block: BlockId) -> Bool {
+  every state in @queues {
+    block < state.last_use.size and state.last_use[block] <= state.progress.completed
+  }
+}
+
 // Returns true if every queue has passed its last use of a block. Otherwise the block waits behind
 // one queue that hasn't, and `next_passed` returns it once that queue has. Others may still be
 // using it then, so ask again.
 pub fn Timeline.is_idle_or_wait(edit self, block: BlockId) -> Bool {
+  claim result == (old self).has_passed(block)
+
   for queue in 0..@queues.size {
     if @unfinished_use(queue, block) is some(list) {
       @queues[queue].waits.push(Wait { list, block }, is_sooner)
