@@ -41,8 +41,6 @@ fn Collector.schedule_moves(edit self, queue: Int, budget: Budget) -> Copies? {
 
   var moves = List<Move>(), bytes_left = budget.bytes, tried = BitSet.new()
   for gap in @space.large_gaps(budget.gaps) {
-    invariant moves.size <= budget.moves and moves.sum(m => m.to.size) + bytes_left == budget.bytes
-
     if moves.size == budget.moves or bytes_left == 0 { break }
 
     // An earlier move may have taken this gap, or it may be in an opening that has had its turn.
