@@ -1,2 +1,91 @@
 # vram
-A collector for graphics memory. SPEC.md says what it's for, and NOTES.md has its rules.
+A collector for graphics memory, for a device that runs several frames behind the game.
+
+It traces materials, textures and buffers from what the game holds and from the command lists that it has submitted. It retires the dead ones, and reuses their memory once every queue has passed them. In each frame it schedules a few copies to open larger gaps. It deals only in offsets and counters, so it works with any graphics API, and it comes with a simulated device.
+
+## Using it
+Add this folder to a program with `stet add DIR gfx/vram`.
+
+```stet
+import gfx/vram { Budget, Collector }
+import gfx/vram/device { Device }
+
+const graphics = 0
+const transfer = 1
+
+fn main() {
+  var heap = Collector.new(capacity: 64 << 20, queue_count: 2), gpu = Device.new(2)
+  bricks = heap.create(:texture, size: 4 << 20, alignment: 65_536)
+  wall = heap.create(:material, size: 256, alignment: 256, references: [bricks])
+  heap.release(bricks)  // The material keeps it alive.
+  gpu.submit(heap.submit(transfer, writes: [bricks, wall]))
+
+  for frame in 0..5 {
+    // Tell the collector how far each queue has got. A real game reads these from its fences.
+    heap.signal(gpu.run(transfer))
+    heap.signal(gpu.run(graphics, lag: 2))
+
+    // A submission has the list's fence, and the address of everything that it can reach.
+    if frame < 2 { gpu.submit(heap.submit(graphics, reads: [wall])) }
+    if frame == 1 { heap.release(wall) }
+
+    ended = heap.end_frame(transfer, Budget { bytes: 8 << 20 })
+    if ended.copies is some(copies) { gpu.submit_copies(copies) }
+  }
+
+  Console.print(heap.report().summary(["graphics", "transfer"]))
+}
+```
+The wall is dead, but the graphics queue hasn't drawn it yet:
+```text
+live 0 B, arriving 0 B, retired 4.0 MiB, free 60.0 MiB, largest gap 60.0 MiB
+queue     finished  blocks     held  retired  freeable
+graphics       0/2       2  4.0 MiB  4.0 MiB   4.0 MiB
+transfer       1/1       0      0 B      0 B       0 B
+```
+
+| Call | What it does |
+|-|-|
+| `create(kind, size, alignment, references)` | Makes a resource that the game holds once. It fails with `:no_room` only if no gap fits. |
+| `hold(resource)`, `release(resource)` | Add and remove a root. |
+| `set_references(resource, references)` | Changes what a resource keeps alive. Cycles are fine. |
+| `submit(queue, reads, writes)` | Makes a list a root, and returns its fence and its bindings. |
+| `signal(fence)` | Records a queue's progress, which finishes moves and frees memory. |
+| `end_frame(copy_queue, budget)` | Collects, and returns the retired handles and this frame's copies. |
+| `collect()` | Only collects, as you might after `:no_room`. |
+| `locate(resource)`, `free_bytes()`, `largest_gap()` | Say where things are now. |
+| `report()` | Lists what each queue is holding, why, and until which fence. |
+
+The collector relies on the game for these:
+- Give the device every submission and every frame's copies, in the order of each queue's fences, and signal a fence only once the device has reached it.
+- Take a list's addresses from its own bindings, and name everything that it writes to.
+- If the processor touches the memory too, give it a queue of its own, and submit and signal its accesses.
+- Order its own lists across queues, such as an upload before a draw. The collector's copies need no such waits.
+
+## The demo
+`stet build demo/main.stet -o tmp/demo && tmp/demo` drops half of a level, and draws the heap in each frame until an 80 MiB buffer fits. These are some of its frames:
+```text
+# live   + being copied to   ~ waiting for a queue   . free
+01 #######~~#~~~~~####~#####~#~~##~~~####~##~~~~####~~###~~~#~~##.. copied 0 MiB, gap 7 MiB
+03 #######~~#~~~~~####+#####+#..##...####.##....####..###...#..##.. copied 8 MiB, gap 16 MiB
+07 #######..~.....~###########++##...####~........~#..###...######. copied 8 MiB, gap 33 MiB
+11 #######.........##############~...~~...............~~########### copied 0 MiB, gap 60 MiB
+15 #######++.......##############.......................########### copied 8 MiB, gap 89 MiB
+```
+
+## Speed
+bench/main.stet streams through a heap of 12 GiB with about 100,000 resources and four queues. In a typical frame on our test machine, submitting lists with 8,000 bindings took 170 µs, replacing 200 resources 20 µs, `end_frame` 30 µs and the signals 5 µs. Collecting 50,000 resources at once took about 6 ms.
+
+A collection's cost follows what was dropped and what that refers to, and not the size of the heap. `create` takes constant time, unless so few gaps fit that it has to search them all.
+
+## What's proved and what's tested
+Proved:
+- No frame's copies exceed its budget, in bytes or in number.
+- Memory is freed only when every queue has finished the last list that's recorded as using it.
+- The step that finishes a move changes no resource's address while a recorded use of the destination is unfinished.
+
+Recording those uses is only tested, for both lists and copies.
+
+Checked on every move, at run time: the resource has no recorded write that's unfinished.
+
+Everything else is only tested. tests/model.tests plays random games against a plain model of the rules in NOTES.md, and compares every address, binding, collection and report. It also checks that a write abandons a move, and that each move leads to a larger gap. tests/contents.tests runs a crowded heap on the simulated device, which faults if a list finds the wrong data.
