@@ -78,6 +78,26 @@ test "a call with a stale handle is refused, and changes nothing" {
   expect heap.submit(graphics).fence.value == 1
 }
 
+test "another heap's handle can't free a live resource's memory" {
+  var heap = Collector.new(100, 1), other = Collector.new(100, 1)
+  other.release(other.create(:buffer, 1, 1))
+  _ = other.collect()
+  foreign = other.create(:buffer, 1, 1)
+
+  // This leaves a vacant node, whose next handle would equal the foreign one.
+  [first, second] = [heap.create(:buffer, 10, 1), heap.create(:buffer, 90, 1)]
+  for dropped in [first, second] {
+    heap.release(dropped)
+    _ = heap.collect()
+  }
+
+  _ = heap.create(:texture, 100, 1)
+  expect heap.locate(foreign) is none
+  expect heap.hold(foreign) fails :stale(_)
+  expect heap.release(foreign) fails :stale(_)
+  expect heap.collect().is_empty() and heap.free_bytes() == 0
+}
+
 test "numbers that are out of range are refused" {
   var heap = Collector.new(100, 2)
   expect heap.create(:buffer, each(0, -1, Int.min_value()), 1) fails :bad_size(_)

@@ -23,6 +23,7 @@ const last_generation = u32.max_value()
 
 type Node {
   generation: u32 = 0,
+  is_live: Bool = false,
   is_suspect: Bool = false,
   holds: Size = 0,
   referrers: Size = 0,  // How many times it appears in other nodes' references, or its own.
@@ -41,11 +42,12 @@ pub fn Graph.new() -> Graph { Graph {} }
 // Adds a node that has one hold and no references.
 pub fn Graph.add(edit self) -> NodeId {
   if @vacant.pop() is some(node) {
+    @nodes[node].is_live = true
     @nodes[node].holds = 1
     return node
   }
 
-  @nodes.push(Node { holds: 1 })
+  @nodes.push(Node { is_live: true, holds: 1 })
   u32(@nodes.size - 1)
 }
 
@@ -53,9 +55,11 @@ pub fn Graph.resource(self, node: NodeId) -> Resource {
   Resource { node, generation: @nodes[node].generation }
 }
 
-// Returns a handle's node, or none if the handle is stale.
+// Returns a handle's node, or none if the handle is stale. Another graph's handle may have a vacant
+// node's generation.
 pub fn Graph.find(self, resource: Resource) -> NodeId? {
-  if @nodes.get(resource.node)?.generation == resource.generation { resource.node } else { none }
+  entry = try @nodes.get(resource.node)
+  if entry.is_live and entry.generation == resource.generation { resource.node } else { none }
 }
 
 pub fn Graph.is_held(self, node: NodeId) -> Bool { @nodes[node].holds > 0 }
@@ -147,6 +151,7 @@ fn Graph.clear_reachable_suspects(edit self) {
 // The node's references have already been taken out of the counts.
 fn Graph.remove(edit self, node: NodeId) {
   edit entry = @nodes[node]
+  entry.is_live = false
   entry.is_suspect = false
   entry.references.clear()
   entry.generation += 1
