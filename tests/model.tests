@@ -5,7 +5,7 @@
 import random
 import vram { Binding, Budget, Collector, Fence, Holding, Kind, Move, Resource, Span, Submission }
 
-const capacity = 400
+const small_capacity = 400
 const queue_count = 3
 
 data Alive { kind: Kind, span: Span, alignment: Int, holds: Int, references: List<Resource> }
@@ -14,6 +14,7 @@ data Alive { kind: Kind, span: Span, alignment: Int, holds: Int, references: Lis
 data Copying { fence: Fence, move: Move, is_spoiled: Bool = false }
 
 type Model {
+  capacity: Size,
   alive: Map<Resource, Alive> = Map(),
   retired: Map<Resource, Kind> = Map(),
   unfinished: List<Submission> = [],
@@ -47,11 +48,11 @@ fn Model.spans_in_use(self) -> List<Span> {
     + @copying.flat_map(job => [job.move.from, job.move.to])
 }
 
-fn Model.gaps(self) -> List<Span> { gaps_between(@spans_in_use()) }
+fn Model.gaps(self) -> List<Span> { @gaps_between(@spans_in_use()) }
 
-fn gaps_between(spans: [Span]) -> List<Span> {
+fn Model.gaps_between(self, spans: [Span]) -> List<Span> {
   var gaps = List<Span>(), at = 0
-  for span in (spans + [Span { offset: capacity, size: 0 }]).sorted_by(s => s.offset) {
+  for span in (spans + [Span { offset: @capacity, size: 0 }]).sorted_by(s => s.offset) {
     if at < span.offset { gaps.push(Span { offset: at, size: span.offset - at }) }
     at = max(at, span.offset + span.size)
   }
@@ -62,7 +63,7 @@ fn gaps_between(spans: [Span]) -> List<Span> {
 fn Model.can_place(self, span: Span, size: Int, alignment: Int) -> Bool {
   span.size == size
     and span.offset % alignment == 0
-    and span.offset + size <= capacity
+    and span.offset + size <= @capacity
     and not @spans_in_use().any(other => overlap(span, other))
 }
 
@@ -79,7 +80,11 @@ fn Model.picks(self, numbers: [u8]) -> List<Resource> {
   numbers.first_items(3).filter_map(number => @pick(number))
 }
 
-type Game { heap: Collector, model: Model = Model {} }
+type Game { heap: Collector, model: Model }
+
+fn Game.new(capacity: Size) -> Game {
+  Game { heap: Collector.new(capacity, queue_count), model: Model { capacity } }
+}
 
 fn Game.create(edit self, kind: Kind, size: Int, alignment: Int, references: [Resource]) {
   has_room =
@@ -164,7 +169,7 @@ fn Model.eventual_gaps(self) -> List<Size> {
     pending?.move.to else entry.span
   })
 
-  gaps_between(spans).map(gap => gap.size).sorted().reversed()
+  @gaps_between(spans).map(gap => gap.size).sorted().reversed()
 }
 
 fn is_passed(fence: Fence, signaled: Fence) -> Bool {
@@ -223,7 +228,7 @@ fn Game.compare_report(self) {
   expect report.arriving_bytes == arriving.sum(job => job.move.to.size)
   expect report.free_bytes == @heap.free_bytes() and report.largest_gap == @heap.largest_gap()
   expect report.live_bytes + report.arriving_bytes + report.retired_bytes + report.free_bytes
-    == capacity
+    == @model.capacity
 
   held = List.filled_by(queue_count, queue => @model.held_by(queue))
   for queue, entry in report.queues {
@@ -289,11 +294,11 @@ fn Game.wind_down(edit self) {
 
   @play(:collect)
   for queue in 0..queue_count { @play(:signal(queue, 0)) }
-  expect @heap.largest_gap() == capacity
+  expect @heap.largest_gap() == @model.capacity
 }
 
 test "it agrees with the model" (steps: List<Step>) {
-  var game = Game { heap: Collector.new(capacity, queue_count) }
+  var game = Game.new(small_capacity)
   for step in steps { game.play(step) }
   game.wind_down()
 }
@@ -320,13 +325,36 @@ fn random_step(edit rng: random.Rng) -> Step {
 }
 
 test "it agrees with the model through a long game" (seed: u32) {
-  var game = Game { heap: Collector.new(capacity, queue_count) }, rng = random.new(seed)
+  var game = Game.new(small_capacity), rng = random.new(seed)
   for _ in 0..400 { game.play(random_step(edit rng)) }
   game.wind_down()
 }
 
+// The sizes, alignments and budgets grow with the heap, up to the largest that there can be.
+test "it agrees with the model in a large heap" (seed: u32) {
+  capacity = each((1 << 32) + 1, 12 << 30, 1 << 56)
+  bits = u64(capacity).bit_width()
+  var game = Game.new(capacity), rng = random.new(seed)
+  for _ in 0..300 {
+    match random_step(edit rng) {
+      :create(kind, _, _, targets) => {
+        size = 1 + rng.below(capacity >> if rng.chance(0.7) { 3 } else { rng.below(bits) })
+        game.create(kind, size, 1 << rng.below(bits), game.model.picks(targets))
+        game.compare()
+      }
+      :end_frame(queue, _, moves) => {
+        game.end_frame(queue, Budget { bytes: rng.below(capacity / 4), moves })
+        game.compare()
+      }
+      step => game.play(step)
+    }
+  }
+
+  game.wind_down()
+}
+
 test "the moves in a heap that's left alone come to an end" (seed: u32) {
-  var game = Game { heap: Collector.new(capacity, queue_count) }, rng = random.new(seed), frames = 0
+  var game = Game.new(small_capacity), rng = random.new(seed), frames = 0
   for _ in 0..100 { game.play(random_step(edit rng)) }
   while game.end_frame(0, Budget { bytes: 60 }) {
     for queue in 0..queue_count { game.play(:signal(queue, 1)) }
