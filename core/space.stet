@@ -4,6 +4,8 @@
 // also kept in bins by size, as in a TLSF allocator. None of this is stored in the memory that it
 // describes, which the processor may not be able to read.
 
+part proofs/space
+
 import bitset { BitSet }
 
 pub type BlockId = u32
@@ -48,8 +50,12 @@ pub fn Span.highest_fit(self, size: Size, alignment: Alignment) -> Span? {
 
 pub fn Span.contains(self, part: Span) -> Bool { @offset <= part.offset and part.end() <= @end() }
 
+pub spec fn Span.overlaps(self, other: Span) -> Bool {
+  @offset < other.offset + other.size and other.offset < @offset + @size
+}
+
 type Block {
-  span: Span,
+  span: Span,  // It's empty if the block's id is spare.
   is_gap: Bool = false,
   below: BlockId = edge,
   above: BlockId = edge,
@@ -61,6 +67,7 @@ type Bin { newest: BlockId = edge, oldest: BlockId = edge }
 
 // No two gaps are ever next to each other.
 pub type Space {
+  pub readonly capacity: Size,
   blocks: List<Block>,
   spare_ids: List<BlockId> = [],
   bins: List<Bin> = List.filled(bin_count, Bin {}),
@@ -68,8 +75,34 @@ pub type Space {
   pub readonly free_bytes: Size,
 }
 
+// A block's addresses, or none unless it's taken.
+pub spec fn Space.taken_span(self, block: BlockId) -> Span? {
+  if block < @blocks.size and not @blocks[block].is_gap and @blocks[block].span.size > 0 {
+    @blocks[block].span
+  } else {
+    none
+  }
+}
+
+// Whether a span lies in the heap, and shares no byte with a taken block.
+pub spec fn Space.is_free(self, span: Span) -> Bool {
+  span.offset + span.size <= @capacity and every block: BlockId {
+    if @taken_span(block) is some(taken) { not taken.overlaps(span) }
+  }
+}
+
+// Whether all the other blocks are taken just as they were before.
+pub spec fn Space.differs_only_at(self, block: BlockId, before: Space) -> Bool {
+  @capacity == before.capacity and every other: BlockId {
+    other == block or @taken_span(other) == before.taken_span(other)
+  }
+}
+
 pub fn Space.new(capacity: Size) -> Space {
-  var space = Space { blocks: [Block { span: Span { offset: 0, size: 0 } }], free_bytes: capacity }
+  claim result.is_valid() and result.capacity == capacity
+  claim every block: BlockId { result.taken_span(block) is none }
+
+  var space = Space { capacity, blocks: [Block { span: between(0, 0) }], free_bytes: capacity }
   if capacity > 0 {
     space.insert_gap(Span { offset: 0, size: capacity }, edge, edge)
   }
@@ -90,6 +123,18 @@ pub fn Space.neighbor(self, block: BlockId, side: Side) -> BlockId? {
 // Takes a block from one of the smallest gaps that can hold it. Returns none only if no gap can.
 pub fn Space.allocate(edit self, size: Size, alignment: Alignment) -> BlockId? {
   require size > 0
+  proved require @is_valid()
+  claim @is_valid()
+  claim if result is some(block) {
+    @differs_only_at(block, old self)
+      and (old self).taken_span(block) is none
+      and @taken_span(block) is some(span)
+      and span.size == size
+      and span.offset % alignment == 0
+      and (old self).is_free(span)
+  } else {
+    identical(self, old self)
+  }
 
   // Only a heap that's nearly full needs the second search, which looks at every gap that might do.
   found = @first_fit(size, alignment, quick_probes) else @first_fit(size, alignment, @blocks.size)
@@ -99,6 +144,8 @@ pub fn Space.allocate(edit self, size: Size, alignment: Alignment) -> BlockId? {
 
 // Looks at up to `probes` gaps of each bin that could hold the size.
 fn Space.first_fit(self, size: Size, alignment: Alignment, probes: Int) -> (BlockId, Span)? {
+  claim if result is some((_, part)) { part.size == size and part.offset % alignment == 0 }
+
   for bin in @filled_bins.iter_from(bin_of(size)) {
     var gap = @bins[bin].newest
     for _ in 0..probes {
@@ -144,11 +191,16 @@ pub fn Space.distant_fit(
 // Takes a part of a gap. What's left on either side stays free.
 pub fn Space.carve(edit self, gap: BlockId, part: Span) -> BlockId {
   require @blocks[gap].is_gap, @span(gap).contains(part), part.size > 0
+  proved require @is_valid()
+  claim @is_valid() and @differs_only_at(result, old self)
+  claim (old self).taken_span(result) is none and @taken_span(result) == part
+  claim (old self).is_free(part)
 
   Block { span: whole, below, above, .. } = @blocks[gap]
   @remove_from_bin(gap)
   @blocks[gap].span = part
   @free_bytes -= part.size
+  prove @is_sound()
   if whole.offset < part.offset { @insert_gap(between(whole.offset, part.offset), below, gap) }
   if part.end() < whole.end() { @insert_gap(between(part.end(), whole.end()), gap, above) }
   gap
@@ -156,6 +208,8 @@ pub fn Space.carve(edit self, gap: BlockId, part: Span) -> BlockId {
 
 pub fn Space.free(edit self, block: BlockId) {
   require block != edge, not @blocks[block].is_gap
+  proved require @is_valid() and @taken_span(block) is not none
+  claim @is_valid() and @differs_only_at(block, old self) and @taken_span(block) is none
 
   Block { span, below, above, .. } = @blocks[block]
   start = if @blocks[below].is_gap { @remove_gap(below).offset } else { span.offset }
@@ -208,6 +262,12 @@ fn bin_of(size: Size) -> Int {
 }
 
 fn Space.insert_gap(edit self, span: Span, below: BlockId, above: BlockId) {
+  proved require @is_sound() and is_linked(@blocks, below) and @blocks[below].above == above
+  proved require span.size > 0 and span.offset + span.size <= @capacity
+  proved require every other in @blocks { other.span.size == 0 or not other.span.overlaps(span) }
+  claim @is_sound() and @capacity == old @capacity
+  claim has_extra_gap(@blocks, old @blocks, below, span)
+
   gap = @spare_ids.pop() else u32(@blocks.size)
   block = Block { span, below, above }
   if gap < @blocks.size { @blocks[gap] = block } else { @blocks.push(block) }
@@ -218,15 +278,26 @@ fn Space.insert_gap(edit self, span: Span, below: BlockId, above: BlockId) {
 
 // Unlinks a gap, and returns the addresses that it had.
 fn Space.remove_gap(edit self, gap: BlockId) -> Span {
+  proved require @is_sound()
+    and gap < @blocks.size
+    and @blocks[gap].is_gap
+    and @blocks[gap].above != gap
+  claim @is_sound() and @capacity == old @capacity and result == (old @blocks)[gap].span
+  claim @blocks.size == old @blocks.size
+  claim has_extra_gap(old @blocks, @blocks, (old @blocks)[gap].below, result)
+
   Block { span, below, above, .. } = @blocks[gap]
   @remove_from_bin(gap)
   @blocks[below].above = above
   @blocks[above].below = below
+  @blocks[gap].span.size = 0
   @spare_ids.push(gap)
   span
 }
 
 fn Space.add_to_bin(edit self, gap: BlockId) {
+  claim @has_layout_of(old self, gap) and @blocks[gap].is_gap
+
   bin = bin_of(@span(gap).size)
   older = replace(edit @bins[bin].newest, gap)
   if older != edge {
@@ -243,6 +314,8 @@ fn Space.add_to_bin(edit self, gap: BlockId) {
 }
 
 fn Space.remove_from_bin(edit self, gap: BlockId) {
+  claim @has_layout_of(old self, gap) and not @blocks[gap].is_gap
+
   Block { span, newer, older, .. } = @blocks[gap]
   bin = bin_of(span.size)
   @blocks[gap].is_gap = false
