@@ -130,13 +130,16 @@ pub fn Graph.add(edit self) -> NodeId {
   if @vacant.pop() is some(node) {
     @nodes[node].is_live = true
     @nodes[node].holds = 1
+    proof edit_hides_no_garbage(old self, self)
     return node
   }
 
   proof tally_is_zero(@counted, @nodes.size)
   @nodes.push(Node { is_live: true, holds: 1 })
   @counted = proof_only(@counted + [[]])
-  u32(@nodes.size - 1)
+  node = u32(@nodes.size - 1)
+  proof edit_hides_no_garbage(old self, self)
+  node
 }
 
 pub fn Graph.resource(self, node: NodeId) -> Resource {
@@ -160,6 +163,7 @@ pub fn Graph.hold(edit self, node: NodeId) {
   claim @holds(node) == (old self).holds(node) + 1 and @targets(node) == (old self).targets(node)
 
   @nodes[node].holds += 1
+  proof edit_hides_no_garbage(old self, self)
 }
 
 pub fn Graph.release(edit self, node: NodeId) {
@@ -170,6 +174,7 @@ pub fn Graph.release(edit self, node: NodeId) {
 
   @nodes[node].holds -= 1
   @suspect(node)
+  proof edit_hides_no_garbage(old self, self)
 }
 
 pub fn Graph.set_references(edit self, node: NodeId, targets: [Resource]) {
@@ -183,6 +188,9 @@ pub fn Graph.set_references(edit self, node: NodeId, targets: [Resource]) {
   @note_counted(node, proof_only([]))
   while @nodes[node].references.pop() is some(target) {
     invariant @is_relinking(node, old self)
+    invariant every lost in (old self).targets(node) {
+      lists(@targets(node), lost) or @is_held_or_suspect(lost)
+    }
 
     @nodes[target].referrers -= 1
     @suspect(target)
@@ -191,24 +199,26 @@ pub fn Graph.set_references(edit self, node: NodeId, targets: [Resource]) {
   for at, target in targets {
     invariant @is_relinking(node, old self)
     invariant @targets(node) == targets[..at].map(each => each.node)
+    invariant every lost in (old self).targets(node) { @is_held_or_suspect(lost) }
 
     @nodes[node].references.push(target.node)
     @nodes[target.node].referrers += 1
   }
 
   @note_counted(node, proof_only(@targets(node)))
+  proof edit_hides_no_garbage(old self, self)
 }
 
 // Removes every node that can't be reached from a held one, and returns the handles that they had.
 pub fn Graph.collect(edit self) -> List<Resource> {
   proved require @is_valid()
   claim @is_valid() and @has_lost(result, old self)
-  claim every node: NodeId {
-    if (old self).reaches(node) { @is_live(node) }
-  }
+  claim every node: NodeId { @is_live(node) == (old self).reaches(node) }
 
+  spec reached = @reached_nodes()
   @discount_suspects()
-  @clear_reachable_suspects()
+  proof garbage_is_suspect(old self, self, reached)
+  @clear_reachable_suspects(proof_only(reached))
   prove every id, entry in @nodes {
     if entry.is_suspect {
       every targets in @counted { not lists(targets, id) }
@@ -234,8 +244,13 @@ pub fn Graph.collect(edit self) -> List<Resource> {
     }
   }
 
-  prove @is_valid() and @has_lost(dead, old self)
+  prove @is_well_formed() and @has_lost(dead, old self) and @suspects_all_but(reached)
   proof reachable_nodes_survive(old self, self, dead)
+  prove every node: NodeId {
+    if @is_live(node) { (old self).reaches(node) }
+  }
+
+  proof survivors_stay_reachable(old self, self, dead)
   dead
 }
 
@@ -254,15 +269,19 @@ fn Graph.suspect(edit self, node: NodeId) {
 fn Graph.discount_suspects(edit self) {
   proved require @is_valid()
   claim @has_shape_of(old self, none) and @has_discounted(@suspects.size) and @counts_agree([])
+  claim @has_spread(@suspects.size, old self)
 
   var next = 0
   while @suspects.get(next) is some(node) {
     invariant @has_shape_of(old self, none) and @has_discounted(next) and @counts_agree([])
+    invariant @has_spread(next, old self)
 
     @note_counted(node, proof_only([]))
     for at in 0..@references(node).size {
       invariant @has_shape_of(old self, none) and @has_discounted(next + 1)
       invariant at <= @targets(node).size and @counts_agree(@targets(node)[at..])
+      invariant @has_spread(next, old self) and @suspects[next] == node
+      invariant every i in 0..at { @is_held_or_suspect(@targets(node)[i]) }
 
       target = @references(node)[at]
       proof mentions_from(@targets(node), at, @nodes.size)
@@ -276,12 +295,19 @@ fn Graph.discount_suspects(edit self) {
 
 // Clears the suspects that are held or reached, and all that they reach, and counts their
 // references again.
-fn Graph.clear_reachable_suspects(edit self) {
+fn Graph.clear_reachable_suspects(edit self, reached: ProofOnly<SpecSet<NodeId>>) {
+  proved require @is_closed(reached) and @suspects_all_but(reached)
   proved require @is_well_formed() and @has_discounted(@suspects.size) and @counts_agree([])
   claim @has_shape_of(old self, none) and @suspects == old @suspects and @cleared.is_empty()
   claim @is_clearing(old self, none) and @counts_agree([]) and @suspects_are_unreferenced()
+  claim @suspects_all_but(reached)
+
+  prove every node in @suspects { @is_unreferenced(node) or reached.has(node) } by {
+    tally_is_zero(@counted, node)
+  }
 
   for at, node in @suspects {
+    invariant @suspects_all_but(reached)
     invariant @is_clearing(old self, none) and @counts_agree([]) and @counted == old @counted
     invariant every i in at..@suspects.size { @is_suspect(@suspects[i]) }
     invariant every i in 0..at {
@@ -297,10 +323,12 @@ fn Graph.clear_reachable_suspects(edit self) {
 
   while @cleared.pop() is some(node) {
     invariant @is_clearing(old self, none) and @counts_agree([]) and @suspects_are_unreferenced()
+    invariant @suspects_all_but(reached)
 
     for at in 0..@references(node).size {
       invariant @is_clearing(old self, node) and @suspects_are_unreferenced()
       invariant at <= @targets(node).size and @counts_agree(@targets(node)[..at])
+      invariant @suspects_all_but(reached)
 
       target = @references(node)[at]
       edit entry = @nodes[target]

@@ -4,6 +4,7 @@ part of graph
 
 pub spec fn Graph.is_valid(self) -> Bool {
   @is_well_formed()
+    and @hides_no_garbage()
     and @lists_suspects()
     and @cleared.is_empty()
     and @counts_agree([])
@@ -103,6 +104,7 @@ spec fn Graph.has_shape_of(self, before: Graph, relinked: NodeId?) -> Bool {
 // While a node's references are replaced, they're counted as the extra list.
 spec fn Graph.is_relinking(self, node: NodeId, before: Graph) -> Bool {
   @has_shape_of(before, node)
+    and @keeps_suspects_of(before)
     and @lists_suspects()
     and @cleared.is_empty()
     and (every target in @targets(node) { @is_live(target) })
@@ -192,4 +194,116 @@ proof fn reachable_nodes_survive(before: Graph, after: Graph, dead: [Resource]) 
   }
 
   prove before.is_closed(after.live_nodes())
+}
+
+spec fn Graph.is_held_or_suspect(self, node: Int) -> Bool { @holds(node) > 0 or @is_suspect(node) }
+
+spec fn Graph.keeps_suspects_of(self, before: Graph) -> Bool {
+  every node: NodeId {
+    if before.is_suspect(node) { @is_suspect(node) }
+  }
+}
+
+spec fn Graph.is_closed_with_suspects(self, nodes: SpecSet<NodeId>) -> Bool {
+  @is_closed(nodes) and every node: NodeId {
+    if @is_suspect(node) { nodes.has(node) }
+  }
+}
+
+// Every live node can be reached from a held one or from a suspect, so a trace finds all garbage.
+spec fn Graph.hides_no_garbage(self) -> Bool {
+  opaque
+  every nodes: SpecSet<NodeId> {
+    if @is_closed_with_suspects(nodes) { @lives_within(nodes) }
+  }
+}
+
+spec fn Graph.lives_within(self, nodes: SpecSet<NodeId>) -> Bool {
+  every node: NodeId {
+    if @is_live(node) { nodes.has(node) }
+  }
+}
+
+// An edit hides none if whatever loses a hold or a reference is still held, or becomes a suspect.
+proof fn edit_hides_no_garbage(before: Graph, after: Graph) {
+  require before.hides_no_garbage()
+  require every node: NodeId {
+    if before.is_held_or_suspect(node) or (after.is_live(node) and not before.is_live(node)) {
+      after.is_held_or_suspect(node)
+    }
+  }
+
+  require every node: NodeId {
+    every target in before.targets(node) {
+      lists(after.targets(node), target) or after.is_held_or_suspect(target)
+    }
+  }
+
+  claim after.hides_no_garbage()
+
+  prove every nodes: SpecSet<NodeId> {
+    if after.is_closed_with_suspects(nodes) { after.lives_within(nodes) }
+  } by {
+    prove before.is_closed_with_suspects(nodes)
+    prove before.lives_within(nodes)
+  }
+}
+
+// Whether suspicion has spread along the references of the first few suspects.
+spec fn Graph.has_spread(self, count: Int, before: Graph) -> Bool {
+  @keeps_suspects_of(before) and every at, node in @suspects {
+    if at < count {
+      every target in before.targets(node) { @is_held_or_suspect(target) }
+    }
+  }
+}
+
+spec fn Graph.suspects_all_but(self, reached: SpecSet<NodeId>) -> Bool {
+  every node: NodeId {
+    if @is_live(node) { @is_suspect(node) or reached.has(node) }
+  }
+}
+
+spec fn Graph.reached_nodes(self) -> SpecSet<NodeId> {
+  opaque
+
+  require @is_well_formed()
+  claim @is_closed(result) and every node: NodeId {
+    if result.has(node) { @reaches(node) }
+  }
+
+  @live_nodes().filter(node => @reaches(node))
+}
+
+proof fn garbage_is_suspect(before: Graph, after: Graph, reached: SpecSet<NodeId>) {
+  require before.hides_no_garbage(), before.is_closed(reached)
+  require after.has_shape_of(before, none),
+    after.lists_suspects(),
+    after.has_spread(after.suspects.size, before)
+  claim after.suspects_all_but(reached) and after.is_closed(reached)
+
+  both = reached.union(after.live_nodes().filter(node => after.is_suspect(node)))
+  prove every node: NodeId {
+    both.has(node) == (reached.has(node) or after.is_suspect(node))
+  }
+
+  prove before.is_closed_with_suspects(both)
+  prove before.lives_within(both)
+}
+
+proof fn survivors_stay_reachable(before: Graph, after: Graph, dead: [Resource]) {
+  require after.is_well_formed(), after.has_lost(dead, before)
+  require every node: NodeId {
+    if after.is_live(node) { before.reaches(node) }
+  }
+
+  claim after.hides_no_garbage()
+
+  prove every nodes: SpecSet<NodeId> {
+    if after.is_closed_with_suspects(nodes) { after.lives_within(nodes) }
+  } by {
+    live = nodes.intersection(after.live_nodes())
+    prove before.is_closed(live)
+    prove after.lives_within(live)
+  }
 }
