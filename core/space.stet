@@ -91,6 +91,16 @@ pub spec fn Space.is_free(self, span: Span) -> Bool {
   }
 }
 
+// Whether a block is a gap that a span could be carved from.
+pub spec fn Space.has_room(self, gap: BlockId, part: Span) -> Bool {
+  @blocks.get(gap) is some(block)
+    and block.is_gap
+    and block.span.offset
+      <= part.offset
+      < part.offset + part.size
+      <= block.span.offset + block.span.size
+}
+
 // Whether all the other blocks are taken just as they were before.
 pub spec fn Space.differs_only_at(self, block: BlockId, before: Space) -> Bool {
   @capacity == before.capacity and every other: BlockId {
@@ -144,11 +154,16 @@ pub fn Space.allocate(edit self, size: Size, alignment: Alignment) -> BlockId? {
 
 // Looks at up to `probes` gaps of each bin that could hold the size.
 fn Space.first_fit(self, size: Size, alignment: Alignment, probes: Int) -> (BlockId, Span)? {
-  claim if result is some((_, part)) { part.size == size and part.offset % alignment == 0 }
+  proved require @is_valid() and size > 0
+  claim if result is some((gap, part)) {
+    @has_room(gap, part) and part.size == size and part.offset % alignment == 0
+  }
 
   for bin in @filled_bins.iter_from(bin_of(size)) {
     var gap = @bins[bin].newest
     for _ in 0..probes {
+      invariant @is_gap_or_edge(gap)
+
       if @span(gap).lowest_fit(size, alignment) is some(part) { return (gap, part) }
       gap = @blocks[gap].older
       if gap == edge { break }
@@ -169,11 +184,17 @@ pub fn Space.distant_fit(
   avoid: Size,
   choose: fn(BlockId) -> Span?,
 ) -> (BlockId, Span)? {
+  proved require @is_valid()
+  claim if result is some((gap, part)) { @is_gap_or_edge(gap) and choose(gap) == part }
+
   var best: (BlockId, Span)? = none, best_distance = -1
   for bin in @filled_bins.iter_from(bin_of(smallest)) {
     if best is not none or bin > bin_of(largest) { break }
     var Bin { newest, oldest } = @bins[bin]
     for probe in 0..2 * quick_probes {
+      invariant @is_gap_or_edge(newest) and @is_gap_or_edge(oldest)
+      invariant if best is some((found, part)) { @is_gap_or_edge(found) and choose(found) == part }
+
       gap = if probe % 2 == 0 { newest } else { oldest }
       if choose(gap) is some(part) and (part.offset - avoid).abs() > best_distance {
         best = (gap, part)
@@ -191,7 +212,7 @@ pub fn Space.distant_fit(
 // Takes a part of a gap. What's left on either side stays free.
 pub fn Space.carve(edit self, gap: BlockId, part: Span) -> BlockId {
   require @blocks[gap].is_gap, @span(gap).contains(part), part.size > 0
-  proved require @is_valid()
+  proved require @is_valid() and @has_room(gap, part)
   claim @is_valid() and @differs_only_at(result, old self)
   claim (old self).taken_span(result) is none and @taken_span(result) == part
   claim (old self).is_free(part)
@@ -296,7 +317,8 @@ fn Space.remove_gap(edit self, gap: BlockId) -> Span {
 }
 
 fn Space.add_to_bin(edit self, gap: BlockId) {
-  claim @has_layout_of(old self, gap) and @blocks[gap].is_gap
+  proved require @bins_agree() and edge < gap < @blocks.size and not @blocks[gap].is_gap
+  claim @bins_agree() and @has_layout_of(old self, gap) and @blocks[gap].is_gap
 
   bin = bin_of(@span(gap).size)
   older = replace(edit @bins[bin].newest, gap)
@@ -314,7 +336,8 @@ fn Space.add_to_bin(edit self, gap: BlockId) {
 }
 
 fn Space.remove_from_bin(edit self, gap: BlockId) {
-  claim @has_layout_of(old self, gap) and not @blocks[gap].is_gap
+  proved require @bins_agree() and gap < @blocks.size and @blocks[gap].is_gap
+  claim @bins_agree() and @has_layout_of(old self, gap) and not @blocks[gap].is_gap
 
   Block { span, newer, older, .. } = @blocks[gap]
   bin = bin_of(span.size)

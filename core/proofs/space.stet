@@ -6,7 +6,10 @@ pub spec fn Space.is_valid(self) -> Bool { @is_sound() and are_adjacent(@blocks)
 
 // This much also holds while a block is being split or joined.
 spec fn Space.is_sound(self) -> Bool {
-  is_ring(@blocks) and are_apart(@blocks, @capacity) and are_spare(@spare_ids, @blocks)
+  is_ring(@blocks)
+    and are_apart(@blocks, @capacity)
+    and are_spare(@spare_ids, @blocks)
+    and @bins_agree()
 }
 
 spec fn is_linked(blocks: [Block], block: Int) -> Bool {
@@ -50,6 +53,51 @@ spec fn are_spare(ids: [BlockId], blocks: [Block]) -> Bool {
     and every j in 0..ids.size {
       every i in 0..j { ids[i] != ids[j] }
     }
+}
+
+// The bins' lists are linked both ways, and have only gaps of the right sizes.
+spec fn Space.bins_agree(self) -> Bool {
+  @blocks.first() is some(Block { is_gap: false, newer: 0, older: 0, .. })
+    and (every id, block in @blocks {
+      if block.is_gap { @is_in_bin(id, block) }
+    })
+    and every bin, ends in @bins {
+      (ends.newest == edge and ends.oldest == edge)
+        or (@is_gap_for(bin, ends.newest)
+          and @blocks[ends.newest].newer == edge
+          and @is_gap_for(bin, ends.oldest)
+          and @blocks[ends.oldest].older == edge)
+    }
+}
+
+spec fn Space.is_in_bin(self, id: Int, gap: Block) -> Bool {
+  bin = bin_for(gap.span.size)
+  0 <= bin < @bins.size
+    and (if gap.newer == edge {
+      @bins[bin].newest == id
+    } else {
+      @is_gap_for(bin, gap.newer) and @blocks[gap.newer].older == id
+    })
+    and (if gap.older == edge {
+      @bins[bin].oldest == id
+    } else {
+      @is_gap_for(bin, gap.older) and @blocks[gap.older].newer == id
+    })
+}
+
+spec fn Space.is_gap_for(self, bin: Int, id: BlockId) -> Bool {
+  id < @blocks.size and @blocks[id].is_gap and bin_for(@blocks[id].span.size) == bin
+}
+
+// No proof needs to know which bin a size has.
+spec fn bin_for(size: Size) -> Int {
+  opaque
+  bin_of(size)
+}
+
+// A walk through a bin may end on the edge, in which nothing fits.
+pub spec fn Space.is_gap_or_edge(self, id: BlockId) -> Bool {
+  id < @blocks.size and (@blocks[id].is_gap or (id == edge and @blocks[id].span.size == 0))
 }
 
 // Whether `more` is `fewer` with one more gap, which is linked in above `below`.
