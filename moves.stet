@@ -29,14 +29,14 @@ pub fn Collector.end_frame(edit self, copy_queue: Int, budget: Budget) -> Frame 
 
   @check_queue(copy_queue)
   retired = @collect()
-  Frame { retired, copies: @schedule_moves(copy_queue, budget) }
+  Frame { retired, copies: @placement.schedule_moves(copy_queue, budget) }
 }
 
 spec fn is_within(moves: [Move], budget: Budget) -> Bool {
   moves.size <= budget.moves and moves.sum(move => move.to.size) <= budget.bytes
 }
 
-fn Collector.schedule_moves(edit self, queue: Int, budget: Budget) -> Copies? {
+fn Placement.schedule_moves(edit self, queue: Int, budget: Budget) -> Copies? {
   claim if result is some(copies) { is_within(copies.moves, budget) }
 
   var moves = List<Move>(), bytes_left = budget.bytes, tried = BitSet.new()
@@ -68,11 +68,11 @@ fn Collector.schedule_moves(edit self, queue: Int, budget: Budget) -> Copies? {
   Copies { fence: Fence { queue, value: @timeline.progress(queue).submitted }, moves }
 }
 
-fn Collector.opening_at(self, block: BlockId) -> planner.Opening {
+fn Placement.opening_at(self, block: BlockId) -> planner.Opening {
   planner.opening_at(@space, block, other => @status(other))
 }
 
-fn Collector.status(self, block: BlockId) -> planner.Status {
+fn Placement.status(self, block: BlockId) -> planner.Status {
   tenant = @tenant(block)
   match tenant.role {
     :home => if @timeline.has_unfinished_write(block) { :fixed } else { :movable(tenant.alignment) }
@@ -82,7 +82,7 @@ fn Collector.status(self, block: BlockId) -> planner.Status {
 }
 
 // Adds a move to the queue's newest list, which reads the source and writes the destination.
-fn Collector.begin_move(edit self, queue: Int, proposal: planner.Proposal) -> Move {
+fn Placement.begin_move(edit self, queue: Int, proposal: planner.Proposal) -> Move {
   require @tenant(proposal.source).role is :home,
     not @timeline.has_unfinished_write(proposal.source)
 
@@ -100,7 +100,7 @@ fn Collector.begin_move(edit self, queue: Int, proposal: planner.Proposal) -> Mo
 
 // This is the only way that a move takes effect. The copy is the destination's only use, so until
 // that has finished, the destination waits, and `signal` calls this again.
-fn Collector.finish_move_when_copied(edit self, destination: BlockId) {
+fn Placement.finish_move_when_copied(edit self, destination: BlockId) {
   claim if not (old @timeline).has_passed(destination) { @homes == old @homes }
 
   if not @timeline.is_idle_or_wait(destination) { return }
@@ -112,7 +112,7 @@ fn Collector.finish_move_when_copied(edit self, destination: BlockId) {
 
 // If a home is being copied, this makes sure that the copy is never used. The device may still be
 // writing to the destination, which is already waiting for that.
-fn Collector.abandon_move(edit self, home: BlockId) {
+fn Placement.abandon_move(edit self, home: BlockId) {
   if @tenant(home).role is :leaving(destination) {
     @tenant(destination).role = :abandoned
     @tenant(home).role = :home

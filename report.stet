@@ -35,20 +35,20 @@ pub data Report {
 
 // This looks at every block of the heap, so it's for an overlay or a log, and not for each frame.
 pub fn Collector.report(self) -> Report {
-  queues = List.filled_by(@timeline.queue_count(), queue => {
-    progress = @timeline.progress(queue)
+  queues = List.filled_by(@placement.timeline.queue_count(), queue => {
+    progress = @placement.timeline.progress(queue)
     QueueReport { submitted: progress.submitted, completed: progress.completed }
   })
 
   var report = Report { free_bytes: @free_bytes(), largest_gap: @largest_gap(), queues }
-  @space.each_between(none, none, block => {
-    if not @space.is_gap(block) { @add_to_report(block, edit report) }
+  @placement.space.each_between(none, none, block => {
+    if not @placement.space.is_gap(block) { @placement.add_to_report(block, edit report) }
   })
 
   report
 }
 
-fn Collector.add_to_report(self, block: BlockId, edit report: Report) {
+fn Placement.add_to_report(self, block: BlockId, edit report: Report) {
   Tenant { resource, kind, role, .. } = @tenant(block)
   span = @space.span(block)
   purpose = purpose_of(role)

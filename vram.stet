@@ -5,7 +5,7 @@
 
 pub module
 
-part moves, report
+part placement, moves, report
 
 import bitset { BitSet }
 import printf
@@ -15,7 +15,7 @@ import ./core/planner
 import ./core/space { BlockId, Space }
 import ./core/timeline { Timeline }
 
-claim never uses Space.free except [Collector.free_when_idle]
+claim never uses Space.free except [Placement.free_when_idle]
 
 pub type Alignment = space.Alignment
 pub type Resource = graph.Resource
@@ -55,35 +55,13 @@ Refusal is Shown {
   }
 }
 
-// What a taken block is for.
-type Role =
-  | home              // New work finds its resource here.
-  | leaving(BlockId)  // It's still a home, and is being copied to that block.
-  | arriving          // It will be a home once its copy has finished.
-  | dropped           // Its resource has been retired.
-  | vacated           // Its resource has moved away.
-  | abandoned         // It was arriving when its resource was written to or retired.
-
-type Tenant { resource: Resource, kind: Kind, alignment: Alignment, role: Role }
-
 // Manages one heap. A copy would hand out the same memory twice, so it's unique.
-pub unique type Collector {
-  pub readonly capacity: Size,
-  graph: Graph,
-  space: Space,
-  timeline: Timeline,
-  homes: List<BlockId> = [],    // By node.
-  tenants: List<Tenant?> = [],  // By block. A gap has none.
-}
+pub unique type Collector { pub readonly capacity: Size, graph: Graph, placement: Placement }
 
 // The heap has the offsets from 0 up to `capacity`.
 pub fn Collector.new(capacity: Size, queue_count: Size) -> Collector {
-  Collector {
-    capacity,
-    graph: Graph.new(),
-    space: Space.new(capacity),
-    timeline: Timeline.new(queue_count),
-  }
+  placement = Placement { space: Space.new(capacity), timeline: Timeline.new(queue_count) }
+  Collector { capacity, graph: Graph.new(), placement }
 }
 
 // Creates a resource, which the game holds once. It keeps its references alive, and a list that
@@ -99,13 +77,12 @@ pub fn Collector.create(
   aligned_to = Alignment.of(alignment) else fail :bad_alignment(alignment)
   @check_all(references)
   if size > @capacity { fail :no_room(size) }
-  block = @space.allocate(size, aligned_to) else fail :no_room(size)
+  block = @placement.space.allocate(size, aligned_to) else fail :no_room(size)
 
   node = @graph.add()
   resource = @graph.resource(node)
   @graph.set_references(node, references)
-  if node < @homes.size { @homes[node] = block } else { @homes.push(block) }
-  @occupy(block, Tenant { resource, kind, alignment: aligned_to, role: :home })
+  @placement.move_in(block, Tenant { resource, kind, alignment: aligned_to, role: :home })
   resource
 }
 
@@ -130,7 +107,7 @@ pub fn Collector.set_references(edit self, resource: Resource, references: [Reso
 // Returns where a list would find a resource if it were submitted now, or none if it's retired.
 // The answer holds until the next `signal`.
 pub fn Collector.locate(self, resource: Resource) -> Span? {
-  @space.span(@homes[try @graph.find(resource)])
+  @placement.span_of(try @graph.find(resource))
 }
 
 // Makes a command list a root until its fence is signaled. It may read all that it names and all
@@ -148,12 +125,10 @@ pub fn Collector.submit(
   @check_all(writes)
   @check_all(reads)
 
-  fence = Fence { queue, value: @timeline.begin_list(queue) }
+  fence = Fence { queue, value: @placement.timeline.begin_list(queue) }
   var nodes = List<NodeId>()
   for resource in writes {
-    home = @homes[resource.node]
-    @abandon_move(home)  // The copy might miss this write.
-    if @timeline.record_write(queue, home) { nodes.push(resource.node) }
+    if @placement.record_write(queue, resource.node) { nodes.push(resource.node) }
   }
 
   written_count = nodes.size
@@ -166,33 +141,24 @@ pub fn Collector.submit(
 // memory that were waiting for that. It's fine to skip fences, or to repeat an old one.
 pub fn Collector.signal(edit self, fence: Fence) fails Refusal {
   @check_queue(fence.queue)
-  if fence.value > @timeline.progress(fence.queue).submitted { fail :not_submitted(fence) }
-  @timeline.complete(fence.queue, fence.value)
-  while @timeline.next_passed(fence.queue) is some(block) {
-    match @tenant(block).role {
-      :arriving => @finish_move_when_copied(block)
-      :dropped | :vacated | :abandoned => @free_when_idle(block)
-      :home | :leaving(_) => panic("a home doesn't wait for the queues")
-    }
+  if fence.value > @placement.timeline.progress(fence.queue).submitted {
+    fail :not_submitted(fence)
   }
+
+  @placement.advance_to(fence)
 }
 
 // Retires every resource that the game can't reach, and returns their handles, which are now stale.
 // Each one's memory is free as soon as no unfinished list uses it.
 pub fn Collector.collect(edit self) -> List<Resource> {
   dead = @graph.collect()
-  for resource in dead {
-    home = @homes[resource.node]
-    @abandon_move(home)
-    @retire(home, :dropped)
-  }
-
+  for resource in dead { @placement.drop(resource.node) }
   dead
 }
 
 // The bytes that `create` could use now, and the most of those that are in one piece.
-pub fn Collector.free_bytes(self) -> Size { @space.free_bytes }
-pub fn Collector.largest_gap(self) -> Size { @space.largest_gap() }
+pub fn Collector.free_bytes(self) -> Size { @placement.space.free_bytes }
+pub fn Collector.largest_gap(self) -> Size { @placement.space.largest_gap() }
 
 fn Collector.node(self, resource: Resource) -> NodeId fails Refusal {
   @graph.find(resource) else fail :stale(resource)
@@ -203,7 +169,7 @@ fn Collector.check_all(self, resources: [Resource]) fails Refusal {
 }
 
 fn Collector.check_queue(self, queue: Int) fails Refusal {
-  if not 0 <= queue < @timeline.queue_count() { fail :unknown_queue(queue) }
+  if not 0 <= queue < @placement.timeline.queue_count() { fail :unknown_queue(queue) }
 }
 
 // Records that the queue's newest list uses `reads`, and all that they and `nodes` reach, and adds
@@ -211,13 +177,13 @@ fn Collector.check_queue(self, queue: Int) fails Refusal {
 // while it runs.
 fn Collector.trace_reads(edit self, queue: Int, reads: [Resource], edit nodes: List<NodeId>) {
   for resource in reads {
-    if @timeline.record_use(queue, @homes[resource.node]) { nodes.push(resource.node) }
+    if @placement.record_use(queue, resource.node) { nodes.push(resource.node) }
   }
 
   var traced = 0
   while nodes.get(traced) is some(node) {
     for target in @graph.references(node) {
-      if @timeline.record_use(queue, @homes[target]) { nodes.push(target) }
+      if @placement.record_use(queue, target) { nodes.push(target) }
     }
 
     traced += 1
@@ -225,31 +191,5 @@ fn Collector.trace_reads(edit self, queue: Int, reads: [Resource], edit nodes: L
 }
 
 fn Collector.binding(self, node: NodeId, is_written: Bool) -> Binding {
-  Binding { resource: @graph.resource(node), span: @space.span(@homes[node]), is_written }
-}
-
-fn Collector.tenant(self, block: BlockId) -> edit Tenant {
-  @tenants[block] else panic("a taken block has a tenant")
-}
-
-fn Collector.occupy(edit self, block: BlockId, tenant: Tenant) {
-  @timeline.track(block)
-  @tenants.grow_to(Int(block) + 1, none)
-  @tenants[block] = tenant
-}
-
-// No later list uses a retired block, so its last uses are final.
-fn Collector.retire(edit self, block: BlockId, role: Role) {
-  @tenant(block).role = role
-  @free_when_idle(block)
-}
-
-// If a queue hasn't passed the block yet, `signal` calls this again when it has.
-fn Collector.free_when_idle(edit self, block: BlockId) {
-  claim before Space.free(_, freed) { (old @timeline).has_passed(freed) }
-
-  if @timeline.is_idle_or_wait(block) {
-    @tenants[block] = none
-    @space.free(block)
-  }
+  Binding { resource: @graph.resource(node), span: @placement.span_of(node), is_written }
 }
