@@ -37,10 +37,22 @@ spec fn is_within(moves: [Move], budget: Budget) -> Bool {
 }
 
 fn Placement.schedule_moves(edit self, queue: Int, budget: Budget) -> Copies? {
-  claim if result is some(copies) { is_within(copies.moves, budget) }
+  proved require @is_valid() and @is_drained()
+  claim @is_valid() and @is_drained() and @has_only_taken(old self)
+  claim if result is some(copies) {
+    is_within(copies.moves, budget)
+      and @has_begun(copies.moves, queue, old self)
+      and copies.fence.queue == queue
+      and copies.fence.value == @timeline.submitted(queue)
+  } else {
+    @differs_only_at(none, old self)
+  }
 
   var moves = List<Move>(), bytes_left = budget.bytes, tried = BitSet.new()
   for gap in @space.large_gaps(budget.gaps) {
+    invariant @is_scheduling(moves, queue, old self)
+    invariant moves.size <= budget.moves and moves.sum(m => m.to.size) + bytes_left == budget.bytes
+
     if moves.size == budget.moves or bytes_left == 0 { break }
 
     // An earlier move may have taken this gap, or it may be in an opening that has had its turn.
@@ -48,6 +60,7 @@ fn Placement.schedule_moves(edit self, queue: Int, budget: Budget) -> Copies? {
 
     var opening = @opening_at(gap)
     while moves.size < budget.moves {
+      invariant @is_scheduling(moves, queue, old self)
       invariant moves.size <= budget.moves
         and moves.sum(m => m.to.size) + bytes_left == budget.bytes
 
@@ -73,10 +86,12 @@ fn Placement.opening_at(self, block: BlockId) -> planner.Opening {
 }
 
 fn Placement.status(self, block: BlockId) -> planner.Status {
+  claim if result is :movable(_) { @is_movable(block) }
+
   tenant = @tenant(block)
   match tenant.role {
     :home => if @timeline.has_unfinished_write(block) { :fixed } else { :movable(tenant.alignment) }
-    :arriving => :fixed
+    :arriving(_) => :fixed
     :leaving(_) | :dropped | :vacated | :abandoned => :clearing
   }
 }
@@ -85,23 +100,36 @@ fn Placement.status(self, block: BlockId) -> planner.Status {
 fn Placement.begin_move(edit self, queue: Int, proposal: planner.Proposal) -> Move {
   require @tenant(proposal.source).role is :home,
     not @timeline.has_unfinished_write(proposal.source)
+  proved require @is_valid() and @timeline.submitted(queue) > @timeline.completed(queue)
+  proved require @is_movable(proposal.source) and planner.fits(@space, proposal)
+  claim @is_valid() and @has_only_taken(old self) and @timeline.has_progress_of(old @timeline)
+  claim result.to == proposal.destination
+  claim @differs_only_at(result.resource.node, old self) and @is_new_move(result, queue, old self)
 
   source = proposal.source
   tenant = @tenant(source)
   move = Move { resource: tenant.resource, from: @space.span(source), to: proposal.destination }
   destination = @space.carve(proposal.gap, proposal.destination)
-  @occupy(destination, Tenant { ..tenant, role: :arriving })
+  spec fence = Fence { queue, value: @timeline.submitted(queue) }
+  @occupy(destination, Tenant { ..tenant, role: :arriving(proof_only(fence)) })
   @tenant(source).role = :leaving(destination)
   @timeline.record_use(queue, source)
   @timeline.record_write(queue, destination)
+  proof linking_begins_a_move(old self, self, source, destination, fence, move)
+  spec linked = self
   @finish_move_when_copied(destination)
+  prove @differs_only_at(none, linked) and identical(@space, linked.space)
   move
 }
 
 // This is the only way that a move takes effect. The copy is the destination's only use, so until
 // that has finished, the destination waits, and `signal` calls this again.
 fn Placement.finish_move_when_copied(edit self, destination: BlockId) {
-  claim if not (old @timeline).has_passed(destination) { @homes == old @homes }
+  proved require @is_valid_but_for(none, destination) and @arrival(destination) is not none
+  claim @is_valid() and @has_only_freed(old self) and @has_only_finished_moves(old self)
+  claim if not (old @timeline).has_passed(destination) {
+    identical(self, Placement { ..old self, timeline: @timeline })
+  }
 
   if not @timeline.is_idle_or_wait(destination) { return }
   edit tenant = @tenant(destination)
@@ -113,6 +141,13 @@ fn Placement.finish_move_when_copied(edit self, destination: BlockId) {
 // If a home is being copied, this makes sure that the copy is never used. The device may still be
 // writing to the destination, which is already waiting for that.
 fn Placement.abandon_move(edit self, home: BlockId) {
+  proved require @is_valid()
+    and @tenant_at(home) is some(tenant)
+    and tenant.role is :home | :leaving(_)
+  claim @is_valid() and identical(@timeline, old @timeline)
+  claim (old self).tenant_at(home) is some(tenant)
+    and @has_abandoned(tenant.resource.node, old self)
+
   if @tenant(home).role is :leaving(destination) {
     @tenant(destination).role = :abandoned
     @tenant(home).role = :home

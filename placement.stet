@@ -4,12 +4,12 @@ part of vram
 
 // What a taken block is for.
 type Role =
-  | home              // New work finds its resource here.
-  | leaving(BlockId)  // It's still a home, and is being copied to that block.
-  | arriving          // It will be a home once its copy has finished.
-  | dropped           // Its resource has been retired.
-  | vacated           // Its resource has moved away.
-  | abandoned         // It was arriving when its resource was written to or retired.
+  | home                        // New work finds its resource here.
+  | leaving(BlockId)            // It's still a home, and is being copied to that block.
+  | arriving(ProofOnly<Fence>)  // It will be a home once its copy's fence has been signaled.
+  | dropped                     // Its resource has been retired.
+  | vacated                     // Its resource has moved away.
+  | abandoned                   // It was arriving when its resource was written to or retired.
 
 type Tenant { resource: Resource, kind: Kind, alignment: Alignment, role: Role }
 
@@ -24,18 +24,39 @@ fn Placement.span_of(self, node: NodeId) -> Span { @space.span(@homes[node]) }
 
 // Makes a block that has just been allocated the home of a new resource.
 fn Placement.move_in(edit self, block: BlockId, tenant: Tenant) {
+  proved require @is_valid_but_for(block, none) and @tenant_at(block) is none
+  proved require @space.taken_span(block) is not none
+  proved require tenant.role is :home and @standing(tenant.resource.node) is none
+  claim @is_valid() and @differs_only_at(tenant.resource.node, old self)
+  claim @standing(tenant.resource.node) is some(new)
+    and new.resource == tenant.resource
+    and new.home == block
+    and new.move is none
+  claim identical(@space, old @space) and @has_only_freed(old self)
+
   node = tenant.resource.node
-  if node < @homes.size { @homes[node] = block } else { @homes.push(block) }
+  @homes.grow_to(Int(node) + 1, block)
+  @homes[node] = block
   @occupy(block, tenant)
 }
 
 // Records that the queue's newest list uses a node's home. Returns false if that was already known.
 fn Placement.record_use(edit self, queue: Int, node: NodeId) -> Bool {
+  proved require @is_valid() and @standing(node) is not none
+  claim @is_valid() and identical(self, Placement { ..old self, timeline: @timeline })
+  claim @timeline.has_recorded(queue, @homes[node], false, old @timeline)
+  claim result == ((old @timeline).last_use(queue, @homes[node]) != @timeline.submitted(queue))
+
   @timeline.record_use(queue, @homes[node])
 }
 
 // The same, for a list that writes there.
 fn Placement.record_write(edit self, queue: Int, node: NodeId) -> Bool {
+  proved require @is_valid() and @standing(node) is not none
+  claim @is_valid() and @has_abandoned(node, old self)
+  claim @timeline.has_recorded(queue, @homes[node], true, old @timeline)
+  claim result == ((old @timeline).last_use(queue, @homes[node]) != @timeline.submitted(queue))
+
   home = @homes[node]
   @abandon_move(home)  // The copy might miss this write.
   @timeline.record_write(queue, home)
@@ -43,10 +64,22 @@ fn Placement.record_write(edit self, queue: Int, node: NodeId) -> Bool {
 
 // Finishes the moves and frees the blocks that were waiting for a fence.
 fn Placement.advance_to(edit self, fence: Fence) {
+  proved require @is_valid() and @is_drained()
+  claim @is_valid() and @is_drained() and @keeps_uses_of(old self)
+  claim every queue: Int {
+    was = (old @timeline).completed(queue)
+    @timeline.completed(queue) == if queue == fence.queue { max(was, fence.value) } else { was }
+  }
+
+  claim @has_only_finished_moves(old self)
+
   @timeline.complete(fence.queue, fence.value)
+  spec signaled = self
   while @timeline.next_passed(fence.queue) is some(block) {
+    invariant @is_valid() and @has_only_freed(signaled) and @has_only_finished_moves(signaled)
+
     match @tenant(block).role {
-      :arriving => @finish_move_when_copied(block)
+      :arriving(_) => @finish_move_when_copied(block)
       :dropped | :vacated | :abandoned => @free_when_idle(block)
       :home | :leaving(_) => panic("a home doesn't wait for the queues")
     }
@@ -54,6 +87,10 @@ fn Placement.advance_to(edit self, fence: Fence) {
 }
 
 fn Placement.drop(edit self, node: NodeId) {
+  proved require @is_valid() and @standing(node) is not none
+  claim @is_valid() and @has_only_freed(old self)
+  claim @differs_only_at(node, old self) and @standing(node) is none
+
   home = @homes[node]
   @abandon_move(home)
   @retire(home, :dropped)
@@ -64,13 +101,21 @@ fn Placement.tenant(self, block: BlockId) -> edit Tenant {
 }
 
 fn Placement.occupy(edit self, block: BlockId, tenant: Tenant) {
+  proved require @timeline.is_valid()
+  claim @timeline.is_valid()
+    and @timeline.has_counts_of(old @timeline)
+    and @timeline.has_waits_of(old @timeline)
+  claim every other: BlockId {
+    @tenant_at(other) == if other == block { some(tenant) } else { (old self).tenant_at(other) }
+  }
+
   @timeline.track(block)
   @tenants.grow_to(Int(block) + 1, none)
   @tenants[block] = tenant
 }
 
 // No later list uses a retired block, so its last uses are final.
-fn Placement.retire(edit self, block: BlockId, role: Role) {
+inline fn Placement.retire(edit self, block: BlockId, role: Role) {
   @tenant(block).role = role
   @free_when_idle(block)
 }
@@ -78,6 +123,10 @@ fn Placement.retire(edit self, block: BlockId, role: Role) {
 // If a queue hasn't passed the block yet, `signal` calls this again when it has.
 fn Placement.free_when_idle(edit self, block: BlockId) {
   claim before Space.free(_, freed) { (old @timeline).has_passed(freed) }
+  proved require @is_valid_but_for(none, block)
+  proved require @tenant_at(block) is some(tenant)
+    and tenant.role is :dropped | :vacated | :abandoned
+  claim @is_valid() and @has_only_freed(old self) and @differs_only_at(none, old self)
 
   if @timeline.is_idle_or_wait(block) {
     @tenants[block] = none

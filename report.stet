@@ -73,7 +73,7 @@ fn Placement.add_to_report(self, block: BlockId, edit report: Report) {
 
 table purpose_of(role: Role) -> Purpose {
   :home or :leaving(_) => :live
-  :arriving            => :arriving
+  :arriving(_)         => :arriving
   :dropped             => :dropped
   :vacated             => :vacated
   :abandoned           => :abandoned

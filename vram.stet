@@ -5,7 +5,7 @@
 
 pub module
 
-part placement, moves, report
+part placement, moves, report, proofs/placement
 
 import bitset { BitSet }
 import printf
@@ -57,6 +57,8 @@ Refusal is Shown {
 
 // Manages one heap. A copy would hand out the same memory twice, so it's unique.
 pub unique type Collector { pub readonly capacity: Size, graph: Graph, placement: Placement }
+  claim @graph.is_valid() and @placement.is_valid() and @placement.is_drained()
+  claim @placement.space.capacity == @capacity and @placement.houses(@graph)
 
 // The heap has the offsets from 0 up to `capacity`.
 pub fn Collector.new(capacity: Size, queue_count: Size) -> Collector {
@@ -128,6 +130,9 @@ pub fn Collector.submit(
   fence = Fence { queue, value: @placement.timeline.begin_list(queue) }
   var nodes = List<NodeId>()
   for resource in writes {
+    invariant @placement.is_valid() and @placement.is_drained() and @placement.houses(@graph)
+    invariant @placement.uses_just(queue, nodes)
+
     if @placement.record_write(queue, resource.node) { nodes.push(resource.node) }
   }
 
@@ -152,7 +157,17 @@ pub fn Collector.signal(edit self, fence: Fence) fails Refusal {
 // Each one's memory is free as soon as no unfinished list uses it.
 pub fn Collector.collect(edit self) -> List<Resource> {
   dead = @graph.collect()
-  for resource in dead { @placement.drop(resource.node) }
+  for at, resource in dead {
+    invariant @placement.is_valid() and @placement.has_only_freed(old @placement)
+    invariant every i, each in dead { (@placement.standing(each.node) is none) == (i < at) }
+    invariant every node: NodeId {
+      @placement.standing(node) == (old @placement).standing(node)
+        or (@placement.standing(node) is none and not @graph.is_live(node))
+    }
+
+    @placement.drop(resource.node)
+  }
+
   dead
 }
 
@@ -165,6 +180,8 @@ fn Collector.node(self, resource: Resource) -> NodeId fails Refusal {
 }
 
 fn Collector.check_all(self, resources: [Resource]) fails Refusal {
+  claim succeeds == every resource in resources { @graph.has(resource) }
+
   for resource in resources { _ = @node(resource) }
 }
 
@@ -176,13 +193,32 @@ fn Collector.check_queue(self, queue: Int) fails Refusal {
 // those to `nodes`. A list is traced once and not at each collection, since references may change
 // while it runs.
 fn Collector.trace_reads(edit self, queue: Int, reads: [Resource], edit nodes: List<NodeId>) {
-  for resource in reads {
+  proved require @placement.uses_just(queue, nodes)
+  proved require every resource in reads { @graph.has(resource) }
+  claim @placement.has_traced(queue, nodes, old nodes, old @placement)
+  claim every resource in reads { @placement.is_used(queue, resource.node) }
+  claim every node in nodes { @placement.are_used(queue, @graph.targets(node)) }
+
+  for at, resource in reads {
+    invariant @placement.has_traced(queue, nodes, old nodes, old @placement)
+    invariant every i in 0..at { @placement.is_used(queue, reads[i].node) }
+
     if @placement.record_use(queue, resource.node) { nodes.push(resource.node) }
   }
 
   var traced = 0
   while nodes.get(traced) is some(node) {
-    for target in @graph.references(node) {
+    invariant @placement.has_traced(queue, nodes, old nodes, old @placement)
+    invariant every resource in reads { @placement.is_used(queue, resource.node) }
+    invariant 0 <= traced <= nodes.size
+      and every i in 0..traced { @placement.are_used(queue, @graph.targets(nodes[i])) }
+
+    spec found = nodes
+    spec recorded = @placement
+    for at, target in @graph.references(node) {
+      invariant @placement.has_traced(queue, nodes, found, recorded)
+      invariant every i in 0..at { @placement.is_used(queue, @graph.targets(node)[i]) }
+
       if @placement.record_use(queue, target) { nodes.push(target) }
     }
 

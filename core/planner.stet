@@ -16,6 +16,13 @@ pub data Proposal { source: BlockId, gap: BlockId, destination: Span, opened: Sp
 // `below` and `above` are the blocks that end it, unless the heap does.
 pub data Opening { span: Span, below: BlockId?, above: BlockId? }
 
+// Whether the destination has the source's size, and lies in its gap.
+pub spec fn fits(space: Space, proposal: Proposal) -> Bool {
+  if space.taken_span(proposal.source) is some(from) {
+    proposal.destination.size == from.size and space.has_room(proposal.gap, proposal.destination)
+  }
+}
+
 // Returns the opening that a block is in, or would be in if it were moved.
 pub fn opening_at(space: Space, block: BlockId, status: fn(BlockId) -> Status) -> Opening {
   lowest = last_open(space, block, :below, status)
@@ -34,7 +41,12 @@ pub fn widen(
   max_bytes: Int,
   status: fn(BlockId) -> Status,
 ) -> Proposal? {
-  claim if result is some(proposal) { proposal.destination.size <= max_bytes }
+  proved require space.is_valid()
+  claim if result is some(proposal) {
+    proposal.destination.size <= max_bytes
+      and fits(space, proposal)
+      and status(proposal.source) is :movable(_)
+  }
 
   var best: Proposal? = none
   for side in Side.all {
@@ -60,6 +72,13 @@ fn move_out_of(
   alignment: Alignment,
   status: fn(BlockId) -> Status,
 ) -> Proposal? {
+  proved require space.is_valid()
+  claim if result is some(proposal) {
+    proposal.source == source
+      and proposal.destination.size == space.span(source).size
+      and fits(space, proposal)
+  }
+
   from = space.span(source)
   (gap, destination) = try space.distant_fit(from.size, joined.size, avoid: from.offset, gap => {
     room = space.span(gap)

@@ -3,6 +3,7 @@
 part of graph
 
 pub spec fn Graph.is_valid(self) -> Bool {
+  opaque
   @is_well_formed()
     and @hides_no_garbage()
     and @lists_suspects()

@@ -2,7 +2,10 @@
 
 part of space
 
-pub spec fn Space.is_valid(self) -> Bool { @is_sound() and are_adjacent(@blocks) }
+pub spec fn Space.is_valid(self) -> Bool {
+  opaque
+  @is_sound() and are_adjacent(@blocks)
+}
 
 // This much also holds while a block is being split or joined.
 spec fn Space.is_sound(self) -> Bool {

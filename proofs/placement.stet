@@ -1,0 +1,281 @@
+// What's always true of a Placement, and words for what its methods change.
+
+part of vram
+
+// A copy that will give a resource a new address once its fence is signaled.
+pub spec data Arrival { fence: Fence, to: Span }
+
+// All that's recorded about where a live resource is.
+spec data Standing { resource: Resource, home: BlockId, span: Span, move: Arrival? }
+
+spec fn Placement.tenant_at(self, block: BlockId) -> Tenant? {
+  if block < @tenants.size { @tenants[block] } else { none }
+}
+
+spec fn Placement.arrival(self, block: BlockId) -> Arrival? {
+  :arriving(fence) = (try @tenant_at(block)).role else return none
+  Arrival { fence, to: try @space.taken_span(block) }
+}
+
+spec fn Placement.standing(self, node: NodeId) -> Standing? {
+  home = try @homes.get(node)
+  Tenant { resource, role, .. } = try @tenant_at(home)
+  span = try @space.taken_span(home)
+  if resource.node != node { return none }
+  match role {
+    :home => Standing { resource, home, span, move: none }
+    :leaving(destination) => Standing { resource, home, span, move: @arrival(destination) }
+    else => none
+  }
+}
+
+spec fn Placement.is_valid(self) -> Bool { @is_valid_but_for(none, none) }
+
+// Partway through a change, one taken block may have no tenant yet, or may not be waiting yet.
+spec fn Placement.is_valid_but_for(self, empty: BlockId?, unqueued: BlockId?) -> Bool {
+  @space.is_valid() and @timeline.is_valid() and every block: BlockId {
+    if @tenant_at(block) is some(tenant) {
+      @space.taken_span(block) is not none
+        and @agrees_with(block, tenant)
+        and (tenant.role is :home | :leaving(_) or block == unqueued or @timeline.is_waiting(block))
+    } else {
+      (block == empty or @space.taken_span(block) is none) and @timeline.has_passed(block)
+    }
+  }
+}
+
+// The two ends of a move name each other. Nothing is writing to its source, and the copy is the
+// only unfinished use of its destination.
+spec fn Placement.agrees_with(self, block: BlockId, tenant: Tenant) -> Bool {
+  home = @homes.get(tenant.resource.node)
+  match tenant.role {
+    :home => home == block
+    :leaving(destination) => {
+      home == block
+        and @timeline.has_finished_writing(block)
+        and @tenant_at(destination) is some(other)
+        and other.resource == tenant.resource
+        and other.role is :arriving(_)
+    }
+    :arriving(fence) => {
+      home is some(source)
+        and @tenant_at(source) is some(other)
+        and other.resource == tenant.resource
+        and other.role is :leaving(destination)
+        and destination == block
+        and @is_only_use(fence, block)
+    }
+    :dropped | :vacated | :abandoned => true
+  }
+}
+
+spec fn Placement.is_only_use(self, fence: Fence, block: BlockId) -> Bool {
+  @timeline.last_use(fence.queue, block) == fence.value and every queue: Int {
+    queue == fence.queue or @timeline.last_use(queue, block) <= @timeline.completed(queue)
+  }
+}
+
+// Whether nothing waits for a list that has finished.
+spec fn Placement.is_drained(self) -> Bool {
+  every queue: Int { @timeline.is_drained(queue) }
+}
+
+// Whether the resources that have a home are the graph's live ones.
+spec fn Placement.houses(self, resources: Graph) -> Bool {
+  every node: NodeId {
+    if @standing(node) is some(standing) {
+      resources.has(standing.resource)
+    } else {
+      not resources.is_live(node)
+    }
+  }
+}
+
+spec fn Placement.differs_only_at(self, node: NodeId?, before: Placement) -> Bool {
+  every other: NodeId { other == node or @standing(other) == before.standing(other) }
+}
+
+// Whether no use has been forgotten, and each block with an unfinished one is where it was.
+spec fn Placement.keeps_uses_of(self, before: Placement) -> Bool {
+  @space.capacity == before.space.capacity and every queue: Int {
+    every block: BlockId {
+      used = before.timeline.last_use(queue, block)
+      @timeline.last_use(queue, block) >= used
+        and @timeline.last_write(queue, block) >= before.timeline.last_write(queue, block)
+        and (used <= @timeline.completed(queue)
+          or @space.taken_span(block) == before.space.taken_span(block))
+    }
+  }
+}
+
+// Whether nothing has been submitted, signaled or allocated.
+spec fn Placement.has_only_freed(self, before: Placement) -> Bool {
+  @space.capacity == before.space.capacity
+    and @timeline.has_counts_of(before.timeline)
+    and @timeline.stays_drained(before.timeline)
+    and every block: BlockId {
+      @space.taken_span(block) is none or @space.taken_span(block) == before.space.taken_span(block)
+    }
+}
+
+// Whether the queue's newest list is recorded as using a node's home.
+spec fn Placement.is_used(self, queue: Int, node: NodeId) -> Bool {
+  @standing(node) is some(standing)
+    and @timeline.last_use(queue, standing.home) == @timeline.submitted(queue)
+}
+
+spec fn Placement.are_used(self, queue: Int, nodes: [NodeId]) -> Bool {
+  every node in nodes { @is_used(queue, node) }
+}
+
+spec fn Placement.uses_just(self, queue: Int, nodes: [NodeId]) -> Bool {
+  @are_used(queue, nodes) and every node: NodeId {
+    if @is_used(queue, node) { nodes.has(node) }
+  }
+}
+
+// Whether the only change is that the queue's newest list uses more nodes than those `found`
+// before.
+spec fn Placement.has_traced(
+  self,
+  queue: Int,
+  nodes: [NodeId],
+  found: [NodeId],
+  before: Placement,
+) -> Bool {
+  @is_valid()
+    and @uses_just(queue, nodes)
+    and found.is_prefix_of(nodes)
+    and @is_drained()
+    and identical(self, Placement { ..before, timeline: @timeline })
+    and @timeline.has_progress_of(before.timeline)
+    and @keeps_uses_of(before)
+}
+
+// Whether nothing has been signaled or freed.
+spec fn Placement.has_only_taken(self, before: Placement) -> Bool {
+  @keeps_uses_of(before)
+    and @timeline.stays_drained(before.timeline)
+    and (every queue: Int {
+      @timeline.completed(queue) == before.timeline.completed(queue)
+    })
+    and every block: BlockId {
+      if before.space.taken_span(block) is some(span) { @space.taken_span(block) == span }
+    }
+}
+
+// Whether each resource is as it was, or else is where a finished copy has put it.
+spec fn Placement.has_only_finished_moves(self, before: Placement) -> Bool {
+  every node: NodeId {
+    @standing(node) == before.standing(node)
+      or (before.standing(node) is some(was)
+        and was.move is some(move)
+        and move.fence.value <= @timeline.completed(move.fence.queue)
+        and @standing(node) is some(now)
+        and now.resource == was.resource
+        and now.span == move.to
+        and now.move is none)
+  }
+}
+
+// Whether the only change of place is that one node isn't moving.
+spec fn Placement.has_abandoned(self, node: NodeId, before: Placement) -> Bool {
+  identical(@space, before.space)
+    and @homes == before.homes
+    and @differs_only_at(node, before)
+    and before.standing(node) is some(was)
+    and @standing(node) == Standing { ..was, move: none }
+}
+
+spec fn Placement.is_movable(self, block: BlockId) -> Bool {
+  @tenant_at(block) is some(tenant)
+    and tenant.role is :home
+    and @timeline.has_finished_writing(block)
+}
+
+// Whether a queue's newest list copies a resource that wasn't moving to memory that was free.
+spec fn Placement.is_new_move(self, move: Move, queue: Int, before: Placement) -> Bool {
+  before.standing(move.resource.node) is some(was)
+    and was == Standing { resource: move.resource, home: was.home, span: move.from, move: none }
+    and @standing(move.resource.node) is some(now)
+    and now == Standing { ..was, move: now.move }
+    and now.move is some(arrival)
+    and arrival.to == move.to
+    and arrival.fence.queue == queue
+    and arrival.fence.value == @timeline.last_use(queue, was.home) == @timeline.submitted(queue)
+    and move.to.size == move.from.size
+    and before.space.is_free(move.to)
+}
+
+// What `begin_move` does to the two blocks amounts to a new move, and disturbs nothing else.
+proof fn linking_begins_a_move(
+  before: Placement,
+  after: Placement,
+  source: BlockId,
+  destination: BlockId,
+  fence: Fence,
+  move: Move,
+) {
+  require before.is_valid(), before.is_movable(source), before.space.is_free(move.to)
+  require after.space.is_valid(), after.space.differs_only_at(destination, before.space)
+  require before.space.taken_span(source) == move.from, move.to.size == move.from.size
+  require before.space.taken_span(destination) is none,
+    after.space.taken_span(destination) == move.to
+  require after.homes == before.homes
+  require every block: BlockId {
+    block == source or block == destination or after.tenant_at(block) == before.tenant_at(block)
+  }
+
+  require before.tenant_at(source) is some(tenant)
+    and tenant.resource == move.resource
+    and after.tenant_at(source) == Tenant { ..tenant, role: :leaving(destination) }
+    and after.tenant_at(destination) == Tenant { ..tenant, role: :arriving(fence) }
+  require after.timeline.is_valid(),
+    after.timeline.has_progress_of(before.timeline),
+    after.timeline.has_waits_of(before.timeline)
+  require fence.value == before.timeline.submitted(fence.queue)
+  require every queue: Int {
+    every block: BlockId {
+      used = after.timeline.last_use(queue, block)
+      written = after.timeline.last_write(queue, block)
+      is_written = queue == fence.queue and block == destination
+      is_used = is_written or (queue == fence.queue and block == source)
+      (if is_used { used == fence.value } else { used == before.timeline.last_use(queue, block) })
+        and if is_written {
+          written == fence.value
+        } else {
+          written == before.timeline.last_write(queue, block)
+        }
+    }
+  }
+
+  claim after.is_valid_but_for(none, destination)
+  claim after.has_only_taken(before)
+  claim after.differs_only_at(move.resource.node, before)
+  claim after.is_new_move(move, fence.queue, before)
+
+  prove before.tenant_at(destination) is none and before.timeline.has_passed(destination)
+  prove every block: BlockId {
+    if after.tenant_at(block) is some(tenant) { after.agrees_with(block, tenant) }
+  } by {
+    cases block == source, block == destination
+  }
+}
+
+// Whether these are just the moves that have begun, each of a different resource.
+spec fn Placement.has_begun(self, moves: [Move], queue: Int, before: Placement) -> Bool {
+  (every move in moves { @is_new_move(move, queue, before) })
+    and (every j in 0..moves.size {
+      every i in 0..j { moves[i].resource.node != moves[j].resource.node }
+    })
+    and every node: NodeId {
+      @standing(node) == before.standing(node) or any move in moves { move.resource.node == node }
+    }
+}
+
+spec fn Placement.is_scheduling(self, moves: [Move], queue: Int, before: Placement) -> Bool {
+  @is_valid()
+    and @has_only_taken(before)
+    and @has_begun(moves, queue, before)
+    and (moves.is_empty() or @timeline.submitted(queue) > @timeline.completed(queue))
+}
