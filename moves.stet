@@ -26,10 +26,46 @@ pub data Frame { retired: List<Resource>, copies: Copies? }
 // Collects, and then schedules this frame's moves on `copy_queue`. Call it once in each frame.
 pub fn Collector.end_frame(edit self, copy_queue: Int, budget: Budget) -> Frame fails Refusal {
   claim if succeeds and result.copies is some(copies) { is_within(copies.moves, budget) }
+  claim if succeeds and result.copies is some(copies) {
+    copies.fence.queue == copy_queue
+      and every move in copies.moves { @has_scheduled(move, copies.fence, old self) }
+  }
+
+  claim if succeeds and result.copies is some(copies) {
+    every j in 0..copies.moves.size {
+      every i in 0..j { not copies.moves[i].to.overlaps(copies.moves[j].to) }
+    }
+  }
+
+  claim if succeeds { @has_collected(result.retired, old self) }
+
+  // It starts no move that it doesn't return.
+  claim if succeeds {
+    every resource: Resource {
+      @leaves_alone(resource, old self)
+        or @has_retired(resource)
+        or (result.copies is some(copies)
+          and any move in copies.moves { move.resource == resource })
+    }
+  }
 
   @check_queue(copy_queue)
   retired = @collect()
   Frame { retired, copies: @placement.schedule_moves(copy_queue, budget) }
+}
+
+// Whether a move goes from a resource's home to as many unused bytes, and both are kept until its
+// fence. The resource has no unfinished write.
+pub spec fn Collector.has_scheduled(self, move: Move, fence: Fence, before: Collector) -> Bool {
+  @address(move.resource) == move.from
+    and @arrival(move.resource) == Arrival { fence, to: move.to }
+    and before.arrival(move.resource) is none
+    and move.to.size == move.from.size
+    and @is_clear_of_resources(move.to)
+    and before.is_clear_of_lists(move.to)
+    and @is_using(fence, move.from)
+    and @is_using(fence, move.to)
+    and every write: Fence { not @is_writing(write, move.resource) }
 }
 
 spec fn is_within(moves: [Move], budget: Budget) -> Bool {

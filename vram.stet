@@ -5,7 +5,7 @@
 
 pub module
 
-part placement, moves, report, proofs/placement
+part placement, moves, report, rules, proofs/placement
 
 import bitset { BitSet }
 import printf
@@ -59,9 +59,34 @@ Refusal is Shown {
 pub unique type Collector { pub readonly capacity: Size, graph: Graph, placement: Placement }
   claim @graph.is_valid() and @placement.is_valid() and @placement.is_drained()
   claim @placement.space.capacity == @capacity and @placement.houses(@graph)
+  claim every pub method { @remembers(old self) }
+  // A call that's refused changes nothing.
+  claim every pub method except [collect] {
+    if fails { identical(self, old self) }
+  }
+  // Only `signal` finishes a list, or gives a resource another address.
+  claim every pub method except [signal] {
+    (every fence: Fence { @has_reached(fence) == (old self).has_reached(fence) })
+      and every each: Resource {
+        if (old self).address(each) is some(span) { @address(each) == span or @has_retired(each) }
+      }
+  }
+  // The other calls neither start, end nor abandon a move, and retire nothing.
+  claim every pub method except [submit, signal, collect, end_frame] {
+    every each: Resource {
+      if (old self).address(each) is not none {
+        @leaves_alone(each, old self)
+      } else {
+        @arrival(each) is none
+      }
+    }
+  }
 
 // The heap has the offsets from 0 up to `capacity`.
 pub fn Collector.new(capacity: Size, queue_count: Size) -> Collector {
+  claim result.capacity == capacity
+    and every resource: Resource { result.address(resource) is none }
+
   placement = Placement { space: Space.new(capacity), timeline: Timeline.new(queue_count) }
   Collector { capacity, graph: Graph.new(), placement }
 }
@@ -75,6 +100,19 @@ pub fn Collector.create(
   alignment: Int,
   references: [Resource] = [],
 ) -> Resource fails Refusal {
+  claim if succeeds {
+    @address(result) is some(span)
+      and span.size == size
+      and span.offset % alignment == 0
+      and (old self).is_clear_of_resources(span)
+      and (old self).is_clear_of_lists(span)
+  }
+
+  claim if succeeds {
+    (old self).address(result) is none
+      and every other: Resource { other == result or @leaves_alone(other, old self) }
+  }
+
   if size < 1 { fail :bad_size(size) }
   aligned_to = Alignment.of(alignment) else fail :bad_alignment(alignment)
   @check_all(references)
@@ -109,6 +147,8 @@ pub fn Collector.set_references(edit self, resource: Resource, references: [Reso
 // Returns where a list would find a resource if it were submitted now, or none if it's retired.
 // The answer holds until the next `signal`.
 pub fn Collector.locate(self, resource: Resource) -> Span? {
+  claim result == @address(resource)
+
   @placement.span_of(try @graph.find(resource))
 }
 
@@ -123,21 +163,72 @@ pub fn Collector.submit(
   reads: [Resource] = [],
   writes: [Resource] = [],
 ) -> Submission fails Refusal {
+  // Each binding has its resource's address, and is recorded until the list's fence.
+  claim if succeeds {
+    result.fence.queue == queue and every bound in result.bindings {
+      @address(bound.resource) == bound.span
+        and @is_using(result.fence, bound.span)
+        and bound.is_written == writes.has(bound.resource)
+        and if bound.is_written { @is_writing(result.fence, bound.resource) }
+    }
+  }
+
+  // All that the list names is bound, and so is all that a bound resource refers to.
+  claim if succeeds {
+    (every resource in reads { result.binds(resource) })
+      and every resource in writes { result.binds(resource) }
+  }
+
+  claim if succeeds {
+    every bound in result.bindings {
+      every target: Resource {
+        if @refers(bound.resource, target) { result.binds(target) }
+      }
+    }
+  }
+
+  // A write abandons its resource's move, and no other.
+  claim if succeeds {
+    every resource: Resource {
+      if writes.has(resource) {
+        @arrival(resource) is none
+      } else {
+        @leaves_alone(resource, old self)
+      }
+    }
+  }
+
   @check_queue(queue)
   @check_all(writes)
   @check_all(reads)
 
   fence = Fence { queue, value: @placement.timeline.begin_list(queue) }
   var nodes = List<NodeId>()
-  for resource in writes {
-    invariant @placement.is_valid() and @placement.is_drained() and @placement.houses(@graph)
-    invariant @placement.uses_just(queue, nodes)
+  spec begun = @placement
+  for at, resource in writes {
+    invariant @placement.has_written(queue, nodes, begun)
+    invariant every i in 0..at { nodes.has(writes[i].node) }
+    invariant every node in nodes {
+      any written in writes { written.node == node }
+    }
 
     if @placement.record_write(queue, resource.node) { nodes.push(resource.node) }
   }
 
+  prove every resource: Resource {
+    writes.has(resource) == (@graph.has(resource) and nodes.has(resource.node))
+  }
+
+  prove every resource: Resource {
+    @address(resource) == (old self).address(resource)
+      and @arrival(resource)
+        == if writes.has(resource) { none } else { (old self).arrival(resource) }
+  }
+
+  spec written = nodes
   written_count = nodes.size
   @trace_reads(queue, reads, edit nodes)
+  prove every at, node in nodes { written.has(node) == (at < written_count) }
   bindings = List.filled_by(nodes.size, at => @binding(nodes[at], is_written: at < written_count))
   Submission { fence, bindings }
 }
@@ -145,6 +236,23 @@ pub fn Collector.submit(
 // Records that a queue has finished every list up to a fence, and finishes the moves and frees the
 // memory that were waiting for that. It's fine to skip fences, or to repeat an old one.
 pub fn Collector.signal(edit self, fence: Fence) fails Refusal {
+  claim if succeeds {
+    every other: Fence {
+      @has_reached(other)
+        == ((old self).has_reached(other)
+          or (other.queue == fence.queue and other.value <= fence.value))
+    }
+  }
+
+  // A move takes effect when its copy's fence is reached, and not before.
+  claim every resource: Resource {
+    if (old self).arrival(resource) is some(arrival) and @has_reached(arrival.fence) {
+      @address(resource) == arrival.to and @arrival(resource) is none
+    } else {
+      @leaves_alone(resource, old self)
+    }
+  }
+
   @check_queue(fence.queue)
   if fence.value > @placement.timeline.progress(fence.queue).submitted {
     fail :not_submitted(fence)
@@ -156,6 +264,9 @@ pub fn Collector.signal(edit self, fence: Fence) fails Refusal {
 // Retires every resource that the game can't reach, and returns their handles, which are now stale.
 // Each one's memory is free as soon as no unfinished list uses it.
 pub fn Collector.collect(edit self) -> List<Resource> {
+  claim @has_collected(result, old self)
+  claim every resource: Resource { @leaves_alone(resource, old self) or @has_retired(resource) }
+
   dead = @graph.collect()
   for at, resource in dead {
     invariant @placement.is_valid() and @placement.has_only_freed(old @placement)

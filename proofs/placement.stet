@@ -2,9 +2,6 @@
 
 part of vram
 
-// A copy that will give a resource a new address once its fence is signaled.
-pub spec data Arrival { fence: Fence, to: Span }
-
 // All that's recorded about where a live resource is.
 spec data Standing { resource: Resource, home: BlockId, span: Span, move: Arrival? }
 
@@ -128,10 +125,15 @@ spec fn Placement.are_used(self, queue: Int, nodes: [NodeId]) -> Bool {
   every node in nodes { @is_used(queue, node) }
 }
 
+// Whether these are all the nodes that the queue's newest list uses, each of them once.
 spec fn Placement.uses_just(self, queue: Int, nodes: [NodeId]) -> Bool {
-  @are_used(queue, nodes) and every node: NodeId {
-    if @is_used(queue, node) { nodes.has(node) }
-  }
+  @are_used(queue, nodes)
+    and (every node: NodeId {
+      if @is_used(queue, node) { nodes.has(node) }
+    })
+    and every j in 0..nodes.size {
+      every i in 0..j { nodes[i] != nodes[j] }
+    }
 }
 
 // Whether the only change is that the queue's newest list uses more nodes than those `found`
@@ -150,6 +152,25 @@ spec fn Placement.has_traced(
     and identical(self, Placement { ..before, timeline: @timeline })
     and @timeline.has_progress_of(before.timeline)
     and @keeps_uses_of(before)
+}
+
+// Whether the only change is that the queue's newest list writes to these nodes, which aren't
+// moving.
+spec fn Placement.has_written(self, queue: Int, nodes: [NodeId], before: Placement) -> Bool {
+  @is_valid()
+    and @is_drained()
+    and @uses_just(queue, nodes)
+    and @timeline.has_progress_of(before.timeline)
+    and @keeps_uses_of(before)
+    and every node: NodeId {
+      if nodes.has(node) {
+        before.standing(node) is some(was)
+          and @standing(node) == Standing { ..was, move: none }
+          and @timeline.last_write(queue, was.home) == @timeline.submitted(queue)
+      } else {
+        @standing(node) == before.standing(node)
+      }
+    }
 }
 
 // Whether nothing has been signaled or freed.

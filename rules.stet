@@ -1,0 +1,106 @@
+// The words that the collector's claims use. proved.stet shows what they add up to for a game.
+
+part of vram
+
+// A copy that will give a resource a new address once its fence is signaled.
+pub spec data Arrival { fence: Fence, to: Span }
+
+// What `locate` returns.
+pub spec fn Collector.address(self, resource: Resource) -> Span? {
+  if @graph.has(resource) { @placement.standing(resource.node)?.span } else { none }
+}
+
+// A resource's move, unless it has none, or that has finished or been abandoned.
+pub spec fn Collector.arrival(self, resource: Resource) -> Arrival? {
+  if @graph.has(resource) { (try @placement.standing(resource.node)).move } else { none }
+}
+
+pub spec fn Collector.has_retired(self, resource: Resource) -> Bool { @graph.has_retired(resource) }
+
+// How many times the game holds a resource.
+pub spec fn Collector.holds(self, resource: Resource) -> Int {
+  if @graph.has(resource) { @graph.holds(resource.node) } else { 0 }
+}
+
+pub spec fn Collector.refers(self, resource: Resource, target: Resource) -> Bool {
+  @graph.has(resource) and @graph.has(target) and @graph.targets(resource.node).has(target.node)
+}
+
+// Whether a chain of references leads to a resource from one that's held.
+pub spec fn Collector.can_reach(self, resource: Resource) -> Bool {
+  @graph.has(resource) and @graph.reaches(resource.node)
+}
+
+pub spec fn Collector.has_reached(self, fence: Fence) -> Bool {
+  fence.value <= @placement.timeline.completed(fence.queue)
+}
+
+// Whether a span is being kept until a fence that hasn't been signaled.
+pub spec fn Collector.is_using(self, fence: Fence, span: Span) -> Bool {
+  not @has_reached(fence) and any block: BlockId {
+    @placement.space.taken_span(block) == span
+      and @placement.timeline.last_use(fence.queue, block) >= fence.value
+  }
+}
+
+// Whether a resource is being kept in place until a fence that hasn't been signaled.
+pub spec fn Collector.is_writing(self, fence: Fence, resource: Resource) -> Bool {
+  not @has_reached(fence)
+    and @graph.has(resource)
+    and @placement.standing(resource.node) is some(standing)
+    and @placement.timeline.last_write(fence.queue, standing.home) >= fence.value
+}
+
+// Whether a span lies in the heap, and shares no byte with a resource.
+pub spec fn Collector.is_clear_of_resources(self, span: Span) -> Bool {
+  span.offset + span.size <= @capacity and every resource: Resource {
+    if @address(resource) is some(home) { not home.overlaps(span) }
+  }
+}
+
+pub spec fn Collector.is_clear_of_lists(self, span: Span) -> Bool {
+  every fence: Fence {
+    every used: Span {
+      if @is_using(fence, used) { not used.overlaps(span) }
+    }
+  }
+}
+
+// Whether a use or a write has only ended by its fence, and no stale handle has come back.
+pub spec fn Collector.remembers(self, before: Collector) -> Bool {
+  @capacity == before.capacity
+    and (every resource: Resource {
+      if before.has_retired(resource) { @has_retired(resource) }
+    })
+    and every fence: Fence { @has_reached(fence) or @remembers_list(fence, before) }
+}
+
+spec fn Collector.remembers_list(self, fence: Fence, before: Collector) -> Bool {
+  (every span: Span {
+    if before.is_using(fence, span) { @is_using(fence, span) }
+  })
+    and every resource: Resource {
+      if before.is_writing(fence, resource) {
+        @is_writing(fence, resource) or @has_retired(resource)
+      }
+    }
+}
+
+pub spec fn Collector.leaves_alone(self, resource: Resource, before: Collector) -> Bool {
+  @address(resource) == before.address(resource) and @arrival(resource) == before.arrival(resource)
+}
+
+// Whether just the resources that the game couldn't reach have been retired.
+pub spec fn Collector.has_collected(self, retired: [Resource], before: Collector) -> Bool {
+  every resource: Resource {
+    if before.address(resource) is not none and not before.can_reach(resource) {
+      retired.has(resource) and @has_retired(resource) and @address(resource) is none
+    } else {
+      not retired.has(resource) and @address(resource) == before.address(resource)
+    }
+  }
+}
+
+pub spec fn Submission.binds(self, resource: Resource) -> Bool {
+  any bound in @bindings { bound.resource == resource }
+}
