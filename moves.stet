@@ -25,6 +25,7 @@ pub data Frame { retired: List<Resource>, copies: Copies? }
 
 // Collects, and then schedules this frame's moves on `copy_queue`. Call it once in each frame.
 pub fn Collector.end_frame(edit self, copy_queue: Int, budget: Budget) -> Frame fails Refusal {
+  claim succeeds == (old self).has_queue(copy_queue)
   claim if succeeds and result.copies is some(copies) { is_within(copies.moves, budget) }
   claim if succeeds and result.copies is some(copies) {
     copies.fence.queue == copy_queue

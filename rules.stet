@@ -104,3 +104,47 @@ pub spec fn Collector.has_collected(self, retired: [Resource], before: Collector
 pub spec fn Submission.binds(self, resource: Resource) -> Bool {
   any bound in @bindings { bound.resource == resource }
 }
+
+pub spec fn Collector.has_queue(self, queue: Int) -> Bool {
+  0 <= queue < @placement.timeline.queue_count()
+}
+
+pub spec fn Collector.has_all(self, resources: [Resource]) -> Bool {
+  every resource in resources { @address(resource) is not none }
+}
+
+pub spec fn Collector.refers_just_to(self, resource: Resource, targets: [Resource]) -> Bool {
+  every target: Resource { @refers(resource, target) == targets.has(target) }
+}
+
+pub spec fn Collector.keeps_holds_of(self, before: Collector, changed: Resource?) -> Bool {
+  every other: Resource { other == changed or @holds(other) == before.holds(other) }
+}
+
+pub spec fn Collector.keeps_references_of(self, before: Collector, changed: Resource?) -> Bool {
+  every other: Resource {
+    other == changed
+      or @has_retired(other)
+      or every target: Resource { @refers(other, target) == before.refers(other, target) }
+  }
+}
+
+// Between calls, each taken block is a resource's home, or is recorded as used by an unfinished
+// list.
+pub proof fn idle_memory_is_free(heap: Collector, block: BlockId) {
+  claim if heap.placement.space.taken_span(block) is some(span) {
+    (any resource: Resource { heap.address(resource) == span })
+      or not heap.placement.timeline.has_passed(block)
+  }
+
+  timeline.waiting_block_is_in_use(heap.placement.timeline, block)
+  if heap.placement.tenant_at(block) is some(tenant) and tenant.role is :home | :leaving(_) {
+    prove heap.address(tenant.resource) == heap.placement.space.taken_span(block)
+  }
+}
+
+pub proof fn resources_are_apart(heap: Collector, first: Resource, second: Resource) {
+  claim if heap.address(first) is some(a) and heap.address(second) is some(b) {
+    a.offset + a.size <= heap.capacity and (first == second or not a.overlaps(b))
+  }
+}

@@ -71,6 +71,9 @@ pub unique type Collector { pub readonly capacity: Size, graph: Graph, placement
         if (old self).address(each) is some(span) { @address(each) == span or @has_retired(each) }
       }
   }
+  // Only these calls change a hold, and only those a reference between live resources.
+  claim every pub method except [create, hold, release] { @keeps_holds_of(old self, none) }
+  claim every pub method except [create, set_references] { @keeps_references_of(old self, none) }
   // The other calls neither start, end nor abandon a move, and retire nothing.
   claim every pub method except [submit, signal, collect, end_frame] {
     every each: Resource {
@@ -113,6 +116,13 @@ pub fn Collector.create(
       and every other: Resource { other == result or @leaves_alone(other, old self) }
   }
 
+  claim if succeeds {
+    @holds(result) == 1
+      and @keeps_holds_of(old self, result)
+      and @refers_just_to(result, references)
+      and @keeps_references_of(old self, result)
+  }
+
   if size < 1 { fail :bad_size(size) }
   aligned_to = Alignment.of(alignment) else fail :bad_alignment(alignment)
   @check_all(references)
@@ -127,10 +137,20 @@ pub fn Collector.create(
 }
 
 // Makes a resource a root until a matching `release`.
-pub fn Collector.hold(edit self, resource: Resource) fails Refusal { @graph.hold(@node(resource)) }
+pub fn Collector.hold(edit self, resource: Resource) fails Refusal {
+  claim succeeds == ((old self).address(resource) is not none)
+  claim if succeeds { @holds(resource) == (old self).holds(resource) + 1 }
+  claim @keeps_holds_of(old self, resource)
+
+  @graph.hold(@node(resource))
+}
 
 // Gives up one hold. The handle still works until a collection finds it unreachable.
 pub fn Collector.release(edit self, resource: Resource) fails Refusal {
+  claim succeeds == ((old self).holds(resource) > 0)
+  claim if succeeds { @holds(resource) == (old self).holds(resource) - 1 }
+  claim @keeps_holds_of(old self, resource)
+
   node = @node(resource)
   if not @graph.is_held(node) { fail :not_held(resource) }
   @graph.release(node)
@@ -139,6 +159,10 @@ pub fn Collector.release(edit self, resource: Resource) fails Refusal {
 // Replaces a resource's references. Lists that were already submitted keep the old ones.
 pub fn Collector.set_references(edit self, resource: Resource, references: [Resource])
     fails Refusal {
+  claim succeeds == ((old self).address(resource) is not none and (old self).has_all(references))
+  claim if succeeds { @refers_just_to(resource, references) }
+  claim @keeps_references_of(old self, resource)
+
   node = @node(resource)
   @check_all(references)
   @graph.set_references(node, references)
@@ -163,6 +187,9 @@ pub fn Collector.submit(
   reads: [Resource] = [],
   writes: [Resource] = [],
 ) -> Submission fails Refusal {
+  claim succeeds
+    == ((old self).has_queue(queue) and (old self).has_all(reads) and (old self).has_all(writes))
+
   // Each binding has its resource's address, and is recorded until the list's fence.
   claim if succeeds {
     result.fence.queue == queue and every bound in result.bindings {
