@@ -104,7 +104,6 @@ fn Placement.schedule_moves(edit self, queue: Int, budget: Budget) -> Copies? {
       proposal = planner.widen(@space, opening, bytes_left, block => @status(block)) else break
       if moves.is_empty() { _ = @timeline.begin_list(queue) }
 
-      // allow(slow-guard): the check looks at one counter for each queue, a few times in a frame.
       move = @begin_move(queue, proposal)
       bytes_left -= move.to.size
       moves.push(move)
@@ -135,8 +134,6 @@ fn Placement.status(self, block: BlockId) -> planner.Status {
 
 // Adds a move to the queue's newest list, which reads the source and writes the destination.
 fn Placement.begin_move(edit self, queue: Int, proposal: planner.Proposal) -> Move {
-  require @tenant(proposal.source).role is :home,
-    not @timeline.has_unfinished_write(proposal.source)
   proved require @is_valid() and @timeline.submitted(queue) > @timeline.completed(queue)
   proved require @is_movable(proposal.source) and planner.fits(@space, proposal)
   claim @is_valid() and @has_only_taken(old self) and @timeline.has_progress_of(old @timeline)

@@ -31,6 +31,10 @@ pub spec fn Collector.can_reach(self, resource: Resource) -> Bool {
   @graph.has(resource) and @graph.reaches(resource.node)
 }
 
+pub spec fn Collector.has_submitted(self, fence: Fence) -> Bool {
+  @has_queue(fence.queue) and fence.value <= @placement.timeline.submitted(fence.queue)
+}
+
 pub spec fn Collector.has_reached(self, fence: Fence) -> Bool {
   fence.value <= @placement.timeline.completed(fence.queue)
 }

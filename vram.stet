@@ -263,6 +263,7 @@ pub fn Collector.submit(
 // Records that a queue has finished every list up to a fence, and finishes the moves and frees the
 // memory that were waiting for that. It's fine to skip fences, or to repeat an old one.
 pub fn Collector.signal(edit self, fence: Fence) fails Refusal {
+  claim succeeds == (old self).has_submitted(fence)
   claim if succeeds {
     every other: Fence {
       @has_reached(other)

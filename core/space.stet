@@ -211,11 +211,11 @@ pub fn Space.distant_fit(
 
 // Takes a part of a gap. What's left on either side stays free.
 pub fn Space.carve(edit self, gap: BlockId, part: Span) -> BlockId {
-  require @blocks[gap].is_gap, @span(gap).contains(part), part.size > 0
   proved require @is_valid() and @has_room(gap, part)
   claim @is_valid() and @differs_only_at(result, old self)
-  claim (old self).taken_span(result) is none and @taken_span(result) == part
-  claim (old self).is_free(part)
+  claim (old self).taken_span(result) is none
+    and @taken_span(result) == part
+    and (old self).is_free(part)
 
   Block { span: whole, below, above, .. } = @blocks[gap]
   @remove_from_bin(gap)
@@ -228,7 +228,6 @@ pub fn Space.carve(edit self, gap: BlockId, part: Span) -> BlockId {
 }
 
 pub fn Space.free(edit self, block: BlockId) {
-  require block != edge, not @blocks[block].is_gap
   proved require @is_valid() and @taken_span(block) is not none
   claim @is_valid() and @differs_only_at(block, old self) and @taken_span(block) is none
 
