@@ -97,10 +97,6 @@ fn Placement.schedule_moves(edit self, queue: Int, budget: Budget) -> Copies? {
 
     var opening = @opening_at(gap)
     while moves.size < budget.moves {
-      invariant @is_scheduling(moves, queue, old self)
-      invariant moves.size <= budget.moves
-        and moves.sum(m => m.to.size) + bytes_left == budget.bytes
-
       proposal = planner.widen(@space, opening, bytes_left, block => @status(block)) else break
       if moves.is_empty() { _ = @timeline.begin_list(queue) }
 

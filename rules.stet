@@ -62,6 +62,7 @@ pub spec fn Collector.is_clear_of_resources(self, span: Span) -> Bool {
   }
 }
 
+// Whether a span shares no byte with what an unfinished list or copy uses.
 pub spec fn Collector.is_clear_of_lists(self, span: Span) -> Bool {
   every fence: Fence {
     every used: Span {
@@ -133,20 +134,18 @@ pub spec fn Collector.keeps_references_of(self, before: Collector, changed: Reso
   }
 }
 
-// Between calls, each taken block is a resource's home, or is recorded as used by an unfinished
-// list.
+// Between calls, each taken block is a home, or has a recorded use that's unfinished.
 pub proof fn idle_memory_is_free(heap: Collector, block: BlockId) {
   claim if heap.placement.space.taken_span(block) is some(span) {
     (any resource: Resource { heap.address(resource) == span })
       or not heap.placement.timeline.has_passed(block)
   }
 
+  // Any other block waits behind a queue, and `signal` leaves no wait that has come due.
   timeline.waiting_block_is_in_use(heap.placement.timeline, block)
-  if heap.placement.tenant_at(block) is some(tenant) and tenant.role is :home | :leaving(_) {
-    prove heap.address(tenant.resource) == heap.placement.space.taken_span(block)
-  }
 }
 
+// Each resource lies in the heap, and no two share a byte.
 pub proof fn resources_are_apart(heap: Collector, first: Resource, second: Resource) {
   claim if heap.address(first) is some(a) and heap.address(second) is some(b) {
     a.offset + a.size <= heap.capacity and (first == second or not a.overlaps(b))

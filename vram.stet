@@ -59,6 +59,7 @@ Refusal is Shown {
 pub unique type Collector { pub readonly capacity: Size, graph: Graph, placement: Placement }
   claim @graph.is_valid() and @placement.is_valid() and @placement.is_drained()
   claim @placement.space.capacity == @capacity and @placement.houses(@graph)
+  // Memory and written resources stay put until the fences of the lists that use them.
   claim every pub method { @remembers(old self) }
   // A call that's refused changes nothing.
   claim every pub method except [collect] {
@@ -71,10 +72,10 @@ pub unique type Collector { pub readonly capacity: Size, graph: Graph, placement
         if (old self).address(each) is some(span) { @address(each) == span or @has_retired(each) }
       }
   }
-  // Only these calls change a hold, and only those a reference between live resources.
+  // A hold, or a live resource's references, only change when the game asks.
   claim every pub method except [create, hold, release] { @keeps_holds_of(old self, none) }
   claim every pub method except [create, set_references] { @keeps_references_of(old self, none) }
-  // The other calls neither start, end nor abandon a move, and retire nothing.
+  // No other call starts, finishes or abandons a move, or retires a resource.
   claim every pub method except [submit, signal, collect, end_frame] {
     every each: Resource {
       if (old self).address(each) is not none {
@@ -246,16 +247,8 @@ pub fn Collector.submit(
     writes.has(resource) == (@graph.has(resource) and nodes.has(resource.node))
   }
 
-  prove every resource: Resource {
-    @address(resource) == (old self).address(resource)
-      and @arrival(resource)
-        == if writes.has(resource) { none } else { (old self).arrival(resource) }
-  }
-
-  spec written = nodes
   written_count = nodes.size
   @trace_reads(queue, reads, edit nodes)
-  prove every at, node in nodes { written.has(node) == (at < written_count) }
   bindings = List.filled_by(nodes.size, at => @binding(nodes[at], is_written: at < written_count))
   Submission { fence, bindings }
 }
@@ -338,17 +331,13 @@ fn Collector.trace_reads(edit self, queue: Int, reads: [Resource], edit nodes: L
   claim every resource in reads { @placement.is_used(queue, resource.node) }
   claim every node in nodes { @placement.are_used(queue, @graph.targets(node)) }
 
-  for at, resource in reads {
-    invariant @placement.has_traced(queue, nodes, old nodes, old @placement)
-    invariant every i in 0..at { @placement.is_used(queue, reads[i].node) }
-
+  for resource in reads {
     if @placement.record_use(queue, resource.node) { nodes.push(resource.node) }
   }
 
   var traced = 0
   while nodes.get(traced) is some(node) {
     invariant @placement.has_traced(queue, nodes, old nodes, old @placement)
-    invariant every resource in reads { @placement.is_used(queue, resource.node) }
     invariant 0 <= traced <= nodes.size
       and every i in 0..traced { @placement.are_used(queue, @graph.targets(nodes[i])) }
 

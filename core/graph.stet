@@ -163,7 +163,6 @@ pub fn Graph.hold(edit self, node: NodeId) {
   claim @holds(node) == (old self).holds(node) + 1 and @targets(node) == (old self).targets(node)
 
   @nodes[node].holds += 1
-  proof edit_hides_no_garbage(old self, self)
 }
 
 pub fn Graph.release(edit self, node: NodeId) {
@@ -199,7 +198,6 @@ pub fn Graph.set_references(edit self, node: NodeId, targets: [Resource]) {
   for at, target in targets {
     invariant @is_relinking(node, old self)
     invariant @targets(node) == targets[..at].map(each => each.node)
-    invariant every lost in (old self).targets(node) { @is_held_or_suspect(lost) }
 
     @nodes[node].references.push(target.node)
     @nodes[target.node].referrers += 1
@@ -244,12 +242,7 @@ pub fn Graph.collect(edit self) -> List<Resource> {
     }
   }
 
-  prove @is_well_formed() and @has_lost(dead, old self) and @suspects_all_but(reached)
   proof reachable_nodes_survive(old self, self, dead)
-  prove every node: NodeId {
-    if @is_live(node) { (old self).reaches(node) }
-  }
-
   proof survivors_stay_reachable(old self, self, dead)
   dead
 }
@@ -307,12 +300,7 @@ fn Graph.clear_reachable_suspects(edit self, reached: ProofOnly<SpecSet<NodeId>>
   }
 
   for at, node in @suspects {
-    invariant @suspects_all_but(reached)
-    invariant @is_clearing(old self, none) and @counts_agree([]) and @counted == old @counted
     invariant every i in at..@suspects.size { @is_suspect(@suspects[i]) }
-    invariant every i in 0..at {
-      if @is_suspect(@suspects[i]) { @is_unreferenced(@suspects[i]) }
-    }
 
     edit entry = @nodes[node]
     if entry.holds > 0 or entry.referrers > 0 {
@@ -323,7 +311,6 @@ fn Graph.clear_reachable_suspects(edit self, reached: ProofOnly<SpecSet<NodeId>>
 
   while @cleared.pop() is some(node) {
     invariant @is_clearing(old self, none) and @counts_agree([]) and @suspects_are_unreferenced()
-    invariant @suspects_all_but(reached)
 
     for at in 0..@references(node).size {
       invariant @is_clearing(old self, node) and @suspects_are_unreferenced()

@@ -57,9 +57,6 @@ pub fn Timeline.track(edit self, block: BlockId) {
   claim @is_valid() and @has_counts_of(old self) and @has_waits_of(old self)
 
   for edit state in @queues {
-    invariant @queues.size == old @queues.size
-    invariant every queue in 0..@queues.size { @queues[queue].is_like((old @queues)[queue]) }
-
     state.last_use.grow_to(Int(block) + 1, 0)
     state.last_write.grow_to(Int(block) + 1, 0)
   }

@@ -278,8 +278,6 @@ proof fn linking_begins_a_move(
   prove before.tenant_at(destination) is none and before.timeline.has_passed(destination)
   prove every block: BlockId {
     if after.tenant_at(block) is some(tenant) { after.agrees_with(block, tenant) }
-  } by {
-    cases block == source, block == destination
   }
 }
 

@@ -241,13 +241,6 @@ proof fn edit_hides_no_garbage(before: Graph, after: Graph) {
   }
 
   claim after.hides_no_garbage()
-
-  prove every nodes: SpecSet<NodeId> {
-    if after.is_closed_with_suspects(nodes) { after.lives_within(nodes) }
-  } by {
-    prove before.is_closed_with_suspects(nodes)
-    prove before.lives_within(nodes)
-  }
 }
 
 // Whether suspicion has spread along the references of the first few suspects.
@@ -284,12 +277,7 @@ proof fn garbage_is_suspect(before: Graph, after: Graph, reached: SpecSet<NodeId
   claim after.suspects_all_but(reached) and after.is_closed(reached)
 
   both = reached.union(after.live_nodes().filter(node => after.is_suspect(node)))
-  prove every node: NodeId {
-    both.has(node) == (reached.has(node) or after.is_suspect(node))
-  }
-
   prove before.is_closed_with_suspects(both)
-  prove before.lives_within(both)
 }
 
 proof fn survivors_stay_reachable(before: Graph, after: Graph, dead: [Resource]) {

@@ -85,15 +85,3 @@ pub spec fn Timeline.has_recorded(
     }
   }
 }
-
-// Whether a queue is the same, apart from having room for more blocks.
-spec fn Queue.is_like(self, before: Queue) -> Bool {
-  @progress == before.progress
-    and identical(@waits, before.waits)
-    and is_padded(@last_use, before.last_use)
-    and is_padded(@last_write, before.last_write)
-}
-
-spec fn is_padded(lists: [Size], before: [Size]) -> Bool {
-  lists.size >= before.size and every at, list in lists { list == (before.get(at) else 0) }
-}
