@@ -29,6 +29,7 @@ pub fn Collector.end_frame(edit self, copy_queue: Int, budget: Budget) -> Frame 
   claim if succeeds and result.copies is some(copies) { is_within(copies.moves, budget) }
   claim if succeeds and result.copies is some(copies) {
     copies.fence.queue == copy_queue
+      and @is_new_fence(copies.fence, old self)
       and every move in copies.moves { @has_scheduled(move, copies.fence, old self) }
   }
 
@@ -80,7 +81,7 @@ fn Placement.schedule_moves(edit self, queue: Int, budget: Budget) -> Copies? {
     is_within(copies.moves, budget)
       and @has_begun(copies.moves, queue, old self)
       and copies.fence.queue == queue
-      and copies.fence.value == @timeline.submitted(queue)
+      and copies.fence.value == @timeline.submitted(queue) == (old @timeline).submitted(queue) + 1
   } else {
     @differs_only_at(none, old self)
   }

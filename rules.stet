@@ -35,6 +35,11 @@ pub spec fn Collector.has_submitted(self, fence: Fence) -> Bool {
   @has_queue(fence.queue) and fence.value <= @placement.timeline.submitted(fence.queue)
 }
 
+// Whether a fence has been submitted since `before`, so that no earlier list shares it.
+pub spec fn Collector.is_new_fence(self, fence: Fence, before: Collector) -> Bool {
+  @has_submitted(fence) and not before.has_submitted(fence)
+}
+
 pub spec fn Collector.has_reached(self, fence: Fence) -> Bool {
   fence.value <= @placement.timeline.completed(fence.queue)
 }
@@ -71,9 +76,10 @@ pub spec fn Collector.is_clear_of_lists(self, span: Span) -> Bool {
   }
 }
 
-// Whether a use or a write has only ended by its fence, and no stale handle has come back.
+// Whether a use or a write has only ended by its fence, and no fence or handle can be reissued.
 pub spec fn Collector.remembers(self, before: Collector) -> Bool {
   @capacity == before.capacity
+    and (every fence: Fence { @has_submitted(fence) or not before.has_submitted(fence) })
     and (every resource: Resource {
       if before.has_retired(resource) { @has_retired(resource) }
     })

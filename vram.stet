@@ -190,6 +190,7 @@ pub fn Collector.submit(
 ) -> Submission fails Refusal {
   claim succeeds
     == ((old self).has_queue(queue) and (old self).has_all(reads) and (old self).has_all(writes))
+  claim if succeeds { @is_new_fence(result.fence, old self) }
 
   // Each binding has its resource's address, and is recorded until the list's fence.
   claim if succeeds {

@@ -92,17 +92,19 @@ spec fn Placement.differs_only_at(self, node: NodeId?, before: Placement) -> Boo
   every other: NodeId { other == node or @standing(other) == before.standing(other) }
 }
 
-// Whether no use has been forgotten, and each block with an unfinished one is where it was.
+// Whether no list or use has been forgotten, and each block with an unfinished one is where it was.
 spec fn Placement.keeps_uses_of(self, before: Placement) -> Bool {
-  @space.capacity == before.space.capacity and every queue: Int {
-    every block: BlockId {
-      used = before.timeline.last_use(queue, block)
-      @timeline.last_use(queue, block) >= used
-        and @timeline.last_write(queue, block) >= before.timeline.last_write(queue, block)
-        and (used <= @timeline.completed(queue)
-          or @space.taken_span(block) == before.space.taken_span(block))
+  @space.capacity == before.space.capacity
+    and @timeline.queue_count() == before.timeline.queue_count()
+    and every queue: Int {
+      @timeline.submitted(queue) >= before.timeline.submitted(queue) and every block: BlockId {
+        used = before.timeline.last_use(queue, block)
+        @timeline.last_use(queue, block) >= used
+          and @timeline.last_write(queue, block) >= before.timeline.last_write(queue, block)
+          and (used <= @timeline.completed(queue)
+            or @space.taken_span(block) == before.space.taken_span(block))
+      }
     }
-  }
 }
 
 // Whether nothing has been submitted, signaled or allocated.
@@ -296,5 +298,5 @@ spec fn Placement.is_scheduling(self, moves: [Move], queue: Int, before: Placeme
   @is_valid()
     and @has_only_taken(before)
     and @has_begun(moves, queue, before)
-    and (moves.is_empty() or @timeline.submitted(queue) > @timeline.completed(queue))
+    and @timeline.submitted(queue) == before.timeline.submitted(queue) + Int(not moves.is_empty())
 }
