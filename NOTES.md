@@ -19,6 +19,7 @@ SPEC.md leaves these open. Each has the answer that the package gives today.
 ## Other rules
 - A frame is one call of `end_frame`. Its unused budget isn't carried over, and an abandoned copy still counts against it.
 - A handle that the game can't reach goes stale at the next collection, even if a list is still using the memory. Until then it can be held or submitted again. `create` never collects.
+- A handle isn't tied to its collector. One from another heap is refused as stale, unless it equals a live local handle, and then it means that resource.
 - A list only reads what its written resources refer to. To write to one of those, it has to name it.
 - A list doesn't have to see a write that was submitted after it, even if it runs later, since the resource may have moved in between.
 - A move has to open a larger gap than each one that it joins or takes room from. So the moves in a heap that's left alone come to an end, though they may leave more than one gap.

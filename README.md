@@ -79,13 +79,25 @@ bench/main.stet streams through a heap of 12 GiB with about 100,000 resources an
 A collection's cost follows what was dropped and what that refers to, and not the size of the heap. `create` takes constant time, unless so few gaps fit that it has to search them all.
 
 ## What's proved and what's tested
-Proved:
-- No frame's copies exceed its budget, in bytes or in number.
-- Memory is freed only when every queue has finished the last list that's recorded as using it.
-- The step that finishes a move changes no resource's address while a recorded use of the destination is unfinished.
+These are proved for any heap, any number of queues and any order of calls:
+- **Reuse.** The memory that `create` or a move is given lies in the heap. It shares no byte with another live resource, with a binding of a list whose fence hasn't been signaled, or with either end of such a copy. No two lists get the same fence.
+- **Bindings.** A list gets the current address of all that it names, and of all that those reach.
+- **Moves.** A resource's address changes only in the `signal` that reaches the fence which `end_frame` returned for its copy, and then it becomes that copy's destination.
+- **Writes.** While a write is unfinished, no copy of its resource is scheduled, and its address doesn't change. A write during a copy keeps that copy from ever taking effect.
+- **The budget.** No frame's copies exceed it, in bytes or in number, and each destination has its source's size.
+- **Collection.** It retires exactly the resources that no chain of references reaches from a held one, and their handles never work again. Between calls, a block that isn't a live resource's home is kept only while it has a recorded use that's unfinished.
+- **Refusals.** A refused call changes nothing. Apart from `create`, a call is refused only for a stale handle, a release without a hold, an unknown queue or a fence that wasn't submitted.
 
-Recording those uses is only tested, for both lists and copies.
+The claims are on `Collector` and its methods, in the words of rules.stet. proved.stet states the main ones again for a game that knows only what it was given and what it has signaled. None of them relies on a check at run time.
 
-Checked on every move, at run time: the resource has no recorded write that's unfinished.
+The proofs stop here:
+- They're about calls that return or are refused. It isn't proved that a call ends, or that it doesn't panic, and many indexes and sums are still checked at run time.
+- They believe the game's signals, and know nothing of the device or of what the memory holds. See what the collector relies on the game for, above.
 
-Everything else is only tested. tests/model.tests plays random games against a plain model of the rules in NOTES.md, and compares every address, binding, collection and report. It also checks that a write abandons a move, and that each move leads to a larger gap. tests/contents.tests runs a crowded heap on the simulated device, which faults if a list finds the wrong data.
+These are only tested:
+- `create` finds room whenever a gap fits, freed blocks join their neighbors, and no use is recorded needlessly.
+- Moves do get scheduled, keep their resources aligned, open larger gaps and come to an end.
+- A list binds nothing but what it reaches, and each resource once.
+- `free_bytes`, `largest_gap`, the reports and the simulated device.
+
+tests/model.tests plays random games against a plain model of the rules in NOTES.md, in heaps of 400 bytes up to 2^56, and compares every address, binding, collection and report. tests/contents.tests runs a crowded heap on the simulated device, which faults if a list finds the wrong data. tests/console_size.stet does that with 100,000 resources in 12 GiB, and also judges each address that's given out.
