@@ -80,7 +80,7 @@ A collection's cost follows what was dropped and what that refers to, and not th
 
 ## What's proved and what's tested
 These are proved for any heap, any number of queues and any order of calls:
-- **Reuse.** The memory that `create` or a move is given lies in the heap. It shares no byte with another live resource, with a binding of a list whose fence hasn't been signaled, or with either end of such a copy. No two lists get the same fence.
+- **Reuse.** The memory that `create` or a move is given lies in the heap. It shares no byte with another live resource, nor with a list's bindings or either end of a copy until their fence has been signaled. No two lists get the same fence.
 - **Bindings.** A list gets the current address of all that it names, and of all that those reach.
 - **Moves.** A resource's address changes only in the `signal` that reaches the fence which `end_frame` returned for its copy, and then it becomes that copy's destination.
 - **Writes.** While a write is unfinished, no copy of its resource is scheduled, and its address doesn't change. A write during a copy keeps that copy from ever taking effect.
@@ -88,7 +88,7 @@ These are proved for any heap, any number of queues and any order of calls:
 - **Collection.** It retires exactly the resources that no chain of references reaches from a held one, and their handles never work again. Between calls, a block that isn't a live resource's home is kept only while it has a recorded use that's unfinished.
 - **Refusals.** A refused call changes nothing. Apart from `create`, a call is refused only for a stale handle, a release without a hold, an unknown queue or a fence that wasn't submitted.
 
-The claims are on `Collector` and its methods, in the words of rules.stet. proved.stet states the main ones again for a game that knows only what it was given and what it has signaled. None of them relies on a check at run time.
+The claims are on `Collector` and its methods, in the words of rules.stet. proved.stet states the main ones again for a game that knows only what it was given and what it has signaled.
 
 The proofs stop here:
 - They're about calls that return or are refused. It isn't proved that a call ends, or that it doesn't panic, and many indexes and sums are still checked at run time.

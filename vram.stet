@@ -90,6 +90,7 @@ pub unique type Collector { pub readonly capacity: Size, graph: Graph, placement
 pub fn Collector.new(capacity: Size, queue_count: Size) -> Collector {
   claim result.capacity == capacity
     and every resource: Resource { result.address(resource) is none }
+  claim every queue: Int { result.has_queue(queue) == (0 <= queue < queue_count) }
 
   placement = Placement { space: Space.new(capacity), timeline: Timeline.new(queue_count) }
   Collector { capacity, graph: Graph.new(), placement }
