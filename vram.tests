@@ -239,3 +239,31 @@ test "a frame can try every gap of a large heap in which nothing fits" {
   for (filler, _) in pairs { heap.release(filler) }
   expect heap.end_frame(transfer, Budget { bytes: 100, gaps: 50_000 }).copies is none
 }
+
+const mib = 1 << 20
+
+// A full heap with a texture for each positive size, and a gap for each negative one.
+fn heap_of(sizes: [Int]) -> (Collector, List<Resource>) {
+  var heap = Collector.new(sizes.sum(size => size.abs()), 3), textures = List<Resource>()
+  for size in sizes {
+    texture = heap.create(:texture, size.abs(), 1)
+    if size > 0 { textures.push(texture) } else { heap.release(texture) }
+  }
+
+  _ = heap.collect()
+  (heap, textures)
+}
+
+fn Collector.defragment(edit self, frames: Int) {
+  for _ in 0..frames {
+    if @copies_within(8 * mib) is some(copies) { @signal(copies.fence) }
+  }
+}
+
+test "small gaps are joined even if the largest ones can't be widened" {
+  walled_in = List.filled(64, [-3 * mib, 32 * mib]).flat_map(pair => pair)
+  checkerboard = List.filled(200, [mib, -mib]).flat_map(pair => pair)
+  var (heap, _) = heap_of(walled_in + checkerboard)
+  heap.defragment(frames: 30)
+  expect heap.largest_gap() >= 200 * mib
+}
