@@ -1,0 +1,100 @@
+// Checks that the collector never stalls: while some move would open a larger gap, one gets made.
+
+import random { Rng }
+import vram { Budget, Collector, Resource, Span }
+
+const copy_queue = 0
+const max_bytes = 40
+
+// Far more frames than a move should ever take to be found.
+const patience = 30_000
+
+data Piece { size: Size, alignment: Int = 1, is_dropped: Bool = false }
+data Kept { resource: Resource, alignment: Int }
+
+type Game { heap: Collector, kept: List<Kept> = [] }
+
+// Lays the pieces out in a heap that has just enough room for them.
+fn Game.new(pieces: [Piece]) -> Game {
+  var capacity = 0
+  for piece in pieces { capacity = capacity.round_up(piece.alignment) + piece.size }
+
+  var game = Game { heap: Collector.new(capacity, 2) }
+  for piece in pieces {
+    resource = game.heap.create(:buffer, piece.size, piece.alignment)
+    if piece.is_dropped {
+      game.heap.release(resource)
+    } else {
+      game.kept.push(Kept { resource, alignment: piece.alignment })
+    }
+  }
+
+  _ = game.heap.collect()
+  game
+}
+
+fn Game.spans(self) -> List<Span> {
+  @kept.map(kept => @heap.locate(kept.resource) else panic("it's held"))
+}
+
+fn Game.gaps(self) -> List<Span> {
+  var gaps = List<Span>(), at = 0
+  for span in @spans().sorted_by(span => span.offset) + [Span { offset: @heap.capacity, size: 0 }] {
+    if at < span.offset { gaps.push(Span { offset: at, size: span.offset - at }) }
+    at = span.end()
+  }
+
+  gaps
+}
+
+// Whether some move would open a larger gap than each one that it joins or takes room from.
+fn Game.has_useful_move(self) -> Bool {
+  gaps = @gaps()
+  for at, from in @spans() {
+    if from.size > max_bytes { continue }
+    alignment = @kept[at].alignment
+    start = gaps.first_where(gap => gap.end() == from.offset)?.offset else from.offset
+    end = from.end() + (gaps.first_where(gap => gap.offset == from.end())?.size else 0)
+    for room in gaps {
+      var to = room.offset.round_up(alignment)
+      while to + from.size <= room.end() {
+        low = if start <= to < from.offset { to + from.size } else { start }
+        high = if from.offset < to < end { to } else { end }
+        if high - low > max(room.size, max(from.offset - start, end - from.end())) { return true }
+        to += alignment
+      }
+    }
+  }
+
+  false
+}
+
+fn Game.expect_to_finish(edit self, budget: Budget) {
+  while @has_useful_move() { expect @moves_soon(budget) }
+}
+
+fn Game.moves_soon(edit self, budget: Budget) -> Bool {
+  for _ in 0..patience {
+    if @heap.end_frame(copy_queue, budget).copies is some(copies) {
+      @heap.signal(copies.fence)
+      return true
+    }
+  }
+
+  false
+}
+
+// Some of these are too large to move.
+fn random_piece(edit rng: Rng) -> Piece {
+  Piece { size: 1 + rng.below(60), alignment: 1 << rng.below(4), is_dropped: rng.chance(0.4) }
+}
+
+test "no useful move is left, however few gaps a frame may try" (seed: u32) {
+  var rng = random.new(seed)
+  var game = Game.new(List.filled_by(30, _ => random_piece(edit rng)))
+  game.expect_to_finish(Budget {
+    bytes: max_bytes,
+    moves: 1 + rng.below(4),
+    gaps: 1 + rng.below(4),
+  })
+}
