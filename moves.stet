@@ -10,7 +10,8 @@ part of vram
 pub data Budget {
   bytes: Size,  // A resource that's larger than this stays where it is.
   moves: Size = 8,
-  // How many of the largest gaps to try to widen. This limits the processor's time.
+  // How many of the largest gaps to try to widen, and how many other blocks to look at after those.
+  // This limits the processor's time.
   gaps: Size = 64,
 }
 
@@ -53,6 +54,7 @@ pub fn Collector.end_frame(edit self, copy_queue: Int, budget: Budget) -> Frame 
 
   @check_queue(copy_queue)
   retired = @collect()
+  @placement.frame += 1
   Frame { retired, copies: @placement.schedule_moves(copy_queue, budget) }
 }
 
@@ -87,13 +89,13 @@ fn Placement.schedule_moves(edit self, queue: Int, budget: Budget) -> Copies? {
   }
 
   var moves = List<Move>(), bytes_left = budget.bytes, tried = BitSet.new()
-  for gap in @space.large_gaps(budget.gaps) {
+  for gap in planner.candidates(@space, budget.gaps, @frame) {
     invariant @is_scheduling(moves, queue, old self)
     invariant moves.size <= budget.moves and moves.sum(m => m.to.size) + bytes_left == budget.bytes
 
     if moves.size == budget.moves or bytes_left == 0 { break }
 
-    // An earlier move may have taken this gap, or it may be in an opening that has had its turn.
+    // This block may be taken, or in an opening that has had its turn.
     if not @space.is_gap(gap) or tried.has(gap) { continue }
 
     var opening = @opening_at(gap)

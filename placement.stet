@@ -18,6 +18,7 @@ type Placement {
   timeline: Timeline,
   homes: List<BlockId> = [],    // By node.
   tenants: List<Tenant?> = [],  // By block. A gap has none.
+  frame: Int = 0,               // How many frames have ended.
 }
 
 fn Placement.span_of(self, node: NodeId) -> Span { @space.span(@homes[node]) }

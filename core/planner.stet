@@ -5,6 +5,7 @@
 // A move has to leave an opening that's larger than each one that it joins or takes room from. So
 // the largest opening never shrinks, and the moves in a heap that's left alone come to an end.
 
+import random
 import ./space { Alignment, BlockId, Side, Space, Span, between }
 
 // What the planner needs to know about a taken block.
@@ -21,6 +22,16 @@ pub spec fn fits(space: Space, proposal: Proposal) -> Bool {
   if space.taken_span(proposal.source) is some(from) {
     proposal.destination.size == from.size and space.has_room(proposal.gap, proposal.destination)
   }
+}
+
+// Returns the blocks at which a frame should look for openings. The largest gaps come first. They
+// may all be stuck, so a different sample of the other blocks follows them in each frame.
+pub fn candidates(space: Space, count: Size, frame: Int) -> List<BlockId> {
+  largest = space.large_gaps(count)
+  if largest.size < count { return largest }
+
+  var rng = random.new(frame)
+  largest + List.filled_by(count, _ => u32(rng.below(space.id_count())))
 }
 
 // Returns the opening that a block is in, or would be in if it were moved.

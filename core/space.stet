@@ -120,6 +120,9 @@ pub fn Space.new(capacity: Size) -> Space {
   space
 }
 
+// Each block's id is less than this. An id that's spare isn't a gap.
+pub fn Space.id_count(self) -> Size { @blocks.size }
+
 pub fn Space.span(self, block: BlockId) -> Span { @blocks[block].span }
 
 pub fn Space.is_gap(self, block: BlockId) -> Bool { @blocks[block].is_gap }
