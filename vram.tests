@@ -267,3 +267,12 @@ test "small gaps are joined even if the largest ones can't be widened" {
   heap.defragment(frames: 30)
   expect heap.largest_gap() >= 200 * mib
 }
+
+test "a move finds the only gap that fits among many that nearly do" {
+  near_misses = List.filled(10, [-4 * mib, 32 * mib]).flat_map(pair => pair)
+  size = 4 * mib + 65_536
+  var (heap, _) =
+    heap_of(near_misses + [-size, 32 * mib] + near_misses + [-3 * mib, size, -3 * mib])
+  heap.defragment(frames: 10)
+  expect heap.largest_gap() == 6 * mib + size
+}
