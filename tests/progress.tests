@@ -98,3 +98,19 @@ test "no useful move is left, however few gaps a frame may try" (seed: u32) {
     gaps: 1 + rng.below(4),
   })
 }
+
+test "no useful move is left when most gaps are a little too small, or misaligned" (seed: u32) {
+  var rng = random.new(seed), pieces = List<Piece>()
+  for _ in 0..24 {
+    pieces.push(Piece { size: if rng.chance(0.2) { 33 } else { 32 }, is_dropped: true })
+    pieces.push(Piece { size: max_bytes + 1 + rng.below(8) })
+  }
+
+  for _ in 0..3 {
+    pieces.push(Piece { size: 32 + rng.below(2), alignment: 1 << rng.below(4) })
+    pieces.push(Piece { size: 1 + rng.below(30), is_dropped: true })
+  }
+
+  var game = Game.new(pieces)
+  game.expect_to_finish(Budget { bytes: max_bytes, gaps: each(2, 64) })
+}
