@@ -112,7 +112,11 @@ fn Placement.schedule_moves(edit self, queue: Int, budget: Budget) -> Copies? {
     @space.each_between(opening.below, opening.above, block => { tried.add(block) })
   }
 
-  if moves.is_empty() { return none }
+  if moves.is_empty() {
+    @space.turn_bins()  // So that the next search is offered other destinations.
+    return none
+  }
+
   Copies { fence: Fence { queue, value: @timeline.progress(queue).submitted }, moves }
 }
 

@@ -212,6 +212,17 @@ pub fn Space.distant_fit(
   best
 }
 
+// Brings other gaps to the ends of each bin. Over enough calls, `distant_fit` gets to see them all.
+pub fn Space.turn_bins(edit self) {
+  proved require @is_valid()
+  claim @is_valid() and @capacity == old @capacity
+  claim every block: BlockId { @taken_span(block) == (old self).taken_span(block) }
+
+  for bin in @filled_bins.list() {
+    for _ in 0..quick_probes { @turn_bin(bin) }
+  }
+}
+
 // Takes a part of a gap. What's left on either side stays free.
 pub fn Space.carve(edit self, gap: BlockId, part: Span) -> BlockId {
   proved require @is_valid() and @has_room(gap, part)
@@ -316,6 +327,17 @@ fn Space.remove_gap(edit self, gap: BlockId) -> Span {
   @blocks[gap].span.size = 0
   @spare_ids.push(gap)
   span
+}
+
+// Makes a bin's oldest gap its newest.
+fn Space.turn_bin(edit self, bin: Int) {
+  proved require @is_valid()
+  claim @is_valid() and @has_layout_of(old self, edge)
+
+  Bin { newest, oldest } = @bins[bin]
+  if oldest == newest { return }
+  @remove_from_bin(oldest)
+  @add_to_bin(oldest)
 }
 
 fn Space.add_to_bin(edit self, gap: BlockId) {
