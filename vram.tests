@@ -276,3 +276,36 @@ test "a move finds the only gap that fits among many that nearly do" {
   heap.defragment(frames: 10)
   expect heap.largest_gap() == 6 * mib + size
 }
+
+// Ends a frame, and signals the copies of the one before.
+fn Collector.end_late_frame(edit self, edit unfinished: Deque<Fence?>) {
+  unfinished.push_back(@copies_within(8 * mib)?.fence)
+  if unfinished.size > 1 and unfinished.pop_front() is some(some(fence)) { @signal(fence) }
+}
+
+test "a texture that's written in every frame doesn't keep the others from moving" {
+  checkerboard = List.filled(50, [8 * mib, -8 * mib]).flat_map(pair => pair)
+  var (heap, textures) = heap_of([-16 * mib, 8 * mib] + checkerboard), unfinished = Deque<Fence?>()
+  for _ in 0..100 {
+    heap.signal(heap.submit(compute, writes: [textures[0]]).fence)
+    heap.end_late_frame(edit unfinished)
+  }
+
+  expect heap.largest_gap() >= 350 * mib
+}
+
+test "buffers that are dropped before their copies finish don't keep the others from moving" {
+  checkerboard = List.filled(400, [mib, -mib]).flat_map(pair => pair)
+  var (heap, _) = heap_of([-128 * mib] + checkerboard), unfinished = Deque<Fence?>()
+  var buffers = Deque<Resource>()
+  for frame in 0..200 {
+    heap.signal(Fence { queue: graphics, value: max(frame - 1, 0) })
+    buffer = heap.create(:buffer, 8 * mib, 1)
+    _ = heap.submit(graphics, [buffer])
+    buffers.push_back(buffer)
+    if buffers.size > 2 and buffers.pop_front() is some(oldest) { heap.release(oldest) }
+    heap.end_late_frame(edit unfinished)
+  }
+
+  expect heap.largest_gap() >= 350 * mib
+}
