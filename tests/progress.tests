@@ -1,18 +1,27 @@
 // Checks that the collector never stalls: while some move would open a larger gap, one gets made.
 
 import random { Rng }
-import vram { Budget, Collector, Resource, Span }
+import vram { Budget, Collector, Fence, Resource, Span }
 
 const copy_queue = 0
+const game_queue = 1
 const max_bytes = 40
 
 // Far more frames than a move should ever take to be found.
 const patience = 30_000
 
 data Piece { size: Size, alignment: Int = 1, is_dropped: Bool = false }
-data Kept { resource: Resource, alignment: Int }
 
-type Game { heap: Collector, kept: List<Kept> = [] }
+// The game writes to it once in each `period` frames, if it has one.
+data Kept { resource: Resource, alignment: Int, period: Int? = none }
+
+type Game {
+  heap: Collector,
+  kept: List<Kept> = [],
+  frame: Int = 0,
+  lag: Int = 0,                               // How many frames a copy takes.
+  unfinished: Deque<(Int, Fence)> = Deque(),  // Each fence, with the frame in which it's reached.
+}
 
 // Lays the pieces out in a heap that has just enough room for them.
 fn Game.new(pieces: [Piece]) -> Game {
@@ -47,11 +56,12 @@ fn Game.gaps(self) -> List<Span> {
   gaps
 }
 
-// Whether some move would open a larger gap than each one that it joins or takes room from.
+// Whether moving a resource that's left alone would open a larger gap than each one that it joins
+// or takes room from.
 fn Game.has_useful_move(self) -> Bool {
   gaps = @gaps()
   for at, from in @spans() {
-    if from.size > max_bytes { continue }
+    if from.size > max_bytes or @kept[at].period is not none { continue }
     alignment = @kept[at].alignment
     start = gaps.first_where(gap => gap.end() == from.offset)?.offset else from.offset
     end = from.end() + (gaps.first_where(gap => gap.offset == from.end())?.size else 0)
@@ -74,14 +84,32 @@ fn Game.expect_to_finish(edit self, budget: Budget) {
 }
 
 fn Game.moves_soon(edit self, budget: Budget) -> Bool {
+  before = @spans()
   for _ in 0..patience {
-    if @heap.end_frame(copy_queue, budget).copies is some(copies) {
-      @heap.signal(copies.fence)
-      return true
-    }
+    if @play_frame(budget) and @spans() != before { return true }
   }
 
   false
+}
+
+// Returns whether any copies finished.
+fn Game.play_frame(edit self, budget: Budget) -> ignorable Bool {
+  @frame += 1
+  for kept in @kept {
+    if kept.period is some(period) and @frame % period == 0 {
+      @heap.signal(@heap.submit(game_queue, writes: [kept.resource]).fence)
+    }
+  }
+
+  if @heap.end_frame(copy_queue, budget).copies is some(copies) {
+    @unfinished.push_back((@frame + @lag, copies.fence))
+  }
+
+  (due, fence) = @unfinished.first() else return false
+  if due > @frame { return false }
+  @heap.signal(fence)
+  _ = @unfinished.pop_front()
+  true
 }
 
 // Some of these are too large to move.
@@ -113,4 +141,39 @@ test "no useful move is left when most gaps are a little too small, or misaligne
 
   var game = Game.new(pieces)
   game.expect_to_finish(Budget { bytes: max_bytes, gaps: each(2, 64) })
+}
+
+// The moves needn't come to an end here, since each is planned as if those under way will take
+// effect.
+test "useful moves take effect, however often the game spoils other copies" (seed: u32) {
+  var rng = random.new(seed)
+  var game = Game.new(List.filled_by(30, _ => random_piece(edit rng)))
+  game.lag = 1 + rng.below(4)
+  for edit kept in game.kept {
+    if rng.chance(0.3) { kept.period = 1 + rng.below(4) }
+  }
+
+  budget = Budget { bytes: max_bytes, moves: 1 + rng.below(4) }
+  for _ in 0..50 {
+    if not game.has_useful_move() { break }
+    expect game.moves_soon(budget)
+  }
+}
+
+test "gaps are joined beside a stream of buffers, however long each one lives" {
+  lifetime = each(1..=6)
+  read_lag = each(0..=2)
+  room = Piece { size: each(16, 21) * max_bytes, is_dropped: true }
+  checkerboard = List.filled_by(600, at => Piece { size: 5, is_dropped: at % 2 == 1 })
+  var game = Game.new([room] + checkerboard), buffers = Deque<Resource>()
+  game.lag = each(0..=6)
+  while game.heap.largest_gap() < 1500 {
+    game.heap.signal(Fence { queue: game_queue, value: max(game.frame - read_lag, 0) })
+    buffer = game.heap.create(:buffer, max_bytes, 1)
+    _ = game.heap.submit(game_queue, [buffer])
+    buffers.push_back(buffer)
+    if buffers.size > lifetime and buffers.pop_front() is some(oldest) { game.heap.release(oldest) }
+    game.play_frame(Budget { bytes: max_bytes })
+    expect game.frame < 1000
+  }
 }
