@@ -88,6 +88,7 @@ fn Placement.schedule_moves(edit self, queue: Int, budget: Budget) -> Copies? {
     @differs_only_at(none, old self)
   }
 
+  min_age = planner.min_age(@frame)
   var moves = List<Move>(), bytes_left = budget.bytes, tried = BitSet.new()
   for gap in planner.candidates(@space, budget.gaps, @frame) {
     invariant @is_scheduling(moves, queue, old self)
@@ -100,7 +101,8 @@ fn Placement.schedule_moves(edit self, queue: Int, budget: Budget) -> Copies? {
 
     var opening = @opening_at(gap)
     while moves.size < budget.moves {
-      proposal = planner.widen(@space, opening, bytes_left, block => @status(block)) else break
+      proposal =
+        planner.widen(@space, opening, bytes_left, block => @status(block, min_age)) else break
       if moves.is_empty() { _ = @timeline.begin_list(queue) }
 
       move = @begin_move(queue, proposal)
@@ -124,11 +126,12 @@ fn Placement.opening_at(self, block: BlockId) -> planner.Opening {
   planner.opening_at(@space, block, other => @status(other))
 }
 
-fn Placement.status(self, block: BlockId) -> planner.Status {
+fn Placement.status(self, block: BlockId, min_age: Int = 0) -> planner.Status {
   claim if result is :movable(_) { @is_movable(block) }
 
   tenant = @tenant(block)
   match tenant.role {
+    :home if @frame - tenant.placed_in < min_age => :fixed
     :home => if @timeline.has_unfinished_write(block) { :fixed } else { :movable(tenant.alignment) }
     :arriving(_) => :fixed
     :leaving(_) | :dropped | :vacated | :abandoned => :clearing
@@ -144,12 +147,12 @@ fn Placement.begin_move(edit self, queue: Int, proposal: planner.Proposal) -> Mo
   claim @differs_only_at(result.resource.node, old self) and @is_new_move(result, queue, old self)
 
   source = proposal.source
-  tenant = @tenant(source)
+  tenant = Tenant { ..@tenant(source), placed_in: @frame }
   move = Move { resource: tenant.resource, from: @space.span(source), to: proposal.destination }
   destination = @space.carve(proposal.gap, proposal.destination)
   spec fence = Fence { queue, value: @timeline.submitted(queue) }
   @occupy(destination, Tenant { ..tenant, role: :arriving(proof_only(fence)) })
-  @tenant(source).role = :leaving(destination)
+  @tenant(source) = Tenant { ..tenant, role: :leaving(destination) }
   @timeline.record_use(queue, source)
   @timeline.record_write(queue, destination)
   proof linking_begins_a_move(old self, self, source, destination, fence, move)

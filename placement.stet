@@ -11,7 +11,13 @@ type Role =
   | vacated                     // Its resource has moved away.
   | abandoned                   // It was arriving when its resource was written to or retired.
 
-type Tenant { resource: Resource, kind: Kind, alignment: Alignment, role: Role }
+type Tenant {
+  resource: Resource,
+  kind: Kind,
+  alignment: Alignment,
+  role: Role,
+  placed_in: Int,  // The frame in which the resource was created, or its last copy was scheduled.
+}
 
 type Placement {
   space: Space,

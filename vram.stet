@@ -134,7 +134,15 @@ pub fn Collector.create(
   node = @graph.add()
   resource = @graph.resource(node)
   @graph.set_references(node, references)
-  @placement.move_in(block, Tenant { resource, kind, alignment: aligned_to, role: :home })
+  tenant = Tenant {
+    resource,
+    kind,
+    alignment: aligned_to,
+    role: :home,
+    placed_in: @placement.frame,
+  }
+
+  @placement.move_in(block, tenant)
   resource
 }
 

@@ -34,6 +34,17 @@ pub fn candidates(space: Space, count: Size, frame: Int) -> List<BlockId> {
   largest + List.filled_by(count, _ => u32(rng.below(space.id_count())))
 }
 
+// How many frames ago a block has to have been created, or last copied, for a frame to move it.
+//
+// The best moves may come to nothing again and again, as when the game keeps writing to a resource
+// or replacing it. So that the others get a turn, half of all frames ask for at least 16, a quarter
+// for at least 32, and so on. They follow no pattern, since a game could fall into step with one.
+pub fn min_age(frame: Int) -> Int {
+  var rng = random.stream(frame, 1), age = 0
+  while rng.below(2) == 0 and max(2 * age, 16) <= frame { age = max(2 * age, 16) }
+  age
+}
+
 // Returns the opening that a block is in, or would be in if it were moved.
 pub fn opening_at(space: Space, block: BlockId, status: fn(BlockId) -> Status) -> Opening {
   lowest = last_open(space, block, :below, status)

@@ -251,8 +251,10 @@ proof fn linking_begins_a_move(
 
   require before.tenant_at(source) is some(tenant)
     and tenant.resource == move.resource
-    and after.tenant_at(source) == Tenant { ..tenant, role: :leaving(destination) }
-    and after.tenant_at(destination) == Tenant { ..tenant, role: :arriving(fence) }
+    and after.tenant_at(source)
+      == Tenant { ..tenant, role: :leaving(destination), placed_in: before.frame }
+    and after.tenant_at(destination)
+      == Tenant { ..tenant, role: :arriving(fence), placed_in: before.frame }
   require after.timeline.is_valid(),
     after.timeline.has_progress_of(before.timeline),
     after.timeline.has_waits_of(before.timeline)

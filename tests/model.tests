@@ -356,7 +356,8 @@ test "it agrees with the model in a large heap" (seed: u32) {
 test "the moves in a heap that's left alone come to an end" (seed: u32) {
   var game = Game.new(small_capacity), rng = random.new(seed), frames = 0
   for _ in 0..100 { game.play(random_step(edit rng)) }
-  while game.end_frame(0, Budget { bytes: 60 }) {
+  for _ in 0..200 {
+    if not game.end_frame(0, Budget { bytes: 60 }) { continue }
     for queue in 0..queue_count { game.play(:signal(queue, 1)) }
     frames += 1
     expect frames < 50
