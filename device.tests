@@ -80,3 +80,20 @@ test "it faults if a move leaves a write behind" {
   device.submit(heap.submit(graphics, [texture]))
   expect device.run(graphics) fails :corrupt(_, _)
 }
+
+test "it faults if memory is reused under a draw that was submitted behind its upload" {
+  var heap = Collector.new(10, 2), device = Device.new(2)
+  texture = heap.create(:texture, 10, 1)
+  device.submit(heap.submit(graphics, writes: [texture]))
+  draw = heap.submit(graphics, [texture])
+  device.submit(draw)
+  _ = device.run(graphics, lag: 1)
+  heap.signal(draw.fence)
+  heap.release(texture)
+  _ = heap.collect()
+
+  buffer = heap.create(:buffer, 10, 1)
+  device.submit(heap.submit(transfer, writes: [buffer]))
+  _ = device.run(transfer)
+  expect device.run(graphics) fails :corrupt(_, _)
+}
