@@ -1,3 +1,4 @@
+import random
 import ./vram { Budget, Collector }
 
 const graphics = 0
@@ -96,4 +97,78 @@ test "it faults if memory is reused under a draw that was submitted behind its u
   device.submit(heap.submit(transfer, writes: [buffer]))
   _ = device.run(transfer)
   expect device.run(graphics) fails :corrupt(_, _)
+}
+
+// The model remembers every write. Lists are numbered in the order in which they were submitted.
+type Job = access(Binding) | move(Move)
+data Stored { span: Span, writes: List<Int> }
+type Model { memory: List<Stored> = [], finished_writes: List<(Int, Resource)> = [] }
+
+fn Model.writes_at(self, span: Span) -> List<Int> {
+  @memory.filter(stored => stored.span == span).flat_map(stored => stored.writes)
+}
+
+fn Model.store(edit self, span: Span, take writes: List<Int>) {
+  @memory.retain(other => other.span.end() <= span.offset or span.end() <= other.span.offset)
+  @memory.push(Stored { span, writes })
+}
+
+// Returns whether the list found each write to its resource that an earlier list has made.
+fn Model.perform(edit self, list: Int, job: Job) -> Bool {
+  match job {
+    :move(move) => @store(move.to, @writes_at(move.from))
+    :access(Binding { resource, span, is_written }) => {
+      found = @writes_at(span)
+      for (write, written) in @finished_writes {
+        if written == resource and write < list and not found.has(write) { return false }
+      }
+
+      if is_written {
+        @finished_writes.push((list, resource))
+        @store(span, (found + [list]).filter(write => @finished_writes.has((write, resource))))
+      }
+    }
+  }
+
+  true
+}
+
+test "it faults just when a list misses an earlier write, whatever addresses it's given" (
+  seed: u32,
+) {
+  var heap = Collector.new(2, 0), device = Device.new(2), model = Model {}, rng = random.new(seed)
+  resources = [heap.create(:buffer, 1, 1), heap.create(:buffer, 1, 1)]
+  var homes = [Span { offset: 0, size: 2 }, Span { offset: 4, size: 2 }]
+  var backlogs = [Deque<(Int, Job)>(), Deque<(Int, Job)>()], submitted = [0, 0]
+  for list in 0..40 {
+    queue = rng.below(2)
+    submitted[queue] += 1
+    fence = Fence { queue, value: submitted[queue] }
+    at = rng.below(2)
+    if rng.chance(0.2) {
+      move = Move {
+        resource: resources[at],
+        from: homes[at],
+        to: Span { offset: rng.below(8), size: 2 },
+      }
+
+      homes[at] = move.to
+      device.submit_copies(Copies { fence, moves: [move] })
+      backlogs[queue].push_back((list, :move(move)))
+    } else {
+      binding = Binding { resource: resources[at], span: homes[at], is_written: rng.chance(0.5) }
+      device.submit(Submission { fence, bindings: [binding] })
+      backlogs[queue].push_back((list, :access(binding)))
+    }
+
+    running = rng.below(2)
+    while rng.chance(0.6) and backlogs[running].pop_front() is some((oldest, job)) {
+      if not model.perform(oldest, job) {
+        expect device.run(running, lag: backlogs[running].size) fails :corrupt(_, _)
+        return
+      }
+
+      expect device.run(running, lag: backlogs[running].size) succeeds
+    }
+  }
 }
