@@ -1,8 +1,9 @@
 // A simulated graphics processor, for trying a game's use of the collector without a console.
 //
 // Each queue runs its lists in order, and only when it's told to, so any queue can be made to lag.
-// The device remembers whose data each piece of memory holds, and faults if a list finds something
-// other than what was written. It takes nothing on trust from the collector.
+// The device remembers whose data each piece of memory holds, and faults if a list doesn't find
+// a write that was submitted before it and has finished. It takes nothing on trust from the
+// collector.
 
 pub module
 
@@ -22,20 +23,22 @@ Fault is Shown {
   }
 }
 
-// A version counts the writes to a resource that have finished.
-data Contents { size: Size, resource: Resource, version: Int }
+// For each queue, a count of its writes to one resource. A queue makes them in order, so the count
+// says which they are.
+type Writes = List<Int>
 
-// A list has to see every write that had finished when it was submitted.
-data Access { binding: Binding, least_version: Int }
+data History { submitted: Writes, finished: Writes }
+data Contents { size: Size, resource: Resource, writes: Writes }
+data Access { binding: Binding, submitted_before: Writes }
 
 type Work = accesses(List<Access>) | moves(List<Move>)
 type Queue { completed: Size = 0, backlog: Deque<Work> = Deque() }
 
-// `versions` has an entry for each resource that was ever written to, so it only grows.
+// `histories` has an entry for each resource that was ever bound, so it only grows.
 pub type Device {
   queues: List<Queue>,
   memory: SortedMap<Int, Contents> = SortedMap.new(),  // By offset.
-  versions: Map<Resource, Int> = Map(),
+  histories: Map<Resource, History> = Map(),
 }
 
 pub fn Device.new(queue_count: Size) -> Device {
@@ -43,15 +46,22 @@ pub fn Device.new(queue_count: Size) -> Device {
 }
 
 pub fn Device.submit(edit self, list: Submission) fails Fault {
-  accesses = list.bindings.map(binding => {
-    Access { binding, least_version: @versions.get(binding.resource) else 0 }
-  })
+  @check_order(list.fence)
 
-  @enqueue(list.fence, :accesses(accesses))
+  var accesses = List<Access>()
+  unwritten = History { submitted: @no_writes(), finished: @no_writes() }
+  for binding in list.bindings {
+    edit history = @histories.get_or_insert(binding.resource, unwritten)
+    accesses.push(Access { binding, submitted_before: history.submitted })
+    if binding.is_written { history.submitted[list.fence.queue] += 1 }
+  }
+
+  @queues[list.fence.queue].backlog.push_back(:accesses(accesses))
 }
 
 pub fn Device.submit_copies(edit self, copies: Copies) fails Fault {
-  @enqueue(copies.fence, :moves(copies.moves))
+  @check_order(copies.fence)
+  @queues[copies.fence.queue].backlog.push_back(:moves(copies.moves))
 }
 
 // Runs a queue's oldest lists until at most `lag` are left, and returns the fence that it has
@@ -72,27 +82,33 @@ pub fn Device.run(edit self, queue: Size, lag: Size = 0) -> Fence fails Fault {
 
 fn Device.reached(self, queue: Size) -> Fence { Fence { queue, value: @queues[queue].completed } }
 
-fn Device.enqueue(edit self, fence: Fence, take work: Work) fails Fault {
-  edit queue = @queues.get(fence.queue) else fail :out_of_order(fence)
+fn Device.check_order(self, fence: Fence) fails Fault {
+  queue = @queues.get(fence.queue) else fail :out_of_order(fence)
   if fence.value != queue.completed + queue.backlog.size + 1 { fail :out_of_order(fence) }
-  queue.backlog.push_back(work)
 }
+
+fn Device.no_writes(self) -> Writes { List.filled(@queues.size, 0) }
 
 // A write may change only a part of a resource, so it needs the earlier contents too.
 fn Device.perform(edit self, access: Access, fence: Fence) fails Fault {
   Binding { resource, span, is_written } = access.binding
-  found = @contents_of(span)
-  version = if found is some(contents) and contents.resource == resource {
-    contents.version
+  var found = if @contents_of(span) is some(contents) and contents.resource == resource {
+    contents.writes
   } else {
-    0
+    @no_writes()
   }
 
-  if version < access.least_version { fail :corrupt(fence, resource) }
+  edit history = @histories.get(resource) else panic("a bound resource has a history")
+  for queue, count in found {
+    if count < min(access.submitted_before[queue], history.finished[queue]) {
+      fail :corrupt(fence, resource)
+    }
+  }
+
   if is_written {
-    edit latest = @versions.get_or_insert(resource, 0)
-    latest += 1
-    @store(span, Contents { size: span.size, resource, version: latest })
+    history.finished[fence.queue] = access.submitted_before[fence.queue] + 1
+    found[fence.queue] = history.finished[fence.queue]
+    @store(span, Contents { size: span.size, resource, writes: found })
   }
 }
 
