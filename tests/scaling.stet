@@ -1,0 +1,57 @@
+// Times jobs on heaps of about 100,000 blocks, and exits with 1 if one takes far longer than
+// filling such a heap does. A job that's linear takes about as long, and one that's quadratic takes
+// a hundred times longer. test/scaling.sh runs it, since it needs optimizing and a real clock.
+
+import vram { Budget, Collector, Resource }
+
+const block_count = 100_000
+const max_ratio = 10
+const any_number_of_moves = Budget { bytes: 1 << 30, moves: block_count }
+
+type Job = join_checkerboard
+
+fn main() -> u8 {
+  limit = best_of_three(time_filling) * max_ratio
+  var code: u8 = 0
+  for job in Job.all {
+    time = best_of_three(() => time_of(job))
+    Console.print("{job.name} took {time}, and may take {limit}")
+    if time > limit { code = 1 }
+  }
+
+  code
+}
+
+fn best_of_three<E>(time: fn() -> Duration fails E) -> Duration { min(time(), min(time(), time())) }
+
+fn time_of(job: Job) -> Duration {
+  match job {
+    :join_checkerboard => time_checkerboard()
+  }
+}
+
+fn create_many(edit heap: Collector, count: Size, size: Size) -> List<Resource> {
+  List.filled_by(count, _ => heap.create(:buffer, size, 1))
+}
+
+fn time_filling() -> Duration {
+  var heap = Collector.new(block_count, 2)
+  start = Clock.monotonic()
+  _ = create_many(edit heap, block_count, 1)
+  Clock.monotonic() - start
+}
+
+fn time_frame(edit heap: Collector) -> Duration {
+  _ = heap.collect()
+  start = Clock.monotonic()
+  copies = heap.end_frame(0, any_number_of_moves).copies
+  if (copies?.moves.size else 0) < block_count / 10 { panic("the frame makes many moves") }
+  Clock.monotonic() - start
+}
+
+fn time_checkerboard() -> Duration {
+  var heap = Collector.new(block_count * 256, 2)
+  buffers = create_many(edit heap, block_count, 256)
+  for at in 0..block_count by 2 { heap.release(buffers[at]) }
+  time_frame(edit heap)
+}
