@@ -8,7 +8,7 @@ const block_count = 100_000
 const max_ratio = 10
 const any_number_of_moves = Budget { bytes: 1 << 30, moves: block_count }
 
-type Job = join_checkerboard
+type Job = join_checkerboard | widen_retired_run | widen_near_retired_run
 
 fn main() -> u8 {
   limit = best_of_three(time_filling) * max_ratio
@@ -27,6 +27,8 @@ fn best_of_three<E>(time: fn() -> Duration fails E) -> Duration { min(time(), mi
 fn time_of(job: Job) -> Duration {
   match job {
     :join_checkerboard => time_checkerboard()
+    :widen_retired_run => time_retired_run(is_walled_off: false)
+    :widen_near_retired_run => time_retired_run(is_walled_off: true)
   }
 }
 
@@ -53,5 +55,21 @@ fn time_checkerboard() -> Duration {
   var heap = Collector.new(block_count * 256, 2)
   buffers = create_many(edit heap, block_count, 256)
   for at in 0..block_count by 2 { heap.release(buffers[at]) }
+  time_frame(edit heap)
+}
+
+// Many retired blocks wait for a queue, below a checkerboard. The wall between them fits in no gap.
+fn time_retired_run(is_walled_off: Bool) -> Duration {
+  half = block_count / 2
+  var heap = Collector.new(half * 257 + 400 + 300, 2)
+  retired = create_many(edit heap, half, 1)
+  wall = heap.create(:buffer, 400, 1)
+  _ = heap.submit(1, retired + [wall])
+  heap.release(heap.create(:buffer, 300, 1))
+  buffers = create_many(edit heap, half, 256)
+
+  for resource in retired { heap.release(resource) }
+  if not is_walled_off { heap.release(wall) }
+  for at in 1..half by 2 { heap.release(buffers[at]) }
   time_frame(edit heap)
 }
