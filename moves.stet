@@ -99,7 +99,7 @@ fn Placement.schedule_moves(edit self, queue: Int, budget: Budget) -> Copies? {
     // This block may be taken, or in an opening that has had its turn.
     if not @space.is_gap(gap) or tried.has(gap) { continue }
 
-    var opening = @opening_at(gap)
+    var opening = planner.opening_at(@space, gap, block => @status(block, min_age))
     while moves.size < budget.moves {
       proposal =
         planner.widen(@space, opening, bytes_left, block => @status(block, min_age)) else break
@@ -108,10 +108,10 @@ fn Placement.schedule_moves(edit self, queue: Int, budget: Budget) -> Copies? {
       move = @begin_move(queue, proposal)
       bytes_left -= move.to.size
       moves.push(move)
-      opening = @opening_at(proposal.source)
+      opening = planner.widened(@space, opening, proposal, block => @status(block, min_age))
     }
 
-    @space.each_between(opening.below, opening.above, block => { tried.add(block) })
+    @space.each_between(opening.below?.block, opening.above?.block, block => { tried.add(block) })
   }
 
   if moves.is_empty() {
@@ -122,11 +122,7 @@ fn Placement.schedule_moves(edit self, queue: Int, budget: Budget) -> Copies? {
   Copies { fence: Fence { queue, value: @timeline.progress(queue).submitted }, moves }
 }
 
-fn Placement.opening_at(self, block: BlockId) -> planner.Opening {
-  planner.opening_at(@space, block, other => @status(other))
-}
-
-fn Placement.status(self, block: BlockId, min_age: Int = 0) -> planner.Status {
+fn Placement.status(self, block: BlockId, min_age: Int) -> planner.Status {
   claim if result is :movable(_) { @is_movable(block) }
 
   tenant = @tenant(block)

@@ -14,8 +14,11 @@ pub type Status = fixed | movable(Alignment) | clearing
 // Move `source` to `destination`, which is a part of `gap`, and there will be a gap at `opened`.
 pub data Proposal { source: BlockId, gap: BlockId, destination: Span, opened: Span }
 
-// `below` and `above` are the blocks that end it, unless the heap does.
-pub data Opening { span: Span, below: BlockId?, above: BlockId? }
+// A block that ends an opening. `cleared` is its span, and that of any opening behind it.
+pub data Wall { block: BlockId, cleared: Span }
+
+// It has no wall where the heap ends.
+pub data Opening { span: Span, below: Wall?, above: Wall? }
 
 // Whether the destination has the source's size, and lies in its gap.
 pub spec fn fits(space: Space, proposal: Proposal) -> Bool {
@@ -47,13 +50,33 @@ pub fn min_age(frame: Int) -> Int {
 
 // Returns the opening that a block is in, or would be in if it were moved.
 pub fn opening_at(space: Space, block: BlockId, status: fn(BlockId) -> Status) -> Opening {
-  lowest = last_open(space, block, :below, status)
-  highest = last_open(space, block, :above, status)
-  Opening {
-    span: between(space.span(lowest).offset, space.span(highest).end()),
-    below: space.neighbor(lowest, :below),
-    above: space.neighbor(highest, :above),
+  below = wall_from(space, block, :below, status)
+  opening_between(space, below, wall_from(space, block, :above, status))
+}
+
+// Returns what an opening has become, now that one of its walls is leaving. It keeps what's known
+// of the other side, since walking the whole opening after each move would take quadratic time.
+pub fn widened(
+  space: Space,
+  opening: Opening,
+  begun: Proposal,
+  status: fn(BlockId) -> Status,
+) -> Opening {
+  // Only an opening that's a single gap is used as a destination, so these walks are short.
+  if opening.span.contains(begun.destination) { return opening_at(space, begun.source, status) }
+
+  var Opening { below, above, .. } = opening
+  for side in Side.all {
+    edit wall = if side == :below { below } else { above }
+    Wall { block, cleared } = wall else continue
+    if block == begun.source {
+      wall = wall_from(space, block, side, status)
+    } else if cleared.contains(begun.destination) {
+      wall = wall_at(space, block, side, status)
+    }
   }
+
+  opening_between(space, below, above)
 }
 
 // Proposes the move of at most `max_bytes` that widens an opening the most.
@@ -72,12 +95,12 @@ pub fn widen(
 
   var best: Proposal? = none
   for side in Side.all {
-    source = (if side == :below { opening.below } else { opening.above }) else continue
+    Wall { block: source, cleared } =
+      (if side == :below { opening.below } else { opening.above }) else continue
     if space.span(source).size > max_bytes { continue }
     :movable(alignment) = status(source) else continue
 
-    far = space.span(last_open(space, source, side, status))
-    joined = between(min(far.offset, opening.span.offset), max(far.end(), opening.span.end()))
+    joined = covering(opening.span, cleared)
     proposal = move_out_of(space, joined, source, alignment, status) else continue
     if proposal.opened.size > (best?.opened.size else 0) { best = proposal }
   }
@@ -134,6 +157,26 @@ fn left_open(opening: Span, destination: Span) -> Span {
   upper = between(destination.end(), opening.end())
   if lower.size > upper.size { lower } else { upper }
 }
+
+fn opening_between(space: Space, below: Wall?, above: Wall?) -> Opening {
+  start = if below is some(wall) { space.span(wall.block).end() } else { 0 }
+  end = if above is some(wall) { space.span(wall.block).offset } else { space.capacity }
+  Opening { span: between(start, end), below, above }
+}
+
+// The first wall on one side of a block.
+fn wall_from(space: Space, block: BlockId, side: Side, status: fn(BlockId) -> Status) -> Wall? {
+  wall_at(space, try space.neighbor(last_open(space, block, side, status), side), side, status)
+}
+
+fn wall_at(space: Space, block: BlockId, side: Side, status: fn(BlockId) -> Status) -> Wall {
+  Wall {
+    block,
+    cleared: covering(space.span(block), space.span(last_open(space, block, side, status))),
+  }
+}
+
+fn covering(a: Span, b: Span) -> Span { between(min(a.offset, b.offset), max(a.end(), b.end())) }
 
 fn last_open(space: Space, block: BlockId, side: Side, status: fn(BlockId) -> Status) -> BlockId {
   var last = block

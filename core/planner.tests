@@ -1,7 +1,6 @@
 // A picture has a letter for each byte, and a run of one letter is a block. A dot is free, an x is
-// clearing, a capital is fixed, and an e can only move to an even offset. This widens the largest
-// gap once, and returns the picture with the source as x.
-fn after_one_move(picture: Str, max_bytes: Int = 100) -> Text? {
+// clearing, a capital is fixed, and an e can only move to an even offset.
+fn space_of(picture: Str) -> Space {
   var space = Space.new(picture.size), gaps = List<BlockId>()
   for run in picture.bytes.chunks_by(letter => letter) {
     block = space.allocate(run.size, 1) else panic("the picture fits")
@@ -9,14 +8,23 @@ fn after_one_move(picture: Str, max_bytes: Int = 100) -> Text? {
   }
 
   for gap in gaps { space.free(gap) }
+  space
+}
+
+// Widens the largest gap once, and returns the picture with the source as x.
+fn after_one_move(picture: Str, max_bytes: Int = 100) -> Text? {
+  space = space_of(picture)
   opening = opening_at(space, space.large_gaps(1)[0], block => status_in(picture, space, block))
   proposal = try widen(space, opening, max_bytes, block => status_in(picture, space, block))
+  redrawn(picture, space, proposal)
+}
 
+fn redrawn(picture: Str, space: Space, proposal: Proposal) -> Text {
   var after = copy picture.bytes
   from = space.span(proposal.source)
   after[proposal.destination.offset..proposal.destination.end()].fill(picture[from.offset])
   after[from.offset..from.end()].fill('x')
-  after.into_text()
+  after.utf8_lossy()
 }
 
 fn status_in(picture: Str, space: Space, block: BlockId) -> Status {
@@ -58,4 +66,21 @@ test "nothing moves if it can't, or if that would open nothing" {
 test "of equal gaps, a block goes to the farthest" {
   expect after_one_move("...aA.B.C.D") == "...xA.B.CaD"
   expect after_one_move("D.C.B.Aa...") == "DaC.B.Ax..."
+}
+
+test "a widened opening is just what a fresh walk finds" (seed: u32) {
+  var rng = random.new(seed), picture = "."
+  for _ in 0..20 {
+    picture.add([".", ".", ".", "x", "a", "b", "e", "A"][rng.below(8)].repeat(1 + rng.below(4)))
+  }
+
+  var space = space_of(picture)
+  var opening = opening_at(space, space.large_gaps(1)[0], block => status_in(picture, space, block))
+  while widen(space, opening, 100, block => status_in(picture, space, block)) is some(proposal) {
+    picture = redrawn(picture, space, proposal)
+    _ = space.carve(proposal.gap, proposal.destination)
+    opening = widened(space, opening, proposal, block => status_in(picture, space, block))
+    expect opening == opening_at(space, proposal.source, block => status_in(picture, space, block))
+    expect opening.span == proposal.opened
+  }
 }
