@@ -8,7 +8,7 @@ const block_count = 100_000
 const max_ratio = 10
 const any_number_of_moves = Budget { bytes: 1 << 30, moves: block_count }
 
-type Job = join_checkerboard | widen_retired_run | widen_near_retired_run
+type Job = join_checkerboard | widen_retired_run | widen_near_retired_run | refill_by_size
 
 fn main() -> u8 {
   limit = best_of_three(time_filling) * max_ratio
@@ -29,6 +29,7 @@ fn time_of(job: Job) -> Duration {
     :join_checkerboard => time_checkerboard()
     :widen_retired_run => time_retired_run(is_walled_off: false)
     :widen_near_retired_run => time_retired_run(is_walled_off: true)
+    :refill_by_size => time_refilling([1024, 1056], size: 1056, alignment: 1)
   }
 }
 
@@ -72,4 +73,25 @@ fn time_retired_run(is_walled_off: Bool) -> Duration {
   if not is_walled_off { heap.release(wall) }
   for at in 1..half by 2 { heap.release(buffers[at]) }
   time_frame(edit heap)
+}
+
+// A full heap has these gaps over and over, a byte apart, and the last of them fits the new
+// buffers.
+fn time_refilling(gap_sizes: [Size], size: Size, alignment: Int) -> Duration {
+  stride = 4096
+  count = block_count / (2 * gap_sizes.size)
+  var heap = Collector.new(count * stride, 2)
+  for _ in 0..count {
+    for gap_size in gap_sizes {
+      _ = heap.create(:buffer, 1, 1)
+      heap.release(heap.create(:buffer, gap_size, 1))
+    }
+
+    _ = heap.create(:buffer, heap.free_bytes() % stride, 1)
+  }
+
+  _ = heap.collect()
+  start = Clock.monotonic()
+  for _ in 0..count { _ = heap.create(:buffer, size, alignment) }
+  Clock.monotonic() - start
 }
