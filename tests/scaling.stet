@@ -8,7 +8,13 @@ const block_count = 100_000
 const max_ratio = 10
 const any_number_of_moves = Budget { bytes: 1 << 30, moves: block_count }
 
-type Job = join_checkerboard | widen_retired_run | widen_near_retired_run | refill_by_size
+type Job =
+  | join_checkerboard
+  | widen_retired_run
+  | widen_near_retired_run
+  | refill_by_size
+  | refill_by_alignment
+  | refill_past_smaller_gaps
 
 fn main() -> u8 {
   limit = best_of_three(time_filling) * max_ratio
@@ -30,6 +36,8 @@ fn time_of(job: Job) -> Duration {
     :widen_retired_run => time_retired_run(is_walled_off: false)
     :widen_near_retired_run => time_retired_run(is_walled_off: true)
     :refill_by_size => time_refilling([1024, 1056], size: 1056, alignment: 1)
+    :refill_by_alignment => time_refilling([1022, 1022], size: 1022, alignment: 1024)
+    :refill_past_smaller_gaps => time_refilling([300, 721, 721], size: 300, alignment: 1024)
   }
 }
 
