@@ -22,6 +22,9 @@ const bin_count = bin_of(1 << 56) + 1
 // How many gaps a quick search looks at, from one end of a bin.
 const quick_probes = 4
 
+// How many `allocate` looks at next, before it resorts to all of them.
+const deep_probes = 64
+
 // A range of addresses.
 pub data Span { offset: Size, size: Size }
 
@@ -149,9 +152,14 @@ pub fn Space.allocate(edit self, size: Size, alignment: Alignment) -> BlockId? {
     identical(self, old self)
   }
 
-  // Only a heap that's nearly full needs the second search, which looks at every gap that might do.
-  found = @first_fit(size, alignment, quick_probes) else @first_fit(size, alignment, @blocks.size)
+  // Only a heap that's nearly full needs more than the first search.
+  found = @first_fit(size, alignment, quick_probes)
+    else @first_fit(size, alignment, deep_probes)
+    else @first_fit(size, alignment, @blocks.size)
   (gap, part) = try found
+
+  // Otherwise the next search would begin with the gaps that this one passed over.
+  @turn_bin_to(gap)
   @carve(gap, part)
 }
 
@@ -219,7 +227,7 @@ pub fn Space.turn_bins(edit self) {
   claim every block: BlockId { @taken_span(block) == (old self).taken_span(block) }
 
   for bin in @filled_bins.list() {
-    for _ in 0..quick_probes { @turn_bin(bin) }
+    for _ in 0..quick_probes { @turn_bin_to(@bins[bin].oldest) }
   }
 }
 
@@ -329,15 +337,18 @@ fn Space.remove_gap(edit self, gap: BlockId) -> Span {
   span
 }
 
-// Makes a bin's oldest gap its newest.
-fn Space.turn_bin(edit self, bin: Int) {
-  proved require @is_valid()
-  claim @is_valid() and @has_layout_of(old self, edge)
+// Makes a gap the newest in its bin. Those that were newer become the oldest.
+fn Space.turn_bin_to(edit self, gap: BlockId) {
+  proved require @bins_agree() and @is_gap_or_edge(gap)
+  claim @bins_agree() and @has_layout_of(old self, edge)
 
-  Bin { newest, oldest } = @bins[bin]
-  if oldest == newest { return }
-  @remove_from_bin(oldest)
-  @add_to_bin(oldest)
+  newer = @blocks[gap].newer
+  if newer == edge { return }
+  was = replace(edit @bins[bin_of(@span(gap).size)], Bin { newest: gap, oldest: newer })
+  @blocks[was.oldest].older = was.newest
+  @blocks[was.newest].newer = was.oldest
+  @blocks[gap].newer = edge
+  @blocks[newer].older = edge
 }
 
 fn Space.add_to_bin(edit self, gap: BlockId) {
