@@ -60,7 +60,9 @@ The collector relies on the game for these:
 - Give the device every submission and every frame's copies, in the order of each queue's fences, and signal a fence only once the device has reached it.
 - Take a list's addresses from its own bindings, and name everything that it writes to.
 - If the processor touches the memory too, give it a queue of its own, and submit and signal its accesses.
-- Order its own lists across queues, such as an upload before a draw. The collector's copies need no such waits.
+- Order its own lists across queues, such as an upload before a draw, and call `submit` in that order too. The collector's copies need no such waits.
+- Use each handle only with the heap that made it.
+- Keep its own objects for a retired resource, such as a descriptor, until the lists that use it have finished. Only the memory waits for them, and the handle's `node` may be reused at once.
 
 ## The demo
 `stet build demo/main.stet -o tmp/demo && tmp/demo` drops half of a level, and draws the heap in each frame until an 80 MiB buffer fits. These are some of its frames:
@@ -76,7 +78,7 @@ The collector relies on the game for these:
 ## Speed
 bench/main.stet streams through a heap of 12 GiB with about 100,000 resources and four queues. In a typical frame on our test machine, submitting lists with 8,000 bindings took 170 µs, replacing 200 resources 20 µs, `end_frame` 30 µs and the signals 5 µs. Collecting 50,000 resources at once took about 6 ms.
 
-A collection's cost follows what was dropped and what that refers to, and not the size of the heap. `create` takes constant time, unless so few gaps fit that it has to search them all.
+A collection's cost follows what was dropped and what that refers to, and not the size of the heap. `create` takes constant time, unless so few gaps fit that it has to search them all. `largest_gap` looks at every gap of about the largest size, which took 1 ms for 50,000.
 
 ## What's proved and what's tested
 These are proved for any heap, any number of queues and any order of calls:
@@ -85,7 +87,7 @@ These are proved for any heap, any number of queues and any order of calls:
 - **Moves.** A resource's address changes only in the `signal` that reaches the fence which `end_frame` returned for its copy, and then it becomes that copy's destination.
 - **Writes.** While a write is unfinished, no copy of its resource is scheduled, and its address doesn't change. A write during a copy keeps that copy from ever taking effect.
 - **The budget.** No frame's copies exceed it, in bytes or in number, and each destination has its source's size.
-- **Collection.** It retires exactly the resources that no chain of references reaches from a held one, and their handles never work again. Between calls, a block that isn't a live resource's home is kept only while it has a recorded use that's unfinished.
+- **Collection.** It retires exactly the resources that no chain of references reaches from a held one, and their handles never work again. Memory that no live resource is in is kept only while an unfinished list or copy is recorded as using it.
 - **Refusals.** A refused call changes nothing. Apart from `create`, a call is refused only for a stale handle, a release without a hold, an unknown queue or a fence that wasn't submitted.
 
 The claims are on `Collector` and its methods, in the words of rules.stet. proved.stet states the main ones again for a game that knows only what it was given and what it has signaled.
@@ -96,8 +98,8 @@ The proofs stop here:
 
 These are only tested:
 - `create` finds room whenever a gap fits, freed blocks join their neighbors, and no use is recorded needlessly.
-- Moves do get scheduled, keep their resources aligned, open larger gaps and come to an end.
+- Moves keep their resources aligned, and open larger gaps. They go on while any would help, and come to an end in a heap that's left alone.
 - A list binds nothing but what it reaches, and each resource once.
 - `free_bytes`, `largest_gap`, the reports and the simulated device.
 
-tests/model.tests plays random games against a plain model of the rules in NOTES.md, in heaps of 400 bytes up to 2^56, and compares every address, binding, collection and report. tests/contents.tests runs a crowded heap on the simulated device, which faults if a list finds the wrong data. tests/console_size.stet does that with 100,000 resources in 12 GiB, and also judges each address that's given out.
+tests/model.tests plays random games against a plain model of the rules in NOTES.md, in heaps of 400 bytes up to 2^56, and compares every address, binding, collection and report. tests/contents.tests runs a crowded heap on the simulated device, which faults if a list doesn't find what earlier lists wrote. tests/console_size.stet does that with 100,000 resources in 12 GiB, and also judges each address that's given out. tests/progress.tests searches random heaps for a useful move that's never made, and tests/scaling.stet times large jobs.
