@@ -1,16 +1,7 @@
 # Notes
 
 ## Open questions
-SPEC.md leaves these open. Each has the answer that the package gives today.
-
-- **What if the game writes to a resource while it's being copied?** The write goes ahead at the old address, and the move is abandoned. The game never waits for the collector, and the copy's bytes are wasted. It's tried again, so a resource that's always being written or replaced can waste the budget in about half of all frames. The alternative is to let the game mark it as not to be moved.
-- **Is a command list a root while it's still being recorded?** No, only from when it's submitted. It's recorded with handles, and gets its addresses on submission. A game that records across a collection has to hold what it records.
-- **What about a resource that's larger than a frame's budget?** It stays where it is. A copy is never split across frames, so a few such resources keep the heap in pieces.
-- **Does a material store its textures' addresses?** No, it refers to them by handle, and each list is given the address of everything that it can reach. So a move patches no memory.
-- **Should a handle be tied to its heap?** It isn't. One from another heap is refused as stale, unless it equals a live local handle, and then it means that resource. That's likely, since every heap numbers its handles alike. The alternative is for the game to give each heap an id.
-- **Should the game be told when the queues have passed a retired resource?** It's only told of the retirement, when lists may still be using the resource.
-- **Does a list see a write that's submitted after it, but runs first?** Not always, since the resource may have moved in between. So a draw can't be submitted before an upload that it waits for.
-- **Should moves stop while a queue is stalled?** They don't. Each one then keeps both its places, so `create` has less room until that queue catches up. The game can pass a budget of 0.
+There are none.
 
 ## Rules that always hold
 1. Memory is reused only after every queue that could touch it has passed its last use.
@@ -19,12 +10,23 @@ SPEC.md leaves these open. Each has the answer that the package gives today.
 4. A resource with unfinished writes is never moved, so no write is lost.
 5. No frame exceeds its copy budget.
 6. What the game can't reach is retired by the next collection, and its memory comes back as soon as the queues have passed it.
-7. While some move within the budget would open a larger gap, moves go on being made.
+7. While some move within the budget, including its limit on tied-up bytes, would open a larger gap, moves go on being made.
+8. A heap never takes a handle from a heap with another id for one of its own.
+9. Once the game is told that a resource is passed, no queue can touch it, and until then no other resource has its `node`.
+10. No move is scheduled that takes the tied-up bytes above that frame's limit.
 
 ## Other rules
 - A frame is one call of `end_frame`. Its unused budget isn't carried over, and an abandoned copy still counts against it.
 - A handle that the game can't reach goes stale at the next collection, even if a list is still using the memory. Until then it can be held or submitted again. `create` never collects.
+- A retired resource is passed once no unfinished list or copy uses any place that it has had: its last address, one that it moved from, or an abandoned destination. The first `end_frame` at which that's so gives it, just once, even if `collect` retired it. The same calls give the same order.
+- A handle from a heap with another id is refused as that wherever a stale one would be, even if its own heap has retired it. Handles from such heaps are never equal.
+- A command list is a root only once it's submitted. It's recorded with handles, and gets its addresses on submission. A game that records across a collection has to hold what it records.
+- A material refers to its textures by handle, and each list is given the address of everything that it can reach. So a move patches no memory.
+- An upload is submitted before the draw that waits for it. Otherwise the resource may move in between, and the two get different addresses.
 - A list only reads what its written resources refer to. To write to one of those, it has to name it.
+- A write to a resource that's being copied goes ahead at the old address, and abandons the move. It's tried again, so a resource that's always being written or replaced can waste the budget in about half of all frames.
+- A resource that's larger than a frame's budget stays where it is. A copy is never split across frames, so a few such resources keep the heap in pieces.
+- The tied-up bytes are those that the report lists as arriving, vacated or abandoned, on all queues, and not the dropped ones. A frame's moves may reach its limit exactly. If they're above it already, the frame only collects, and moves under way carry on. With no limit, moves go on behind a stalled queue.
 - A move has to open a larger gap than each one that it joins or takes room from, supposing that the moves under way take effect. So the moves in a heap that's left alone come to an end, though they may leave more than one gap.
 - A frame that moves nothing doesn't mean that the next won't. Frames look at different gaps, and about half of them pass over what was created or copied lately. The same calls always give the same moves.
 - A resource takes up both its old and its new place until its copy, and the lists that use the old place, have finished.
