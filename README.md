@@ -46,6 +46,7 @@ transfer       1/1       0      0 B      0 B       0 B
 
 | Call | What it does |
 |-|-|
+| `Collector.new(capacity, queue_count, id)` | Makes a heap. Its id is from 0 to 65,535, and is 0 if you leave it out. |
 | `create(kind, size, alignment, references)` | Makes a resource that the game holds once. It fails with `:no_room` only if no gap fits. |
 | `hold(resource)`, `release(resource)` | Add and remove a root. |
 | `set_references(resource, references)` | Changes what a resource keeps alive. Cycles are fine. |
@@ -61,7 +62,7 @@ The collector relies on the game for these:
 - Take a list's addresses from its own bindings, and name everything that it writes to.
 - If the processor touches the memory too, give it a queue of its own, and submit and signal its accesses.
 - Order its own lists across queues, such as an upload before a draw, and call `submit` in that order too. The collector's copies need no such waits.
-- Use each handle only with the heap that made it.
+- If it has several heaps, number them, as in `Collector.new(64 << 20, 2, id: 1)`. A handle from a heap with another id is refused with `:other_heap`. Heaps that share an id can't be told apart, so one may take the other's handle for a resource of its own.
 - Keep its own objects for a retired resource, such as a descriptor, until the lists that use it have finished. Only the memory waits for them, and the handle's `node` may be reused at once.
 
 ## The demo
@@ -88,7 +89,7 @@ These are proved for any heap, any number of queues and any order of calls:
 - **Writes.** While a write is unfinished, no copy of its resource is scheduled, and its address doesn't change. A write during a copy keeps that copy from ever taking effect.
 - **The budget.** No frame's copies exceed it, in bytes or in number, and each destination has its source's size.
 - **Collection.** It retires exactly the resources that no chain of references reaches from a held one, and their handles never work again. Memory that no live resource is in is kept only while an unfinished list or copy is recorded as using it.
-- **Refusals.** A refused call changes nothing. Apart from `create`, a call is refused only for a stale handle, a release without a hold, an unknown queue or a fence that wasn't submitted.
+- **Refusals.** A refused call changes nothing. Apart from `create`, a call is refused only for a stale handle, another heap's handle, a release without a hold, an unknown queue or a fence that wasn't submitted.
 
 The claims are on `Collector` and its methods, in the words of rules.stet. proved.stet states the main ones again for a game that knows only what it was given and what it has signaled.
 

@@ -18,6 +18,7 @@ import ./core/timeline { Timeline }
 claim never uses Space.free except [Placement.free_when_idle]
 
 pub type Alignment = space.Alignment
+pub type HeapId = graph.HeapId
 pub type Resource = graph.Resource
 pub type Span = space.Span
 pub type Kind = material | texture | buffer
@@ -37,6 +38,7 @@ pub type Refusal =
   | bad_size(Int)
   | bad_alignment(Int)
   | stale(Resource)
+  | other_heap(Resource)
   | not_held(Resource)
   | unknown_queue(Int)
   | not_submitted(Fence)
@@ -48,6 +50,8 @@ Refusal is Shown {
       :bad_size(size) => "a resource can't have {size} bytes"
       :bad_alignment(alignment) => "an alignment of {alignment} isn't a power of two up to 2^56"
       :stale(resource) => "resource {resource} has been retired"
+      :other_heap(resource) =>
+        "resource {resource} is from another heap, with id {resource.heap_id}"
       :not_held(resource) => "the game doesn't hold resource {resource}"
       :unknown_queue(queue) => "there's no queue {queue}"
       :not_submitted(fence) => "queue {fence.queue} hasn't been given a list {fence.value}"
@@ -86,14 +90,15 @@ pub unique type Collector { pub readonly capacity: Size, graph: Graph, placement
     }
   }
 
-// The heap has the offsets from 0 up to `capacity`.
-pub fn Collector.new(capacity: Size, queue_count: Size) -> Collector {
+// The heap has the offsets from 0 up to `capacity`. Give each of a game's heaps its own id, since
+// those that share one can't tell their handles apart.
+pub fn Collector.new(capacity: Size, queue_count: Size, id: HeapId = 0) -> Collector {
   claim result.capacity == capacity
     and every resource: Resource { result.address(resource) is none }
   claim every queue: Int { result.has_queue(queue) == (0 <= queue < queue_count) }
 
   placement = Placement { space: Space.new(capacity), timeline: Timeline.new(queue_count) }
-  Collector { capacity, graph: Graph.new(), placement }
+  Collector { capacity, graph: Graph.new(id), placement }
 }
 
 // Creates a resource, which the game holds once. It keeps its references alive, and a list that
@@ -178,8 +183,8 @@ pub fn Collector.set_references(edit self, resource: Resource, references: [Reso
   @graph.set_references(node, references)
 }
 
-// Returns where a list would find a resource if it were submitted now, or none if it's retired.
-// The answer holds until the next `signal`.
+// Returns where a list would find a resource if it were submitted now, or none if it's retired or
+// another heap's. The answer holds until the next `signal`.
 pub fn Collector.locate(self, resource: Resource) -> Span? {
   claim result == @address(resource)
 
@@ -318,6 +323,7 @@ pub fn Collector.free_bytes(self) -> Size { @placement.space.free_bytes }
 pub fn Collector.largest_gap(self) -> Size { @placement.space.largest_gap() }
 
 fn Collector.node(self, resource: Resource) -> NodeId fails Refusal {
+  if resource.heap_id != @graph.heap_id { fail :other_heap(resource) }
   @graph.find(resource) else fail :stale(resource)
 }
 

@@ -78,6 +78,39 @@ test "a call with a stale handle is refused, and changes nothing" {
   expect heap.submit(graphics).fence.value == 1
 }
 
+test "a handle from a heap with another id is refused, and changes nothing" {
+  var textures = Collector.new(100, 2, id: 1), buffers = Collector.new(100, 2, id: 2)
+  [texture, buffer] = [textures.create(:texture, 10, 1), buffers.create(:buffer, 10, 1)]
+  expect texture != buffer
+  expect buffers.hold(texture) fails Refusal.other_heap(texture)
+  expect buffers.release(texture) fails :other_heap(_)
+  expect buffers.set_references(texture, [buffer]) fails :other_heap(_)
+  expect buffers.set_references(buffer, [texture]) fails :other_heap(_)
+  expect buffers.create(:material, 10, 1, [buffer, texture]) fails :other_heap(_)
+  expect buffers.submit(graphics, reads: [texture], writes: [buffer]) fails :other_heap(_)
+  expect buffers.submit(graphics, writes: [buffer, texture]) fails :other_heap(_)
+  expect buffers.locate(texture) is none
+
+  expect textures.collect().is_empty() and buffers.collect().is_empty()
+  expect buffers.submit(graphics).fence.value == 1 and buffers.free_bytes() == 90
+}
+
+test "a heap's id is 0 unless it's given one" {
+  var heap = Collector.new(100, 1), other = Collector.new(100, 1, id: each(0, 1, 256, 65_535))
+  [own, foreign] = [heap.create(:buffer, 1, 1), other.create(:buffer, 1, 1)]
+  expect own.heap_id == 0 and (own == foreign) == (foreign.heap_id == 0)
+}
+
+test "a refusal says that a handle is another heap's, even if it's stale there" {
+  var heap = Collector.new(100, 1), other = Collector.new(100, 1, id: 65_535)
+  foreign = other.create(:buffer, 1, 1)
+  other.release(foreign)
+  _ = other.collect()
+  expect other.hold(foreign) fails :stale(_)
+  expect heap.hold(foreign) fails :other_heap(_)
+  expect "{Refusal.other_heap(foreign)}" == "resource #0.0 is from another heap, with id 65535"
+}
+
 test "another heap's handle can't free a live resource's memory" {
   var heap = Collector.new(100, 1), other = Collector.new(100, 1)
   other.release(other.create(:buffer, 1, 1))

@@ -8,11 +8,12 @@
 part proofs/graph
 
 pub type NodeId = u32
+pub type HeapId = u16
 
 // A handle to a material, a texture or a buffer. Once that's retired, the handle is stale for good.
-// Nothing ties it to one collector, so use it only with the one that it came from.
-// `node` is small, and no two live resources share it, so it can index a table of the game's own.
-pub type Resource { pub readonly node: NodeId, generation: u32 }
+// `node` is small, and no two live resources of a heap share it, so it can index a table of the
+// game's own.
+pub type Resource { pub readonly node: NodeId, generation: u32, pub readonly heap_id: HeapId }
 
 pub Resource is Equal
 
@@ -33,6 +34,7 @@ type Node {
 }
 
 pub type Graph {
+  pub readonly heap_id: HeapId,
   nodes: List<Node> = [],
   vacant: List<NodeId> = [],
   suspects: List<NodeId> = [],
@@ -59,11 +61,13 @@ pub spec fn Graph.targets(self, node: Int) -> [NodeId] {
 
 // Whether a handle works.
 pub spec fn Graph.has(self, resource: Resource) -> Bool {
-  @is_live(resource.node) and resource.generation == @generation(resource.node)
+  resource.heap_id == @heap_id
+    and @is_live(resource.node)
+    and resource.generation == @generation(resource.node)
 }
 
 pub spec fn Graph.has_retired(self, resource: Resource) -> Bool {
-  resource.generation < @generation(resource.node)
+  resource.heap_id == @heap_id and resource.generation < @generation(resource.node)
 }
 
 // Whether a set has every held node, and all that its own nodes refer to.
@@ -114,10 +118,10 @@ pub spec fn Graph.has_lost(self, dead: [Resource], before: Graph) -> Bool {
     }
 }
 
-pub fn Graph.new() -> Graph {
+pub fn Graph.new(heap_id: HeapId = 0) -> Graph {
   claim result.is_valid() and every node: NodeId { not result.is_live(node) }
 
-  Graph {}
+  Graph { heap_id }
 }
 
 // Adds a node that has one hold and no references.
@@ -143,12 +147,13 @@ pub fn Graph.add(edit self) -> NodeId {
 }
 
 pub fn Graph.resource(self, node: NodeId) -> Resource {
-  Resource { node, generation: @nodes[node].generation }
+  Resource { node, generation: @nodes[node].generation, heap_id: @heap_id }
 }
 
-// Returns a handle's node, or none if the handle is stale. Another graph's handle may have a vacant
-// node's generation.
+// Returns a handle's node, or none if the handle is stale or another heap's. One from a heap that
+// shares this id may have a vacant node's generation.
 pub fn Graph.find(self, resource: Resource) -> NodeId? {
+  if resource.heap_id != @heap_id { return none }
   entry = try @nodes.get(resource.node)
   if entry.is_live and entry.generation == resource.generation { resource.node } else { none }
 }

@@ -41,7 +41,7 @@ test "a stale handle doesn't find the node's next resource" {
 }
 
 test "a node is given up before its generation can wrap around" {
-  var graph = Graph { nodes: [Node { generation: last_generation - 1 }], vacant: [0] }
+  var graph = Graph { heap_id: 0, nodes: [Node { generation: last_generation - 1 }], vacant: [0] }
   graph.release(graph.add())
   expect graph.dead_nodes() == [0]
   expect graph.add() == 1

@@ -83,7 +83,7 @@ fn Model.picks(self, numbers: [u8]) -> List<Resource> {
 type Game { heap: Collector, model: Model }
 
 fn Game.new(capacity: Size) -> Game {
-  Game { heap: Collector.new(capacity, queue_count), model: Model { capacity } }
+  Game { heap: Collector.new(capacity, queue_count, id: 7), model: Model { capacity } }
 }
 
 fn Game.create(edit self, kind: Kind, size: Int, alignment: Int, references: [Resource]) {
@@ -108,6 +108,25 @@ fn Game.release(edit self, resource: Resource) {
     @heap.release(resource)
     @model.entry(resource).holds -= 1
   }
+}
+
+// The other heap's handles have the same nodes and generations as this one's first few.
+fn Game.offer_foreign(edit self, number: u8) {
+  var other = Collector.new(small_capacity, queue_count, id: 8)
+  for _ in 0..number % 8 { _ = other.create(:buffer, 1, 1) }
+  foreign = other.create(:buffer, 1, 1)
+  own = @model.picks([number])
+  expect not @model.alive.has(foreign) and @heap.locate(foreign) is none
+  expect @heap.hold(foreign) fails :other_heap(_)
+  expect @heap.release(foreign) fails :other_heap(_)
+  expect @heap.set_references(foreign, own) fails :other_heap(_)
+  for resource in own {
+    expect @heap.set_references(resource, [foreign]) fails :other_heap(_)
+  }
+
+  expect @heap.create(:material, 1, 1, own + [foreign]) fails :other_heap(_)
+  expect @heap.submit(0, reads: [foreign], writes: own) fails :other_heap(_)
+  expect @heap.submit(0, writes: own + [foreign]) fails :other_heap(_)
 }
 
 fn Game.submit(edit self, queue: Int, reads: [Resource], writes: [Resource]) {
@@ -261,6 +280,7 @@ type Step =
   | set_references(u8, List<u8>)
   | submit(Queue, List<u8>, List<u8>)
   | signal(Queue, Lag)
+  | offer_foreign(u8)
   | collect
   | end_frame(Queue, u8, MoveCount)
 
@@ -279,6 +299,7 @@ fn Game.play(edit self, step: Step) {
     }
     :submit(queue, reads, writes) => @submit(queue, @model.picks(reads), @model.picks(writes))
     :signal(queue, lag) => @signal(Fence { queue, value: max(@model.submitted[queue] - lag, 0) })
+    :offer_foreign(number) => @offer_foreign(number)
     :collect => @model.expect_retired(@heap.collect())
     :end_frame(queue, bytes, moves) => @end_frame(queue, Budget { bytes, moves })
   }
@@ -309,7 +330,7 @@ fn random_picks(edit rng: random.Rng, most: Int) -> List<u8> { rng.bytes(rng.bel
 fn random_step(edit rng: random.Rng) -> Step {
   queue = rng.below(queue_count)
   number = u8(rng.below(256))
-  match rng.below(20) {
+  match rng.below(21) {
     0..=3 => {
       targets = random_picks(edit rng, 1)
       :create(Kind.all[rng.below(3)], 1 + rng.below(40), rng.below(4), targets)
@@ -320,6 +341,7 @@ fn random_step(edit rng: random.Rng) -> Step {
     10..=12 => :submit(queue, random_picks(edit rng, 3), random_picks(edit rng, 1))
     13..=16 => :signal(queue, rng.below(3))
     17 => :collect
+    18 => :offer_foreign(number)
     else => :end_frame(queue, u8(rng.below(100)), rng.below(5))
   }
 }
