@@ -31,6 +31,9 @@ fn main() {
 
     ended = heap.end_frame(transfer, Budget { bytes: 8 << 20 })
     if ended.copies is some(copies) { gpu.submit_copies(copies) }
+
+    // No queue can touch these any more, so a real game destroys their descriptors here.
+    for resource in ended.passed { Console.print("slot {resource.node} is free") }
   }
 
   Console.print(heap.report().summary(["graphics", "transfer"]))
@@ -52,7 +55,7 @@ transfer       1/1       0      0 B      0 B       0 B
 | `set_references(resource, references)` | Changes what a resource keeps alive. Cycles are fine. |
 | `submit(queue, reads, writes)` | Makes a list a root, and returns its fence and its bindings. |
 | `signal(fence)` | Records a queue's progress, which finishes moves and frees memory. |
-| `end_frame(copy_queue, budget)` | Collects, and returns the retired handles and this frame's copies. |
+| `end_frame(copy_queue, budget)` | Collects, and returns the retired handles, the passed ones and this frame's copies. |
 | `collect()` | Only collects, as you might after `:no_room`. |
 | `locate(resource)`, `free_bytes()`, `largest_gap()` | Say where things are now. |
 | `report()` | Lists what each queue is holding, why, and until which fence. |
@@ -63,7 +66,7 @@ The collector relies on the game for these:
 - If the processor touches the memory too, give it a queue of its own, and submit and signal its accesses.
 - Order its own lists across queues, such as an upload before a draw, and call `submit` in that order too. The collector's copies need no such waits.
 - If it has several heaps, number them, as in `Collector.new(64 << 20, 2, id: 1)`. A handle from a heap with another id is refused with `:other_heap`. Heaps that share an id can't be told apart, so one may take the other's handle for a resource of its own.
-- Keep its own objects for a retired resource, such as a descriptor, until the lists that use it have finished. Only the memory waits for them, and the handle's `node` may be reused at once.
+- Keep its own objects for a retired resource, such as a descriptor, until `end_frame` gives it as *passed*. That happens once, in the first frame at which no unfinished list or copy uses any place that it has had. No new resource gets its `node` before then, so a game that only ever calls `collect` never reuses one.
 
 ## The demo
 `stet build demo/main.stet -o tmp/demo && tmp/demo` drops half of a level, and draws the heap in each frame until an 80 MiB buffer fits. These are some of its frames:
@@ -79,7 +82,7 @@ The collector relies on the game for these:
 ## Speed
 bench/main.stet streams through a heap of 12 GiB with about 100,000 resources and four queues. In a typical frame on our test machine, submitting lists with 8,000 bindings took 170 µs, replacing 200 resources 20 µs, `end_frame` 30 µs and the signals 5 µs. Collecting 50,000 resources at once took about 6 ms.
 
-A collection's cost follows what was dropped and what that refers to, and not the size of the heap. `create` takes constant time, unless so few gaps fit that it has to search them all. `largest_gap` looks at every gap of about the largest size, which took 1 ms for 50,000.
+A collection's cost follows what was dropped, what that refers to and what's passed, and not the size of the heap. `create` takes constant time, unless so few gaps fit that it has to search them all. `largest_gap` looks at every gap of about the largest size, which took 1 ms for 50,000.
 
 ## What's proved and what's tested
 These are proved for any heap, any number of queues and any order of calls:

@@ -21,8 +21,13 @@ pub data Move { resource: Resource, from: Span, to: Span }
 // A command list for the game to give to the device, in order with that queue's other lists.
 pub data Copies { fence: Fence, moves: List<Move> }
 
-// `copies` is none if the frame moves nothing.
-pub data Frame { retired: List<Resource>, copies: Copies? }
+pub data Frame {
+  retired: List<Resource>,  // These have just gone stale, though lists may still be using them.
+  // The retired resources that no queue can touch any more, so the game may destroy its own objects
+  // for them. Each is given just once, and `create` may then reuse its `node`.
+  passed: List<Resource>,
+  copies: Copies?,  // It's none if the frame moves nothing.
+}
 
 // Collects, and then schedules this frame's moves on `copy_queue`. Call it once in each frame.
 pub fn Collector.end_frame(edit self, copy_queue: Int, budget: Budget) -> Frame fails Refusal {
@@ -54,8 +59,16 @@ pub fn Collector.end_frame(edit self, copy_queue: Int, budget: Budget) -> Frame 
 
   @check_queue(copy_queue)
   retired = @collect()
+  passed = @recycle_passed()
   @placement.frame += 1
-  Frame { retired, copies: @placement.schedule_moves(copy_queue, budget) }
+  Frame { retired, passed, copies: @placement.schedule_moves(copy_queue, budget) }
+}
+
+// Returns the resources that have been passed since the last call, and lets their nodes be reused.
+fn Collector.recycle_passed(edit self) -> List<Resource> {
+  passed = replace(edit @placement.passed, [])
+  for resource in passed { @graph.recycle(resource) }
+  passed
 }
 
 // Whether a move goes from a resource's home to as many unused bytes, and both are kept until its

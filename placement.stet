@@ -22,9 +22,11 @@ type Tenant {
 type Placement {
   space: Space,
   timeline: Timeline,
-  homes: List<BlockId> = [],    // By node.
-  tenants: List<Tenant?> = [],  // By block. A gap has none.
-  frame: Int = 0,               // How many frames have ended.
+  homes: List<BlockId> = [],     // By node.
+  block_counts: List<u32> = [],  // By node, how many blocks its resource has.
+  tenants: List<Tenant?> = [],   // By block. A gap has none.
+  passed: List<Resource> = [],   // Those that have lost their last block in this frame.
+  frame: Int = 0,                // How many frames have ended.
 }
 
 fn Placement.span_of(self, node: NodeId) -> Span { @space.span(@homes[node]) }
@@ -44,6 +46,7 @@ fn Placement.move_in(edit self, block: BlockId, tenant: Tenant) {
   node = tenant.resource.node
   @homes.grow_to(Int(node) + 1, block)
   @homes[node] = block
+  @block_counts.grow_to(Int(node) + 1, 0)
   @occupy(block, tenant)
 }
 
@@ -119,6 +122,7 @@ fn Placement.occupy(edit self, block: BlockId, tenant: Tenant) {
   @timeline.track(block)
   @tenants.grow_to(Int(block) + 1, none)
   @tenants[block] = tenant
+  @block_counts[tenant.resource.node] += 1
 }
 
 // No later list uses a retired block, so its last uses are final.
@@ -136,7 +140,16 @@ fn Placement.free_when_idle(edit self, block: BlockId) {
   claim @is_valid() and @has_only_freed(old self) and @differs_only_at(none, old self)
 
   if @timeline.is_idle_or_wait(block) {
-    @tenants[block] = none
+    @evict(block)
     @space.free(block)
   }
+}
+
+// A live resource always has a home, so one that loses its last block is retired, and has been
+// passed.
+fn Placement.evict(edit self, block: BlockId) {
+  resource = @tenant(block).resource
+  @tenants[block] = none
+  @block_counts[resource.node] -= 1
+  if @block_counts[resource.node] == 0 { @passed.push(resource) }
 }

@@ -298,7 +298,8 @@ pub fn Collector.signal(edit self, fence: Fence) fails Refusal {
 }
 
 // Retires every resource that the game can't reach, and returns their handles, which are now stale.
-// Each one's memory is free as soon as no unfinished list uses it.
+// Each one's memory is free as soon as no unfinished list uses it. Its `node` is kept until
+// `end_frame` gives it as passed.
 pub fn Collector.collect(edit self) -> List<Resource> {
   claim @has_collected(result, old self)
   claim every resource: Resource { @leaves_alone(resource, old self) or @has_retired(resource) }

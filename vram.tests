@@ -2,6 +2,12 @@ const graphics = 0
 const compute = 1
 const transfer = 2
 
+// Ends a frame that has no budget for moves, and returns what it retired and what it passed.
+fn Collector.end_idle_frame(edit self) -> (List<Resource>, List<Resource>) {
+  Frame { retired, passed, .. } = @end_frame(0, Budget { bytes: 0 })
+  (retired, passed)
+}
+
 test "a dropped texture's memory waits for every queue that uses it" {
   var heap = Collector.new(100, 2)
   texture = heap.create(:texture, 100, 1)
@@ -114,17 +120,17 @@ test "a refusal says that a handle is another heap's, even if it's stale there" 
 test "another heap's handle can't free a live resource's memory" {
   var heap = Collector.new(100, 1), other = Collector.new(100, 1)
   other.release(other.create(:buffer, 1, 1))
-  _ = other.collect()
+  _ = other.end_idle_frame()
   foreign = other.create(:buffer, 1, 1)
 
   // This leaves a vacant node, whose next handle would equal the foreign one.
   [first, second] = [heap.create(:buffer, 10, 1), heap.create(:buffer, 90, 1)]
   for dropped in [first, second] {
     heap.release(dropped)
-    _ = heap.collect()
+    _ = heap.end_idle_frame()
   }
 
-  _ = heap.create(:texture, 100, 1)
+  expect heap.create(:texture, 100, 1).node != foreign.node and foreign.node == first.node
   expect heap.locate(foreign) is none
   expect heap.hold(foreign) fails :stale(_)
   expect heap.release(foreign) fails :stale(_)
@@ -228,6 +234,67 @@ test "a frame with an unknown copy queue collects nothing" {
   heap.release(texture)
   expect heap.end_frame(3, Budget { bytes: 20 }) fails :unknown_queue(3)
   expect heap.locate(texture) == old_home
+}
+
+test "a retired texture is passed once, after every queue that uses it" {
+  var heap = Collector.new(100, 2)
+  texture = heap.create(:texture, 10, 1)
+  fences = [heap.submit(0, [texture]).fence, heap.submit(1, [texture]).fence]
+  heap.release(texture)
+  expect heap.end_idle_frame() == ([texture], [])
+  expect heap.create(:texture, 10, 1).node != texture.node
+
+  first = each(0, 1)
+  heap.signal(fences[first])
+  expect heap.end_idle_frame() == ([], [])
+  heap.signal(fences[1 - first])
+  expect heap.create(:texture, 10, 1).node != texture.node
+  expect heap.end_idle_frame() == ([], [texture])
+  expect heap.end_idle_frame() == ([], [])
+  expect heap.create(:texture, 10, 1).node == texture.node
+}
+
+test "what `collect` retires gives up its memory at once, and its node in the next frame" {
+  var heap = Collector.new(100, 2)
+  first = heap.create(:texture, 100, 1)
+  heap.release(first)
+  expect heap.collect() == [first]
+  second = heap.create(:texture, 100, 1)
+  expect second.node != first.node
+  heap.release(second)
+  expect heap.end_frame(2, Budget { bytes: 0 }) fails :unknown_queue(2)
+  expect heap.end_idle_frame() == ([second], [first, second])
+}
+
+// The heap has two queues, and a texture of 100 bytes between two gaps of that size.
+fn heap_of_thirds() -> (Collector, Resource) {
+  var heap = Collector.new(300, 2)
+  [low, middle, high] = List.filled_by(3, _ => heap.create(:texture, 100, 1)) else panic("three")
+  heap.release(low)
+  heap.release(high)
+  (retired, passed) = heap.end_idle_frame()
+  expect retired.size == 2 and Set.of(retired) == Set.of([low, high]) and passed == retired
+  (heap, middle)
+}
+
+test "a resource isn't passed while a list uses the place that it moved from" {
+  var (heap, texture) = heap_of_thirds()
+  read = heap.submit(0, [texture]).fence
+  heap.signal(heap.end_frame(1, Budget { bytes: 100 }).copies?.fence else panic("nothing moved"))
+  heap.release(texture)
+  expect heap.end_idle_frame() == ([texture], []) and heap.free_bytes() == 200
+  heap.signal(read)
+  expect heap.end_idle_frame() == ([], [texture])
+}
+
+test "a resource isn't passed while an abandoned copy of it is unfinished" {
+  var (heap, texture) = heap_of_thirds()
+  copied = heap.end_frame(1, Budget { bytes: 100 }).copies?.fence else panic("nothing moved")
+  heap.signal(heap.submit(0, writes: [texture]).fence)
+  heap.release(texture)
+  expect heap.end_idle_frame() == ([texture], [])
+  heap.signal(copied)
+  expect heap.end_idle_frame() == ([], [texture])
 }
 
 test "a checkerboard becomes one gap, however far behind the copies run" {

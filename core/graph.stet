@@ -11,8 +11,8 @@ pub type NodeId = u32
 pub type HeapId = u16
 
 // A handle to a material, a texture or a buffer. Once that's retired, the handle is stale for good.
-// `node` is small, and no two live resources of a heap share it, so it can index a table of the
-// game's own.
+// `node` is small, and no other resource of its heap has it until `end_frame` has given this one as
+// passed, so it can index a table of the game's own.
 pub type Resource { pub readonly node: NodeId, generation: u32, pub readonly heap_id: HeapId }
 
 pub Resource is Equal
@@ -213,6 +213,7 @@ pub fn Graph.set_references(edit self, node: NodeId, targets: [Resource]) {
 }
 
 // Removes every node that can't be reached from a held one, and returns the handles that they had.
+// Those nodes aren't used again until they're recycled.
 pub fn Graph.collect(edit self) -> List<Resource> {
   proved require @is_valid()
   claim @is_valid() and @has_lost(result, old self)
@@ -250,6 +251,11 @@ pub fn Graph.collect(edit self) -> List<Resource> {
   proof reachable_nodes_survive(old self, self, dead)
   proof survivors_stay_reachable(old self, self, dead)
   dead
+}
+
+// Lets `add` use the node of a resource that `collect` has returned.
+pub fn Graph.recycle(edit self, resource: Resource) {
+  if resource.generation < last_generation - 1 { @vacant.push(resource.node) }
 }
 
 fn Graph.suspect(edit self, node: NodeId) {
@@ -339,5 +345,4 @@ fn Graph.remove(edit self, node: NodeId) {
   entry.is_suspect = false
   entry.references.clear()
   entry.generation += 1
-  if entry.generation < last_generation { @vacant.push(node) }
 }

@@ -2,7 +2,11 @@ fn Graph.link(edit self, node: NodeId, targets: [NodeId]) {
   @set_references(node, targets.map(target => @resource(target)))
 }
 
-fn Graph.dead_nodes(edit self) -> List<NodeId> { @collect().map(dead => dead.node).sorted() }
+fn Graph.dead_nodes(edit self) -> List<NodeId> {
+  dead = @collect()
+  for resource in dead { @recycle(resource) }
+  dead.map(resource => resource.node).sorted()
+}
 
 test "a cycle lives while something refers to it, and dies as a whole" {
   var graph = Graph.new()
@@ -37,6 +41,8 @@ test "a stale handle doesn't find the node's next resource" {
   stale = graph.resource(node)
   graph.release(node)
   expect graph.collect() == [stale]
+  expect graph.add() != node
+  graph.recycle(stale)
   expect graph.add() == node and graph.find(stale) is none
 }
 

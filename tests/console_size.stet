@@ -21,12 +21,16 @@ data Region {
   written: [Size; queue_count] = [0; queue_count],
 }
 
+// The game's own object for a resource, with the last list of each queue to use it anywhere.
+data Descriptor { resource: Resource, used: [Size; queue_count] = [0; queue_count] }
+
 type Game {
   heap: Collector = Collector.new(capacity, queue_count),
   gpu: Device = Device.new(queue_count),
   rng: random.Rng = random.new(1),
   materials: List<Resource> = [],
   regions: SortedMap<Int, Region> = SortedMap.new(),  // By offset.
+  table: Map<u32, Descriptor> = Map(),                // By node.
   signaled: [Size; queue_count] = [0; queue_count],
   move_count: Int = 0,
   reuse_count: Int = 0,
@@ -41,6 +45,8 @@ fn main() {
 
   game.submit(0, reads: copy game.materials, writes: [])
   for queue in 0..queue_count { game.signal(queue, lag: 0) }
+  game.end_frame()
+  insist(game.table.size == 2 * game.materials.size, "each retired resource is given as passed")
   Console.print(
     "{game.materials.size} materials, {game.move_count} moves, {game.reuse_count} reuses"
   )
@@ -88,6 +94,8 @@ fn Game.create(edit self, size: Size, references: [Resource]) -> Resource? {
   resource = @heap.create(:buffer, size, alignment, references) catch :no_room(_) { return none }
   span = @heap.locate(resource) else panic("a new resource has an address")
   @take_memory(span, Region { size, resource, alignment })
+  insist(not @table.has(resource.node), "a node is reused only after it's given as passed")
+  @table[resource.node] = Descriptor { resource }
   resource
 }
 
@@ -107,7 +115,13 @@ fn Game.signal(edit self, queue: Size, lag: Size) {
 }
 
 fn Game.end_frame(edit self) {
-  copies = @heap.end_frame(@rng.below(queue_count), budget).copies else return
+  frame = @heap.end_frame(@rng.below(queue_count), budget)
+  for resource in frame.passed {
+    insist(@has_passed(@descriptor(resource).used), "no queue can touch a passed resource")
+    _ = @table.swap_remove(resource.node)
+  }
+
+  copies = frame.copies else return
   insist(copies.moves.size <= budget.moves, "a frame keeps to its number of moves")
   insist(copies.moves.sum(move => move.from.size) <= budget.bytes, "a frame keeps to its bytes")
   for move in copies.moves {
@@ -130,7 +144,14 @@ fn Game.region(self, span: Span) -> edit Region {
   @regions.get(span.offset) else panic("memory is given out before it's used")
 }
 
+fn Game.descriptor(self, resource: Resource) -> edit Descriptor {
+  edit entry = @table.get(resource.node) else panic("a resource isn't seen after it's passed")
+  insist(entry.resource == resource, "a resource has its node to itself")
+  entry
+}
+
 fn Game.use(edit self, fence: Fence, resource: Resource, span: Span, is_written: Bool) {
+  @descriptor(resource).used[fence.queue] = fence.value
   edit region = @region(span)
   insist(region.resource == resource and region.size == span.size, "a list uses its own memory")
   region.used[fence.queue] = fence.value

@@ -17,6 +17,7 @@ type Model {
   capacity: Size,
   alive: Map<Resource, Alive> = Map(),
   retired: Map<Resource, Kind> = Map(),
+  unpassed: List<Resource> = [],  // These are retired, and no frame has given them as passed.
   unfinished: List<Submission> = [],
   copying: List<Copying> = [],
   submitted: [Int; queue_count] = [0; queue_count],
@@ -96,7 +97,8 @@ fn Game.create(edit self, kind: Kind, size: Int, alignment: Int, references: [Re
 
   resource = @heap.create(kind, size, alignment, references)
   span = @heap.locate(resource) else panic("a new resource has an address")
-  expect not @model.alive.has(resource)
+  expect not @model.retired.has(resource)
+  expect (@model.alive.keys() + @model.unpassed).all(other => other.node != resource.node)
   expect @model.can_place(span, size, alignment)
   @model.alive[resource] = Alive { kind, span, alignment, holds: 1, references: copy references }
 }
@@ -158,6 +160,7 @@ fn Game.signal(edit self, fence: Fence) {
 fn Game.end_frame(edit self, queue: Int, budget: Budget) -> ignorable Bool {
   frame = @heap.end_frame(queue, budget)
   @model.expect_retired(frame.retired)
+  @model.expect_passed(frame.passed)
   copies = frame.copies else return false
   expect copies.fence == @model.next_fence(queue)
   expect 1 <= copies.moves.size <= budget.moves
@@ -201,6 +204,18 @@ fn Model.expect_retired(edit self, retired: [Resource]) {
   expect retired.size == dead.size and Set.of(retired) == Set.of(dead)
   for resource in dead { @retired[resource] = @entry(resource).kind }
   @alive.retain((resource, _) => reached.has(resource))
+  @unpassed.extend(dead)
+}
+
+fn Model.is_in_use(self, resource: Resource) -> Bool {
+  @unfinished.any(list => list.bindings.any(bound => bound.resource == resource))
+    or @copying.any(job => job.move.resource == resource)
+}
+
+fn Model.expect_passed(edit self, passed: [Resource]) {
+  idle = @unpassed.filter(resource => not @is_in_use(resource))
+  expect passed.size == idle.size and Set.of(passed) == Set.of(idle)
+  @unpassed.retain(resource => not idle.has(resource))
 }
 
 fn Game.compare(self) {
@@ -307,7 +322,8 @@ fn Game.play(edit self, step: Step) {
   @compare()
 }
 
-// Once the game has dropped everything and the queues have caught up, the heap is one gap again.
+// Once the game has dropped everything and the queues have caught up, the heap is one gap again,
+// and everything has been passed.
 fn Game.wind_down(edit self) {
   for resource, entry in copy @model.alive {
     for _ in 0..entry.holds { @release(resource) }
@@ -316,6 +332,8 @@ fn Game.wind_down(edit self) {
   @play(:collect)
   for queue in 0..queue_count { @play(:signal(queue, 0)) }
   expect @heap.largest_gap() == @model.capacity
+  @play(:end_frame(0, 0, 0))
+  expect @model.unpassed.is_empty()
 }
 
 test "it agrees with the model" (steps: List<Step>) {
@@ -350,6 +368,17 @@ test "it agrees with the model through a long game" (seed: u32) {
   var game = Game.new(small_capacity), rng = random.new(seed)
   for _ in 0..400 { game.play(random_step(edit rng)) }
   game.wind_down()
+}
+
+test "the same calls give the same frames" (seed: u32) {
+  var games = [Game.new(small_capacity), Game.new(small_capacity)], rng = random.new(seed)
+  for _ in 0..100 {
+    step = random_step(edit rng)
+    for edit game in games { game.play(step) }
+  }
+
+  budget = Budget { bytes: 60 }
+  expect games[0].heap.end_frame(0, budget) == games[1].heap.end_frame(0, budget)
 }
 
 // The sizes, alignments and budgets grow with the heap, up to the largest that there can be.

@@ -15,6 +15,7 @@ type Job =
   | refill_by_size
   | refill_by_alignment
   | refill_past_smaller_gaps
+  | pass_one_by_one
 
 fn main() -> u8 {
   limit = best_of_three(time_filling) * max_ratio
@@ -38,6 +39,7 @@ fn time_of(job: Job) -> Duration {
     :refill_by_size => time_refilling([1024, 1056], size: 1056, alignment: 1)
     :refill_by_alignment => time_refilling([1022, 1022], size: 1022, alignment: 1024)
     :refill_past_smaller_gaps => time_refilling([300, 721, 721], size: 300, alignment: 1024)
+    :pass_one_by_one => time_passing()
   }
 }
 
@@ -101,5 +103,23 @@ fn time_refilling(gap_sizes: [Size], size: Size, alignment: Int) -> Duration {
   _ = heap.collect()
   start = Clock.monotonic()
   for _ in 0..count { _ = heap.create(:buffer, size, alignment) }
+  Clock.monotonic() - start
+}
+
+// Half of the heap is live, and the rest is retired and waits for a queue. Each frame passes one.
+fn time_passing() -> Duration {
+  var heap = Collector.new(block_count, 2)
+  retired = create_many(edit heap, block_count / 2, 1)
+  _ = create_many(edit heap, block_count / 2, 1)
+  fences = retired.map(resource => heap.submit(1, [resource]).fence)
+  for resource in retired { heap.release(resource) }
+  _ = heap.collect()
+
+  start = Clock.monotonic()
+  for fence in fences[..block_count / 10] {
+    heap.signal(fence)
+    if heap.end_frame(0, Budget { bytes: 0 }).passed.size != 1 { panic("each frame passes one") }
+  }
+
   Clock.monotonic() - start
 }
