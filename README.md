@@ -29,7 +29,7 @@ fn main() {
     if frame < 2 { gpu.submit(heap.submit(graphics, reads: [wall])) }
     if frame == 1 { heap.release(wall) }
 
-    ended = heap.end_frame(transfer, Budget { bytes: 8 << 20 })
+    ended = heap.end_frame(transfer, Budget { bytes: 8 << 20, tied_up_bytes: 40 << 20 })
     if ended.copies is some(copies) { gpu.submit_copies(copies) }
 
     // No queue can touch these any more, so a real game destroys their descriptors here.
@@ -67,6 +67,12 @@ The collector relies on the game for these:
 - Order its own lists across queues, such as an upload before a draw, and call `submit` in that order too. The collector's copies need no such waits.
 - If it has several heaps, number them, as in `Collector.new(64 << 20, 2, id: 1)`. A handle from a heap with another id is refused with `:other_heap`. Heaps that share an id can't be told apart, so one may take the other's handle for a resource of its own.
 - Keep its own objects for a retired resource, such as a descriptor, until `end_frame` gives it as *passed*. That happens once, in the first frame at which no unfinished list or copy uses any place that it has had. No new resource gets its `node` before then, so a game that only ever calls `collect` never reuses one.
+
+## Choosing a limit for moves
+A move ties up as many bytes as it copies, until its copy and the lists that use the old place have finished. So behind a stalled queue, moves can use up the free memory. A budget's `tied_up_bytes` limits that, and there's no limit if you leave it out. It counts what the report lists as arriving, vacated or abandoned, but not dropped memory. Moves stop short of going over it, and resume as the queues catch up.
+- Start with the budget's `bytes`, times the frames that a copy takes plus the frames that your slowest queue runs behind. At 8 MiB a frame, with copies that take 2 frames and draws that run 3 behind, that's 40 MiB. Much less than that slows defragmenting even when nothing stalls.
+- Keep it within the free memory that `create` can do without during a stall. Each frame may give its own limit.
+- A resource that's larger than the limit stays where it is.
 
 ## The demo
 `stet build demo/main.stet -o tmp/demo && tmp/demo` drops half of a level, and draws the heap in each frame until an 80 MiB buffer fits. These are some of its frames:

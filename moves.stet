@@ -13,6 +13,9 @@ pub data Budget {
   // How many of the largest gaps to try to widen, and how many other blocks to look at after those.
   // This limits the processor's time.
   gaps: Size = 64,
+  // The most bytes that all moves may tie up at once, which are those that the report lists as
+  // arriving, vacated or abandoned. It keeps a stalled queue from using up the free memory.
+  tied_up_bytes: Size? = none,
 }
 
 // The two spans have the same size, and don't overlap.
@@ -102,10 +105,11 @@ fn Placement.schedule_moves(edit self, queue: Int, budget: Budget) -> Copies? {
   }
 
   min_age = planner.min_age(@frame)
-  var moves = List<Move>(), bytes_left = budget.bytes, tried = BitSet.new()
+  allowance = @allowance(budget)
+  var moves = List<Move>(), bytes_left = allowance, tried = BitSet.new()
   for gap in planner.candidates(@space, budget.gaps, @frame) {
     invariant @is_scheduling(moves, queue, old self)
-    invariant moves.size <= budget.moves and moves.sum(m => m.to.size) + bytes_left == budget.bytes
+    invariant moves.size <= budget.moves and moves.sum(m => m.to.size) + bytes_left == allowance
 
     if moves.size == budget.moves or bytes_left == 0 { break }
 
@@ -135,6 +139,13 @@ fn Placement.schedule_moves(edit self, queue: Int, budget: Budget) -> Copies? {
   Copies { fence: Fence { queue, value: @timeline.progress(queue).submitted }, moves }
 }
 
+// How many bytes a frame may copy. A move ties up as many as it copies: first its destination, and
+// then its source if it takes effect.
+fn Placement.allowance(self, budget: Budget) -> Size {
+  limit = budget.tied_up_bytes else return budget.bytes
+  min(budget.bytes, max(limit - @tied_up_bytes, 0))
+}
+
 fn Placement.status(self, block: BlockId, min_age: Int) -> planner.Status {
   claim if result is :movable(_) { @is_movable(block) }
 
@@ -162,6 +173,7 @@ fn Placement.begin_move(edit self, queue: Int, proposal: planner.Proposal) -> Mo
   spec fence = Fence { queue, value: @timeline.submitted(queue) }
   @occupy(destination, Tenant { ..tenant, role: :arriving(proof_only(fence)) })
   @tenant(source) = Tenant { ..tenant, role: :leaving(destination) }
+  @tied_up_bytes += move.to.size
   @timeline.record_use(queue, source)
   @timeline.record_write(queue, destination)
   proof linking_begins_a_move(old self, self, source, destination, fence, move)

@@ -26,6 +26,7 @@ type Placement {
   block_counts: List<u32> = [],  // By node, how many blocks its resource has.
   tenants: List<Tenant?> = [],   // By block. A gap has none.
   passed: List<Resource> = [],   // Those that have lost their last block in this frame.
+  tied_up_bytes: Size = 0,       // Those of the blocks that are arriving, vacated or abandoned.
   frame: Int = 0,                // How many frames have ended.
 }
 
@@ -148,8 +149,9 @@ fn Placement.free_when_idle(edit self, block: BlockId) {
 // A live resource always has a home, so one that loses its last block is retired, and has been
 // passed.
 fn Placement.evict(edit self, block: BlockId) {
-  resource = @tenant(block).resource
+  Tenant { resource, role, .. } = @tenant(block)
   @tenants[block] = none
+  if role is :vacated | :abandoned { @tied_up_bytes -= @space.span(block).size }
   @block_counts[resource.node] -= 1
   if @block_counts[resource.node] == 0 { @passed.push(resource) }
 }

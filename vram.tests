@@ -277,10 +277,14 @@ fn heap_of_thirds() -> (Collector, Resource) {
   (heap, middle)
 }
 
+fn Collector.copies_tying_up(edit self, limit: Size?) -> Copies? {
+  @end_frame(1, Budget { bytes: 100, tied_up_bytes: limit }).copies
+}
+
 test "a resource isn't passed while a list uses the place that it moved from" {
   var (heap, texture) = heap_of_thirds()
   read = heap.submit(0, [texture]).fence
-  heap.signal(heap.end_frame(1, Budget { bytes: 100 }).copies?.fence else panic("nothing moved"))
+  heap.signal(heap.copies_tying_up(none)?.fence else panic("nothing moved"))
   heap.release(texture)
   expect heap.end_idle_frame() == ([texture], []) and heap.free_bytes() == 200
   heap.signal(read)
@@ -289,12 +293,63 @@ test "a resource isn't passed while a list uses the place that it moved from" {
 
 test "a resource isn't passed while an abandoned copy of it is unfinished" {
   var (heap, texture) = heap_of_thirds()
-  copied = heap.end_frame(1, Budget { bytes: 100 }).copies?.fence else panic("nothing moved")
+  for _ in 0..100 { expect heap.copies_tying_up(99) is none }
+  copied = heap.copies_tying_up(100)?.fence else panic("nothing moved")
   heap.signal(heap.submit(0, writes: [texture]).fence)
   heap.release(texture)
   expect heap.end_idle_frame() == ([texture], [])
   heap.signal(copied)
   expect heap.end_idle_frame() == ([], [texture])
+}
+
+// Returns a heap of forty blocks of 100 bytes, every other one of which is free, and its textures.
+fn checkerboard_of_forty() -> (Collector, List<Resource>) {
+  heap_of(List.filled(20, [-100, 100]).flat_map(pair => pair), queue_count: 2)
+}
+
+test "moves stop at the limit behind a stalled copy queue, and resume when it catches up" {
+  (limit, move_count) = each((some(300), 3), (some(399), 3), (none, 10))
+  var (heap, _) = checkerboard_of_forty()
+  frames = List.filled_by(100, _ => heap.copies_tying_up(limit)).filter_map(copies => copies)
+  expect frames.sum(copies => copies.moves.size) == move_count
+  expect heap.free_bytes() == 2000 - 100 * move_count
+  for copies in frames { heap.signal(copies.fence) }
+  if limit is not none { expect heap.copies_tying_up(limit) is not none }
+}
+
+test "moves stop at the limit behind a long list, and resume when it finishes" {
+  var (heap, textures) = checkerboard_of_forty()
+  read = heap.submit(0, textures).fence
+  for _ in 0..100 {
+    copies = heap.copies_tying_up(300)
+    expect heap.free_bytes() >= 1700
+    if copies is some(Copies { fence, .. }) { heap.signal(fence) }
+  }
+
+  expect heap.free_bytes() == 1700
+  heap.signal(read)
+  expect heap.copies_tying_up(300) is not none
+}
+
+test "a frame that's over its limit only collects, and moves under way carry on" {
+  var (heap, textures) = checkerboard_of_forty()
+  copies = heap.end_frame(1, Budget { bytes: 300 }).copies else panic("nothing moved")
+  dropped = textures[10]
+  heap.release(dropped)
+  frame = heap.end_frame(1, Budget { bytes: 300, tied_up_bytes: each(0, 299, 300) })
+  expect frame == Frame { retired: [dropped], passed: [dropped], copies: none }
+  heap.signal(copies.fence)
+  for move in copies.moves { expect heap.locate(move.resource) == move.to }
+}
+
+test "an abandoned destination counts against the limit, and dropped memory doesn't" {
+  var (heap, textures) = checkerboard_of_forty()
+  copies = heap.copies_tying_up(100) else panic("nothing moved")
+  _ = heap.submit(0, textures)
+  heap.release(copies.moves[0].resource)
+  expect heap.copies_tying_up(199) is none
+  heap.signal(copies.fence)
+  expect heap.report().retired_bytes == 100 and heap.copies_tying_up(100) is not none
 }
 
 test "a checkerboard becomes one gap, however far behind the copies run" {
@@ -343,8 +398,8 @@ test "a frame can try every gap of a large heap in which nothing fits" {
 const mib = 1 << 20
 
 // A full heap with a texture for each positive size, and a gap for each negative one.
-fn heap_of(sizes: [Int]) -> (Collector, List<Resource>) {
-  var heap = Collector.new(sizes.sum(size => size.abs()), 3), textures = List<Resource>()
+fn heap_of(sizes: [Int], queue_count: Size = 3) -> (Collector, List<Resource>) {
+  var heap = Collector.new(sizes.sum(size => size.abs()), queue_count), textures = List<Resource>()
   for size in sizes {
     texture = heap.create(:texture, size.abs(), 1)
     if size > 0 { textures.push(texture) } else { heap.release(texture) }

@@ -20,6 +20,7 @@ type Model {
   unpassed: List<Resource> = [],  // These are retired, and no frame has given them as passed.
   unfinished: List<Submission> = [],
   copying: List<Copying> = [],
+  vacated: List<(Resource, Span)> = [],  // Where resources have moved from, while lists use it.
   submitted: [Int; queue_count] = [0; queue_count],
   completed: [Int; queue_count] = [0; queue_count],
 }
@@ -150,10 +151,19 @@ fn Game.signal(edit self, fence: Fence) {
   @model.completed[fence.queue] = max(@model.completed[fence.queue], fence.value)
   @model.unfinished.retain(list => not is_passed(list.fence, fence))
   for job in @model.copying.filter(job => is_passed(job.fence, fence) and not job.is_spoiled) {
-    if edit @model.alive.get(job.move.resource) is some(entry) { entry.span = job.move.to }
+    edit entry = @model.alive.get(job.move.resource) else continue
+    entry.span = job.move.to
+    @model.vacated.push((job.move.resource, job.move.from))
   }
 
   @model.copying.retain(job => not is_passed(job.fence, fence))
+  used = @model.spans_in_use()
+  @model.vacated.retain(((_, span)) => used.has(span))
+}
+
+// A copy's destination is arriving or abandoned until the copy has finished.
+fn Model.tied_up_bytes(self) -> Int {
+  @copying.sum(job => job.move.to.size) + @vacated.sum(((_, span)) => span.size)
 }
 
 // Returns whether the frame moved anything.
@@ -173,6 +183,7 @@ fn Game.end_frame(edit self, queue: Int, budget: Budget) -> ignorable Bool {
     before = @model.eventual_gaps()
     @model.copying.push(Copying { fence: copies.fence, move })
     expect @model.eventual_gaps() > before
+    if budget.tied_up_bytes is some(limit) { expect @model.tied_up_bytes() <= limit }
   }
 
   true
@@ -244,6 +255,7 @@ fn Model.held_by(self, queue: Int) -> Map<Span, (Resource, Size)> {
 
 fn Model.expect_purpose(self, holding: Holding) {
   entry = @alive.get(holding.resource)
+  expect (holding.purpose == :vacated) == @vacated.has((holding.resource, holding.span))
   expect holding.kind == (entry?.kind else @retired.get(holding.resource))
   if @copying.first_where(job => job.move.to == holding.span) is some(job) {
     expect holding.purpose == if job.is_spoiled or entry is none { :abandoned } else { :arriving }
@@ -297,7 +309,7 @@ type Step =
   | signal(Queue, Lag)
   | offer_foreign(u8)
   | collect
-  | end_frame(Queue, u8, MoveCount)
+  | end_frame(Queue, u8, MoveCount, u8?)
 
 fn Game.play(edit self, step: Step) {
   match step {
@@ -316,7 +328,9 @@ fn Game.play(edit self, step: Step) {
     :signal(queue, lag) => @signal(Fence { queue, value: max(@model.submitted[queue] - lag, 0) })
     :offer_foreign(number) => @offer_foreign(number)
     :collect => @model.expect_retired(@heap.collect())
-    :end_frame(queue, bytes, moves) => @end_frame(queue, Budget { bytes, moves })
+    :end_frame(queue, bytes, moves, limit) => {
+      @end_frame(queue, Budget { bytes, moves, tied_up_bytes: limit.map(most => Int(most)) })
+    }
   }
 
   @compare()
@@ -332,7 +346,7 @@ fn Game.wind_down(edit self) {
   @play(:collect)
   for queue in 0..queue_count { @play(:signal(queue, 0)) }
   expect @heap.largest_gap() == @model.capacity
-  @play(:end_frame(0, 0, 0))
+  @play(:end_frame(0, 0, 0, none))
   expect @model.unpassed.is_empty()
 }
 
@@ -348,7 +362,7 @@ fn random_picks(edit rng: random.Rng, most: Int) -> List<u8> { rng.bytes(rng.bel
 fn random_step(edit rng: random.Rng) -> Step {
   queue = rng.below(queue_count)
   number = u8(rng.below(256))
-  match rng.below(21) {
+  match rng.below(22) {
     0..=3 => {
       targets = random_picks(edit rng, 1)
       :create(Kind.all[rng.below(3)], 1 + rng.below(40), rng.below(4), targets)
@@ -360,7 +374,8 @@ fn random_step(edit rng: random.Rng) -> Step {
     13..=16 => :signal(queue, rng.below(3))
     17 => :collect
     18 => :offer_foreign(number)
-    else => :end_frame(queue, u8(rng.below(100)), rng.below(5))
+    19 => :end_frame(queue, u8(rng.below(100)), rng.below(5), number / 4)
+    else => :end_frame(queue, u8(rng.below(100)), rng.below(5), none)
   }
 }
 
@@ -393,8 +408,9 @@ test "it agrees with the model in a large heap" (seed: u32) {
         game.create(kind, size, 1 << rng.below(bits), game.model.picks(targets))
         game.compare()
       }
-      :end_frame(queue, _, moves) => {
-        game.end_frame(queue, Budget { bytes: rng.below(capacity / 4), moves })
+      :end_frame(queue, _, moves, limit) => {
+        tied_up_bytes = limit.map(_ => rng.below(capacity / 8))
+        game.end_frame(queue, Budget { bytes: rng.below(capacity / 4), moves, tied_up_bytes })
         game.compare()
       }
       step => game.play(step)

@@ -20,6 +20,7 @@ type Game {
   kept: List<Kept> = [],
   frame: Int = 0,
   lag: Int = 0,                               // How many frames a copy takes.
+  max_size: Int = max_bytes,                  // A resource that's larger than this needn't move.
   unfinished: Deque<(Int, Fence)> = Deque(),  // Each fence, with the frame in which it's reached.
 }
 
@@ -61,7 +62,7 @@ fn Game.gaps(self) -> List<Span> {
 fn Game.has_useful_move(self) -> Bool {
   gaps = @gaps()
   for at, from in @spans() {
-    if from.size > max_bytes or @kept[at].period is not none { continue }
+    if from.size > @max_size or @kept[at].period is not none { continue }
     alignment = @kept[at].alignment
     start = gaps.first_where(gap => gap.end() == from.offset)?.offset else from.offset
     end = from.end() + (gaps.first_where(gap => gap.offset == from.end())?.size else 0)
@@ -127,6 +128,15 @@ test "no useful move is left, however few gaps a frame may try" (seed: u32) {
   })
 }
 
+test "no useful move that's within a limit is left, however late the copies finish" (seed: u32) {
+  var rng = random.new(seed)
+  var game = Game.new(List.filled_by(30, _ => random_piece(edit rng)))
+  limit = 1 + rng.below(2 * max_bytes)
+  game.lag = rng.below(6)
+  game.max_size = min(limit, max_bytes)
+  game.expect_to_finish(Budget { bytes: max_bytes, gaps: 1 + rng.below(4), tied_up_bytes: limit })
+}
+
 test "no useful move is left when most gaps are a little too small, or misaligned" (seed: u32) {
   var rng = random.new(seed), pieces = List<Piece>()
   for _ in 0..24 {
@@ -153,7 +163,8 @@ test "useful moves take effect, however often the game spoils other copies" (see
     if rng.chance(0.3) { kept.period = 1 + rng.below(4) }
   }
 
-  budget = Budget { bytes: max_bytes, moves: 1 + rng.below(4) }
+  tied_up_bytes = each(none, some(max_bytes))
+  budget = Budget { bytes: max_bytes, moves: 1 + rng.below(4), tied_up_bytes }
   for _ in 0..50 {
     if not game.has_useful_move() { break }
     expect game.moves_soon(budget)
