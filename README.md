@@ -98,6 +98,7 @@ These are proved for any heap, any number of queues and any order of calls:
 - **Writes.** While a write is unfinished, no copy of its resource is scheduled, and its address doesn't change. A write during a copy keeps that copy from ever taking effect.
 - **The budget.** No frame's copies exceed it, in bytes or in number, and each destination has its source's size.
 - **Collection.** It retires exactly the resources that no chain of references reaches from a held one, and their handles never work again. Memory that no live resource is in is kept only while an unfinished list or copy is recorded as using it.
+- **Passing.** A resource is given as passed at most once, and only if it's retired and no unfinished list or copy was given any of its places. No later one is, and until then no new resource gets its `node`. After `end_frame`, a retired resource is still waiting only if an unfinished list or copy is recorded as using it.
 - **Refusals.** A refused call changes nothing. Apart from `create`, a call is refused only for a stale handle, another heap's handle, a release without a hold, an unknown queue or a fence that wasn't submitted.
 
 The claims are on `Collector` and its methods, in the words of rules.stet. proved.stet states the main ones again for a game that knows only what it was given and what it has signaled.
@@ -109,7 +110,8 @@ The proofs stop here:
 These are only tested:
 - `create` finds room whenever a gap fits, freed blocks join their neighbors, and no use is recorded needlessly.
 - Moves keep their resources aligned, and open larger gaps. They go on while any would help, and come to an end in a heap that's left alone.
+- The same calls give the passed resources in the same order, and their nodes are reused.
 - A list binds nothing but what it reaches, and each resource once.
 - `free_bytes`, `largest_gap`, the reports and the simulated device.
 
-tests/model.tests plays random games against a plain model of the rules in NOTES.md, in heaps of 400 bytes up to 2^56, and compares every address, binding, collection and report. tests/contents.tests runs a crowded heap on the simulated device, which faults if a list doesn't find what earlier lists wrote. tests/console_size.stet does that with 100,000 resources in 12 GiB, and also judges each address that's given out. tests/progress.tests searches random heaps for a useful move that's never made, and tests/scaling.stet times large jobs.
+tests/model.tests plays random games against a plain model of the rules in NOTES.md, in heaps of 400 bytes up to 2^56, and compares every address, binding, collection, passed resource and report. tests/contents.tests runs a crowded heap on the simulated device, which faults if a list doesn't find what earlier lists wrote. tests/console_size.stet does that with 100,000 resources in 12 GiB, and also judges each address and node that's given out. tests/progress.tests searches random heaps for a useful move that's never made, and tests/scaling.stet times large jobs.

@@ -50,6 +50,19 @@ pub fn Collector.end_frame(edit self, copy_queue: Int, budget: Budget) -> Frame 
 
   claim if succeeds { @has_collected(result.retired, old self) }
 
+  // A resource keeps its node until it's given as passed, and then no queue can touch it.
+  claim if succeeds { @has_passed_just(result.passed, old self) }
+  claim if succeeds {
+    every resource in result.passed { @has_retired(resource) and not @is_in_use(resource) }
+  }
+
+  // No retired resource is left waiting for a later frame, unless a queue is using it.
+  claim if succeeds {
+    every resource: Resource {
+      if @has_retired(resource) and @owns_node(resource) { @is_in_use(resource) }
+    }
+  }
+
   // It starts no move that it doesn't return.
   claim if succeeds {
     every resource: Resource {
@@ -64,13 +77,42 @@ pub fn Collector.end_frame(edit self, copy_queue: Int, budget: Budget) -> Frame 
   retired = @collect()
   passed = @recycle_passed()
   @placement.frame += 1
-  Frame { retired, passed, copies: @placement.schedule_moves(copy_queue, budget) }
+  copies = @placement.schedule_moves(copy_queue, budget)
+  proof retired_owners_are_in_use(self)
+  Frame { retired, passed, copies }
 }
 
 // Returns the resources that have been passed since the last call, and lets their nodes be reused.
 fn Collector.recycle_passed(edit self) -> List<Resource> {
+  claim @has_passed_just(result, old self) and @placement.passed.is_empty()
+  claim every resource in result { @has_retired(resource) }
+  claim @graph.has_nodes_of(old @graph)
+  claim identical(@placement, Placement {
+    ..old @placement,
+    passed: @placement.passed,
+    owners: @placement.owners,
+  })
+
+  prove every resource in @placement.passed { not @graph.is_live(resource.node) } by {
+    count_is_zero(@placement, resource.node)
+  }
+
+  prove every block: BlockId {
+    if @placement.owner(block) is some(owner) { not @placement.passed.has(owner) }
+  } by {
+    if @placement.owner(block) is some(owner) { count_is_zero(@placement, owner.node) }
+  }
+
   passed = replace(edit @placement.passed, [])
-  for resource in passed { @graph.recycle(resource) }
+  @placement.owners = proof_only(@placement.owners.filter(owner => not passed.has(owner)))
+  for at, resource in passed {
+    invariant @graph.is_valid() and @graph.has_nodes_of(old @graph)
+    invariant @placement.reserves_nodes_in(@graph)
+    invariant every i in at..passed.size { @graph.is_taken(passed[i].node) }
+
+    @graph.recycle(resource)
+  }
+
   passed
 }
 
@@ -85,6 +127,7 @@ pub spec fn Collector.has_scheduled(self, move: Move, fence: Fence, before: Coll
     and before.is_clear_of_lists(move.to)
     and @is_using(fence, move.from)
     and @is_using(fence, move.to)
+    and @can_touch(fence, move.resource)
     and every write: Fence { not @is_writing(write, move.resource) }
 }
 
@@ -169,9 +212,11 @@ fn Placement.begin_move(edit self, queue: Int, proposal: planner.Proposal) -> Mo
   source = proposal.source
   tenant = Tenant { ..@tenant(source), placed_in: @frame }
   move = Move { resource: tenant.resource, from: @space.span(source), to: proposal.destination }
+  proof count_is_zero(self, tenant.resource.node)
   destination = @space.carve(proposal.gap, proposal.destination)
   spec fence = Fence { queue, value: @timeline.submitted(queue) }
   @occupy(destination, Tenant { ..tenant, role: :arriving(proof_only(fence)) })
+  prove lists_passed(@passed, @owners, @block_counts)
   @tenant(source) = Tenant { ..tenant, role: :leaving(destination) }
   @tied_up_bytes += move.to.size
   @timeline.record_use(queue, source)

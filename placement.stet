@@ -28,6 +28,9 @@ type Placement {
   passed: List<Resource> = [],   // Those that have lost their last block in this frame.
   tied_up_bytes: Size = 0,       // Those of the blocks that are arriving, vacated or abandoned.
   frame: Int = 0,                // How many frames have ended.
+  // The resources that have been created, and that no frame has given as passed.
+  owners: ProofOnly<SpecSet<Resource>> = proof_only(SpecSet<Resource>()),
+  counted: ProofOnly<List<Resource?>> = proof_only([]),  // By block, what `block_counts` counts.
 }
 
 fn Placement.span_of(self, node: NodeId) -> Span { @space.span(@homes[node]) }
@@ -37,6 +40,14 @@ fn Placement.move_in(edit self, block: BlockId, tenant: Tenant) {
   proved require @is_valid_but_for(block, none) and @tenant_at(block) is none
   proved require @space.taken_span(block) is not none
   proved require tenant.role is :home and @standing(tenant.resource.node) is none
+  proved require every owner: Resource {
+    if @owners.has(owner) { owner.node != tenant.resource.node }
+  }
+
+  claim every each: Resource {
+    @owners.has(each) == (each == tenant.resource or (old @owners).has(each))
+  }
+
   claim @is_valid() and @differs_only_at(tenant.resource.node, old self)
   claim @standing(tenant.resource.node) is some(new)
     and new.resource == tenant.resource
@@ -47,7 +58,7 @@ fn Placement.move_in(edit self, block: BlockId, tenant: Tenant) {
   node = tenant.resource.node
   @homes.grow_to(Int(node) + 1, block)
   @homes[node] = block
-  @block_counts.grow_to(Int(node) + 1, 0)
+  @owners = proof_only(@owners.with_key(tenant.resource))
   @occupy(block, tenant)
 }
 
@@ -112,7 +123,11 @@ fn Placement.tenant(self, block: BlockId) -> edit Tenant {
 }
 
 fn Placement.occupy(edit self, block: BlockId, tenant: Tenant) {
-  proved require @timeline.is_valid()
+  proved require @timeline.is_valid() and @is_counted() and @tenant_at(block) is none
+  claim @is_counted() and every node: NodeId {
+    @block_count(node) == (old self).block_count(node) + Int(node == tenant.resource.node)
+  }
+
   claim @timeline.is_valid()
     and @timeline.has_counts_of(old @timeline)
     and @timeline.has_waits_of(old @timeline)
@@ -123,7 +138,10 @@ fn Placement.occupy(edit self, block: BlockId, tenant: Tenant) {
   @timeline.track(block)
   @tenants.grow_to(Int(block) + 1, none)
   @tenants[block] = tenant
+  @block_counts.grow_to(Int(tenant.resource.node) + 1, 0)
   @block_counts[tenant.resource.node] += 1
+  @counted = proof_only(@tenants.map(each => each?.resource))
+  proof recount(old @counted, @counted, block)
 }
 
 // No later list uses a retired block, so its last uses are final.
@@ -149,9 +167,17 @@ fn Placement.free_when_idle(edit self, block: BlockId) {
 // A live resource always has a home, so one that loses its last block is retired, and has been
 // passed.
 fn Placement.evict(edit self, block: BlockId) {
+  proved require @is_counted() and @knows_owners() and @tenant_at(block) is not none
+  claim @is_counted() and @knows_owners()
+  claim every other: BlockId {
+    @tenant_at(other) == if other == block { none } else { (old self).tenant_at(other) }
+  }
+
   Tenant { resource, role, .. } = @tenant(block)
   @tenants[block] = none
   if role is :vacated | :abandoned { @tied_up_bytes -= @space.span(block).size }
   @block_counts[resource.node] -= 1
   if @block_counts[resource.node] == 0 { @passed.push(resource) }
+  @counted = proof_only(@tenants.map(each => each?.resource))
+  proof recount(old @counted, @counted, block)
 }

@@ -5,8 +5,9 @@
 
 import ./vram { Budget, Collector, Copies, Fence, Kind, Resource, Span }
 
-// A list or a copy whose fence hasn't been signaled may touch this span, or write to this resource.
-data Use { fence: Fence, span: Span }
+// A list or a copy whose fence hasn't been signaled may touch this span of a resource's, or write
+// to this resource.
+data Use { fence: Fence, span: Span, resource: Resource }
 data Write { fence: Fence, resource: Resource }
 
 // A copy that `end_frame` returned, whose resource hasn't been written to since.
@@ -17,8 +18,17 @@ pub type Game {
   uses: List<Use> = [],
   writes: List<Write> = [],
   fresh_copies: List<FreshCopy> = [],
+  unpassed: List<Resource> = [],  // All that `create` has returned, less what has been passed.
+  passed: List<Resource> = [],
 }
   claim every use in @uses { @heap.is_using(use.fence, use.span) }
+  claim every use in @uses { @heap.can_touch(use.fence, use.resource) }
+  claim every resource in @unpassed { @heap.owns_node(resource) }
+  claim every resource in @passed {
+    @heap.has_retired(resource) and not @heap.owns_node(resource)
+  }
+  // Once a resource has been given as passed, no list or copy ever touches it.
+  claim every use in @uses { not @passed.has(use.resource) }
   claim every write in @writes {
     @heap.is_writing(write.fence, write.resource) or @heap.has_retired(write.resource)
   }
@@ -68,12 +78,24 @@ pub fn Game.create(
     @heap.address(result) is some(span) and @can_give(span, result, @uses)
   }
 
-  @heap.create(kind, size, alignment, references)
+  // The game's table has no entry at the new node.
+  claim if succeeds {
+    every other in old @unpassed { other.node != result.node }
+  }
+
+  resource = @heap.create(kind, size, alignment, references)
+  @unpassed.push(resource)
+  resource
 }
 
 pub fn Game.submit(edit self, queue: Int, reads: [Resource], writes: [Resource]) {
   list = @heap.submit(queue, reads, writes)
-  @uses += list.bindings.map(bound => Use { fence: list.fence, span: bound.span })
+  @uses += list.bindings.map(bound => Use {
+    fence: list.fence,
+    span: bound.span,
+    resource: bound.resource,
+  })
+
   @writes += writes.map(resource => Write { fence: list.fence, resource })
   @fresh_copies.retain(fresh => not writes.has(fresh.resource))
 }
@@ -91,10 +113,18 @@ pub fn Game.end_frame(edit self, queue: Int, budget: Budget) -> Copies? {
     }
   }
 
-  copies = try @heap.end_frame(queue, budget).copies
+  // Nothing is given as passed twice.
+  claim every j in old @passed.size..@passed.size {
+    every i in 0..j { @passed[i] != @passed[j] }
+  }
+
+  frame = @heap.end_frame(queue, budget)
+  @passed += frame.passed
+  @unpassed.retain(resource => not frame.passed.has(resource))
+  copies = try frame.copies
   Copies { fence, moves } = copies
-  @uses += moves.map(move => Use { fence, span: move.from })
-  @uses += moves.map(move => Use { fence, span: move.to })
+  @uses += moves.map(move => Use { fence, span: move.from, resource: move.resource })
+  @uses += moves.map(move => Use { fence, span: move.to, resource: move.resource })
   @fresh_copies += moves.map(move => FreshCopy { fence, resource: move.resource, to: move.to })
   copies
 }

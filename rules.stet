@@ -60,6 +60,38 @@ pub spec fn Collector.is_writing(self, fence: Fence, resource: Resource) -> Bool
     and @placement.timeline.last_write(fence.queue, standing.home) >= fence.value
 }
 
+// Whether any place that a resource has had is being kept until a fence that hasn't been signaled.
+pub spec fn Collector.can_touch(self, fence: Fence, resource: Resource) -> Bool {
+  not @has_reached(fence) and any block: BlockId {
+    @placement.owner(block) == resource
+      and @placement.timeline.last_use(fence.queue, block) >= fence.value
+  }
+}
+
+pub spec fn Collector.is_in_use(self, resource: Resource) -> Bool {
+  any fence: Fence { @can_touch(fence, resource) }
+}
+
+// Whether a resource has been created, and hasn't been given as passed.
+pub spec fn Collector.owns_node(self, resource: Resource) -> Bool {
+  @placement.owners.has(resource)
+}
+
+// Whether just these resources have given up their nodes, and each is listed once.
+pub spec fn Collector.has_passed_just(self, passed: [Resource], before: Collector) -> Bool {
+  are_distinct(passed)
+    and (every resource in passed { before.owns_node(resource) })
+    and every resource: Resource {
+      @owns_node(resource) == (before.owns_node(resource) and not passed.has(resource))
+    }
+}
+
+spec fn are_distinct(resources: [Resource]) -> Bool {
+  every j in 0..resources.size {
+    every i in 0..j { resources[i] != resources[j] }
+  }
+}
+
 // Whether a span lies in the heap, and shares no byte with a resource.
 pub spec fn Collector.is_clear_of_resources(self, span: Span) -> Bool {
   span.offset + span.size <= @capacity and every resource: Resource {
@@ -90,6 +122,9 @@ spec fn Collector.remembers_list(self, fence: Fence, before: Collector) -> Bool 
   (every span: Span {
     if before.is_using(fence, span) { @is_using(fence, span) }
   })
+    and (every resource: Resource {
+      if before.can_touch(fence, resource) { @can_touch(fence, resource) }
+    })
     and every resource: Resource {
       if before.is_writing(fence, resource) {
         @is_writing(fence, resource) or @has_retired(resource)

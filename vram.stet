@@ -63,6 +63,7 @@ Refusal is Shown {
 pub unique type Collector { pub readonly capacity: Size, graph: Graph, placement: Placement }
   claim @graph.is_valid() and @placement.is_valid() and @placement.is_drained()
   claim @placement.space.capacity == @capacity and @placement.houses(@graph)
+  claim @placement.reserves_nodes_in(@graph)
   // Memory and written resources stay put until the fences of the lists that use them.
   claim every pub method { @remembers(old self) }
   // A call that's refused changes nothing.
@@ -79,6 +80,10 @@ pub unique type Collector { pub readonly capacity: Size, graph: Graph, placement
   // A hold, or a live resource's references, only change when the game asks.
   claim every pub method except [create, hold, release] { @keeps_holds_of(old self, none) }
   claim every pub method except [create, set_references] { @keeps_references_of(old self, none) }
+  // A resource has its node from `create` until `end_frame` gives it as passed.
+  claim every pub method except [create, end_frame] {
+    every each: Resource { @owns_node(each) == (old self).owns_node(each) }
+  }
   // No other call starts, finishes or abandons a move, or retires a resource.
   claim every pub method except [submit, signal, collect, end_frame] {
     every each: Resource {
@@ -95,6 +100,7 @@ pub unique type Collector { pub readonly capacity: Size, graph: Graph, placement
 pub fn Collector.new(capacity: Size, queue_count: Size, id: HeapId = 0) -> Collector {
   claim result.capacity == capacity
     and every resource: Resource { result.address(resource) is none }
+  claim every resource: Resource { not result.owns_node(resource) }
   claim every queue: Int { result.has_queue(queue) == (0 <= queue < queue_count) }
 
   placement = Placement { space: Space.new(capacity), timeline: Timeline.new(queue_count) }
@@ -128,6 +134,17 @@ pub fn Collector.create(
       and @keeps_holds_of(old self, result)
       and @refers_just_to(result, references)
       and @keeps_references_of(old self, result)
+  }
+
+  // No resource that has yet to be given as passed has its node.
+  claim if succeeds {
+    @owns_node(result) and every other: Resource {
+      if (old self).owns_node(other) {
+        other.node != result.node and @owns_node(other)
+      } else {
+        other == result or not @owns_node(other)
+      }
+    }
   }
 
   if size < 1 { fail :bad_size(size) }
@@ -211,6 +228,7 @@ pub fn Collector.submit(
     result.fence.queue == queue and every bound in result.bindings {
       @address(bound.resource) == bound.span
         and @is_using(result.fence, bound.span)
+        and @can_touch(result.fence, bound.resource)
         and bound.is_written == writes.has(bound.resource)
         and if bound.is_written { @is_writing(result.fence, bound.resource) }
     }

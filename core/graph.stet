@@ -59,6 +59,11 @@ pub spec fn Graph.targets(self, node: Int) -> [NodeId] {
   if 0 <= node < @nodes.size { @nodes[node].references } else { [] }
 }
 
+// Whether `add` can't return a node, since it's live or hasn't been recycled.
+pub spec fn Graph.is_taken(self, node: NodeId) -> Bool {
+  @is_live(node) or (node < @nodes.size and not lists(@vacant, node))
+}
+
 // Whether a handle works.
 pub spec fn Graph.has(self, resource: Resource) -> Bool {
   resource.heap_id == @heap_id
@@ -95,10 +100,16 @@ pub spec fn Graph.differs_only_at(self, node: NodeId?, before: Graph) -> Bool {
     @generation(other) == before.generation(other)
       and if other != node {
         @is_live(other) == before.is_live(other)
+          and @is_taken(other) == before.is_taken(other)
           and @holds(other) == before.holds(other)
           and @targets(other) == before.targets(other)
       }
   }
+}
+
+// Whether the only change is to which nodes may be used again.
+pub spec fn Graph.has_nodes_of(self, before: Graph) -> Bool {
+  identical(self, Graph { ..before, vacant: @vacant })
 }
 
 // Whether just these resources have been retired, each of them once, and none was held.
@@ -128,7 +139,7 @@ pub fn Graph.new(heap_id: HeapId = 0) -> Graph {
 pub fn Graph.add(edit self) -> NodeId {
   proved require @is_valid()
   claim @is_valid() and @differs_only_at(result, old self)
-  claim @is_live(result) and not (old self).is_live(result)
+  claim @is_live(result) and not (old self).is_taken(result)
   claim @holds(result) == 1 and @targets(result).is_empty()
 
   if @vacant.pop() is some(node) {
@@ -218,6 +229,7 @@ pub fn Graph.collect(edit self) -> List<Resource> {
   proved require @is_valid()
   claim @is_valid() and @has_lost(result, old self)
   claim every node: NodeId { @is_live(node) == (old self).reaches(node) }
+  claim every node: NodeId { @is_taken(node) == (old self).is_taken(node) }
 
   spec reached = @reached_nodes()
   @discount_suspects()
@@ -255,7 +267,14 @@ pub fn Graph.collect(edit self) -> List<Resource> {
 
 // Lets `add` use the node of a resource that `collect` has returned.
 pub fn Graph.recycle(edit self, resource: Resource) {
+  proved require @is_valid() and @is_taken(resource.node) and not @is_live(resource.node)
+  claim @is_valid() and @has_nodes_of(old self)
+  claim every other: NodeId {
+    other == resource.node or @is_taken(other) == (old self).is_taken(other)
+  }
+
   if resource.generation < last_generation - 1 { @vacant.push(resource.node) }
+  proof edit_hides_no_garbage(old self, self)
 }
 
 fn Graph.suspect(edit self, node: NodeId) {

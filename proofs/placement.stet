@@ -30,15 +30,21 @@ spec fn Placement.is_valid(self) -> Bool { @is_valid_but_for(none, none) }
 
 // Partway through a change, one taken block may have no tenant yet, or may not be waiting yet.
 spec fn Placement.is_valid_but_for(self, empty: BlockId?, unqueued: BlockId?) -> Bool {
-  @space.is_valid() and @timeline.is_valid() and every block: BlockId {
-    if @tenant_at(block) is some(tenant) {
-      @space.taken_span(block) is not none
-        and @agrees_with(block, tenant)
-        and (tenant.role is :home | :leaving(_) or block == unqueued or @timeline.is_waiting(block))
-    } else {
-      (block == empty or @space.taken_span(block) is none) and @timeline.has_passed(block)
+  @space.is_valid()
+    and @timeline.is_valid()
+    and @is_counted()
+    and @knows_owners()
+    and every block: BlockId {
+      if @tenant_at(block) is some(tenant) {
+        @space.taken_span(block) is not none
+          and @agrees_with(block, tenant)
+          and (tenant.role is :home | :leaving(_)
+            or block == unqueued
+            or @timeline.is_waiting(block))
+      } else {
+        (block == empty or @space.taken_span(block) is none) and @timeline.has_passed(block)
+      }
     }
-  }
 }
 
 // The two ends of a move name each other. Nothing is writing to its source, and the copy is the
@@ -72,6 +78,97 @@ spec fn Placement.is_only_use(self, fence: Fence, block: BlockId) -> Bool {
   }
 }
 
+spec fn Placement.owner(self, block: BlockId) -> Resource? { @tenant_at(block)?.resource }
+
+spec fn Placement.block_count(self, node: NodeId) -> Int { @block_counts.get(node) else 0 }
+
+// Whether each node's count is how many blocks have a tenant with that node.
+spec fn Placement.is_counted(self) -> Bool {
+  @counted.size == @tenants.size <= 1 << 32
+    and (every block, tenant in @tenants { @counted[block] == tenant?.resource })
+    and counts_agree(@block_counts, @counted)
+}
+
+spec fn counts_agree(counts: [u32], counted: [Resource?]) -> Bool {
+  opaque
+  every node: NodeId { (counts.get(node) else 0) == tally(counted, node) }
+}
+
+spec fn tally(counted: [Resource?], node: NodeId) -> Int {
+  opaque
+  counted.count(owner => owner?.node == node)
+}
+
+spec fn owner_in(counted: [Resource?], block: Int) -> Resource? {
+  if 0 <= block < counted.size { counted[block] } else { none }
+}
+
+proof fn tally_is_zero(counted: [Resource?], node: NodeId) {
+  claim tally(counted, node) >= 0
+  claim (tally(counted, node) == 0) == every owner in counted { owner?.node != node }
+}
+
+// What a change of one block's tenant does to the tallies.
+proof fn recount(before: [Resource?], after: [Resource?], block: Int) {
+  require 0 <= block < after.size, before.size <= after.size
+  require every other, owner in after { other == block or owner == owner_in(before, other) }
+  claim every node: NodeId {
+    tally(after, node) - Int(after[block]?.node == node)
+      == tally(before, node) - Int(owner_in(before, block)?.node == node)
+  } by {
+    recount_node(before, after, block, node)
+  }
+}
+
+proof fn recount_node(before: [Resource?], after: [Resource?], block: Int, node: NodeId) {
+  require before.size <= after.size
+  require every other, owner in after { other == block or owner == owner_in(before, other) }
+  claim tally(after, node) - Int(owner_in(after, block)?.node == node)
+    == tally(before, node) - Int(owner_in(before, block)?.node == node)
+
+  if after.size > 0 {
+    recount_node(before[..min(before.size, after.size - 1)], after[..after.size - 1], block, node)
+  }
+}
+
+proof fn count_is_zero(placement: Placement, node: NodeId) {
+  require placement.is_counted()
+  claim (placement.block_count(node) == 0)
+    == every block: BlockId { placement.owner(block)?.node != node }
+
+  tally_is_zero(placement.counted, node)
+}
+
+// Each tenant is an owner, no two owners share a node, and those with no block are listed as
+// passed.
+spec fn Placement.knows_owners(self) -> Bool {
+  (every block: BlockId {
+    if @owner(block) is some(owner) { @owners.has(owner) }
+  }) and lists_passed(@passed, @owners, @block_counts)
+}
+
+spec fn lists_passed(passed: [Resource], owners: SpecSet<Resource>, counts: [u32]) -> Bool {
+  opaque
+  are_distinct(passed)
+    and (every resource: Resource {
+      passed.has(resource) == (owners.has(resource) and (counts.get(resource.node) else 0) == 0)
+    })
+    and every a: Resource {
+      every b: Resource {
+        if owners.has(a) and owners.has(b) and a.node == b.node { a == b }
+      }
+    }
+}
+
+// Whether each owner's node is kept for it.
+spec fn Placement.reserves_nodes_in(self, resources: Graph) -> Bool {
+  every owner: Resource {
+    if @owners.has(owner) {
+      resources.is_taken(owner.node) and (resources.has(owner) or resources.has_retired(owner))
+    }
+  }
+}
+
 // Whether nothing waits for a list that has finished.
 spec fn Placement.is_drained(self) -> Bool {
   every queue: Int { @timeline.is_drained(queue) }
@@ -102,7 +199,8 @@ spec fn Placement.keeps_uses_of(self, before: Placement) -> Bool {
         @timeline.last_use(queue, block) >= used
           and @timeline.last_write(queue, block) >= before.timeline.last_write(queue, block)
           and (used <= @timeline.completed(queue)
-            or @space.taken_span(block) == before.space.taken_span(block))
+            or (@space.taken_span(block) == before.space.taken_span(block)
+              and @owner(block) == before.owner(block)))
       }
     }
 }
@@ -113,7 +211,11 @@ spec fn Placement.has_only_freed(self, before: Placement) -> Bool {
     and @timeline.has_counts_of(before.timeline)
     and @timeline.stays_drained(before.timeline)
     and every block: BlockId {
-      @space.taken_span(block) is none or @space.taken_span(block) == before.space.taken_span(block)
+      (@space.taken_span(block) is none
+          or @space.taken_span(block) == before.space.taken_span(block))
+        and (@owner(block) is none
+          or before.owner(block) is none
+          or @owner(block) == before.owner(block))
     }
 }
 
@@ -178,6 +280,7 @@ spec fn Placement.has_written(self, queue: Int, nodes: [NodeId], before: Placeme
 // Whether nothing has been signaled or freed.
 spec fn Placement.has_only_taken(self, before: Placement) -> Bool {
   @keeps_uses_of(before)
+    and @passed == before.passed
     and @timeline.stays_drained(before.timeline)
     and (every queue: Int {
       @timeline.completed(queue) == before.timeline.completed(queue)
@@ -205,6 +308,7 @@ spec fn Placement.has_only_finished_moves(self, before: Placement) -> Bool {
 spec fn Placement.has_abandoned(self, node: NodeId, before: Placement) -> Bool {
   identical(@space, before.space)
     and @homes == before.homes
+    and (every block: BlockId { @owner(block) == before.owner(block) })
     and @differs_only_at(node, before)
     and before.standing(node) is some(was)
     and @standing(node) == Standing { ..was, move: none }
@@ -244,7 +348,8 @@ proof fn linking_begins_a_move(
   require before.space.taken_span(source) == move.from, move.to.size == move.from.size
   require before.space.taken_span(destination) is none,
     after.space.taken_span(destination) == move.to
-  require after.homes == before.homes
+  require after.homes == before.homes, after.passed == before.passed
+  require after.is_counted(), after.knows_owners()
   require every block: BlockId {
     block == source or block == destination or after.tenant_at(block) == before.tenant_at(block)
   }
@@ -301,4 +406,33 @@ spec fn Placement.is_scheduling(self, moves: [Move], queue: Int, before: Placeme
     and @has_only_taken(before)
     and @has_begun(moves, queue, before)
     and @timeline.submitted(queue) == before.timeline.submitted(queue) + Int(not moves.is_empty())
+}
+
+// A retired resource that isn't listed as passed still has a block, which waits for some queue.
+proof fn retired_owners_are_in_use(heap: Collector) {
+  require heap.placement.passed.is_empty()
+  claim every resource: Resource {
+    if heap.has_retired(resource) and heap.owns_node(resource) { heap.is_in_use(resource) }
+  } by {
+    count_is_zero(heap.placement, resource.node)
+    prove any block: BlockId { heap.placement.owner(block) == resource }
+    prove every block: BlockId {
+      if heap.placement.owner(block) == resource { heap.is_in_use(resource) }
+    } by {
+      retired_block_is_in_use(heap, resource, block)
+    }
+  }
+}
+
+proof fn retired_block_is_in_use(heap: Collector, resource: Resource, block: BlockId) {
+  require heap.has_retired(resource), heap.placement.owner(block) == resource
+  claim heap.is_in_use(resource)
+
+  queues = heap.placement.timeline
+  timeline.waiting_block_is_in_use(queues, block)
+  prove not queues.has_passed(block)
+  prove every queue: Int {
+    used = queues.last_use(queue, block)
+    if used > queues.completed(queue) { heap.can_touch(Fence { queue, value: used }, resource) }
+  }
 }
