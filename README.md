@@ -99,6 +99,7 @@ These are proved for any heap, any number of queues and any order of calls:
 - **The budget.** No frame's copies exceed it, in bytes or in number, and each destination has its source's size.
 - **Collection.** It retires exactly the resources that no chain of references reaches from a held one, and their handles never work again. Memory that no live resource is in is kept only while an unfinished list or copy is recorded as using it.
 - **Passing.** A resource is given as passed at most once, and only if it's retired and no unfinished list or copy was given any of its places. No later one is, and until then no new resource gets its `node`. After `end_frame`, a retired resource is still waiting only if an unfinished list or copy is recorded as using it.
+- **Heap ids.** Each handle that `create` returns has its heap's id. One with another id has no address, and every call that's given it is refused.
 - **Refusals.** A refused call changes nothing. Apart from `create`, a call is refused only for a stale handle, another heap's handle, a release without a hold, an unknown queue or a fence that wasn't submitted.
 
 The claims are on `Collector` and its methods, in the words of rules.stet. proved.stet states the main ones again for a game that knows only what it was given and what it has signaled.
@@ -111,6 +112,7 @@ These are only tested:
 - `create` finds room whenever a gap fits, freed blocks join their neighbors, and no use is recorded needlessly.
 - Moves keep their resources aligned, and open larger gaps. They go on while any would help, and come to an end in a heap that's left alone.
 - The same calls give the passed resources in the same order, and their nodes are reused.
+- Each refusal gives the right reason, such as `:other_heap` and not `:stale`.
 - A list binds nothing but what it reaches, and each resource once.
 - `free_bytes`, `largest_gap`, the reports and the simulated device.
 

@@ -5,6 +5,8 @@ part of vram
 // A copy that will give a resource a new address once its fence is signaled.
 pub spec data Arrival { fence: Fence, to: Span }
 
+pub spec fn Collector.id(self) -> HeapId { @graph.heap_id }
+
 // What `locate` returns.
 pub spec fn Collector.address(self, resource: Resource) -> Span? {
   if @graph.has(resource) { @placement.standing(resource.node)?.span } else { none }
@@ -111,6 +113,7 @@ pub spec fn Collector.is_clear_of_lists(self, span: Span) -> Bool {
 // Whether a use or a write has only ended by its fence, and no fence or handle can be reissued.
 pub spec fn Collector.remembers(self, before: Collector) -> Bool {
   @capacity == before.capacity
+    and @id() == before.id()
     and (every fence: Fence { @has_submitted(fence) or not before.has_submitted(fence) })
     and (every resource: Resource {
       if before.has_retired(resource) { @has_retired(resource) }
@@ -191,4 +194,10 @@ pub proof fn resources_are_apart(heap: Collector, first: Resource, second: Resou
   claim if heap.address(first) is some(a) and heap.address(second) is some(b) {
     a.offset + a.size <= heap.capacity and (first == second or not a.overlaps(b))
   }
+}
+
+// A handle from a heap with another id has no address and no holds, so each call refuses it.
+pub proof fn other_heaps_handle_is_unknown(heap: Collector, resource: Resource) {
+  require resource.heap_id != heap.id()
+  claim heap.address(resource) is none and heap.holds(resource) == 0
 }

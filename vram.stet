@@ -98,6 +98,7 @@ pub unique type Collector { pub readonly capacity: Size, graph: Graph, placement
 // The heap has the offsets from 0 up to `capacity`. Give each of a game's heaps its own id, since
 // those that share one can't tell their handles apart.
 pub fn Collector.new(capacity: Size, queue_count: Size, id: HeapId = 0) -> Collector {
+  claim result.id() == id
   claim result.capacity == capacity
     and every resource: Resource { result.address(resource) is none }
   claim every resource: Resource { not result.owns_node(resource) }
@@ -135,6 +136,8 @@ pub fn Collector.create(
       and @refers_just_to(result, references)
       and @keeps_references_of(old self, result)
   }
+
+  claim if succeeds { result.heap_id == @id() and (old self).has_all(references) }
 
   // No resource that has yet to be given as passed has its node.
   claim if succeeds {
