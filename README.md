@@ -97,6 +97,7 @@ These are proved for any heap, any number of queues and any order of calls:
 - **Moves.** A resource's address changes only in the `signal` that reaches the fence which `end_frame` returned for its copy, and then it becomes that copy's destination.
 - **Writes.** While a write is unfinished, no copy of its resource is scheduled, and its address doesn't change. A write during a copy keeps that copy from ever taking effect.
 - **The budget.** No frame's copies exceed it, in bytes or in number, and each destination has its source's size.
+- **The limit.** A frame that schedules a move leaves the arriving, vacated and abandoned bytes within its limit, and nothing but scheduling a move adds to them.
 - **Collection.** It retires exactly the resources that no chain of references reaches from a held one, and their handles never work again. Memory that no live resource is in is kept only while an unfinished list or copy is recorded as using it.
 - **Passing.** A resource is given as passed at most once, and only if it's retired and no unfinished list or copy was given any of its places. No later one is, and until then no new resource gets its `node`. After `end_frame`, a retired resource is still waiting only if an unfinished list or copy is recorded as using it.
 - **Heap ids.** Each handle that `create` returns has its heap's id. One with another id has no address, and every call that's given it is refused.
@@ -110,7 +111,7 @@ The proofs stop here:
 
 These are only tested:
 - `create` finds room whenever a gap fits, freed blocks join their neighbors, and no use is recorded needlessly.
-- Moves keep their resources aligned, and open larger gaps. They go on while any would help, and come to an end in a heap that's left alone.
+- Moves keep their resources aligned, and open larger gaps. They go on while any within the budget and its limit would help, and come to an end in a heap that's left alone.
 - The same calls give the passed resources in the same order, and their nodes are reused.
 - Each refusal gives the right reason, such as `:other_heap` and not `:stale`.
 - A list binds nothing but what it reaches, and each resource once.

@@ -48,6 +48,14 @@ pub fn Collector.end_frame(edit self, copy_queue: Int, budget: Budget) -> Frame 
     }
   }
 
+  // Only its moves add to the tied-up bytes, and they never take them above the limit.
+  claim if succeeds and result.copies is some(copies) {
+    @tied_up_bytes() <= (old self).tied_up_bytes() + copies.moves.sum(move => move.to.size)
+      and if budget.tied_up_bytes is some(limit) { @tied_up_bytes() <= limit }
+  } else {
+    @tied_up_bytes() <= (old self).tied_up_bytes()
+  }
+
   claim if succeeds { @has_collected(result.retired, old self) }
 
   // A resource keeps its node until it's given as passed, and then no queue can touch it.
@@ -140,11 +148,13 @@ fn Placement.schedule_moves(edit self, queue: Int, budget: Budget) -> Copies? {
   claim @is_valid() and @is_drained() and @has_only_taken(old self)
   claim if result is some(copies) {
     is_within(copies.moves, budget)
+      and @tied_up_bytes == old @tied_up_bytes + copies.moves.sum(move => move.to.size)
+      and (if budget.tied_up_bytes is some(limit) { @tied_up_bytes <= limit })
       and @has_begun(copies.moves, queue, old self)
       and copies.fence.queue == queue
       and copies.fence.value == @timeline.submitted(queue) == (old @timeline).submitted(queue) + 1
   } else {
-    @differs_only_at(none, old self)
+    @differs_only_at(none, old self) and @tied_up_bytes == old @tied_up_bytes
   }
 
   min_age = planner.min_age(@frame)
@@ -153,6 +163,7 @@ fn Placement.schedule_moves(edit self, queue: Int, budget: Budget) -> Copies? {
   for gap in planner.candidates(@space, budget.gaps, @frame) {
     invariant @is_scheduling(moves, queue, old self)
     invariant moves.size <= budget.moves and moves.sum(m => m.to.size) + bytes_left == allowance
+    invariant moves.is_empty() or bytes_left < allowance
 
     if moves.size == budget.moves or bytes_left == 0 { break }
 
@@ -206,7 +217,7 @@ fn Placement.begin_move(edit self, queue: Int, proposal: planner.Proposal) -> Mo
   proved require @is_valid() and @timeline.submitted(queue) > @timeline.completed(queue)
   proved require @is_movable(proposal.source) and planner.fits(@space, proposal)
   claim @is_valid() and @has_only_taken(old self) and @timeline.has_progress_of(old @timeline)
-  claim result.to == proposal.destination
+  claim result.to == proposal.destination and @tied_up_bytes == old @tied_up_bytes + result.to.size
   claim @differs_only_at(result.resource.node, old self) and @is_new_move(result, queue, old self)
 
   source = proposal.source
@@ -219,6 +230,7 @@ fn Placement.begin_move(edit self, queue: Int, proposal: planner.Proposal) -> Mo
   prove lists_passed(@passed, @owners, @block_counts)
   @tenant(source) = Tenant { ..tenant, role: :leaving(destination) }
   @tied_up_bytes += move.to.size
+  @note_tied_up(destination, proof_only(move.to.size))
   @timeline.record_use(queue, source)
   @timeline.record_write(queue, destination)
   proof linking_begins_a_move(old self, self, source, destination, fence, move)
@@ -241,6 +253,8 @@ fn Placement.finish_move_when_copied(edit self, destination: BlockId) {
   edit tenant = @tenant(destination)
   tenant.role = :home
   source = replace(edit @homes[tenant.resource.node], destination)
+  @note_tied_up(destination, proof_only(0))
+  @note_tied_up(source, proof_only(@space.span(source).size))
   @retire(source, :vacated)
 }
 

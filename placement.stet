@@ -31,6 +31,7 @@ type Placement {
   // The resources that have been created, and that no frame has given as passed.
   owners: ProofOnly<SpecSet<Resource>> = proof_only(SpecSet<Resource>()),
   counted: ProofOnly<List<Resource?>> = proof_only([]),  // By block, what `block_counts` counts.
+  tied_up: ProofOnly<List<Size>> = proof_only([]),       // By block, what `tied_up_bytes` adds up.
 }
 
 fn Placement.span_of(self, node: NodeId) -> Span { @space.span(@homes[node]) }
@@ -93,7 +94,7 @@ fn Placement.advance_to(edit self, fence: Fence) {
     @timeline.completed(queue) == if queue == fence.queue { max(was, fence.value) } else { was }
   }
 
-  claim @has_only_finished_moves(old self)
+  claim @has_only_finished_moves(old self) and @tied_up_bytes <= old @tied_up_bytes
 
   @timeline.complete(fence.queue, fence.value)
   spec signaled = self
@@ -167,8 +168,12 @@ fn Placement.free_when_idle(edit self, block: BlockId) {
 // A live resource always has a home, so one that loses its last block is retired, and has been
 // passed.
 fn Placement.evict(edit self, block: BlockId) {
-  proved require @is_counted() and @knows_owners() and @tenant_at(block) is not none
+  proved require @is_counted() and @knows_owners()
+  proved require @totals_tied_up() and @space.taken_span(block) is not none
+  proved require @tenant_at(block) is some(tenant)
+    and tenant.role is :dropped | :vacated | :abandoned
   claim @is_counted() and @knows_owners()
+  claim @totals_tied_up() and @tied_up_bytes <= old @tied_up_bytes
   claim every other: BlockId {
     @tenant_at(other) == if other == block { none } else { (old self).tenant_at(other) }
   }
@@ -176,6 +181,7 @@ fn Placement.evict(edit self, block: BlockId) {
   Tenant { resource, role, .. } = @tenant(block)
   @tenants[block] = none
   if role is :vacated | :abandoned { @tied_up_bytes -= @space.span(block).size }
+  @note_tied_up(block, proof_only(0))
   @block_counts[resource.node] -= 1
   if @block_counts[resource.node] == 0 { @passed.push(resource) }
   @counted = proof_only(@tenants.map(each => each?.resource))

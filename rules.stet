@@ -150,6 +150,9 @@ pub spec fn Collector.has_collected(self, retired: [Resource], before: Collector
   }
 }
 
+// `tied_up_bytes_are_counted` shows that these are the arriving, vacated and abandoned bytes.
+pub spec fn Collector.tied_up_bytes(self) -> Int { @placement.tied_up_bytes }
+
 pub spec fn Submission.binds(self, resource: Resource) -> Bool {
   any bound in @bindings { bound.resource == resource }
 }
@@ -200,4 +203,12 @@ pub proof fn resources_are_apart(heap: Collector, first: Resource, second: Resou
 pub proof fn other_heaps_handle_is_unknown(heap: Collector, resource: Resource) {
   require resource.heap_id != heap.id()
   claim heap.address(resource) is none and heap.holds(resource) == 0
+}
+
+// The running total is the size of the blocks that the report calls arriving, vacated or abandoned.
+pub proof fn tied_up_bytes_are_counted(heap: Collector) {
+  claim heap.tied_up_bytes()
+    == range_list(0, heap.placement.tenants.size).sum(block => heap.placement.tied_up_at(block))
+
+  add_up_blocks(heap.placement, heap.placement.tenants.size)
 }

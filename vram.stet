@@ -84,6 +84,8 @@ pub unique type Collector { pub readonly capacity: Size, graph: Graph, placement
   claim every pub method except [create, end_frame] {
     every each: Resource { @owns_node(each) == (old self).owns_node(each) }
   }
+  // Only a frame's moves tie up more memory.
+  claim every pub method except [end_frame] { @tied_up_bytes() <= (old self).tied_up_bytes() }
   // No other call starts, finishes or abandons a move, or retires a resource.
   claim every pub method except [submit, signal, collect, end_frame] {
     every each: Resource {
@@ -286,6 +288,10 @@ pub fn Collector.submit(
   written_count = nodes.size
   @trace_reads(queue, reads, edit nodes)
   bindings = List.filled_by(nodes.size, at => @binding(nodes[at], is_written: at < written_count))
+  prove every node in nodes {
+    any bound in bindings { bound.resource == @graph.resource(node) }
+  }
+
   Submission { fence, bindings }
 }
 

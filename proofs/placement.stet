@@ -34,6 +34,7 @@ spec fn Placement.is_valid_but_for(self, empty: BlockId?, unqueued: BlockId?) ->
     and @timeline.is_valid()
     and @is_counted()
     and @knows_owners()
+    and @totals_tied_up()
     and every block: BlockId {
       if @tenant_at(block) is some(tenant) {
         @space.taken_span(block) is not none
@@ -59,6 +60,7 @@ spec fn Placement.agrees_with(self, block: BlockId, tenant: Tenant) -> Bool {
         and @tenant_at(destination) is some(other)
         and other.resource == tenant.resource
         and other.role is :arriving(_)
+        and @space.taken_span(destination)?.size == @space.taken_span(block)?.size
     }
     :arriving(fence) => {
       home is some(source)
@@ -169,6 +171,50 @@ spec fn Placement.reserves_nodes_in(self, resources: Graph) -> Bool {
   }
 }
 
+spec fn Placement.tied_up_at(self, block: Int) -> Int {
+  id = BlockId.of(block) else return 0
+  tenant = @tenant_at(id) else return 0
+  span = @space.taken_span(id) else return 0
+  if purpose_of(tenant.role) is :arriving | :vacated | :abandoned { span.size } else { 0 }
+}
+
+spec fn Placement.totals_tied_up(self) -> Bool {
+  @tied_up_bytes == @tied_up.sum()
+    and @tied_up.size <= @tenants.size
+    and every block: BlockId { (@tied_up.get(block) else 0) == @tied_up_at(block) }
+}
+
+proof fn add_up_blocks(placement: Placement, count: Int) {
+  require placement.totals_tied_up(), 0 <= count <= 1 << 32
+  claim range_list(0, count).sum(block => placement.tied_up_at(block))
+    == placement.tied_up[..min(count, placement.tied_up.size)].sum()
+
+  if count > 0 {
+    add_up_blocks(placement, count - 1)
+    prove placement.tied_up_at(u32(count - 1)) == (placement.tied_up.get(count - 1) else 0)
+  }
+}
+
+// This does nothing at run time.
+inline fn Placement.note_tied_up(edit self, block: BlockId, bytes: ProofOnly<Size>) {
+  claim @tied_up.sum() == (old @tied_up).sum() - ((old @tied_up).get(block) else 0) + bytes
+  claim @tied_up.size == max(old @tied_up.size, Int(block) + 1)
+  claim every other: BlockId {
+    (@tied_up.get(other) else 0)
+      == if other == block { bytes } else { (old @tied_up).get(other) else 0 }
+  }
+
+  @tied_up = proof_only(padded(@tied_up, Int(block) + 1).with_item_at(block, bytes))
+}
+
+spec fn padded(sizes: [Size], count: Int) -> [Size] {
+  decreases count - sizes.size
+  claim result.size == max(sizes.size, count) and result.sum() == sizes.sum()
+  claim every at, size in result { size == (sizes.get(at) else 0) }
+
+  if sizes.size >= count { sizes } else { padded(sizes + [0], count) }
+}
+
 // Whether nothing waits for a list that has finished.
 spec fn Placement.is_drained(self) -> Bool {
   every queue: Int { @timeline.is_drained(queue) }
@@ -208,6 +254,7 @@ spec fn Placement.keeps_uses_of(self, before: Placement) -> Bool {
 // Whether nothing has been submitted, signaled or allocated.
 spec fn Placement.has_only_freed(self, before: Placement) -> Bool {
   @space.capacity == before.space.capacity
+    and @tied_up_bytes <= before.tied_up_bytes
     and @timeline.has_counts_of(before.timeline)
     and @timeline.stays_drained(before.timeline)
     and every block: BlockId {
@@ -349,7 +396,7 @@ proof fn linking_begins_a_move(
   require before.space.taken_span(destination) is none,
     after.space.taken_span(destination) == move.to
   require after.homes == before.homes, after.passed == before.passed
-  require after.is_counted(), after.knows_owners()
+  require after.is_counted(), after.knows_owners(), after.totals_tied_up()
   require every block: BlockId {
     block == source or block == destination or after.tenant_at(block) == before.tenant_at(block)
   }
@@ -405,6 +452,7 @@ spec fn Placement.is_scheduling(self, moves: [Move], queue: Int, before: Placeme
   @is_valid()
     and @has_only_taken(before)
     and @has_begun(moves, queue, before)
+    and @tied_up_bytes == before.tied_up_bytes + moves.sum(move => move.to.size)
     and @timeline.submitted(queue) == before.timeline.submitted(queue) + Int(not moves.is_empty())
 }
 
