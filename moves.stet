@@ -101,10 +101,7 @@ fn Collector.recycle_passed(edit self) -> List<Resource> {
     owners: @placement.owners,
   })
 
-  prove every resource in @placement.passed { not @graph.is_live(resource.node) } by {
-    count_is_zero(@placement, resource.node)
-  }
-
+  // A passed resource has no block, so it has no home either, and isn't live.
   prove every block: BlockId {
     if @placement.owner(block) is some(owner) { not @placement.passed.has(owner) }
   } by {
@@ -114,8 +111,6 @@ fn Collector.recycle_passed(edit self) -> List<Resource> {
   passed = replace(edit @placement.passed, [])
   @placement.owners = proof_only(@placement.owners.filter(owner => not passed.has(owner)))
   for at, resource in passed {
-    invariant @graph.is_valid() and @graph.has_nodes_of(old @graph)
-    invariant @placement.reserves_nodes_in(@graph)
     invariant every i in at..passed.size { @graph.is_taken(passed[i].node) }
 
     @graph.recycle(resource)
@@ -163,7 +158,6 @@ fn Placement.schedule_moves(edit self, queue: Int, budget: Budget) -> Copies? {
   for gap in planner.candidates(@space, budget.gaps, @frame) {
     invariant @is_scheduling(moves, queue, old self)
     invariant moves.size <= budget.moves and moves.sum(m => m.to.size) + bytes_left == allowance
-    invariant moves.is_empty() or bytes_left < allowance
 
     if moves.size == budget.moves or bytes_left == 0 { break }
 

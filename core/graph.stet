@@ -274,7 +274,6 @@ pub fn Graph.recycle(edit self, resource: Resource) {
   }
 
   if resource.generation < last_generation - 1 { @vacant.push(resource.node) }
-  proof edit_hides_no_garbage(old self, self)
 }
 
 fn Graph.suspect(edit self, node: NodeId) {

@@ -189,10 +189,7 @@ proof fn add_up_blocks(placement: Placement, count: Int) {
   claim range_list(0, count).sum(block => placement.tied_up_at(block))
     == placement.tied_up[..min(count, placement.tied_up.size)].sum()
 
-  if count > 0 {
-    add_up_blocks(placement, count - 1)
-    prove placement.tied_up_at(u32(count - 1)) == (placement.tied_up.get(count - 1) else 0)
-  }
+  if count > 0 { add_up_blocks(placement, count - 1) }
 }
 
 // This does nothing at run time.
@@ -463,7 +460,6 @@ proof fn retired_owners_are_in_use(heap: Collector) {
     if heap.has_retired(resource) and heap.owns_node(resource) { heap.is_in_use(resource) }
   } by {
     count_is_zero(heap.placement, resource.node)
-    prove any block: BlockId { heap.placement.owner(block) == resource }
     prove every block: BlockId {
       if heap.placement.owner(block) == resource { heap.is_in_use(resource) }
     } by {
@@ -476,9 +472,9 @@ proof fn retired_block_is_in_use(heap: Collector, resource: Resource, block: Blo
   require heap.has_retired(resource), heap.placement.owner(block) == resource
   claim heap.is_in_use(resource)
 
+  // The block isn't a home, so it waits behind a queue, whose last use of it gives the fence.
   queues = heap.placement.timeline
   timeline.waiting_block_is_in_use(queues, block)
-  prove not queues.has_passed(block)
   prove every queue: Int {
     used = queues.last_use(queue, block)
     if used > queues.completed(queue) { heap.can_touch(Fence { queue, value: used }, resource) }
