@@ -174,6 +174,7 @@ test "useful moves take effect, however often the game spoils other copies" (see
 test "gaps are joined beside a stream of buffers, however long each one lives" {
   lifetime = each(1..=6)
   read_lag = each(0..=2)
+  tied_up_bytes = each(none, some(max_bytes))
   room = Piece { size: each(16, 21) * max_bytes, is_dropped: true }
   checkerboard = List.filled_by(600, at => Piece { size: 5, is_dropped: at % 2 == 1 })
   var game = Game.new([room] + checkerboard), buffers = Deque<Resource>()
@@ -184,7 +185,7 @@ test "gaps are joined beside a stream of buffers, however long each one lives" {
     _ = game.heap.submit(game_queue, [buffer])
     buffers.push_back(buffer)
     if buffers.size > lifetime and buffers.pop_front() is some(oldest) { game.heap.release(oldest) }
-    game.play_frame(Budget { bytes: max_bytes })
+    game.play_frame(Budget { bytes: max_bytes, tied_up_bytes })
     expect game.frame < 1000
   }
 }
