@@ -86,7 +86,7 @@ A move ties up as many bytes as it copies, until its copy and the lists that use
 ```
 
 ## Speed
-bench/main.stet streams through a heap of 12 GiB with about 100,000 resources and four queues. In a typical frame on our test machine, submitting lists with 8,000 bindings took 170 µs, replacing 200 resources 20 µs, `end_frame` 30 µs and the signals 5 µs. Collecting 50,000 resources at once took about 6 ms.
+bench/main.stet streams through a heap of 12 GiB with about 100,000 resources and four queues. In a typical frame on our test machine, submitting lists with 8,000 bindings took 170 µs, replacing 200 resources 20 µs, `end_frame` 40 µs and the signals 6 µs. Collecting 50,000 resources at once took about 8 ms.
 
 A collection's cost follows what was dropped, what that refers to and what's passed, and not the size of the heap. `create` takes constant time, unless so few gaps fit that it has to search them all. `largest_gap` looks at every gap of about the largest size, which took 1 ms for 50,000.
 
