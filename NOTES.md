@@ -4,16 +4,16 @@
 There are none.
 
 ## Rules that always hold
-1. Memory is reused only after every queue that could touch it has passed its last use.
+1. Memory is reused only after every queue that could touch it has passed its last use. A piece of a split move uses the whole of both places.
 2. Nothing that the game can still reach is retired, and no two resources share a byte.
-3. New work sees a moved resource only once its copy has finished.
+3. New work sees a moved resource only once its copy has finished. If it's split, every byte has been copied exactly once by then, with no write since the first piece.
 4. A resource with unfinished writes is never moved, so no write is lost.
-5. No frame exceeds its copy budget.
-6. What the game can't reach is retired by the next collection, and its memory comes back as soon as the queues have passed it.
-7. While some move within the budget, including its limit on tied-up bytes, would open a larger gap, moves go on being made.
+5. No frame exceeds its copy budget, however large a resource is.
+6. What the game can't reach is retired by the next collection, and its memory comes back as soon as the queues have passed it. So does an abandoned destination.
+7. While some move, whole or split, within the budget, including its limit on tied-up bytes, would open a larger gap, moves go on being made.
 8. A heap never takes a handle from a heap with another id for one of its own.
 9. Once the game is told that a resource is passed, no queue can touch it, and until then no other resource has its `node`.
-10. No move is scheduled that takes the tied-up bytes above that frame's limit.
+10. No move is begun that takes the tied-up bytes above that frame's limit. A later piece ties up nothing more.
 
 ## Other rules
 - A frame is one call of `end_frame`. Its unused budget isn't carried over, and an abandoned copy still counts against it.
@@ -24,8 +24,11 @@ There are none.
 - A material refers to its textures by handle, and each list is given the address of everything that it can reach. So a move patches no memory.
 - An upload is submitted before the draw that waits for it. Otherwise the resource may move in between, and the two get different addresses.
 - A list only reads what its written resources refer to. To write to one of those, it has to name it.
-- A write to a resource that's being copied goes ahead at the old address, and abandons the move. It's tried again, so a resource that's always being written or replaced can waste the budget in about half of all frames.
-- A resource that's larger than a frame's budget stays where it is. A copy is never split across frames, so a few such resources keep the heap in pieces.
+- A write to a resource that's being copied goes ahead at the old address, and abandons the move. It's tried again, so a resource that's always being written or replaced can waste the budget in about half of all frames. Split moves that keep being abandoned can waste more, since their pieces come first.
+- Only a resource that's larger than the whole of a budget's bytes is split, and only if that budget gives a unit. One that's just larger than what's left of them waits to be copied whole.
+- A split move begins only in a frame that has room for a unit, which may be the one with another's last piece. A unit needn't be a power of two, and is counted from the resource's first byte.
+- A split move's later pieces go on whatever the budget's `gaps` is. While it waits, whole moves go on, and no other split move begins.
+- The 16 frames in which a written resource isn't split count from the list's submission, even for an upload. It may still be copied whole in them.
 - The tied-up bytes are those that the report lists as arriving, vacated or abandoned, on all queues, and not the dropped ones. A frame's moves may reach its limit exactly. If they're above it already, the frame only collects, and moves under way carry on. With no limit, moves go on behind a stalled queue.
 - A move has to open a larger gap than each one that it joins or takes room from, supposing that the moves under way take effect. So the moves in a heap that's left alone come to an end, though they may leave more than one gap.
 - A frame that moves nothing doesn't mean that the next won't. Frames look at different gaps, and about half of them pass over what was created or copied lately. The same calls always give the same moves.
