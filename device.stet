@@ -28,8 +28,10 @@ Fault is Shown {
 type Writes = List<Int>
 
 data History { submitted: Writes, finished: Writes }
-data Contents { size: Size, resource: Resource, writes: Writes }
 data Access { binding: Binding, submitted_before: Writes }
+
+// The bytes at `part` of a resource that has `whole_size` in all.
+data Contents { resource: Resource, whole_size: Size, part: Span, writes: Writes }
 
 type Work = accesses(List<Access>) | moves(List<Move>)
 type Queue { completed: Size = 0, backlog: Deque<Work> = Deque() }
@@ -92,12 +94,7 @@ fn Device.no_writes(self) -> Writes { List.filled(@queues.size, 0) }
 // A write may change only a part of a resource, so it needs the earlier contents too.
 fn Device.perform(edit self, access: Access, fence: Fence) fails Fault {
   Binding { resource, span, is_written } = access.binding
-  var found = if @contents_of(span) is some(contents) and contents.resource == resource {
-    contents.writes
-  } else {
-    @no_writes()
-  }
-
+  var found = @writes_found(resource, span) else @no_writes()
   edit history = @histories.get(resource) else panic("a bound resource has a history")
   for queue, count in found {
     if count < min(access.submitted_before[queue], history.finished[queue]) {
@@ -108,25 +105,53 @@ fn Device.perform(edit self, access: Access, fence: Fence) fails Fault {
   if is_written {
     history.finished[fence.queue] = access.submitted_before[fence.queue] + 1
     found[fence.queue] = history.finished[fence.queue]
-    @store(span, Contents { size: span.size, resource, writes: found })
+    part = Span { offset: 0, size: span.size }
+    @erase(span)
+    _ = @memory.put(span.offset, Contents { resource, whole_size: span.size, part, writes: found })
   }
 }
 
-fn Device.transfer(edit self, move: Move) { @store(move.to, @contents_of(move.from)) }
+// Returns the writes that all of a span's bytes have, or none unless each byte of the resource is
+// in its place there.
+fn Device.writes_found(self, resource: Resource, span: Span) -> Writes? {
+  var found = List.filled(@queues.size, Int.max_value()), at = 0
+  loop {
+    contents = try @memory.get(span.offset + at)
+    if contents.resource != resource or contents.whole_size != span.size { return none }
+    if contents.part.offset != at { return none }
+    for queue, edit count in found { count = min(count, contents.writes[queue]) }
+    at += contents.part.size
+    if at == span.size { return found }
+  }
+}
 
-fn Device.contents_of(self, span: Span) -> Contents? {
-  contents = try @memory.get(span.offset)
-  if contents.size == span.size { contents } else { none }
+// This copies whatever is at the source, and doesn't go by which piece the move says that it is.
+fn Device.transfer(edit self, move: Move) {
+  Move { from, to, .. } = move
+  var copied = List<(Int, Contents)>()
+  for entry in @memory.iter().at_least(@start_of_contents(from.offset)).less_than(from.end()) {
+    start = max(entry.key, from.offset)
+    end = min(entry.key + entry.value.part.size, from.end())
+    if start == end { continue }
+    part = Span { offset: entry.value.part.offset + start - entry.key, size: end - start }
+    copied.push((to.offset + start - from.offset, Contents { ..entry.value, part }))
+  }
+
+  @erase(to)
+  for (offset, contents) in take copied { _ = @memory.put(offset, contents) }
 }
 
 // Whatever the span overlaps is lost as a whole.
-fn Device.store(edit self, span: Span, contents: Contents?) {
-  var start = span.offset
-  for entry in @memory.iter().less_than(span.offset).descending() {
-    if entry.key + entry.value.size > span.offset { start = entry.key }
+fn Device.erase(edit self, span: Span) {
+  @memory.remove_range(@start_of_contents(span.offset), span.end())
+}
+
+// Returns where the contents that cover an offset start, or that offset if none do.
+fn Device.start_of_contents(self, offset: Size) -> Int {
+  for entry in @memory.iter().less_than(offset).descending() {
+    if entry.key + entry.value.part.size > offset { return entry.key }
     break
   }
 
-  @memory.remove_range(start, span.end())
-  if contents is some(stored) { _ = @memory.put(span.offset, stored) }
+  offset
 }

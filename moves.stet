@@ -18,8 +18,14 @@ pub data Budget {
   tied_up_bytes: Size? = none,
 }
 
-// The two spans have the same size, and don't overlap.
-pub data Move { resource: Resource, from: Span, to: Span }
+// A copy of a whole resource, or of one piece. The two spans have the same size, and don't overlap.
+pub data Move {
+  resource: Resource,
+  from: Span,
+  to: Span,
+  start: Size = 0,  // How far into the resource both spans start.
+  is_last: Bool = true,
+}
 
 // A command list for the game to give to the device, in order with that queue's other lists.
 pub data Copies { fence: Fence, moves: List<Move> }
