@@ -1,14 +1,14 @@
 // Defragments the heap by copies that run on one of the device's queues.
 //
-// A move reserves a destination, and new work goes on using the source until the copy's fence is
-// signaled. Then the resource's home changes, and the source waits for its readers like any other
-// retired block.
+// A move reserves a destination, and new work goes on using the source until all of the copy's
+// pieces have finished. Then the resource's home changes, and the source waits for its readers like
+// any other retired block.
 
 part of vram
 
 // What one frame may spend on defragmenting.
 pub data Budget {
-  bytes: Size,  // A resource that's larger than this stays where it is.
+  bytes: Size,  // A resource that's larger than this stays where it is, unless there's a unit.
   moves: Size = 8,
   // How many of the largest gaps to try to widen, and how many other blocks to look at after those.
   // This limits the processor's time.
@@ -16,6 +16,9 @@ pub data Budget {
   // The most bytes that all moves may tie up at once, which are those that the report lists as
   // arriving, vacated or abandoned. It keeps a stalled queue from using up the free memory.
   tied_up_bytes: Size? = none,
+  // Lets a resource that's larger than `bytes` be copied over several frames, in pieces that are
+  // multiples of this, apart from the last. With 0, no such move begins.
+  unit: Size = 0,
 }
 
 // A copy of a whole resource, or of one piece. The two spans have the same size, and don't overlap.
@@ -159,24 +162,34 @@ fn Placement.schedule_moves(edit self, queue: Int, budget: Budget) -> Copies? {
   }
 
   min_age = planner.min_age(@frame)
-  allowance = @allowance(budget)
-  var moves = List<Move>(), bytes_left = allowance, tried = BitSet.new()
+  var moves = List<Move>(), bytes_left = budget.bytes, tried = BitSet.new()
+  if @continue_split(queue, budget) is some(piece) {
+    bytes_left -= piece.to.size
+    moves.push(piece)
+  }
+
   for gap in planner.candidates(@space, budget.gaps, @frame) {
     invariant @is_scheduling(moves, queue, old self)
-    invariant moves.size <= budget.moves and moves.sum(m => m.to.size) + bytes_left == allowance
+    invariant moves.size <= budget.moves and moves.sum(m => m.to.size) + bytes_left == budget.bytes
 
     if moves.size == budget.moves or bytes_left == 0 { break }
+    if budget.tied_up_bytes is some(limit) and @tied_up_bytes >= limit { break }
 
     // This block may be taken, or in an opening that has had its turn.
     if not @space.is_gap(gap) or tried.has(gap) { continue }
 
     var opening = planner.opening_at(@space, gap, block => @status(block, min_age))
     while moves.size < budget.moves {
-      proposal =
-        planner.widen(@space, opening, bytes_left, block => @status(block, min_age)) else break
+      proposal = planner.widen(
+        @space,
+        opening,
+        block => @first_piece_size(block, budget, bytes_left) > 0,
+        block => @status(block, min_age),
+      ) else break
+      size = @first_piece_size(proposal.source, budget, bytes_left)
       if moves.is_empty() { _ = @timeline.begin_list(queue) }
 
-      move = @begin_move(queue, proposal)
+      move = @begin_move(queue, proposal, size, budget.unit)
       bytes_left -= move.to.size
       moves.push(move)
       opening = planner.widened(@space, opening, proposal, block => @status(block, min_age))
@@ -185,19 +198,10 @@ fn Placement.schedule_moves(edit self, queue: Int, budget: Budget) -> Copies? {
     @space.each_between(opening.below?.block, opening.above?.block, block => { tried.add(block) })
   }
 
-  if moves.is_empty() {
-    @space.turn_bins()  // So that the next search is offered other destinations.
-    return none
-  }
-
+  // If no move has begun, the next search is offered other destinations.
+  if moves.all(move => move.start > 0) { @space.turn_bins() }
+  if moves.is_empty() { return none }
   Copies { fence: Fence { queue, value: @timeline.progress(queue).submitted }, moves }
-}
-
-// How many bytes a frame may copy. A move ties up as many as it copies: first its destination, and
-// then its source if it takes effect.
-fn Placement.allowance(self, budget: Budget) -> Size {
-  limit = budget.tied_up_bytes else return budget.bytes
-  min(budget.bytes, max(limit - @tied_up_bytes, 0))
 }
 
 fn Placement.status(self, block: BlockId, min_age: Int) -> planner.Status {
@@ -212,8 +216,14 @@ fn Placement.status(self, block: BlockId, min_age: Int) -> planner.Status {
   }
 }
 
-// Adds a move to the queue's newest list, which reads the source and writes the destination.
-fn Placement.begin_move(edit self, queue: Int, proposal: planner.Proposal) -> Move {
+// Reserves a move's whole destination, and adds its first `size` bytes to the queue's newest list.
+fn Placement.begin_move(
+  edit self,
+  queue: Int,
+  proposal: planner.Proposal,
+  size: Size,
+  unit: Size,
+) -> Move {
   proved require @is_valid() and @timeline.submitted(queue) > @timeline.completed(queue)
   proved require @is_movable(proposal.source) and planner.fits(@space, proposal)
   claim @is_valid() and @has_only_taken(old self) and @timeline.has_progress_of(old @timeline)
@@ -222,26 +232,20 @@ fn Placement.begin_move(edit self, queue: Int, proposal: planner.Proposal) -> Mo
 
   source = proposal.source
   tenant = Tenant { ..@tenant(source), placed_in: @frame }
-  move = Move { resource: tenant.resource, from: @space.span(source), to: proposal.destination }
   proof count_is_zero(self, tenant.resource.node)
   destination = @space.carve(proposal.gap, proposal.destination)
   spec fence = Fence { queue, value: @timeline.submitted(queue) }
   @occupy(destination, Tenant { ..tenant, role: :arriving(proof_only(fence)) })
   prove lists_passed(@passed, @owners, @block_counts)
   @tenant(source) = Tenant { ..tenant, role: :leaving(destination) }
-  @tied_up_bytes += move.to.size
-  @note_tied_up(destination, proof_only(move.to.size))
-  @timeline.record_use(queue, source)
-  @timeline.record_write(queue, destination)
-  proof linking_begins_a_move(old self, self, source, destination, fence, move)
-  spec linked = self
-  @finish_move_when_copied(destination)
-  prove @differs_only_at(none, linked) and identical(@space, linked.space)
-  move
+  @tied_up_bytes += proposal.destination.size
+  @note_tied_up(destination, proof_only(proposal.destination.size))
+  @schedule_piece(queue, Transfer { source, destination, unit }, size)
 }
 
-// This is the only way that a move takes effect. The copy is the destination's only use, so until
-// that has finished, the destination waits, and `signal` calls this again.
+// This is the only way that a move takes effect. It's first called with the last piece. The pieces
+// are the destination's only uses, so until they've finished, it waits, and `signal` calls this
+// again.
 fn Placement.finish_move_when_copied(edit self, destination: BlockId) {
   proved require @is_valid_but_for(none, destination) and @arrival(destination) is not none
   claim @is_valid() and @has_only_freed(old self) and @has_only_finished_moves(old self)
@@ -259,7 +263,7 @@ fn Placement.finish_move_when_copied(edit self, destination: BlockId) {
 }
 
 // If a home is being copied, this makes sure that the copy is never used. The device may still be
-// writing to the destination, which is already waiting for that.
+// writing to the destination, which is already waiting for that if its last piece is scheduled.
 fn Placement.abandon_move(edit self, home: BlockId) {
   proved require @is_valid()
     and @tenant_at(home) is some(tenant)
@@ -271,5 +275,9 @@ fn Placement.abandon_move(edit self, home: BlockId) {
   if @tenant(home).role is :leaving(destination) {
     @tenant(destination).role = :abandoned
     @tenant(home).role = :home
+    if @split?.destination == destination {
+      @split = none
+      @free_when_idle(destination)
+    }
   }
 }

@@ -6,7 +6,7 @@ part of vram
 type Role =
   | home                        // New work finds its resource here.
   | leaving(BlockId)            // It's still a home, and is being copied to that block.
-  | arriving(ProofOnly<Fence>)  // It will be a home once its copy's fence has been signaled.
+  | arriving(ProofOnly<Fence>)  // It will be a home once all of its pieces have finished.
   | dropped                     // Its resource has been retired.
   | vacated                     // Its resource has moved away.
   | abandoned                   // It was arriving when its resource was written to or retired.
@@ -17,6 +17,7 @@ type Tenant {
   alignment: Alignment,
   role: Role,
   placed_in: Int,  // The frame in which the resource was created, or its last copy was scheduled.
+  unsplit_until: Int = 0,  // The last frame in which a write keeps it from being split.
 }
 
 type Placement {
@@ -28,6 +29,7 @@ type Placement {
   passed: List<Resource> = [],   // Those that have lost their last block in this frame.
   tied_up_bytes: Size = 0,       // Those of the blocks that are arriving, vacated or abandoned.
   frame: Int = 0,                // How many frames have ended.
+  split: Transfer? = none,       // The one move that has unscheduled pieces.
   // The resources that have been created, and that no frame has given as passed.
   owners: ProofOnly<SpecSet<Resource>> = proof_only(SpecSet<Resource>()),
   counted: ProofOnly<List<Resource?>> = proof_only([]),  // By block, what `block_counts` counts.
@@ -82,6 +84,7 @@ fn Placement.record_write(edit self, queue: Int, node: NodeId) -> Bool {
 
   home = @homes[node]
   @abandon_move(home)  // The copy might miss this write.
+  @tenant(home).unsplit_until = @frame + frames_after_write
   @timeline.record_write(queue, home)
 }
 

@@ -30,6 +30,7 @@ pub data Report {
   retired_bytes: Size = 0,
   free_bytes: Size,
   largest_gap: Size,
+  unscheduled_bytes: Size = 0,  // The arriving bytes that no piece has been scheduled for yet.
   queues: List<QueueReport>,
 }
 
@@ -40,7 +41,13 @@ pub fn Collector.report(self) -> Report {
     QueueReport { submitted: progress.submitted, completed: progress.completed }
   })
 
-  var report = Report { free_bytes: @free_bytes(), largest_gap: @largest_gap(), queues }
+  var report = Report {
+    free_bytes: @free_bytes(),
+    largest_gap: @largest_gap(),
+    unscheduled_bytes: @placement.unscheduled_bytes(),
+    queues,
+  }
+
   @placement.space.each_between(none, none, block => {
     if not @placement.space.is_gap(block) { @placement.add_to_report(block, edit report) }
   })
@@ -93,9 +100,15 @@ pub fn Report.summary(self, queue_names: [Str] = []) -> Text {
     ])
   }
 
+  unscheduled = if @unscheduled_bytes > 0 {
+    ", unscheduled {size_text(@unscheduled_bytes)}"
+  } else {
+    ""
+  }
+
   "live {size_text(@live_bytes)}, arriving {size_text(@arriving_bytes)}, "
     + "retired {size_text(@retired_bytes)}, free {size_text(@free_bytes)}, "
-    + "largest gap {size_text(@largest_gap)}\n"
+    + "largest gap {size_text(@largest_gap)}{unscheduled}\n"
     + unicode.format_table(rows, [:left, :right, :right, :right, :right, :right]).trim_end()
 }
 

@@ -5,7 +5,7 @@
 
 pub module
 
-part placement, moves, report, rules, proofs/placement
+part placement, moves, pieces, report, rules, proofs/placement
 
 import bitset { BitSet }
 import printf

@@ -79,25 +79,23 @@ pub fn widened(
   opening_between(space, below, above)
 }
 
-// Proposes the move of at most `max_bytes` that widens an opening the most.
+// Of the moves that the frame can afford, proposes the one that widens an opening the most.
 pub fn widen(
   space: Space,
   opening: Opening,
-  max_bytes: Int,
+  can_afford: fn(BlockId) -> Bool,
   status: fn(BlockId) -> Status,
 ) -> Proposal? {
   proved require space.is_valid()
   claim if result is some(proposal) {
-    proposal.destination.size <= max_bytes
-      and fits(space, proposal)
-      and status(proposal.source) is :movable(_)
+    can_afford(proposal.source) and fits(space, proposal) and status(proposal.source) is :movable(_)
   }
 
   var best: Proposal? = none
   for side in Side.all {
     Wall { block: source, cleared } =
       (if side == :below { opening.below } else { opening.above }) else continue
-    if space.span(source).size > max_bytes { continue }
+    if not can_afford(source) { continue }
     :movable(alignment) = status(source) else continue
 
     joined = covering(opening.span, cleared)

@@ -15,7 +15,12 @@ fn space_of(picture: Str) -> Space {
 fn after_one_move(picture: Str, max_bytes: Int = 100) -> Text? {
   space = space_of(picture)
   opening = opening_at(space, space.large_gaps(1)[0], block => status_in(picture, space, block))
-  proposal = try widen(space, opening, max_bytes, block => status_in(picture, space, block))
+  proposal = try widen(
+    space,
+    opening,
+    block => space.span(block).size <= max_bytes,
+    block => status_in(picture, space, block),
+  )
   redrawn(picture, space, proposal)
 }
 
@@ -76,7 +81,8 @@ test "a widened opening is just what a fresh walk finds" (seed: u32) {
 
   var space = space_of(picture)
   var opening = opening_at(space, space.large_gaps(1)[0], block => status_in(picture, space, block))
-  while widen(space, opening, 100, block => status_in(picture, space, block)) is some(proposal) {
+  while widen(space, opening, _ => true, block => status_in(picture, space, block))
+      is some(proposal) {
     picture = redrawn(picture, space, proposal)
     _ = space.carve(proposal.gap, proposal.destination)
     opening = widened(space, opening, proposal, block => status_in(picture, space, block))

@@ -1,0 +1,208 @@
+// Examples of moves that are split into pieces.
+
+import device { Device }
+import vram { Budget, Collector, Copies, Fence, Frame, Move, Resource, Span }
+
+const budget = Budget { bytes: 40, unit: 16 }
+const old_home = Span { offset: 100, size: 100 }
+const new_home = Span { offset: 0, size: 100 }  // The gap at 200 would do as well.
+
+// A full heap with a texture for each positive size, and a gap for each negative one.
+fn heap_of(sizes: [Int]) -> (Collector, List<Resource>) {
+  var heap = Collector.new(sizes.sum(size => size.abs()), 3), textures = List<Resource>()
+  for size in sizes {
+    texture = heap.create(:texture, size.abs(), 1)
+    if size > 0 { textures.push(texture) } else { heap.release(texture) }
+  }
+
+  _ = heap.end_frame(1, Budget { bytes: 0 })
+  (heap, textures)
+}
+
+fn heap_of_thirds() -> (Collector, Resource) {
+  (heap, textures) = heap_of([-100, 100, -100])
+  (heap, textures[0])
+}
+
+fn next_copies(edit heap: Collector, spending: Budget = budget, queue: Int = 1) -> Copies {
+  heap.end_frame(queue, spending).copies else panic("nothing moved")
+}
+
+fn expect_no_copies(edit heap: Collector, spending: Budget, frames: Int = 1) {
+  for _ in 0..frames { expect heap.end_frame(1, spending).copies is none }
+}
+
+fn piece_of(resource: Resource, start: Size, size: Size, is_last: Bool = false) -> Move {
+  from = Span { offset: old_home.offset + start, size }
+  Move { resource, from, to: Span { offset: new_home.offset + start, size }, start, is_last }
+}
+
+test "a texture that's larger than the budget moves in pieces, and arrives with the last" {
+  var (heap, texture) = heap_of_thirds()
+  for (start, size, unscheduled) in [(0, 32, 68), (32, 32, 36)] {
+    copies = next_copies(edit heap)
+    expect copies.moves == [piece_of(texture, start, size)]
+    heap.signal(copies.fence)
+    report = heap.report()
+    expect (report.live_bytes, report.arriving_bytes, report.free_bytes) == (100, 100, 100)
+    expect report.unscheduled_bytes == unscheduled and heap.locate(texture) == old_home
+    expect report.queues.all(queue => queue.holdings.is_empty() and queue.held_bytes == 0)
+  }
+
+  last = next_copies(edit heap)
+  expect last.moves == [piece_of(texture, 64, 36, is_last: true)]
+  expect heap.locate(texture) == old_home and heap.report().unscheduled_bytes == 0
+  heap.signal(last.fence)
+  expect heap.locate(texture) == new_home and heap.largest_gap() == 200
+}
+
+test "a summary shows the unscheduled bytes only while there are any" {
+  var (heap, _) = heap_of_thirds()
+  totals = "live 100 B, arriving 100 B, retired 0 B, free 100 B, largest gap 100 B"
+  for ending in [", unscheduled 68 B", ", unscheduled 36 B", ""] {
+    _ = next_copies(edit heap)
+    expect heap.report().summary().lines()[0] == totals + ending
+  }
+}
+
+test "nothing is split without a unit that fits, or if it fits the budget whole" {
+  var (heap, texture) = heap_of_thirds()
+  expect_no_copies(edit heap, Budget { bytes: 40 }, frames: 100)
+  expect_no_copies(edit heap, Budget { bytes: 40, unit: 64 }, frames: 100)
+  expect heap.free_bytes() == 200
+  expect next_copies(edit heap, Budget { bytes: 100, unit: 16 }).moves
+    == [piece_of(texture, 0, 100, is_last: true)]
+}
+
+test "a texture arrives once its pieces have finished on every queue" {
+  var (heap, texture) = heap_of_thirds()
+  for queue in [1, 2, 1] { _ = next_copies(edit heap, budget, queue) }
+  for (queue, until) in [(1, 2), (2, 1)] {
+    held = heap.report().queues[queue]
+    expect held.held_bytes == 200
+    expect held.holdings.map(h => (h.span, h.until)) == [(new_home, until), (old_home, until)]
+  }
+
+  heap.signal(Fence { queue: 1, value: 2 })
+  read = heap.submit(0, [texture])
+  expect heap.locate(texture) == old_home and read.bindings[0].span == old_home
+  heap.signal(Fence { queue: 2, value: 1 })
+  expect heap.locate(texture) == new_home and heap.free_bytes() == 100
+  heap.signal(read.fence)
+  expect heap.free_bytes() == 200
+}
+
+test "a write between pieces abandons the move, which begins again after 16 frames" {
+  var (heap, texture) = heap_of_thirds()
+  copied = next_copies(edit heap).fence
+  has_finished = each(true, false)
+  if has_finished { heap.signal(copied) }
+  write = heap.submit(0, writes: [texture])
+  expect write.bindings[0].span == old_home and heap.report().unscheduled_bytes == 0
+  if not has_finished {
+    expect heap.free_bytes() == 100
+    expect heap.report().queues[1].holdings.map(h => (h.span, h.purpose))
+      == [(new_home, :abandoned), (old_home, :live)]
+    heap.signal(copied)
+  }
+
+  expect heap.free_bytes() == 200
+  heap.signal(write.fence)
+  expect_no_copies(edit heap, budget, frames: 16)
+  later = List.filled_by(20, _ => heap.end_frame(1, budget).copies).filter_map(copies => copies)
+  expect later[0].moves == [piece_of(texture, 0, 32)]
+}
+
+test "a write keeps a texture from being split for just 16 frames, but not from moving whole" {
+  var (heap, texture) = heap_of_thirds()
+  heap.signal(heap.submit(0, writes: [texture]).fence)
+  (frames, bytes, size) = each((16, 40, 32), (0, 100, 100))
+  expect_no_copies(edit heap, budget, frames)
+  expect next_copies(edit heap, Budget { ..budget, bytes }).moves[0].to.size == size
+}
+
+test "a write after the last piece abandons the move until every queue has finished its own" {
+  var (heap, texture) = heap_of_thirds()
+  fences = [0, 1, 2].map(queue => next_copies(edit heap, budget, queue).fence)
+  _ = heap.submit(0, writes: [texture])
+  first = each(0..3)
+  for at in 0..3 {
+    expect heap.free_bytes() == 100
+    heap.signal(fences[(first + at) % 3])
+  }
+
+  expect heap.free_bytes() == 200 and heap.locate(texture) == old_home
+}
+
+test "a texture that's dropped under a piece is passed once that has finished" {
+  var (heap, texture) = heap_of_thirds()
+  copied = next_copies(edit heap).fence
+  heap.release(texture)
+  expect heap.end_frame(1, budget) == Frame { retired: [texture], passed: [], copies: none }
+  expect heap.free_bytes() == 100
+  heap.signal(copied)
+  expect heap.free_bytes() == 300
+  expect heap.end_frame(1, budget) == Frame { retired: [], passed: [texture], copies: none }
+}
+
+test "a texture that's dropped between pieces is passed at once" {
+  var (heap, texture) = heap_of_thirds()
+  heap.signal(next_copies(edit heap).fence)
+  heap.release(texture)
+  expect heap.end_frame(1, budget) == Frame { retired: [texture], passed: [texture], copies: none }
+  expect heap.free_bytes() == 300
+}
+
+test "the limit only holds back a first piece, and later ones keep their unit" {
+  var (heap, texture) = heap_of_thirds()
+  expect_no_copies(edit heap, Budget { ..budget, tied_up_bytes: 99 }, frames: 100)
+  expect next_copies(edit heap, Budget { ..budget, tied_up_bytes: 100 }).moves
+    == [piece_of(texture, 0, 32)]
+  expect_no_copies(edit heap, Budget { bytes: 15, unit: each(16, 1) })
+  expect_no_copies(edit heap, Budget { ..budget, moves: 0 })
+  expect next_copies(edit heap, Budget { bytes: 20, tied_up_bytes: 0 }).moves
+    == [piece_of(texture, 32, 16)]
+  expect next_copies(edit heap, Budget { ..budget, bytes: 1000, gaps: each(64, 0) }).moves
+    == [piece_of(texture, 48, 52, is_last: true)]
+}
+
+test "a list finds a texture that moved in pieces, unless the device missed one" {
+  var (heap, texture) = heap_of_thirds()
+  var gpu = Device.new(3)
+  gpu.submit(heap.submit(0, writes: [texture]))
+  heap.signal(gpu.run(0))
+  expect_no_copies(edit heap, budget, frames: 16)
+
+  left_out = each(none, some(0), some(1), some(2))
+  for frame in 0..3 {
+    copies = next_copies(edit heap)
+    gpu.submit_copies(if frame == left_out { Copies { ..copies, moves: [] } } else { copies })
+    heap.signal(gpu.run(1))
+  }
+
+  read = heap.submit(0, [texture])
+  expect read.bindings[0].span == new_home
+  gpu.submit(read)
+  if left_out is none { expect gpu.run(0) succeeds } else { expect gpu.run(0) fails :corrupt(_, _) }
+}
+
+// Returns the largest gap, in KiB, that 8 MiB a frame opens in a level with 4K textures.
+fn largest_gap_in_level(unit: Size) -> Int {
+  var heap = Collector.new(2 << 30, 3)
+  sizes = [384, 1408, 21_888, 5504, 32_768]
+  textures = List.filled_by(33 * 5, at => heap.create(:texture, sizes[at % 5] << 10, 64 << 10))
+  for at in 0..textures.size by 4 { heap.release(textures[at]) }
+  _ = heap.collect()
+  for frame in 0..2000 {
+    copies = heap.end_frame(1, Budget { bytes: 8 << 20, unit }).copies else continue
+    expect copies.moves.sum(move => move.to.size) <= 8 << 20 and frame < 1000
+    heap.signal(copies.fence)
+  }
+
+  heap.largest_gap() >> 10
+}
+
+test "a unit lets a level's 4K textures move" {
+  expect largest_gap_in_level(unit: 64 << 10) >= 450 << 10
+  expect 88 << 10 < largest_gap_in_level(unit: 0) < 89 << 10
+}
