@@ -10,8 +10,23 @@ const queue_count = 3
 
 data Alive { kind: Kind, span: Span, alignment: Int, holds: Int, references: List<Resource> }
 
-// A copy is spoiled if its resource has been written to since it was scheduled.
-data Copying { fence: Fence, move: Move, is_spoiled: Bool = false }
+// A move, with the whole of both places. It's spoiled if its resource has been written to or
+// retired since its first piece.
+data Copying {
+  resource: Resource,
+  from: Span,
+  to: Span,
+  unit: Size,
+  scheduled: Size = 0,
+  unfinished: List<Fence> = [],
+  is_spoiled: Bool = false,
+}
+
+fn Copying.unscheduled(self) -> Int {
+  if @is_spoiled { 0 } else { @to.size - @scheduled }
+}
+
+fn Copying.is_over(self) -> Bool { @unscheduled() == 0 and @unfinished.is_empty() }
 
 type Model {
   capacity: Size,
@@ -21,6 +36,7 @@ type Model {
   unfinished: List<Submission> = [],
   copying: List<Copying> = [],
   vacated: List<(Resource, Span)> = [],  // Where resources have moved from, while lists use it.
+  frames_since_write: Map<Resource, Int> = Map(),
   submitted: [Int; queue_count] = [0; queue_count],
   completed: [Int; queue_count] = [0; queue_count],
 }
@@ -47,7 +63,7 @@ fn Model.reached_from(self, roots: [Resource]) -> Set<Resource> {
 fn Model.spans_in_use(self) -> List<Span> {
   @alive.map((_, entry) => entry.span)
     + @unfinished.flat_map(list => list.bindings.map(binding => binding.span))
-    + @copying.flat_map(job => [job.move.from, job.move.to])
+    + @copying.flat_map(job => [job.from, job.to])
 }
 
 fn Model.gaps(self) -> List<Span> { @gaps_between(@spans_in_use()) }
@@ -141,29 +157,37 @@ fn Game.submit(edit self, queue: Int, reads: [Resource], writes: [Resource]) {
   expect list.fence == @model.next_fence(queue)
   expect list.bindings.size == bindings.size and Set.of(list.bindings) == Set.of(bindings)
   @model.unfinished.push(list)
-  for edit job in @model.copying {
-    if writes.has(job.move.resource) { job.is_spoiled = true }
+  @model.spoil_moves_of(writes)
+  for resource in writes { @model.frames_since_write[resource] = 0 }
+}
+
+fn Model.spoil_moves_of(edit self, resources: [Resource]) {
+  for edit job in @copying {
+    if resources.has(job.resource) { job.is_spoiled = true }
   }
+
+  @copying.retain(job => not job.is_over())
 }
 
 fn Game.signal(edit self, fence: Fence) {
   @heap.signal(fence)
   @model.completed[fence.queue] = max(@model.completed[fence.queue], fence.value)
   @model.unfinished.retain(list => not is_passed(list.fence, fence))
-  for job in @model.copying.filter(job => is_passed(job.fence, fence) and not job.is_spoiled) {
-    edit entry = @model.alive.get(job.move.resource) else continue
-    entry.span = job.move.to
-    @model.vacated.push((job.move.resource, job.move.from))
+  for edit job in @model.copying { job.unfinished.retain(piece => not is_passed(piece, fence)) }
+  for job in @model.copying.filter(job => job.is_over() and not job.is_spoiled) {
+    edit entry = @model.alive.get(job.resource) else continue
+    entry.span = job.to
+    @model.vacated.push((job.resource, job.from))
   }
 
-  @model.copying.retain(job => not is_passed(job.fence, fence))
+  @model.copying.retain(job => not job.is_over())
   used = @model.spans_in_use()
   @model.vacated.retain(((_, span)) => used.has(span))
 }
 
-// A copy's destination is arriving or abandoned until the copy has finished.
+// A move's destination is arriving or abandoned until the move is over.
 fn Model.tied_up_bytes(self) -> Int {
-  @copying.sum(job => job.move.to.size) + @vacated.sum(((_, span)) => span.size)
+  @copying.sum(job => job.to.size) + @vacated.sum(((_, span)) => span.size)
 }
 
 // Returns whether the frame moved anything.
@@ -171,22 +195,57 @@ fn Game.end_frame(edit self, queue: Int, budget: Budget) -> ignorable Bool {
   frame = @heap.end_frame(queue, budget)
   @model.expect_retired(frame.retired)
   @model.expect_passed(frame.passed)
+  for _, edit frames in @model.frames_since_write { frames += 1 }
+
+  // A split move's next piece comes first, if any of it fits.
+  due = @model.copying.find_where(job => budget.moves > 0 and job.next_size(budget.bytes) > 0)
+  if due is not none { expect frame.copies is not none }
   copies = frame.copies else return false
   expect copies.fence == @model.next_fence(queue)
   expect 1 <= copies.moves.size <= budget.moves
   expect copies.moves.sum(move => move.to.size) <= budget.bytes
-  for move in copies.moves {
-    entry = @model.entry(move.resource)
-    expect move.from == entry.span and @model.can_place(move.to, entry.span.size, entry.alignment)
-    expect not @model.is_being_written(move.resource)
-    expect not @model.copying.any(job => job.move.resource == move.resource and not job.is_spoiled)
-    before = @model.eventual_gaps()
-    @model.copying.push(Copying { fence: copies.fence, move })
-    expect @model.eventual_gaps() > before
-    if budget.tied_up_bytes is some(limit) { expect @model.tied_up_bytes() <= limit }
+  var bytes_left = budget.bytes
+  for at, move in copies.moves {
+    job = if at == 0 and due is some(split) { split } else { @model.expect_to_begin(move, budget) }
+    @model.copying[job].expect_piece(move, copies.fence, bytes_left)
+    bytes_left -= move.to.size
   }
 
   true
+}
+
+// Judges the move that a first piece begins, and returns its position in `copying`.
+fn Model.expect_to_begin(edit self, first: Move, budget: Budget) -> Size {
+  resource = first.resource
+  Alive { span: from, alignment, .. } = @entry(resource)
+  to = Span { offset: first.to.offset, size: from.size }
+  expect @can_place(to, from.size, alignment) and not @is_being_written(resource)
+  expect not @copying.any(job => job.resource == resource and not job.is_spoiled)
+  if first.to != to {
+    expect budget.unit > 0 and from.size > budget.bytes
+    expect @copying.all(job => job.unscheduled() == 0)
+    if @frames_since_write.get(resource) is some(frames) { expect frames > 16 }
+  }
+
+  before = @eventual_gaps()
+  @copying.push(Copying { resource, from, to, unit: budget.unit })
+  expect @eventual_gaps() > before
+  if budget.tied_up_bytes is some(limit) { expect @tied_up_bytes() <= limit }
+  @copying.size - 1
+}
+
+fn Copying.next_size(self, bytes_left: Size) -> Int {
+  if @unscheduled() <= bytes_left { @unscheduled() } else { bytes_left / @unit * @unit }
+}
+
+fn Copying.expect_piece(edit self, piece: Move, fence: Fence, bytes_left: Size) {
+  size = @next_size(bytes_left)
+  expect size > 0 and piece.resource == @resource and piece.start == @scheduled
+  expect piece.from == Span { offset: @from.offset + @scheduled, size }
+  expect piece.to == Span { offset: @to.offset + @scheduled, size }
+  expect piece.is_last == (size == @unscheduled())
+  @scheduled += size
+  @unfinished.push(fence)
 }
 
 fn Model.is_being_written(self, resource: Resource) -> Bool {
@@ -198,8 +257,8 @@ fn Model.is_being_written(self, resource: Resource) -> Bool {
 // The sizes of the gaps that there will be once the queues catch up, from the largest down.
 fn Model.eventual_gaps(self) -> List<Size> {
   spans = @alive.map((resource, entry) => {
-    pending = @copying.first_where(job => job.move.resource == resource and not job.is_spoiled)
-    pending?.move.to else entry.span
+    pending = @copying.first_where(job => job.resource == resource and not job.is_spoiled)
+    pending?.to else entry.span
   })
 
   @gaps_between(spans).map(gap => gap.size).sorted().reversed()
@@ -216,11 +275,12 @@ fn Model.expect_retired(edit self, retired: [Resource]) {
   for resource in dead { @retired[resource] = @entry(resource).kind }
   @alive.retain((resource, _) => reached.has(resource))
   @unpassed.extend(dead)
+  @spoil_moves_of(dead)
 }
 
 fn Model.is_in_use(self, resource: Resource) -> Bool {
   @unfinished.any(list => list.bindings.any(bound => bound.resource == resource))
-    or @copying.any(job => job.move.resource == resource)
+    or @copying.any(job => job.resource == resource)
 }
 
 fn Model.expect_passed(edit self, passed: [Resource]) {
@@ -244,9 +304,9 @@ fn Model.held_by(self, queue: Int) -> Map<Span, (Resource, Size)> {
     for bound in list.bindings { uses.push((list.fence.value, bound.span, bound.resource)) }
   }
 
-  for job in @copying.filter(job => job.fence.queue == queue) {
-    for span in [job.move.from, job.move.to] {
-      uses.push((job.fence.value, span, job.move.resource))
+  for job in @copying {
+    for fence in job.unfinished.filter(fence => fence.queue == queue) {
+      for span in [job.from, job.to] { uses.push((fence.value, span, job.resource)) }
     }
   }
 
@@ -257,7 +317,7 @@ fn Model.expect_purpose(self, holding: Holding) {
   entry = @alive.get(holding.resource)
   expect (holding.purpose == :vacated) == @vacated.has((holding.resource, holding.span))
   expect holding.kind == (entry?.kind else @retired.get(holding.resource))
-  if @copying.first_where(job => job.move.to == holding.span) is some(job) {
+  if @copying.first_where(job => job.to == holding.span) is some(job) {
     expect holding.purpose == if job.is_spoiled or entry is none { :abandoned } else { :arriving }
   } else if entry is some(alive) {
     expect holding.purpose == if alive.span == holding.span { :live } else { :vacated }
@@ -268,10 +328,10 @@ fn Model.expect_purpose(self, holding: Holding) {
 
 fn Game.compare_report(self) {
   report = @heap.report()
-  arriving =
-    @model.copying.filter(job => not job.is_spoiled and @model.alive.has(job.move.resource))
+  arriving = @model.copying.filter(job => not job.is_spoiled)
   expect report.live_bytes == @model.alive.values().sum(entry => entry.span.size)
-  expect report.arriving_bytes == arriving.sum(job => job.move.to.size)
+  expect report.arriving_bytes == arriving.sum(job => job.to.size)
+  expect report.unscheduled_bytes == arriving.sum(job => job.unscheduled())
   expect report.free_bytes == @heap.free_bytes() and report.largest_gap == @heap.largest_gap()
   expect report.live_bytes + report.arriving_bytes + report.retired_bytes + report.free_bytes
     == @model.capacity
@@ -297,6 +357,7 @@ type Queue = Int where 0 <= it < queue_count
 type Bytes = Int where 1 <= it <= 60
 type Shift = Int where 0 <= it <= 4
 type MoveCount = Int where 0 <= it <= 4
+type Unit = Int where 0 <= it <= 20
 type Lag = Int where 0 <= it <= 3
 
 // Each u8 picks one of the resources that are alive.
@@ -309,7 +370,7 @@ type Step =
   | signal(Queue, Lag)
   | offer_foreign(u8)
   | collect
-  | end_frame(Queue, u8, MoveCount, u8?)
+  | end_frame(Queue, u8, MoveCount, u8?, Unit)
 
 fn Game.play(edit self, step: Step) {
   match step {
@@ -328,8 +389,8 @@ fn Game.play(edit self, step: Step) {
     :signal(queue, lag) => @signal(Fence { queue, value: max(@model.submitted[queue] - lag, 0) })
     :offer_foreign(number) => @offer_foreign(number)
     :collect => @model.expect_retired(@heap.collect())
-    :end_frame(queue, bytes, moves, limit) => {
-      @end_frame(queue, Budget { bytes, moves, tied_up_bytes: limit.map(most => Int(most)) })
+    :end_frame(queue, bytes, moves, limit, unit) => {
+      @end_frame(queue, Budget { bytes, moves, tied_up_bytes: limit.map(most => Int(most)), unit })
     }
   }
 
@@ -346,7 +407,7 @@ fn Game.wind_down(edit self) {
   @play(:collect)
   for queue in 0..queue_count { @play(:signal(queue, 0)) }
   expect @heap.largest_gap() == @model.capacity
-  @play(:end_frame(0, 0, 0, none))
+  @play(:end_frame(0, 0, 0, none, 0))
   expect @model.unpassed.is_empty()
 }
 
@@ -358,8 +419,9 @@ test "it agrees with the model" (steps: List<Step>) {
 
 fn random_picks(edit rng: random.Rng, most: Int) -> List<u8> { rng.bytes(rng.below(most + 1)) }
 
-// Generated lists of steps are short, and seldom fill the heap. This mix keeps it busy.
-fn random_step(edit rng: random.Rng) -> Step {
+// Generated lists of steps are short, and seldom fill the heap. This mix keeps it busy. With
+// units, the budgets are smaller than many of the resources.
+fn random_step(edit rng: random.Rng, has_units: Bool) -> Step {
   queue = rng.below(queue_count)
   number = u8(rng.below(256))
   match rng.below(22) {
@@ -374,21 +436,26 @@ fn random_step(edit rng: random.Rng) -> Step {
     13..=16 => :signal(queue, rng.below(3))
     17 => :collect
     18 => :offer_foreign(number)
-    19 => :end_frame(queue, u8(rng.below(100)), rng.below(5), number / 4)
-    else => :end_frame(queue, u8(rng.below(100)), rng.below(5), none)
+    choice => {
+      bytes = u8(rng.below(if has_units { 25 } else { 100 }))
+      limit = if choice == 19 { some(number / 4) } else { none }
+      :end_frame(queue, bytes, rng.below(5), limit, if has_units { rng.below(9) } else { 0 })
+    }
   }
 }
 
 test "it agrees with the model through a long game" (seed: u32) {
   var game = Game.new(small_capacity), rng = random.new(seed)
-  for _ in 0..400 { game.play(random_step(edit rng)) }
+  has_units = each(false, true)
+  for _ in 0..400 { game.play(random_step(edit rng, has_units)) }
   game.wind_down()
 }
 
 test "the same calls give the same frames" (seed: u32) {
   var games = [Game.new(small_capacity), Game.new(small_capacity)], rng = random.new(seed)
+  has_units = each(false, true)
   for _ in 0..100 {
-    step = random_step(edit rng)
+    step = random_step(edit rng, has_units)
     for edit game in games { game.play(step) }
   }
 
@@ -401,16 +468,19 @@ test "it agrees with the model in a large heap" (seed: u32) {
   capacity = each((1 << 32) + 1, 12 << 30, 1 << 56)
   bits = u64(capacity).bit_width()
   var game = Game.new(capacity), rng = random.new(seed)
+  has_units = each(false, true)
   for _ in 0..300 {
-    match random_step(edit rng) {
+    match random_step(edit rng, has_units) {
       :create(kind, _, _, targets) => {
         size = 1 + rng.below(capacity >> if rng.chance(0.7) { 3 } else { rng.below(bits) })
         game.create(kind, size, 1 << rng.below(bits), game.model.picks(targets))
         game.compare()
       }
-      :end_frame(queue, _, moves, limit) => {
+      :end_frame(queue, _, moves, limit, small_unit) => {
         tied_up_bytes = limit.map(_ => rng.below(capacity / 8))
-        game.end_frame(queue, Budget { bytes: rng.below(capacity / 4), moves, tied_up_bytes })
+        bytes = rng.below(capacity / if has_units { 16 } else { 4 })
+        unit = if small_unit > 0 { 1 + rng.below(capacity >> (3 + small_unit)) } else { 0 }
+        game.end_frame(queue, Budget { bytes, moves, tied_up_bytes, unit })
         game.compare()
       }
       step => game.play(step)
@@ -422,11 +492,23 @@ test "it agrees with the model in a large heap" (seed: u32) {
 
 test "the moves in a heap that's left alone come to an end" (seed: u32) {
   var game = Game.new(small_capacity), rng = random.new(seed), frames = 0
-  for _ in 0..100 { game.play(random_step(edit rng)) }
+  for _ in 0..100 { game.play(random_step(edit rng, has_units: false)) }
   for _ in 0..200 {
     if not game.end_frame(0, Budget { bytes: 60 }) { continue }
     for queue in 0..queue_count { game.play(:signal(queue, 1)) }
     frames += 1
     expect frames < 50
   }
+}
+
+test "the split moves in a heap that's left alone come to an end" (seed: u32) {
+  var game = Game.new(small_capacity), rng = random.new(seed)
+  for _ in 0..100 { game.play(random_step(edit rng, has_units: true)) }
+  for frame in 0..600 {
+    if not game.end_frame(frame % queue_count, Budget { bytes: 10, unit: 4 }) { continue }
+    for queue in 0..queue_count { game.play(:signal(queue, rng.below(2))) }
+    expect frame < 300
+  }
+
+  expect game.heap.report().unscheduled_bytes == 0
 }
