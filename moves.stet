@@ -212,6 +212,7 @@ fn Placement.status(self, block: BlockId, min_age: Int) -> planner.Status {
     :home if @frame - tenant.placed_in < min_age => :fixed
     :home => if @timeline.has_unfinished_write(block) { :fixed } else { :movable(tenant.alignment) }
     :arriving(_) => :fixed
+    :leaving(_) if @split?.source == block => :lingering
     :leaving(_) | :dropped | :vacated | :abandoned => :clearing
   }
 }

@@ -8,8 +8,9 @@
 import random
 import ./space { Alignment, BlockId, Side, Space, Span, between }
 
-// What the planner needs to know about a taken block.
-pub type Status = fixed | movable(Alignment) | clearing
+// What the planner needs to know about a taken block. One that's lingering will clear too, but not
+// until the game's budgets have let the rest of its pieces be copied.
+pub type Status = fixed | movable(Alignment) | clearing | lingering
 
 // Move `source` to `destination`, which is a part of `gap`, and there will be a gap at `opened`.
 pub data Proposal { source: BlockId, gap: BlockId, destination: Span, opened: Span }
@@ -62,7 +63,7 @@ pub fn widened(
   begun: Proposal,
   status: fn(BlockId) -> Status,
 ) -> Opening {
-  // Only an opening that's a single gap is used as a destination, so these walks are short.
+  // Only an opening that's settled is used as a destination, so these walks are short.
   if opening.span.contains(begun.destination) { return opening_at(space, begun.source, status) }
 
   var Opening { below, above, .. } = opening
@@ -125,23 +126,40 @@ fn move_out_of(
   from = space.span(source)
   (gap, destination) = try space.distant_fit(from.size, joined.size, avoid: from.offset, gap => {
     room = space.span(gap)
+    lowest = try room.lowest_fit(from.size, alignment)
+    around = try settled_opening(space, gap, status)
 
     // A block that slides within the opening goes to the far end of it.
-    to = try if room.offset == from.end() {
-      room.highest_fit(from.size, alignment)
+    to = if around.offset == from.end() {
+      try room.highest_fit(from.size, alignment)
     } else {
-      room.lowest_fit(from.size, alignment)
+      lowest
     }
 
-    // A gap beside a block that's clearing is part of a larger opening, which this would split.
-    is_settled = Side.all.all(side => open_neighbor(space, gap, side, status) is none)
-    if is_settled and is_gain(joined, from, room, to) { to } else { none }
+    if is_gain(joined, from, around, to) { to } else { none }
   })
 
   Proposal { source, gap, destination, opened: left_open(joined, destination) }
 }
 
-// Whether a move leaves more room than was on either side of its source, or in the gap that it
+// Returns the opening that a gap is in, unless part of that is clearing. A move would split such an
+// opening, and can wait for the queues instead. It can't wait for a lingering block, which may stay
+// for good.
+fn settled_opening(space: Space, gap: BlockId, status: fn(BlockId) -> Status) -> Span? {
+  var opening = space.span(gap)
+  for side in Side.all {
+    var last = gap
+    while open_neighbor(space, last, side, status) is some(next) {
+      if not space.is_gap(next) and status(next) is :clearing { return none }
+      opening = covering(opening, space.span(next))
+      last = next
+    }
+  }
+
+  opening
+}
+
+// Whether a move leaves more room than was on either side of its source, or in the opening that it
 // uses.
 fn is_gain(joined: Span, from: Span, room: Span, to: Span) -> Bool {
   beside = max(from.offset - joined.offset, joined.end() - from.end())
@@ -189,5 +207,5 @@ fn open_neighbor(
   status: fn(BlockId) -> Status,
 ) -> BlockId? {
   next = try space.neighbor(block, side)
-  if space.is_gap(next) or status(next) is :clearing { next } else { none }
+  if space.is_gap(next) or status(next) is :clearing | :lingering { next } else { none }
 }

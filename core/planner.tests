@@ -1,5 +1,5 @@
 // A picture has a letter for each byte, and a run of one letter is a block. A dot is free, an x is
-// clearing, a capital is fixed, and an e can only move to an even offset.
+// clearing, an l is lingering, a capital is fixed, and an e can only move to an even offset.
 fn space_of(picture: Str) -> Space {
   var space = Space.new(picture.size), gaps = List<BlockId>()
   for run in picture.bytes.chunks_by(letter => letter) {
@@ -35,6 +35,7 @@ fn redrawn(picture: Str, space: Space, proposal: Proposal) -> Text {
 fn status_in(picture: Str, space: Space, block: BlockId) -> Status {
   match picture[space.span(block).offset] {
     'x' => :clearing
+    'l' => :lingering
     'A'..='Z' => :fixed
     'e' => :movable(2)
     else => :movable(1)
@@ -60,6 +61,13 @@ test "blocks that are clearing count as open, and nothing is put among them" {
   expect after_one_move("...aA.xB") is none
 }
 
+test "a gap beside a lingering block is used, but only to open more than they would together" {
+  expect after_one_move("...aA.llB") == "...xAallB"
+  expect after_one_move("...aA.ll.B") is none
+  expect after_one_move(".aalll...") == ".xxlll.aa"
+  expect after_one_move(".....aA.lxB") is none
+}
+
 test "nothing moves if it can't, or if that would open nothing" {
   expect after_one_move("...AA..") is none
   expect after_one_move("...aa..", max_bytes: 1) is none
@@ -75,8 +83,9 @@ test "of equal gaps, a block goes to the farthest" {
 
 test "a widened opening is just what a fresh walk finds" (seed: u32) {
   var rng = random.new(seed), picture = "."
+  letters = each("...xabeA", "...labeA")
   for _ in 0..20 {
-    picture.add([".", ".", ".", "x", "a", "b", "e", "A"][rng.below(8)].repeat(1 + rng.below(4)))
+    picture.add("{Char(letters[rng.below(8)])}".repeat(1 + rng.below(4)))
   }
 
   var space = space_of(picture)

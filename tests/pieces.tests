@@ -166,6 +166,27 @@ test "the limit only holds back a first piece, and later ones keep their unit" {
     == [piece_of(texture, 48, 52, is_last: true)]
 }
 
+// Returns the resource, start and size of each of a frame's moves.
+fn next_pieces(edit heap: Collector, spending: Budget) -> List<(Resource, Size, Size)> {
+  next_copies(edit heap, spending).moves.map(move => (move.resource, move.start, move.to.size))
+}
+
+test "what a piece leaves goes to whole moves, and what the last leaves may begin another split" {
+  var (heap, textures) = heap_of([-110, 100, -110, 500, -95, 90, -95, 500, -8, 8, -8])
+  [first, _, second, _, small] = textures else panic("five")
+  spending = Budget { bytes: 48, unit: 20 }
+  expect next_pieces(edit heap, spending) == [(first, 0, 40), (small, 0, 8)]
+  expect next_pieces(edit heap, Budget { ..spending, unit: 1 }) == [(first, 40, 40)]
+  expect next_pieces(edit heap, spending) == [(first, 80, 20), (second, 0, 20)]
+}
+
+test "a waiting move doesn't keep others out of the gap beside it" {
+  var (heap, textures) = heap_of([-200, 500, -60, 200, 10, -5])
+  [_, large, small] = textures else panic("three")
+  expect next_pieces(edit heap, Budget { bytes: 30, unit: 30 }) == [(large, 0, 30)]
+  expect next_pieces(edit heap, Budget { bytes: 10 }) == [(small, 0, 10)]
+}
+
 test "a list finds a texture that moved in pieces, unless the device missed one" {
   var (heap, texture) = heap_of_thirds()
   var gpu = Device.new(3)

@@ -1,7 +1,7 @@
 // Checks that the collector never stalls: while some move would open a larger gap, one gets made.
 
 import random { Rng }
-import vram { Budget, Collector, Fence, Resource, Span }
+import vram { Budget, Collector, Fence, Move, Resource, Span }
 
 const copy_queue = 0
 const game_queue = 1
@@ -19,9 +19,10 @@ type Game {
   heap: Collector,
   kept: List<Kept> = [],
   frame: Int = 0,
-  lag: Int = 0,                               // How many frames a copy takes.
-  max_size: Int = max_bytes,                  // A resource that's larger than this needn't move.
+  lag: Int = 0,  // How many frames a copy takes.
+  max_size: Int = max_bytes,  // A resource that's larger than this needn't move.
   unfinished: Deque<(Int, Fence)> = Deque(),  // Each fence, with the frame in which it's reached.
+  waiting: Move? = none,  // The first piece of a split move that never gets another.
 }
 
 // Lays the pieces out in a heap that has just enough room for them.
@@ -43,8 +44,20 @@ fn Game.new(pieces: [Piece]) -> Game {
   game
 }
 
+fn Game.home(self, resource: Resource) -> Span { @heap.locate(resource) else panic("it's held") }
+
+// This supposes that a waiting move takes effect.
 fn Game.spans(self) -> List<Span> {
-  @kept.map(kept => @heap.locate(kept.resource) else panic("it's held"))
+  @kept.map(kept => {
+    var span = @home(kept.resource)
+    if @waiting is some(first) and first.resource == kept.resource { span.offset = first.to.offset }
+    span
+  })
+}
+
+fn Game.overlaps_waiting_source(self, offset: Int, size: Int) -> Bool {
+  source = @home(@waiting?.resource else return false)
+  offset < source.end() and source.offset < offset + size
 }
 
 fn Game.gaps(self) -> List<Span> {
@@ -71,7 +84,8 @@ fn Game.has_useful_move(self) -> Bool {
       while to + from.size <= room.end() {
         low = if start <= to < from.offset { to + from.size } else { start }
         high = if from.offset < to < end { to } else { end }
-        if high - low > max(room.size, max(from.offset - start, end - from.end())) { return true }
+        is_gain = high - low > max(room.size, max(from.offset - start, end - from.end()))
+        if is_gain and not @overlaps_waiting_source(to, from.size) { return true }
         to += alignment
       }
     }
@@ -137,6 +151,42 @@ test "no useful move that's within a limit is left, however late the copies fini
   game.expect_to_finish(Budget { bytes: max_bytes, gaps: 1 + rng.below(4), tied_up_bytes: limit })
 }
 
+test "no useful split move is left, whatever the limit and the lag" (seed: u32) {
+  var rng = random.new(seed)
+  var game = Game.new(List.filled_by(30, _ => random_piece(edit rng)))
+  tied_up_bytes = each(none, some(1 + rng.below(2 * max_bytes)))
+  game.lag = rng.below(6)
+  game.max_size = tied_up_bytes else game.heap.capacity
+  bytes = 1 + rng.below(max_bytes)
+  game.expect_to_finish(Budget {
+    bytes,
+    moves: 1 + rng.below(4),
+    gaps: 1 + rng.below(4),
+    tied_up_bytes,
+    unit: 1 + rng.below(bytes),
+  })
+}
+
+test "no useful move is left while a split move waits" (seed: u32) {
+  var rng = random.new(seed)
+  var pieces = List.filled_by(each(10, 30), _ => random_piece(edit rng))
+
+  // Neither a unit nor what's left after one fits the later budgets.
+  splitting = Budget { bytes: max_bytes + 1, moves: 1, unit: max_bytes + 1 }
+  for edit piece in pieces {
+    if piece.size > max_bytes { piece.size *= 2 }
+  }
+
+  var game = Game.new(pieces)
+  while game.waiting is none and game.heap.end_frame(copy_queue, splitting).copies is some(copies) {
+    game.heap.signal(copies.fence)
+    if not copies.moves[0].is_last { game.waiting = copies.moves[0] }
+  }
+
+  game.expect_to_finish(Budget { bytes: max_bytes })
+  expect (game.heap.report().unscheduled_bytes > 0) == (game.waiting is not none)
+}
+
 test "no useful move is left when most gaps are a little too small, or misaligned" (seed: u32) {
   var rng = random.new(seed), pieces = List<Piece>()
   for _ in 0..24 {
@@ -168,6 +218,22 @@ test "useful moves take effect, however often the game spoils other copies" (see
   for _ in 0..50 {
     if not game.has_useful_move() { break }
     expect game.moves_soon(budget)
+  }
+}
+
+// These are written seldom enough to be split, and too often for their moves to finish.
+test "useful split moves take effect, however often the game spoils others" (seed: u32) {
+  var rng = random.new(seed)
+  var game = Game.new(List.filled_by(30, _ => random_piece(edit rng)))
+  game.lag = rng.below(4)
+  game.max_size = game.heap.capacity
+  for edit kept in game.kept {
+    if rng.chance(0.3) { kept.period = 17 + rng.below(16) }
+  }
+
+  for _ in 0..20 {
+    if not game.has_useful_move() { break }
+    expect game.moves_soon(Budget { bytes: 2, unit: 1 })
   }
 }
 
