@@ -10,7 +10,6 @@ import vram { Budget, Collector, Fence, Resource, Span }
 const capacity = 12 << 30
 const queue_count = 4
 const frame_count = 300
-const budget = Budget { bytes: 4 << 20, moves: 32 }
 
 // Memory that was given to a resource, with the last list of each queue to use it and to write it.
 data Region {
@@ -25,6 +24,7 @@ data Region {
 data Descriptor { resource: Resource, used: [Size; queue_count] = [0; queue_count] }
 
 type Game {
+  budget: Budget,
   heap: Collector = Collector.new(capacity, queue_count),
   gpu: Device = Device.new(queue_count),
   rng: random.Rng = random.new(1),
@@ -33,11 +33,18 @@ type Game {
   table: Map<u32, Descriptor> = Map(),                // By node.
   signaled: [Size; queue_count] = [0; queue_count],
   move_count: Int = 0,
+  split_count: Int = 0,  // The split moves that have had their last piece.
   reuse_count: Int = 0,
 }
 
 fn main() {
-  var game = Game {}
+  _ = play(Budget { bytes: 4 << 20, moves: 32 })
+  insist(play(Budget { bytes: 256 << 10, moves: 32, unit: 16 << 10 }) > 20, "textures are split")
+}
+
+// Returns how many split moves had their last piece.
+fn play(budget: Budget) -> Int {
+  var game = Game { budget }
   game.fill()
   for frame in 0..frame_count {
     game.play_frame(dropped: if frame == frame_count / 2 { game.materials.size / 2 } else { 50 })
@@ -48,10 +55,12 @@ fn main() {
   game.end_frame()
   insist(game.table.size == 2 * game.materials.size, "each retired resource is given as passed")
   Console.print(
-    "{game.materials.size} materials, {game.move_count} moves, {game.reuse_count} reuses"
+    "{game.materials.size} materials, {game.move_count} moves, {game.split_count} splits, "
+      + "{game.reuse_count} reuses"
   )
   insist(game.materials.size > 40_000, "the heap is full")
   insist(game.move_count > 1000 and game.reuse_count > 50_000, "the heap is busy")
+  game.split_count
 }
 
 fn insist(holds: Bool, rule: Str) {
@@ -115,33 +124,44 @@ fn Game.signal(edit self, queue: Size, lag: Size) {
 }
 
 fn Game.end_frame(edit self) {
-  frame = @heap.end_frame(@rng.below(queue_count), budget)
+  frame = @heap.end_frame(@rng.below(queue_count), @budget)
   for resource in frame.passed {
     insist(@has_passed(@descriptor(resource).used), "no queue can touch a passed resource")
     _ = @table.swap_remove(resource.node)
   }
 
   copies = frame.copies else return
-  insist(copies.moves.size <= budget.moves, "a frame keeps to its number of moves")
-  insist(copies.moves.sum(move => move.from.size) <= budget.bytes, "a frame keeps to its bytes")
+  insist(copies.moves.size <= @budget.moves, "a frame keeps to its number of moves")
+  insist(copies.moves.sum(move => move.from.size) <= @budget.bytes, "a frame keeps to its bytes")
   for move in copies.moves {
-    Region { size, alignment, written, .. } = @region(move.from)
+    Region { size, alignment, written, .. } = @region(move.from.offset - move.start)
+    from = Span { offset: move.from.offset - move.start, size }
+    to = Span { offset: move.to.offset - move.start, size }
+    insist(move.to.size == move.from.size and to.contains(move.to), "a copy fits its resource")
+    insist(move.is_last == (move.to.end() == to.end()), "the last piece reaches the end")
+    insist(@budget.unit > 0 or move.to == to, "a move is whole without a unit")
     insist(@has_passed(written), "a resource that's moved has no unfinished write")
-    @take_memory(move.to, Region { size, resource: move.resource, alignment })
-    @use(copies.fence, move.resource, move.from, is_written: false)
-    @use(copies.fence, move.resource, move.to, is_written: true)
+    if move.start == 0 {
+      @take_memory(to, Region { size, resource: move.resource, alignment })
+    }
+
+    if move.start > 0 and move.is_last { @split_count += 1 }
+    @use(copies.fence, move.resource, from, is_written: false)
+    @use(copies.fence, move.resource, to, is_written: true)
   }
 
   @move_count += copies.moves.size
   @gpu.submit_copies(copies)
 
-  // Among so many resources, a random list would seldom use one that's being copied.
+  // Among so many resources, a random list would seldom use one that's being copied. Most
+  // pieces are spared the writes, or no split move would finish.
   moved = copies.moves.map(move => move.resource)
-  @submit(@rng.below(queue_count), reads: moved, writes: moved.first_items(2))
+  written_count = if @budget.unit == 0 or @rng.chance(0.2) { 2 } else { 0 }
+  @submit(@rng.below(queue_count), reads: moved, writes: moved.first_items(written_count))
 }
 
-fn Game.region(self, span: Span) -> edit Region {
-  @regions.get(span.offset) else panic("memory is given out before it's used")
+fn Game.region(self, offset: Int) -> edit Region {
+  @regions.get(offset) else panic("memory is given out before it's used")
 }
 
 fn Game.descriptor(self, resource: Resource) -> edit Descriptor {
@@ -152,7 +172,7 @@ fn Game.descriptor(self, resource: Resource) -> edit Descriptor {
 
 fn Game.use(edit self, fence: Fence, resource: Resource, span: Span, is_written: Bool) {
   @descriptor(resource).used[fence.queue] = fence.value
-  edit region = @region(span)
+  edit region = @region(span.offset)
   insist(region.resource == resource and region.size == span.size, "a list uses its own memory")
   region.used[fence.queue] = fence.value
   if is_written { region.written[fence.queue] = fence.value }

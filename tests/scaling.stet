@@ -16,6 +16,7 @@ type Job =
   | refill_by_alignment
   | refill_past_smaller_gaps
   | pass_one_by_one
+  | copy_in_pieces
 
 fn main() -> u8 {
   limit = best_of_three(time_filling) * max_ratio
@@ -40,6 +41,7 @@ fn time_of(job: Job) -> Duration {
     :refill_by_alignment => time_refilling([1022, 1022], size: 1022, alignment: 1024)
     :refill_past_smaller_gaps => time_refilling([300, 721, 721], size: 300, alignment: 1024)
     :pass_one_by_one => time_passing()
+    :copy_in_pieces => time_pieces()
   }
 }
 
@@ -121,5 +123,24 @@ fn time_passing() -> Duration {
     if heap.end_frame(0, Budget { bytes: 0 }).passed.size != 1 { panic("each frame passes one") }
   }
 
+  Clock.monotonic() - start
+}
+
+// A quarter of the largest heap moves in many pieces, and none is signaled until the last.
+fn time_pieces() -> Duration {
+  size = 1 << 54
+  var heap = Collector.new(4 * size, 2)
+  heap.release(create_many(edit heap, 2, size)[0])
+  piece_count = block_count / 10
+  unit = size.ceil_div(piece_count)
+
+  start = Clock.monotonic()
+  fences = List.filled_by(piece_count, frame => {
+    copies = heap.end_frame(frame % 2, Budget { bytes: unit, unit }).copies
+    copies?.fence else panic("each frame copies a piece")
+  })
+
+  for fence in fences { heap.signal(fence) }
+  if heap.largest_gap() != 3 * size { panic("the move takes effect") }
   Clock.monotonic() - start
 }
