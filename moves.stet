@@ -45,6 +45,7 @@ pub data Frame {
 pub fn Collector.end_frame(edit self, copy_queue: Int, budget: Budget) -> Frame fails Refusal {
   claim succeeds == (old self).has_queue(copy_queue)
   claim if succeeds and result.copies is some(copies) { is_within(copies.moves, budget) }
+  claim if succeeds and result.copies is some(copies) { splits_only_if_asked(copies.moves, budget) }
   claim if succeeds and result.copies is some(copies) {
     copies.fence.queue == copy_queue
       and @is_new_fence(copies.fence, old self)
@@ -53,13 +54,17 @@ pub fn Collector.end_frame(edit self, copy_queue: Int, budget: Budget) -> Frame 
 
   claim if succeeds and result.copies is some(copies) {
     every j in 0..copies.moves.size {
-      every i in 0..j { not copies.moves[i].to.overlaps(copies.moves[j].to) }
+      every i in 0..j {
+        copies.moves[i].resource != copies.moves[j].resource
+          and not copies.moves[i].to.overlaps(copies.moves[j].to)
+      }
     }
   }
 
-  // Only its moves add to the tied-up bytes, and they never take them above the limit.
-  claim if succeeds and result.copies is some(copies) {
-    @tied_up_bytes() <= (old self).tied_up_bytes() + copies.moves.sum(move => move.to.size)
+  // Only the moves that it begins add to the tied-up bytes, and never above the limit.
+  claim if succeeds and result.copies is some(copies) and begins_any(copies.moves) {
+    @tied_up_bytes() - @unscheduled_bytes()
+        <= (old self).tied_up_bytes() + copies.moves.sum(move => move.to.size)
       and if budget.tied_up_bytes is some(limit) { @tied_up_bytes() <= limit }
   } else {
     @tied_up_bytes() <= (old self).tied_up_bytes()
@@ -94,7 +99,23 @@ pub fn Collector.end_frame(edit self, copy_queue: Int, budget: Budget) -> Frame 
   retired = @collect()
   passed = @recycle_passed()
   @placement.frame += 1
+  spec collected = self
+  prove @remembers(old self)
+  prove every resource: Resource { @leaves_alone(resource, old self) or @has_retired(resource) }
   copies = @placement.schedule_moves(copy_queue, budget)
+  prove @remembers(collected)
+  prove every resource: Resource { @address(resource) == collected.address(resource) }
+  prove if copies is some(list) {
+    every move in list.moves { @has_scheduled(move, list.fence, old self) }
+  } by {
+    if copies is some(list) {
+      prove every move in list.moves { @has_scheduled(move, list.fence, old self) } by {
+        new_piece_is_scheduled(old self, collected, self, move, list.fence)
+      }
+    }
+  }
+
+  proof destinations_are_apart(self)
   proof retired_owners_are_in_use(self)
   Frame { retired, passed, copies }
 }
@@ -128,19 +149,27 @@ fn Collector.recycle_passed(edit self) -> List<Resource> {
   passed
 }
 
-// Whether a move goes from a resource's home to as many unused bytes, and both are kept until its
-// fence. The resource has no unfinished write.
+// Whether a move copies a resource's next bytes from its home to a destination that was unused
+// before the first piece, and both places are kept until its fence. It has no unfinished write.
 pub spec fn Collector.has_scheduled(self, move: Move, fence: Fence, before: Collector) -> Bool {
-  @address(move.resource) == move.from
-    and @arrival(move.resource) == Arrival { fence, to: move.to }
-    and before.arrival(move.resource) is none
-    and move.to.size == move.from.size
-    and @is_clear_of_resources(move.to)
-    and before.is_clear_of_lists(move.to)
-    and @is_using(fence, move.from)
-    and @is_using(fence, move.to)
+  @address(move.resource) is some(home)
+    and @arrival(move.resource) is some(arrival)
+    and move.advances(home, before.arrival(move.resource) else reserved(arrival.to), arrival, fence)
+    and (move.start == 0) == (before.arrival(move.resource) is none)
+    and @is_clear_of_resources(arrival.to)
+    and (move.start > 0 or before.is_clear_of_lists(arrival.to))
+    and @is_using(fence, home)
+    and @is_using(fence, arrival.to)
     and @can_touch(fence, move.resource)
     and every write: Fence { not @is_writing(write, move.resource) }
+}
+
+spec fn begins_any(moves: [Move]) -> Bool {
+  any move in moves { move.start == 0 }
+}
+
+spec fn splits_only_if_asked(moves: [Move], budget: Budget) -> Bool {
+  budget.unit > 0 or every move in moves { move.start > 0 or move.is_last }
 }
 
 spec fn is_within(moves: [Move], budget: Budget) -> Bool {
@@ -149,11 +178,12 @@ spec fn is_within(moves: [Move], budget: Budget) -> Bool {
 
 fn Placement.schedule_moves(edit self, queue: Int, budget: Budget) -> Copies? {
   proved require @is_valid() and @is_drained()
-  claim @is_valid() and @is_drained() and @has_only_taken(old self)
+  claim @is_valid() and @is_drained() and @has_only_taken(old self) and @keeps_homes_of(old self)
   claim if result is some(copies) {
     is_within(copies.moves, budget)
-      and @tied_up_bytes == old @tied_up_bytes + copies.moves.sum(move => move.to.size)
-      and (if budget.tied_up_bytes is some(limit) { @tied_up_bytes <= limit })
+      and splits_only_if_asked(copies.moves, budget)
+      and @has_tied_up(copies.moves.sum(move => move.to.size), old self)
+      and @keeps_to_limit(copies.moves, budget, old self)
       and @has_begun(copies.moves, queue, old self)
       and copies.fence.queue == queue
       and copies.fence.value == @timeline.submitted(queue) == (old @timeline).submitted(queue) + 1
@@ -169,8 +199,9 @@ fn Placement.schedule_moves(edit self, queue: Int, budget: Budget) -> Copies? {
   }
 
   for gap in planner.candidates(@space, budget.gaps, @frame) {
-    invariant @is_scheduling(moves, queue, old self)
+    invariant @is_scheduling(moves, queue, old self) and @keeps_to_limit(moves, budget, old self)
     invariant moves.size <= budget.moves and moves.sum(m => m.to.size) + bytes_left == budget.bytes
+    invariant splits_only_if_asked(moves, budget)
 
     if moves.size == budget.moves or bytes_left == 0 { break }
     if budget.tied_up_bytes is some(limit) and @tied_up_bytes >= limit { break }
@@ -180,6 +211,9 @@ fn Placement.schedule_moves(edit self, queue: Int, budget: Budget) -> Copies? {
 
     var opening = planner.opening_at(@space, gap, block => @status(block, min_age))
     while moves.size < budget.moves {
+      invariant @is_scheduling(moves, queue, old self) and @keeps_to_limit(moves, budget, old self)
+      invariant splits_only_if_asked(moves, budget)
+
       proposal = planner.widen(
         @space,
         opening,
@@ -189,7 +223,9 @@ fn Placement.schedule_moves(edit self, queue: Int, budget: Budget) -> Copies? {
       size = @first_piece_size(proposal.source, budget, bytes_left)
       if moves.is_empty() { _ = @timeline.begin_list(queue) }
 
+      spec partway = self
       move = @begin_move(queue, proposal, size, budget.unit)
+      proof one_more_move(old self, partway, self, moves, move, queue)
       bytes_left -= move.to.size
       moves.push(move)
       opening = planner.widened(@space, opening, proposal, block => @status(block, min_age))
@@ -200,6 +236,7 @@ fn Placement.schedule_moves(edit self, queue: Int, budget: Budget) -> Copies? {
 
   // If no move has begun, the next search is offered other destinations.
   if moves.all(move => move.start > 0) { @space.turn_bins() }
+  proof pieces_change_no_home(old self, self, moves, queue)
   if moves.is_empty() { return none }
   Copies { fence: Fence { queue, value: @timeline.progress(queue).submitted }, moves }
 }
@@ -225,23 +262,42 @@ fn Placement.begin_move(
   size: Size,
   unit: Size,
 ) -> Move {
-  proved require @is_valid() and @timeline.submitted(queue) > @timeline.completed(queue)
+  proved require @is_valid() and @is_drained()
+  proved require @timeline.submitted(queue) > @timeline.completed(queue)
   proved require @is_movable(proposal.source) and planner.fits(@space, proposal)
+  proved require @can_schedule(size, proposal.destination.size)
   claim @is_valid() and @has_only_taken(old self) and @timeline.has_progress_of(old @timeline)
-  claim result.to == proposal.destination and @tied_up_bytes == old @tied_up_bytes + result.to.size
-  claim @differs_only_at(result.resource.node, old self) and @is_new_move(result, queue, old self)
+  claim result.start == 0 and result.to.size == size and @has_tied_up(size, old self)
+  claim result.is_last == (size == proposal.destination.size)
+  claim @tied_up_bytes == old @tied_up_bytes + proposal.destination.size
+  claim @differs_only_at(result.resource.node, old self) and @is_new_piece(result, queue, old self)
 
-  source = proposal.source
-  tenant = Tenant { ..@tenant(source), placed_in: @frame }
+  destination = @reserve(proposal)
+  @schedule_piece(queue, Transfer { source: proposal.source, destination, unit }, size)
+}
+
+// Takes a move's destination, and links it to the source.
+fn Placement.reserve(edit self, proposal: planner.Proposal) -> BlockId {
+  proved require @is_valid() and @is_drained()
+  proved require @is_movable(proposal.source) and planner.fits(@space, proposal)
+  claim @is_valid_but_for(none, result)
+  claim @has_only_taken(old self) and @timeline.has_progress_of(old @timeline)
+  claim @is_under_way(Transfer { source: proposal.source, destination: result, unit: 0 })
+  claim @space.taken_span(result) == proposal.destination
+  claim @tied_up_bytes == old @tied_up_bytes + proposal.destination.size
+  claim @has_reserved(proposal.source, proposal.destination, old self)
+
+  planner.Proposal { source, gap, destination: to, .. } = proposal
+  tenant = @tenant(source)
   proof count_is_zero(self, tenant.resource.node)
-  destination = @space.carve(proposal.gap, proposal.destination)
-  spec fence = Fence { queue, value: @timeline.submitted(queue) }
-  @occupy(destination, Tenant { ..tenant, role: :arriving(proof_only(fence)) })
+  destination = @space.carve(gap, to)
+  @occupy(destination, Tenant { ..tenant, role: :arriving(proof_only(reserved(to))) })
   prove lists_passed(@passed, @owners, @block_counts)
-  @tenant(source) = Tenant { ..tenant, role: :leaving(destination) }
-  @tied_up_bytes += proposal.destination.size
-  @note_tied_up(destination, proof_only(proposal.destination.size))
-  @schedule_piece(queue, Transfer { source, destination, unit }, size)
+  @tenant(source).role = :leaving(destination)
+  @tied_up_bytes += to.size
+  @note_tied_up(destination, proof_only(to.size))
+  proof linking_reserves(old self, self, source, destination, to)
+  destination
 }
 
 // This is the only way that a move takes effect. It's first called with the last piece. The pieces
@@ -249,6 +305,7 @@ fn Placement.begin_move(
 // again.
 fn Placement.finish_move_when_copied(edit self, destination: BlockId) {
   proved require @is_valid_but_for(none, destination) and @arrival(destination) is not none
+  proved require @is_all_scheduled(destination)
   claim @is_valid() and @has_only_freed(old self) and @has_only_finished_moves(old self)
   claim if not (old @timeline).has_passed(destination) {
     identical(self, Placement { ..old self, timeline: @timeline })
@@ -269,7 +326,7 @@ fn Placement.abandon_move(edit self, home: BlockId) {
   proved require @is_valid()
     and @tenant_at(home) is some(tenant)
     and tenant.role is :home | :leaving(_)
-  claim @is_valid() and identical(@timeline, old @timeline)
+  claim @is_valid() and @has_only_freed(old self)
   claim (old self).tenant_at(home) is some(tenant)
     and @has_abandoned(tenant.resource.node, old self)
 

@@ -38,6 +38,17 @@ fn Placement.unscheduled_bytes(self) -> Size {
 
 // Begins a list on the queue with the split move's next piece, if there's one that fits the budget.
 fn Placement.continue_split(edit self, queue: Int, budget: Budget) -> Move? {
+  proved require @is_valid()
+  claim if result is some(piece) {
+    @is_scheduling([piece], queue, old self)
+      and piece.start > 0
+      and piece.to.size <= budget.bytes
+      and budget.moves > 0
+      and @tied_up_bytes == old @tied_up_bytes
+  } else {
+    identical(self, old self)
+  }
+
   split = try @split
   size = piece_size(@unscheduled_bytes(), split.unit, budget.bytes)
   if size == 0 or budget.moves == 0 { return none }
@@ -50,6 +61,18 @@ fn Placement.continue_split(edit self, queue: Int, budget: Budget) -> Move? {
 // Adds a move's next bytes to the queue's newest list, which reads the source and writes the
 // destination.
 fn Placement.schedule_piece(edit self, queue: Int, transfer: Transfer, size: Size) -> Move {
+  proved require @is_valid_but_for(none, transfer.destination) and @is_under_way(transfer)
+  proved require @timeline.submitted(queue) > @timeline.completed(queue)
+  proved require @space.taken_span(transfer.destination) is some(to)
+    and @can_schedule(size, to.size - transfer.scheduled)
+  claim @is_valid() and @has_only_taken(old self) and @timeline.has_progress_of(old @timeline)
+  claim result.to.size == size and (old self).owner(transfer.source) == result.resource
+  claim @differs_only_at(result.resource.node, old self) and @tied_up_bytes == old @tied_up_bytes
+  claim (old self).standing(result.resource.node) is some(was)
+    and (old self).arrival(transfer.destination) is some(earlier)
+    and @has_advanced(result, queue, was, earlier)
+    and @unscheduled() == (old self).unscheduled() + earlier.to.size - earlier.scheduled - size
+
   Transfer { source, destination, scheduled: start, .. } = transfer
   piece = Move {
     resource: @tenant(source).resource,
@@ -61,6 +84,7 @@ fn Placement.schedule_piece(edit self, queue: Int, transfer: Transfer, size: Siz
 
   @tenant(source).placed_in = @frame
   @tenant(destination).placed_in = @frame
+  @tenant(destination).role = :arriving(proof_only(@with_piece(destination, queue, size)))
   @timeline.record_use(queue, source)
   @timeline.record_write(queue, destination)
   if piece.is_last {

@@ -4,12 +4,12 @@ part of vram
 
 // What a taken block is for.
 type Role =
-  | home                        // New work finds its resource here.
-  | leaving(BlockId)            // It's still a home, and is being copied to that block.
-  | arriving(ProofOnly<Fence>)  // It will be a home once all of its pieces have finished.
-  | dropped                     // Its resource has been retired.
-  | vacated                     // Its resource has moved away.
-  | abandoned                   // It was arriving when its resource was written to or retired.
+  | home                          // New work finds its resource here.
+  | leaving(BlockId)              // It's still a home, and is being copied to that block.
+  | arriving(ProofOnly<Arrival>)  // It will be a home once all of its pieces have finished.
+  | dropped                       // Its resource has been retired.
+  | vacated                       // Its resource has moved away.
+  | abandoned                     // It was arriving when its resource was written to or retired.
 
 type Tenant {
   resource: Resource,
@@ -135,8 +135,12 @@ fn Placement.occupy(edit self, block: BlockId, tenant: Tenant) {
   claim @timeline.is_valid()
     and @timeline.has_counts_of(old @timeline)
     and @timeline.has_waits_of(old @timeline)
+    and @timeline.adds_no_wait_but(none, old @timeline)
   claim every other: BlockId {
-    @tenant_at(other) == if other == block { some(tenant) } else { (old self).tenant_at(other) }
+    identical(
+      @tenant_at(other),
+      if other == block { some(tenant) } else { (old self).tenant_at(other) },
+    )
   }
 
   @timeline.track(block)

@@ -3,15 +3,40 @@
 // A Game notes only what the collector has returned and which fences have been signaled, so these
 // claims don't depend on what the collector records. This file is only here for its proofs.
 
-import ./vram { Budget, Collector, Copies, Fence, Kind, Resource, Span }
+part proofs/game
+
+import ./vram { Arrival, Budget, Collector, Copies, Fence, Kind, Move, Resource, Span }
 
 // A list or a copy whose fence hasn't been signaled may touch this span of a resource's, or write
 // to this resource.
 data Use { fence: Fence, span: Span, resource: Resource }
 data Write { fence: Fence, resource: Resource }
 
-// A copy that `end_frame` returned, whose resource hasn't been written to since.
-data FreshCopy { fence: Fence, resource: Resource, to: Span }
+// A piece or a whole move that `end_frame` returned, whose resource hasn't been written to or
+// changed its address since.
+data FreshCopy { fence: Fence, move: Move }
+
+spec fn FreshCopy.covers(self, resource: Resource, byte: Int) -> Bool {
+  @move.resource == resource and @move.start <= byte < @move.start + @move.to.size
+}
+
+// Whether these copies have each of a resource's first `size` bytes.
+spec fn cover(copies: [FreshCopy], resource: Resource, size: Int) -> Bool {
+  every byte in 0..size { have_byte(copies, resource, byte) }
+}
+
+spec fn have_byte(copies: [FreshCopy], resource: Resource, byte: Int) -> Bool {
+  opaque
+  any fresh in copies { fresh.covers(resource, byte) }
+}
+
+// Whether each of its bytes goes from its place in one span to the same place in another.
+spec fn FreshCopy.goes(self, from: Span, to: Span) -> Bool {
+  @move.from.offset == from.offset + @move.start
+    and @move.to.offset == to.offset + @move.start
+    and @move.from.size == @move.to.size
+    and @move.start + @move.to.size <= to.size == from.size
+}
 
 pub type Game {
   heap: Collector,
@@ -21,7 +46,7 @@ pub type Game {
   unpassed: List<Resource> = [],  // All that `create` has returned, less what has been passed.
   passed: List<Resource> = [],
 }
-  claim every use in @uses { @heap.is_using(use.fence, use.span) }
+  claim every use in @uses { is_kept(@heap, use) }
   claim every use in @uses { @heap.can_touch(use.fence, use.resource) }
   claim every resource in @unpassed { @heap.owns_node(resource) }
   claim every resource in @passed {
@@ -32,12 +57,12 @@ pub type Game {
   claim every write in @writes {
     @heap.is_writing(write.fence, write.resource) or @heap.has_retired(write.resource)
   }
+  claim make_up_moves(@fresh_copies, @heap)
   claim every resource: Resource {
-    if @heap.arrival(resource) is some(arrival) {
-      @fresh_copies.has(FreshCopy { fence: arrival.fence, resource, to: arrival.to })
-        and not @heap.has_reached(arrival.fence)
-    }
+    if @heap.arrival(resource) is some(arrival) { not @heap.has_copied(arrival) }
   }
+  claim every fresh in @fresh_copies { is_under_way(@heap, fresh) }
+  claim every use in @uses { spares_later_pieces(@heap, use.span) }
   // A resource with an unfinished write doesn't move, and nothing moves except in `signal`.
   claim every method {
     every write in old @writes { not @has_moved(write.resource, old self) }
@@ -90,6 +115,7 @@ pub fn Game.create(
 
 pub fn Game.submit(edit self, queue: Int, reads: [Resource], writes: [Resource]) {
   list = @heap.submit(queue, reads, writes)
+  proof vram.destinations_are_apart(@heap)
   @uses += list.bindings.map(bound => Use {
     fence: list.fence,
     span: bound.span,
@@ -97,7 +123,8 @@ pub fn Game.submit(edit self, queue: Int, reads: [Resource], writes: [Resource])
   })
 
   @writes += writes.map(resource => Write { fence: list.fence, resource })
-  @fresh_copies.retain(fresh => not writes.has(fresh.resource))
+  @fresh_copies.retain(fresh => not writes.has(fresh.move.resource))
+  proof moves_keep_their_copies(old @heap, old @fresh_copies, @heap, @fresh_copies)
 }
 
 pub fn Game.end_frame(edit self, queue: Int, budget: Budget) -> Copies? {
@@ -107,9 +134,24 @@ pub fn Game.end_frame(edit self, queue: Int, budget: Budget) -> Copies? {
 
   claim if succeeds and result is some(copies) {
     every move in copies.moves {
-      @heap.address(move.resource) == move.from
+      @heap.address(move.resource) is some(home)
+        and move.from.offset == home.offset + move.start
+        and home.contains(move.from)
+        and move.is_last == (move.from.end() == home.end())
         and @can_give(move.to, none, old @uses)
         and every write in @writes { write.resource != move.resource }
+    }
+  }
+
+  // No byte is copied twice on the way to one address.
+  claim if succeeds and result is some(copies) {
+    every j, move in copies.moves {
+      (every i in 0..j { copies.moves[i].resource != move.resource })
+        and every fresh in old @fresh_copies {
+          if fresh.move.resource == move.resource {
+            fresh.move.start + fresh.move.to.size <= move.start
+          }
+        }
     }
   }
 
@@ -119,32 +161,47 @@ pub fn Game.end_frame(edit self, queue: Int, budget: Budget) -> Copies? {
   }
 
   frame = @heap.end_frame(queue, budget)
+  proof vram.destinations_are_apart(@heap)
   @passed += frame.passed
   @unpassed.retain(resource => not frame.passed.has(resource))
   copies = try frame.copies
   Copies { fence, moves } = copies
   @uses += moves.map(move => Use { fence, span: move.from, resource: move.resource })
   @uses += moves.map(move => Use { fence, span: move.to, resource: move.resource })
-  @fresh_copies += moves.map(move => FreshCopy { fence, resource: move.resource, to: move.to })
+  @fresh_copies += moves.map(move => FreshCopy { fence, move })
+  proof pieces_add_up(old @heap, old @fresh_copies, @heap, @fresh_copies, copies)
   copies
 }
 
 pub fn Game.signal(edit self, fence: Fence) {
-  // A resource only moves to where a copy that has just finished put its latest contents.
+  // A resource only moves to where copies have put every byte of its latest contents, and only in
+  // the signal after which none of those is unfinished.
   claim every resource: Resource {
-    if @has_moved(resource, old self) {
-      any fresh in old @fresh_copies {
-        fresh.resource == resource
-          and finishes(fence, fresh.fence)
-          and @heap.address(resource) == fresh.to
-      }
+    if (old @heap).address(resource) is some(was)
+        and @heap.address(resource) is some(now)
+        and now != was {
+      cover(old @fresh_copies, resource, was.size)
+        and (any fresh in old @fresh_copies {
+          fresh.move.resource == resource and finishes(fence, fresh.fence)
+        })
+        and every fresh in old @fresh_copies {
+          if fresh.move.resource == resource {
+            fresh.goes(was, now) and every use in @uses { use.fence != fresh.fence }
+          }
+        }
     }
   }
 
+  proof vram.destinations_are_apart(@heap)
   @heap.signal(fence)
   @uses.retain(use => not finishes(fence, use.fence))
   @writes.retain(write => not finishes(fence, write.fence))
-  @fresh_copies.retain(fresh => not finishes(fence, fresh.fence))
+  @fresh_copies.retain(fresh => is_from_home(@heap, fresh.move))
+  proof moves_keep_their_copies(old @heap, old @fresh_copies, @heap, @fresh_copies)
+}
+
+fn is_from_home(heap: Collector, move: Move) -> Bool {
+  heap.locate(move.resource) is some(home) and home.offset + move.start == move.from.offset
 }
 
 fn finishes(signaled: Fence, list: Fence) -> Bool {

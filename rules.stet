@@ -2,8 +2,26 @@
 
 part of vram
 
-// A copy that will give a resource a new address once its fence is signaled.
-pub spec data Arrival { fence: Fence, to: Span }
+// A move, with how many of its bytes have been scheduled, and the fences of those pieces.
+pub spec data Arrival { to: Span, scheduled: Int, fences: SpecSet<Fence> }
+
+pub spec fn reserved(to: Span) -> Arrival { Arrival { to, scheduled: 0, fences: SpecSet<Fence>() } }
+
+// Whether a piece copies the next bytes of a resource at `home`, which takes its move from `was` to
+// `now`.
+pub spec fn Move.advances(self, home: Span, was: Arrival, now: Arrival, fence: Fence) -> Bool {
+  now.to == was.to
+    and now.to.size == home.size
+    and now.fences == was.fences.with_key(fence)
+    and @start == was.scheduled < now.scheduled <= home.size
+    and @from.size == @to.size == now.scheduled - @start
+    and @from.offset == home.offset + @start
+    and @to.offset == now.to.offset + @start
+    and @is_last == (now.scheduled == home.size)
+}
+
+// Whether all of a move's bytes have been scheduled, and each piece's fence has been signaled.
+pub spec fn Collector.has_copied(self, arrival: Arrival) -> Bool { @placement.has_copied(arrival) }
 
 pub spec fn Collector.id(self) -> HeapId { @graph.heap_id }
 
@@ -153,6 +171,9 @@ pub spec fn Collector.has_collected(self, retired: [Resource], before: Collector
 // `tied_up_bytes_are_counted` shows that these are the arriving, vacated and abandoned bytes.
 pub spec fn Collector.tied_up_bytes(self) -> Int { @placement.tied_up_bytes }
 
+// The tied-up bytes that no piece has been scheduled for yet.
+pub spec fn Collector.unscheduled_bytes(self) -> Int { @placement.unscheduled() }
+
 pub spec fn Submission.binds(self, resource: Resource) -> Bool {
   any bound in @bindings { bound.resource == resource }
 }
@@ -181,11 +202,17 @@ pub spec fn Collector.keeps_references_of(self, before: Collector, changed: Reso
   }
 }
 
-// Between calls, each taken block is a home, or has a recorded use that's unfinished.
+// Between calls, each taken block is a home, or has a recorded use that's unfinished, or is the
+// destination of a move that has more pieces to come.
 pub proof fn idle_memory_is_free(heap: Collector, block: BlockId) {
   claim if heap.placement.space.taken_span(block) is some(span) {
     (any resource: Resource { heap.address(resource) == span })
       or not heap.placement.timeline.has_passed(block)
+      or any resource: Resource {
+        heap.arrival(resource) is some(arrival)
+          and arrival.to == span
+          and arrival.scheduled < span.size
+      }
   }
 
   // Any other block waits behind a queue, and `signal` leaves no wait that has come due.
@@ -196,6 +223,22 @@ pub proof fn idle_memory_is_free(heap: Collector, block: BlockId) {
 pub proof fn resources_are_apart(heap: Collector, first: Resource, second: Resource) {
   claim if heap.address(first) is some(a) and heap.address(second) is some(b) {
     a.offset + a.size <= heap.capacity and (first == second or not a.overlaps(b))
+  }
+}
+
+// A move's destination has its resource's size, and shares no byte with a home or with another.
+pub proof fn destinations_are_apart(heap: Collector) {
+  claim every resource: Resource {
+    if heap.arrival(resource) is some(arrival) {
+      heap.address(resource)?.size == arrival.to.size
+        and 0 < arrival.scheduled <= arrival.to.size
+        and heap.is_clear_of_resources(arrival.to)
+        and every other: Resource {
+          if other != resource and heap.arrival(other) is some(next) {
+            not next.to.overlaps(arrival.to)
+          }
+        }
+    }
   }
 }
 

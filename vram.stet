@@ -307,9 +307,9 @@ pub fn Collector.signal(edit self, fence: Fence) fails Refusal {
     }
   }
 
-  // A move takes effect when its copy's fence is reached, and not before.
+  // A move takes effect when all of its pieces have finished, and not before.
   claim every resource: Resource {
-    if (old self).arrival(resource) is some(arrival) and @has_reached(arrival.fence) {
+    if (old self).arrival(resource) is some(arrival) and @has_copied(arrival) {
       @address(resource) == arrival.to and @arrival(resource) is none
     } else {
       @leaves_alone(resource, old self)

@@ -55,6 +55,7 @@ pub fn Timeline.progress(self, queue: Int) -> Progress { @queues[queue].progress
 pub fn Timeline.track(edit self, block: BlockId) {
   proved require @is_valid()
   claim @is_valid() and @has_counts_of(old self) and @has_waits_of(old self)
+  claim @adds_no_wait_but(none, old self)
 
   for edit state in @queues {
     state.last_use.grow_to(Int(block) + 1, 0)
@@ -66,6 +67,7 @@ pub fn Timeline.track(edit self, block: BlockId) {
 pub fn Timeline.begin_list(edit self, queue: Int) -> Size {
   proved require @is_valid()
   claim @is_valid() and @has_uses_of(old self) and @has_waits_of(old self)
+  claim @adds_no_wait_but(none, old self)
   claim result == @submitted(queue)
   claim every other: Int {
     @submitted(other) == (old self).submitted(other) + Int(other == queue)
@@ -80,6 +82,7 @@ pub fn Timeline.begin_list(edit self, queue: Int) -> Size {
 pub fn Timeline.record_use(edit self, queue: Int, block: BlockId) -> ignorable Bool {
   proved require @is_valid()
   claim @is_valid() and @has_recorded(queue, block, false, old self)
+  claim @adds_no_wait_but(none, old self)
   claim result == ((old self).last_use(queue, block) != @submitted(queue))
 
   list = @progress(queue).submitted
@@ -90,6 +93,7 @@ pub fn Timeline.record_use(edit self, queue: Int, block: BlockId) -> ignorable B
 pub fn Timeline.record_write(edit self, queue: Int, block: BlockId) -> ignorable Bool {
   proved require @is_valid()
   claim @is_valid() and @has_recorded(queue, block, true, old self)
+  claim @adds_no_wait_but(none, old self)
   claim result == ((old self).last_use(queue, block) != @submitted(queue))
 
   @queues[queue].last_write[block] = @progress(queue).submitted
@@ -101,6 +105,7 @@ pub fn Timeline.complete(edit self, queue: Int, list: Size) {
   require list <= @progress(queue).submitted
   proved require @is_valid()
   claim @is_valid() and @has_uses_of(old self) and @keeps_waiting(none, old self)
+  claim @adds_no_wait_but(none, old self)
   claim @completed(queue) == max((old self).completed(queue), list)
   claim every other: Int {
     @submitted(other) == (old self).submitted(other)
@@ -141,7 +146,7 @@ pub spec fn Timeline.has_finished_writing(self, block: BlockId) -> Bool {
 pub fn Timeline.is_idle_or_wait(edit self, block: BlockId) -> Bool {
   proved require @is_valid()
   claim result == (old self).has_passed(block)
-  claim result or @is_waiting(block)
+  claim (result or @is_waiting(block)) and @adds_no_wait_but(block, old self)
   claim @is_valid() and @has_counts_of(old self) and @has_waits_of(old self)
 
   for queue in 0..@queues.size {
@@ -160,6 +165,8 @@ pub fn Timeline.next_passed(edit self, queue: Int) -> BlockId? {
   claim result is not none or @is_drained(queue)
   claim @is_valid() and @has_counts_of(old self)
   claim @keeps_waiting(result, old self) and @stays_drained(old self)
+  claim @adds_no_wait_but(none, old self)
+  claim if result is some(block) { (old self).is_waiting(block) }
 
   edit state = @queues[queue]
   if (try state.waits.peek()).list > state.progress.completed { return none }

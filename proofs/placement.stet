@@ -10,8 +10,24 @@ spec fn Placement.tenant_at(self, block: BlockId) -> Tenant? {
 }
 
 spec fn Placement.arrival(self, block: BlockId) -> Arrival? {
-  :arriving(fence) = (try @tenant_at(block)).role else return none
-  Arrival { fence, to: try @space.taken_span(block) }
+  :arriving(arrival) = (try @tenant_at(block)).role else return none
+  arrival
+}
+
+spec fn Placement.has_copied(self, arrival: Arrival) -> Bool {
+  arrival.scheduled == arrival.to.size and every fence: Fence {
+    if arrival.fences.has(fence) { fence.value <= @timeline.completed(fence.queue) }
+  }
+}
+
+spec fn Placement.unscheduled(self) -> Int {
+  split = @split else return 0
+  span = @space.taken_span(split.destination) else return 0
+  span.size - split.scheduled
+}
+
+spec fn Placement.newest_fence(self, queue: Int) -> Fence {
+  Fence { queue, value: @timeline.submitted(queue) }
 }
 
 spec fn Placement.standing(self, node: NodeId) -> Standing? {
@@ -35,21 +51,39 @@ spec fn Placement.is_valid_but_for(self, empty: BlockId?, unqueued: BlockId?) ->
     and @is_counted()
     and @knows_owners()
     and @totals_tied_up()
+    and (if @split is some(split) {
+      @is_under_way(split) and split.scheduled > 0 and split.destination != unqueued
+    })
     and every block: BlockId {
       if @tenant_at(block) is some(tenant) {
         @space.taken_span(block) is not none
           and @agrees_with(block, tenant)
           and (tenant.role is :home | :leaving(_)
             or block == unqueued
-            or @timeline.is_waiting(block))
+            or block == @split?.destination
+            or (@timeline.is_waiting(block) and @is_all_scheduled(block)))
       } else {
         (block == empty or @space.taken_span(block) is none) and @timeline.has_passed(block)
       }
     }
 }
 
-// The two ends of a move name each other. Nothing is writing to its source, and the copy is the
-// only unfinished use of its destination.
+spec fn Placement.is_all_scheduled(self, block: BlockId) -> Bool {
+  if @arrival(block) is some(arrival) { arrival.scheduled == arrival.to.size }
+}
+
+// Until its last piece, a move's destination doesn't wait, so no signal can finish it.
+spec fn Placement.is_under_way(self, transfer: Transfer) -> Bool {
+  @tenant_at(transfer.source) is some(tenant)
+    and tenant.role is :leaving(destination)
+    and destination == transfer.destination
+    and @arrival(destination) is some(arrival)
+    and arrival.scheduled == transfer.scheduled < arrival.to.size
+    and not @timeline.is_waiting(destination)
+}
+
+// The two ends of a move name each other. Nothing is writing to its source, and its pieces are the
+// only unfinished uses of its destination.
 spec fn Placement.agrees_with(self, block: BlockId, tenant: Tenant) -> Bool {
   home = @homes.get(tenant.resource.node)
   match tenant.role {
@@ -62,22 +96,27 @@ spec fn Placement.agrees_with(self, block: BlockId, tenant: Tenant) -> Bool {
         and other.role is :arriving(_)
         and @space.taken_span(destination)?.size == @space.taken_span(block)?.size
     }
-    :arriving(fence) => {
+    :arriving(arrival) => {
       home is some(source)
         and @tenant_at(source) is some(other)
         and other.resource == tenant.resource
         and other.role is :leaving(destination)
         and destination == block
-        and @is_only_use(fence, block)
+        and @space.taken_span(block) == arrival.to
+        and @are_only_uses(arrival.fences, block)
     }
     :dropped | :vacated | :abandoned => true
   }
 }
 
-spec fn Placement.is_only_use(self, fence: Fence, block: BlockId) -> Bool {
-  @timeline.last_use(fence.queue, block) == fence.value and every queue: Int {
-    queue == fence.queue or @timeline.last_use(queue, block) <= @timeline.completed(queue)
-  }
+spec fn Placement.are_only_uses(self, fences: SpecSet<Fence>, block: BlockId) -> Bool {
+  (every fence: Fence {
+    if fences.has(fence) { fence.value <= @timeline.last_use(fence.queue, block) }
+  })
+    and every queue: Int {
+      used = @timeline.last_use(queue, block)
+      used <= @timeline.completed(queue) or fences.has(Fence { queue, value: used })
+    }
 }
 
 spec fn Placement.owner(self, block: BlockId) -> Resource? { @tenant_at(block)?.resource }
@@ -310,6 +349,7 @@ spec fn Placement.has_written(self, queue: Int, nodes: [NodeId], before: Placeme
     and @uses_just(queue, nodes)
     and @timeline.has_progress_of(before.timeline)
     and @keeps_uses_of(before)
+    and @tied_up_bytes <= before.tied_up_bytes
     and every node: NodeId {
       if nodes.has(node) {
         before.standing(node) is some(was)
@@ -340,7 +380,7 @@ spec fn Placement.has_only_finished_moves(self, before: Placement) -> Bool {
     @standing(node) == before.standing(node)
       or (before.standing(node) is some(was)
         and was.move is some(move)
-        and move.fence.value <= @timeline.completed(move.fence.queue)
+        and @has_copied(move)
         and @standing(node) is some(now)
         and now.resource == was.resource
         and now.span == move.to
@@ -350,9 +390,9 @@ spec fn Placement.has_only_finished_moves(self, before: Placement) -> Bool {
 
 // Whether the only change of place is that one node isn't moving.
 spec fn Placement.has_abandoned(self, node: NodeId, before: Placement) -> Bool {
-  identical(@space, before.space)
+  @keeps_uses_of(before)
     and @homes == before.homes
-    and (every block: BlockId { @owner(block) == before.owner(block) })
+    and @tied_up_bytes <= before.tied_up_bytes
     and @differs_only_at(node, before)
     and before.standing(node) is some(was)
     and @standing(node) == Standing { ..was, move: none }
@@ -364,79 +404,112 @@ spec fn Placement.is_movable(self, block: BlockId) -> Bool {
     and @timeline.has_finished_writing(block)
 }
 
-// Whether a queue's newest list copies a resource that wasn't moving to memory that was free.
-spec fn Placement.is_new_move(self, move: Move, queue: Int, before: Placement) -> Bool {
-  before.standing(move.resource.node) is some(was)
-    and was == Standing { resource: move.resource, home: was.home, span: move.from, move: none }
-    and @standing(move.resource.node) is some(now)
-    and now == Standing { ..was, move: now.move }
+// Whether a queue's newest list copies the next bytes of a resource. If they're its first, it
+// wasn't moving, and its whole destination was free.
+spec fn Placement.is_new_piece(self, piece: Move, queue: Int, before: Placement) -> Bool {
+  before.standing(piece.resource.node) is some(was)
+    and @standing(piece.resource.node) is some(now)
     and now.move is some(arrival)
-    and arrival.to == move.to
-    and arrival.fence.queue == queue
-    and arrival.fence.value == @timeline.last_use(queue, was.home) == @timeline.submitted(queue)
-    and move.to.size == move.from.size
-    and before.space.is_free(move.to)
+    and @has_advanced(piece, queue, was, was.move else reserved(arrival.to))
+    and (piece.start == 0) == (was.move is none)
+    and (piece.start > 0 or before.space.is_free(arrival.to))
 }
 
-// What `begin_move` does to the two blocks amounts to a new move, and disturbs nothing else.
-proof fn linking_begins_a_move(
+spec fn Placement.has_advanced(
+  self,
+  piece: Move,
+  queue: Int,
+  was: Standing,
+  earlier: Arrival,
+) -> Bool {
+  was.resource == piece.resource
+    and @standing(piece.resource.node) is some(now)
+    and now == Standing { ..was, move: now.move }
+    and now.move is some(arrival)
+    and piece.advances(was.span, earlier, arrival, @newest_fence(queue))
+    and @timeline.last_use(queue, was.home) == @timeline.submitted(queue)
+}
+
+// A piece may leave some of the rest for later only if no other move has.
+spec fn Placement.can_schedule(self, size: Int, rest: Int) -> Bool {
+  0 < size <= rest and (size == rest or @split is none)
+}
+
+// What a destination's move becomes when the queue's newest list copies more of it.
+spec fn Placement.with_piece(self, destination: BlockId, queue: Int, size: Int) -> Arrival {
+  was = @arrival(destination) else reserved(Span { offset: 0, size: 0 })
+  Arrival {
+    ..was,
+    scheduled: was.scheduled + size,
+    fences: was.fences.with_key(@newest_fence(queue)),
+  }
+}
+
+// Whether the tied-up bytes that have been scheduled have grown by this many.
+spec fn Placement.has_tied_up(self, bytes: Int, before: Placement) -> Bool {
+  @tied_up_bytes - @unscheduled() == before.tied_up_bytes - before.unscheduled() + bytes
+}
+
+// Whether the only change of place is that a home's resource has a move with no pieces yet.
+spec fn Placement.has_reserved(self, home: BlockId, to: Span, before: Placement) -> Bool {
+  @owner(home) is some(owner)
+    and @differs_only_at(owner.node, before)
+    and before.standing(owner.node) is some(was)
+    and was.move is none
+    and @standing(owner.node) == Standing { ..was, move: reserved(to) }
+}
+
+// What `reserve` does to the two blocks amounts to a new move, and disturbs nothing else.
+proof fn linking_reserves(
   before: Placement,
   after: Placement,
   source: BlockId,
   destination: BlockId,
-  fence: Fence,
-  move: Move,
+  to: Span,
 ) {
-  require before.is_valid(), before.is_movable(source), before.space.is_free(move.to)
+  require before.is_valid(), before.is_drained(), before.is_movable(source)
   require after.space.is_valid(), after.space.differs_only_at(destination, before.space)
-  require before.space.taken_span(source) == move.from, move.to.size == move.from.size
-  require before.space.taken_span(destination) is none,
-    after.space.taken_span(destination) == move.to
-  require after.homes == before.homes, after.passed == before.passed
+  require before.space.taken_span(source)?.size == to.size
+  require before.space.taken_span(destination) is none, after.space.taken_span(destination) == to
+  require after.homes == before.homes, after.passed == before.passed, after.split == before.split
   require after.is_counted(), after.knows_owners(), after.totals_tied_up()
   require every block: BlockId {
-    block == source or block == destination or after.tenant_at(block) == before.tenant_at(block)
+    block == source
+      or block == destination
+      or identical(after.tenant_at(block), before.tenant_at(block))
   }
 
   require before.tenant_at(source) is some(tenant)
-    and tenant.resource == move.resource
-    and after.tenant_at(source)
-      == Tenant { ..tenant, role: :leaving(destination), placed_in: before.frame }
-    and after.tenant_at(destination)
-      == Tenant { ..tenant, role: :arriving(fence), placed_in: before.frame }
+    and identical(after.tenant_at(source), some(Tenant { ..tenant, role: :leaving(destination) }))
+    and after.owner(destination) == tenant.resource
+    and identical(after.arrival(destination), some(reserved(to)))
   require after.timeline.is_valid(),
-    after.timeline.has_progress_of(before.timeline),
-    after.timeline.has_waits_of(before.timeline)
-  require fence.value == before.timeline.submitted(fence.queue)
-  require every queue: Int {
-    every block: BlockId {
-      used = after.timeline.last_use(queue, block)
-      written = after.timeline.last_write(queue, block)
-      is_written = queue == fence.queue and block == destination
-      is_used = is_written or (queue == fence.queue and block == source)
-      (if is_used { used == fence.value } else { used == before.timeline.last_use(queue, block) })
-        and if is_written {
-          written == fence.value
-        } else {
-          written == before.timeline.last_write(queue, block)
-        }
-    }
-  }
-
+    after.timeline.has_counts_of(before.timeline),
+    after.timeline.has_waits_of(before.timeline),
+    after.timeline.adds_no_wait_but(none, before.timeline)
   claim after.is_valid_but_for(none, destination)
   claim after.has_only_taken(before)
-  claim after.differs_only_at(move.resource.node, before)
-  claim after.is_new_move(move, fence.queue, before)
+  claim after.has_reserved(source, to, before)
+  claim not after.timeline.is_waiting(destination)
 
+  timeline.waiting_block_is_in_use(before.timeline, destination)
   prove before.tenant_at(destination) is none and before.timeline.has_passed(destination)
   prove every block: BlockId {
     if after.tenant_at(block) is some(tenant) { after.agrees_with(block, tenant) }
   }
 }
 
-// Whether these are just the moves that have begun, each of a different resource.
+spec fn Placement.keeps_to_limit(self, moves: [Move], budget: Budget, before: Placement) -> Bool {
+  if begins_any(moves) {
+    if budget.tied_up_bytes is some(limit) { @tied_up_bytes <= limit }
+  } else {
+    @tied_up_bytes == before.tied_up_bytes
+  }
+}
+
+// Whether these are just the pieces that have been scheduled, each of a different resource.
 spec fn Placement.has_begun(self, moves: [Move], queue: Int, before: Placement) -> Bool {
-  (every move in moves { @is_new_move(move, queue, before) })
+  (every move in moves { @is_new_piece(move, queue, before) })
     and (every j in 0..moves.size {
       every i in 0..j { moves[i].resource.node != moves[j].resource.node }
     })
@@ -445,12 +518,68 @@ spec fn Placement.has_begun(self, moves: [Move], queue: Int, before: Placement) 
     }
 }
 
+// Whether each resource is where it was, though its move may have changed.
+spec fn Placement.keeps_homes_of(self, before: Placement) -> Bool {
+  every node: NodeId {
+    now = @standing(node)
+    was = before.standing(node)
+    now?.resource == was?.resource and now?.home == was?.home and now?.span == was?.span
+  }
+}
+
+proof fn pieces_change_no_home(before: Placement, after: Placement, moves: [Move], queue: Int) {
+  require after.has_begun(moves, queue, before)
+  claim after.keeps_homes_of(before)
+}
+
+// A move that begins isn't of a resource that already has a piece, so it leaves those as they were.
+proof fn one_more_move(
+  before: Placement,
+  partway: Placement,
+  after: Placement,
+  moves: [Move],
+  move: Move,
+  queue: Int,
+) {
+  require partway.has_only_taken(before), partway.has_begun(moves, queue, before)
+  require after.timeline.is_valid(),
+    after.keeps_uses_of(partway),
+    after.timeline.has_progress_of(partway.timeline)
+  require after.differs_only_at(move.resource.node, partway)
+  require after.is_new_piece(move, queue, partway), move.start == 0
+  claim after.has_begun(moves + [move], queue, before)
+
+  prove every earlier in moves { earlier.resource.node != move.resource.node }
+  prove every earlier in moves { after.is_new_piece(earlier, queue, before) }
+  prove partway.standing(move.resource.node) == before.standing(move.resource.node)
+  prove after.is_new_piece(move, queue, before)
+}
+
 spec fn Placement.is_scheduling(self, moves: [Move], queue: Int, before: Placement) -> Bool {
   @is_valid()
     and @has_only_taken(before)
     and @has_begun(moves, queue, before)
-    and @tied_up_bytes == before.tied_up_bytes + moves.sum(move => move.to.size)
+    and @has_tied_up(moves.sum(move => move.to.size), before)
     and @timeline.submitted(queue) == before.timeline.submitted(queue) + Int(not moves.is_empty())
+}
+
+// Puts what `schedule_moves` claims of a piece in the collector's words.
+proof fn new_piece_is_scheduled(
+  before: Collector,
+  collected: Collector,
+  after: Collector,
+  piece: Move,
+  fence: Fence,
+) {
+  require collected.remembers(before),
+    every each: Fence { collected.has_reached(each) == before.has_reached(each) }
+  require collected.leaves_alone(piece.resource, before) or collected.has_retired(piece.resource)
+  require after.placement.is_new_piece(piece, fence.queue, collected.placement)
+  require fence == after.placement.newest_fence(fence.queue), not after.has_reached(fence)
+  claim after.has_scheduled(piece, fence, before)
+
+  prove after.graph.has(piece.resource) and collected.graph.has(piece.resource)
+  prove after.has_scheduled(piece, fence, collected)
 }
 
 // A retired resource that isn't listed as passed still has a block, which waits for some queue.

@@ -37,6 +37,10 @@ pub spec fn Timeline.keeps_waiting(self, returned: BlockId?, before: Timeline) -
   }
 }
 
+pub spec fn Timeline.adds_no_wait_but(self, added: BlockId?, before: Timeline) -> Bool {
+  before.keeps_waiting(added, self)
+}
+
 pub spec fn Timeline.stays_drained(self, before: Timeline) -> Bool {
   every queue: Int {
     if before.is_drained(queue) { @is_drained(queue) }
