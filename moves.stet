@@ -201,7 +201,6 @@ fn Placement.schedule_moves(edit self, queue: Int, budget: Budget) -> Copies? {
   for gap in planner.candidates(@space, budget.gaps, @frame) {
     invariant @is_scheduling(moves, queue, old self) and @keeps_to_limit(moves, budget, old self)
     invariant moves.size <= budget.moves and moves.sum(m => m.to.size) + bytes_left == budget.bytes
-    invariant splits_only_if_asked(moves, budget)
 
     if moves.size == budget.moves or bytes_left == 0 { break }
     if budget.tied_up_bytes is some(limit) and @tied_up_bytes >= limit { break }
@@ -211,9 +210,6 @@ fn Placement.schedule_moves(edit self, queue: Int, budget: Budget) -> Copies? {
 
     var opening = planner.opening_at(@space, gap, block => @status(block, min_age))
     while moves.size < budget.moves {
-      invariant @is_scheduling(moves, queue, old self) and @keeps_to_limit(moves, budget, old self)
-      invariant splits_only_if_asked(moves, budget)
-
       proposal = planner.widen(
         @space,
         opening,

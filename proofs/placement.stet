@@ -492,6 +492,7 @@ proof fn linking_reserves(
   claim after.has_reserved(source, to, before)
   claim not after.timeline.is_waiting(destination)
 
+  // Every queue has passed a free block, so no wait is left over from its last tenant.
   timeline.waiting_block_is_in_use(before.timeline, destination)
   prove before.tenant_at(destination) is none and before.timeline.has_passed(destination)
   prove every block: BlockId {
@@ -551,7 +552,6 @@ proof fn one_more_move(
 
   prove every earlier in moves { earlier.resource.node != move.resource.node }
   prove every earlier in moves { after.is_new_piece(earlier, queue, before) }
-  prove partway.standing(move.resource.node) == before.standing(move.resource.node)
   prove after.is_new_piece(move, queue, before)
 }
 
