@@ -1,7 +1,7 @@
 # vram
 A collector for graphics memory, for a device that runs several frames behind the game.
 
-It traces materials, textures and buffers from what the game holds and from the command lists that it has submitted. It retires the dead ones, and reuses their memory once every queue has passed them. In each frame it schedules a few copies to open larger gaps. It deals only in offsets and counters, so it works with any graphics API, and it comes with a simulated device.
+It traces materials, textures and buffers from what the game holds and from the command lists that it has submitted. It retires the dead ones, and reuses their memory once every queue has passed them. In each frame it schedules a few copies to open larger gaps, and it can spread a large one over several frames. It deals only in offsets and counters, so it works with any graphics API, and it comes with a simulated device.
 
 ## Using it
 Add this folder to a program with `stet add DIR gfx/vram`.
@@ -12,6 +12,7 @@ import gfx/vram/device { Device }
 
 const graphics = 0
 const transfer = 1
+const budget = Budget { bytes: 8 << 20, tied_up_bytes: 72 << 20, unit: 64 << 10 }
 
 fn main() {
   var heap = Collector.new(capacity: 64 << 20, queue_count: 2), gpu = Device.new(2)
@@ -29,7 +30,7 @@ fn main() {
     if frame < 2 { gpu.submit(heap.submit(graphics, reads: [wall])) }
     if frame == 1 { heap.release(wall) }
 
-    ended = heap.end_frame(transfer, Budget { bytes: 8 << 20, tied_up_bytes: 40 << 20 })
+    ended = heap.end_frame(transfer, budget)
     if ended.copies is some(copies) { gpu.submit_copies(copies) }
 
     // No queue can touch these any more, so a real game destroys their descriptors here.
@@ -58,7 +59,7 @@ transfer       1/1       0      0 B      0 B       0 B
 | `end_frame(copy_queue, budget)` | Collects, and returns the retired handles, the passed ones and this frame's copies. |
 | `collect()` | Only collects, as you might after `:no_room`. |
 | `locate(resource)`, `free_bytes()`, `largest_gap()` | Say where things are now. |
-| `report()` | Lists what each queue is holding, why, and until which fence. |
+| `report()` | Lists what each queue is holding, why, and until which fence, and the bytes still to be scheduled. |
 
 The collector relies on the game for these:
 - Give the device every submission and every frame's copies, in the order of each queue's fences, and signal a fence only once the device has reached it.
@@ -68,11 +69,21 @@ The collector relies on the game for these:
 - If it has several heaps, number them, as in `Collector.new(64 << 20, 2, id: 1)`. A handle from a heap with another id is refused with `:other_heap`. Heaps that share an id can't be told apart, so one may take the other's handle for a resource of its own.
 - Keep its own objects for a retired resource, such as a descriptor, until `end_frame` gives it as *passed*. That happens once, in the first frame at which no unfinished list or copy uses any place that it has had. No new resource gets its `node` before then, so a game that only ever calls `collect` never reuses one.
 
+## Moving large resources in pieces
+A resource that's larger than a budget's `bytes` stays where it is, unless the budget gives a `unit`, such as a 64 KiB tile. Then it may be *split*. With the budget above, a 32 MiB texture moves in four or five frames. In a 2 GiB level with 568 MiB free, that unit took the largest gap from 89 MiB to 567.
+- Each piece is a `Move`, to be copied like any other. Its `from` and `to` are just that piece's bytes, `start` is how far into the resource they are, and `is_last` ends the move. A whole move starts at 0 and is the last.
+- One move at a time has unscheduled pieces, and its next one comes first in each frame. That's all the rest if it fits, and otherwise as many units as do. Each piece goes on its own frame's copy queue.
+- The address changes in the signal after which every piece has finished. Until then, new work gets the old one.
+- Writing to the resource or retiring it abandons the move. A resource isn't split in the 16 frames that end after a write to it is submitted.
+
+**A waiting move keeps its whole destination.** It's reserved with the first piece, and the move keeps the unit that it began with. If later budgets have room for neither that unit nor the rest, or allow no moves, `create` can't use that memory and no other resource is split. That lasts until a budget has room, or the resource is written to or retired. The report counts the destination as arriving, even when no queue holds it, and its `unscheduled_bytes` says how much is left.
+
 ## Choosing a limit for moves
-A move ties up as many bytes as it copies, until its copy and the lists that use the old place have finished. So behind a stalled queue, moves can use up the free memory. A budget's `tied_up_bytes` limits that, and there's no limit if you leave it out. It counts what the report lists as arriving, vacated or abandoned, but not dropped memory. Moves stop short of going over it, and resume as the queues catch up.
+A move ties up its resource's whole size from its first piece, until its copy and the lists that use the old place have finished. So behind a stalled queue, moves can use up the free memory. A budget's `tied_up_bytes` limits that, and there's no limit if you leave it out. It counts what the report lists as arriving, vacated or abandoned, but not dropped memory. Moves stop short of going over it, and resume as the queues catch up.
 - Start with the budget's `bytes`, times the frames that a copy takes plus the frames that your slowest queue runs behind. At 8 MiB a frame, with copies that take 2 frames and draws that run 3 behind, that's 40 MiB. Much less than that slows defragmenting even when nothing stalls.
+- With a unit, add the size of the largest resource that should move. For 32 MiB textures, that makes 72 MiB. A split move begins only if all of it is within the limit, and its later pieces go on whatever the limit is.
 - Keep it within the free memory that `create` can do without during a stall. Each frame may give its own limit.
-- A resource that's larger than the limit stays where it is.
+- A resource that's larger than the limit stays where it is, even with a unit.
 
 ## The demo
 `stet build demo/main.stet -o tmp/demo && tmp/demo` drops half of a level, and draws the heap in each frame until an 80 MiB buffer fits. These are some of its frames:
@@ -92,13 +103,13 @@ A collection's cost follows what was dropped, what that refers to and what's pas
 
 ## What's proved and what's tested
 These are proved for any heap, any number of queues and any order of calls:
-- **Reuse.** The memory that `create` or a move is given lies in the heap. It shares no byte with another live resource, nor with a list's bindings or either end of a copy until their fence has been signaled. No two lists get the same fence.
+- **Reuse.** The memory that `create` or a move is given lies in the heap. It shares no byte with another live resource, nor with a list's bindings or either end of a copy until their fence has been signaled. An unfinished piece keeps the whole of both places. No two lists get the same fence.
 - **Bindings.** A list gets the current address of all that it names, and of all that those reach.
-- **Moves.** A resource's address changes only in the `signal` that reaches the fence which `end_frame` returned for its copy, and then it becomes that copy's destination.
-- **Writes.** While a write is unfinished, no copy of its resource is scheduled, and its address doesn't change. A write during a copy keeps that copy from ever taking effect.
-- **The budget.** No frame's copies exceed it, in bytes or in number, and each destination has its source's size.
-- **The limit.** A frame that schedules a move leaves the arriving, vacated and abandoned bytes within its limit, and nothing but scheduling a move adds to them.
-- **Collection.** It retires exactly the resources that no chain of references reaches from a held one, and their handles never work again. Memory that no live resource is in is kept only while an unfinished list or copy is recorded as using it.
+- **Moves.** A resource's address changes only in the `signal` after which all of its move's pieces have finished, and then it becomes their destination. By then, each of its bytes has been in exactly one piece, from its old place to its new one.
+- **Writes.** While a write is unfinished, no copy of its resource is scheduled, and its address doesn't change. A write after a move's first piece keeps that move from ever taking effect.
+- **The budget.** No frame's copies exceed it, in bytes or in number, and each destination has its source's size. A budget with no unit begins no split move.
+- **The limit.** A frame that begins a move leaves the arriving, vacated and abandoned bytes within its limit, and nothing but beginning a move adds to them.
+- **Collection.** It retires exactly the resources that no chain of references reaches from a held one, and their handles never work again. Memory that no live resource is in is kept only while an unfinished list or copy is recorded as using it, or while it's the destination of a move with pieces to come. So an abandoned destination comes back once its pieces have finished.
 - **Passing.** A resource is given as passed at most once, and only if it's retired and no unfinished list or copy was given any of its places. No later one is, and until then no new resource gets its `node`. After `end_frame`, a retired resource is still waiting only if an unfinished list or copy is recorded as using it.
 - **Heap ids.** Each handle that `create` returns has its heap's id. One with another id has no address, and every call that's given it is refused.
 - **Refusals.** A refused call changes nothing. Apart from `create`, a call is refused only for a stale handle, another heap's handle, a release without a hold, an unknown queue or a fence that wasn't submitted.
@@ -112,9 +123,10 @@ The proofs stop here:
 These are only tested:
 - `create` finds room whenever a gap fits, freed blocks join their neighbors, and no use is recorded needlessly.
 - Moves keep their resources aligned, and open larger gaps. They go on while any within the budget and its limit would help, and come to an end in a heap that's left alone.
+- Which resources are split, how large each piece is, that it comes first in its frame, and the 16 frames after a write.
 - The same calls give the passed resources in the same order, and their nodes are reused.
 - Each refusal gives the right reason, such as `:other_heap` and not `:stale`.
 - A list binds nothing but what it reaches, and each resource once.
 - `free_bytes`, `largest_gap`, the reports and the simulated device.
 
-tests/model.tests plays random games against a plain model of the rules in NOTES.md, in heaps of 400 bytes up to 2^56, and compares every address, binding, collection, passed resource and report. tests/contents.tests runs a crowded heap on the simulated device, which faults if a list doesn't find what earlier lists wrote. tests/console_size.stet does that with 100,000 resources in 12 GiB, and also judges each address and node that's given out. tests/progress.tests searches random heaps for a useful move that's never made, and tests/scaling.stet times large jobs.
+tests/model.tests plays random games against a plain model of the rules in NOTES.md, in heaps of 400 bytes up to 2^56, and compares every address, binding, piece, collection, passed resource and report. tests/contents.tests runs a crowded heap on the simulated device, which faults if a list doesn't find what earlier lists wrote. tests/console_size.stet does that with 100,000 resources in 12 GiB, and also judges each address and node that's given out. tests/progress.tests searches random heaps for a useful move that's never made, and tests/scaling.stet times large jobs. Each of them runs with and without a unit, and tests/pieces.tests has examples of split moves.
