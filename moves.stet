@@ -198,7 +198,10 @@ fn Placement.schedule_moves(edit self, queue: Int, budget: Budget) -> Copies? {
     moves.push(piece)
   }
 
-  for gap in planner.candidates(@space, budget.gaps, @frame) {
+  // A split move's source is in an opening too, and there may be no gap in that while it waits.
+  var candidates = planner.candidates(@space, budget.gaps, @frame)
+  if @split is some(split) and budget.gaps > 0 { candidates.push(split.source) }
+  for candidate in candidates {
     invariant @is_scheduling(moves, queue, old self) and @keeps_to_limit(moves, budget, old self)
     invariant moves.size <= budget.moves and moves.sum(m => m.to.size) + bytes_left == budget.bytes
 
@@ -206,9 +209,10 @@ fn Placement.schedule_moves(edit self, queue: Int, budget: Budget) -> Copies? {
     if budget.tied_up_bytes is some(limit) and @tied_up_bytes >= limit { break }
 
     // This block may be taken, or in an opening that has had its turn.
-    if not @space.is_gap(gap) or tried.has(gap) { continue }
+    is_open = @space.is_gap(candidate) or candidate == @split?.source
+    if not is_open or tried.has(candidate) { continue }
 
-    var opening = planner.opening_at(@space, gap, block => @status(block, min_age))
+    var opening = planner.opening_at(@space, candidate, block => @status(block, min_age))
     while moves.size < budget.moves {
       proposal = planner.widen(
         @space,

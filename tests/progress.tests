@@ -168,8 +168,16 @@ test "no useful split move is left, whatever the limit and the lag" (seed: u32) 
 }
 
 test "no useful move is left while a split move waits" (seed: u32) {
+  finish_beside_waiting_move(seed, piece_count: each(10, 30))
+}
+
+test "a waiting move's source is widened, even with no gap beside it" {
+  finish_beside_waiting_move(3_931_562_776, piece_count: 30)
+}
+
+fn finish_beside_waiting_move(seed: u32, piece_count: Size) {
   var rng = random.new(seed)
-  var pieces = List.filled_by(each(10, 30), _ => random_piece(edit rng))
+  var pieces = List.filled_by(piece_count, _ => random_piece(edit rng))
 
   // Neither a unit nor what's left after one fits the later budgets.
   splitting = Budget { bytes: max_bytes + 1, moves: 1, unit: max_bytes + 1 }
