@@ -1,7 +1,7 @@
 # Notes
 
 ## Open questions
-There are none.
+- Should a new resource get a split move's destination while one of its pieces is unfinished? The ticket makes no exception, but that copy could overwrite the resource, against rule 1. So `create` is refused with `:no_room`, the move is kept, and the same call succeeds once the pieces are signaled. To give out just the bytes that no unfinished piece writes, rule 1's second sentence would have to change.
 
 ## Rules that always hold
 1. Memory is reused only after every queue that could touch it has passed its last use. A piece of a split move uses the whole of both places.
@@ -14,6 +14,8 @@ There are none.
 8. A heap never takes a handle from a heap with another id for one of its own.
 9. Once the game is told that a resource is passed, no queue can touch it, and until then no other resource has its `node`.
 10. No move is begun that takes the tied-up bytes above that frame's limit. A later piece ties up nothing more.
+11. Creating gives a move up only for a resource that no gap fitted, and that's then created. It's never a whole move, or one whose last piece has been scheduled.
+12. A resource whose move is given up keeps its address and its contents.
 
 ## Other rules
 - A frame is one call of `end_frame`. Its unused budget isn't carried over, and an abandoned copy still counts against it.
@@ -28,6 +30,7 @@ There are none.
 - Only a resource that's larger than the whole of a budget's bytes is split, and only if that budget gives a unit. One that's just larger than what's left of them waits to be copied whole.
 - A split move begins only in a frame that has room for a unit, which may be the one with another's last piece. A unit needn't be a power of two, and is counted from the resource's first byte.
 - A split move's later pieces go on whatever the budget's `gaps` is. While it waits, whole moves go on, and no other split move begins.
+- A resource that takes a split move's destination goes at the lowest aligned address of that and the free memory on either side. The pieces that were copied are wasted, so a game that keeps needing the memory may keep that move from ever finishing.
 - The 16 frames in which a written resource isn't split count from the list's submission, even for an upload. It may still be copied whole in them.
 - The tied-up bytes are those that the report lists as arriving, vacated or abandoned, on all queues, and not the dropped ones. A frame's moves may reach its limit exactly. If they're above it already, the frame only collects, and moves under way carry on. With no limit, moves go on behind a stalled queue.
 - A move has to open a larger gap than each one that it joins or takes room from, supposing that the moves under way take effect. So the moves in a heap that's left alone come to an end, though they may leave more than one gap.
