@@ -95,3 +95,13 @@ fn Placement.schedule_piece(edit self, queue: Int, transfer: Transfer, size: Siz
 
   piece
 }
+
+// Gives up the split move, if that makes room for a new resource now, and takes a block for that.
+fn Placement.take_from_split(edit self, size: Size, alignment: Alignment) -> BlockId? {
+  Transfer { source, destination, .. } = try @split
+  if @timeline.has_unfinished_use(destination) { return none }  // A piece may still write there.
+  part = try @space.span_if_freed(destination).lowest_fit(size, alignment)
+
+  @abandon_move(source)
+  @space.carve(destination, part)
+}

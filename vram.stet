@@ -112,6 +112,9 @@ pub fn Collector.new(capacity: Size, queue_count: Size, id: HeapId = 0) -> Colle
 
 // Creates a resource, which the game holds once. It keeps its references alive, and a list that
 // uses it can read them.
+//
+// If no gap fits, it gives up a split move whose destination would make room, so long as that has
+// unscheduled pieces and no unfinished ones.
 pub fn Collector.create(
   edit self,
   kind: Kind,
@@ -156,7 +159,9 @@ pub fn Collector.create(
   aligned_to = Alignment.of(alignment) else fail :bad_alignment(alignment)
   @check_all(references)
   if size > @capacity { fail :no_room(size) }
-  block = @placement.space.allocate(size, aligned_to) else fail :no_room(size)
+  block = @placement.space.allocate(size, aligned_to)
+    else @placement.take_from_split(size, aligned_to)
+    else fail :no_room(size)
 
   node = @graph.add()
   resource = @graph.resource(node)
@@ -346,7 +351,7 @@ pub fn Collector.collect(edit self) -> List<Resource> {
   dead
 }
 
-// The bytes that `create` could use now, and the most of those that are in one piece.
+// The bytes that `create` could use without giving up a move, and the most that are in one gap.
 pub fn Collector.free_bytes(self) -> Size { @placement.space.free_bytes }
 pub fn Collector.largest_gap(self) -> Size { @placement.space.largest_gap() }
 

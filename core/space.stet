@@ -249,6 +249,15 @@ pub fn Space.carve(edit self, gap: BlockId, part: Span) -> BlockId {
   gap
 }
 
+// The gap that freeing a block would leave, which includes any on either side of it.
+pub fn Space.span_if_freed(self, block: BlockId) -> Span {
+  Block { below, above, .. } = @blocks[block]
+  lowest = if @is_gap(below) { below } else { block }
+  highest = if @is_gap(above) { above } else { block }
+  between(@span(lowest).offset, @span(highest).end())
+}
+
+// The gap that this leaves has the block's id.
 pub fn Space.free(edit self, block: BlockId) {
   proved require @is_valid() and @taken_span(block) is not none
   claim @is_valid() and @differs_only_at(block, old self) and @taken_span(block) is none

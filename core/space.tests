@@ -10,6 +10,7 @@ test "a freed block joins the gaps on both sides" {
   space.free(blocks[0])
   space.free(blocks[2])
   expect space.largest_gap() == 10 and space.offset_for(11) is none
+  expect space.span_if_freed(blocks[1]) == between(0, 30)
   space.free(blocks[1])
   expect space.offset_for(30) == 0
 }
@@ -63,7 +64,9 @@ test "it agrees with a flag for each byte" (steps: List<Step>) {
         block = blocks.swap_remove(Int(pick) % blocks.size)
         span = space.span(block)
         is_taken[span.offset..span.end()].fill(false)
+        foreseen = space.span_if_freed(block)
         space.free(block)
+        expect space.is_gap(block) and space.span(block) == foreseen
       }
     }
 

@@ -125,6 +125,12 @@ pub fn Timeline.unfinished_use(self, queue: Int, block: BlockId) -> Size? {
   if list > @progress(queue).completed { list } else { none }
 }
 
+pub fn Timeline.has_unfinished_use(self, block: BlockId) -> Bool {
+  claim result != @has_passed(block)
+
+  @queues.any(state => state.last_use[block] > state.progress.completed)
+}
+
 pub fn Timeline.has_unfinished_write(self, block: BlockId) -> Bool {
   claim result != @has_finished_writing(block)
 

@@ -78,6 +78,19 @@ fn Model.gaps_between(self, spans: [Span]) -> List<Span> {
   gaps
 }
 
+fn Model.has_room(self, size: Int, alignment: Int) -> Bool {
+  @gaps().any(gap => gap.offset.round_up(alignment) + size <= gap.offset + gap.size)
+}
+
+// Forgets a move that has unscheduled pieces and no unfinished ones, if there's room without it.
+fn Model.give_up_move_for(edit self, size: Int, alignment: Int) -> Bool {
+  copying = @copying.filter(job => job.unscheduled() == 0 or not job.unfinished.is_empty())
+  without = Model { ..self, copying }
+  if not without.has_room(size, alignment) { return false }
+  @copying = copying
+  true
+}
+
 fn Model.can_place(self, span: Span, size: Int, alignment: Int) -> Bool {
   span.size == size
     and span.offset % alignment == 0
@@ -105,9 +118,7 @@ fn Game.new(capacity: Size) -> Game {
 }
 
 fn Game.create(edit self, kind: Kind, size: Int, alignment: Int, references: [Resource]) {
-  has_room =
-    @model.gaps().any(gap => gap.offset.round_up(alignment) + size <= gap.offset + gap.size)
-  if not has_room {
+  if not @model.has_room(size, alignment) and not @model.give_up_move_for(size, alignment) {
     expect @heap.create(kind, size, alignment, references) fails :no_room(_)
     return
   }
