@@ -329,6 +329,11 @@ fn Placement.abandon_move(edit self, home: BlockId) {
   claim @is_valid() and @has_only_freed(old self)
   claim (old self).tenant_at(home) is some(tenant)
     and @has_abandoned(tenant.resource.node, old self)
+  claim if old @split is some(split)
+      and split.source == home
+      and (old @timeline).has_passed(split.destination) {
+    @split is none and @has_freed(split.destination, old self)
+  }
 
   if @tenant(home).role is :leaving(destination) {
     @tenant(destination).role = :abandoned

@@ -98,9 +98,22 @@ fn Placement.schedule_piece(edit self, queue: Int, transfer: Transfer, size: Siz
 
 // Gives up the split move, if that makes room for a new resource now, and takes a block for that.
 fn Placement.take_from_split(edit self, size: Size, alignment: Alignment) -> BlockId? {
+  proved require @is_valid() and size > 0 and not @space.has_gap_for(size, alignment)
+  claim if result is some(block) {
+    @is_valid_but_for(block, none)
+      and @tenant_at(block) is none
+      and @space.taken_span(block) is some(span)
+      and span.size == size
+      and span.offset % alignment == 0
+      and @has_given_up_split_for(span, old self)
+  } else {
+    identical(self, old self)
+  }
+
   Transfer { source, destination, .. } = try @split
   if @timeline.has_unfinished_use(destination) { return none }  // A piece may still write there.
   part = try @space.span_if_freed(destination).lowest_fit(size, alignment)
+  proof space.only_block_in_the_way(@space, destination, part, alignment)
 
   @abandon_move(source)
   @space.carve(destination, part)

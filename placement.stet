@@ -57,6 +57,7 @@ fn Placement.move_in(edit self, block: BlockId, tenant: Tenant) {
     and new.home == block
     and new.move is none
   claim identical(@space, old @space) and @has_only_freed(old self)
+  claim @split == old @split and @tied_up_bytes == old @tied_up_bytes
 
   node = tenant.resource.node
   @homes.grow_to(Int(node) + 1, block)
@@ -165,6 +166,7 @@ fn Placement.free_when_idle(edit self, block: BlockId) {
   proved require @tenant_at(block) is some(tenant)
     and tenant.role is :dropped | :vacated | :abandoned
   claim @is_valid() and @has_only_freed(old self) and @differs_only_at(none, old self)
+  claim if (old @timeline).has_passed(block) { @has_freed(block, old self) }
 
   if @timeline.is_idle_or_wait(block) {
     @evict(block)
@@ -180,7 +182,7 @@ fn Placement.evict(edit self, block: BlockId) {
   proved require @tenant_at(block) is some(tenant)
     and tenant.role is :dropped | :vacated | :abandoned
   claim @is_counted() and @knows_owners()
-  claim @totals_tied_up() and @tied_up_bytes <= old @tied_up_bytes
+  claim @totals_tied_up() and @tied_up_bytes == old @tied_up_bytes - (old self).tied_up_at(block)
   claim every other: BlockId {
     @tenant_at(other) == if other == block { none } else { (old self).tenant_at(other) }
   }

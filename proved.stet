@@ -13,7 +13,7 @@ data Use { fence: Fence, span: Span, resource: Resource }
 data Write { fence: Fence, resource: Resource }
 
 // A piece or a whole move that `end_frame` returned, whose resource hasn't been written to or
-// changed its address since.
+// changed its address since, and whose destination no new resource has been given any of.
 data FreshCopy { fence: Fence, move: Move }
 
 spec fn FreshCopy.covers(self, resource: Resource, byte: Int) -> Bool {
@@ -109,8 +109,20 @@ pub fn Game.create(
   }
 
   resource = @heap.create(kind, size, alignment, references)
+  proof vram.destinations_are_apart(@heap)
   @unpassed.push(resource)
+  @fresh_copies.retain(fresh => not is_in_destination(@heap, resource, fresh.move))
+  proof moves_keep_their_copies(old @heap, old @fresh_copies, @heap, @fresh_copies)
   resource
+}
+
+// Whether a resource has any of the place that a piece's whole move was going to.
+fn is_in_destination(heap: Collector, resource: Resource, piece: Move) -> Bool {
+  start = piece.to.offset - piece.start
+  heap.locate(resource) is some(span)
+    and heap.locate(piece.resource) is some(home)
+    and span.offset < start + home.size
+    and start < span.end()
 }
 
 pub fn Game.submit(edit self, queue: Int, reads: [Resource], writes: [Resource]) {

@@ -157,6 +157,28 @@ pub spec fn Collector.leaves_alone(self, resource: Resource, before: Collector) 
   @address(resource) == before.address(resource) and @arrival(resource) == before.arrival(resource)
 }
 
+pub spec fn Collector.has_gap_for(self, size: Int, alignment: Int) -> Bool {
+  Alignment.of(alignment) is some(aligned_to) and @placement.space.has_gap_for(size, aligned_to)
+}
+
+// Whether `taker` has some of the destination of a move that had unscheduled pieces, and the rest
+// is no longer tied up. The resource that was being moved stays where it is.
+pub spec fn Collector.has_given_up(
+  self,
+  moved: Resource,
+  taker: Resource,
+  before: Collector,
+) -> Bool {
+  before.arrival(moved) is some(arrival)
+    and arrival.scheduled < arrival.to.size
+    and @address(taker) is some(span)
+    and span.overlaps(arrival.to)
+    and @address(moved) == before.address(moved)
+    and @arrival(moved) is none
+    and @unscheduled_bytes() == 0
+    and @tied_up_bytes() == before.tied_up_bytes() - arrival.to.size
+}
+
 // Whether just the resources that the game couldn't reach have been retired.
 pub spec fn Collector.has_collected(self, retired: [Resource], before: Collector) -> Bool {
   every resource: Resource {

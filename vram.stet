@@ -87,7 +87,7 @@ pub unique type Collector { pub readonly capacity: Size, graph: Graph, placement
   // Only a frame's moves tie up more memory.
   claim every pub method except [end_frame] { @tied_up_bytes() <= (old self).tied_up_bytes() }
   // No other call starts, finishes or abandons a move, or retires a resource.
-  claim every pub method except [submit, signal, collect, end_frame] {
+  claim every pub method except [create, submit, signal, collect, end_frame] {
     every each: Resource {
       if (old self).address(each) is not none {
         @leaves_alone(each, old self)
@@ -131,8 +131,16 @@ pub fn Collector.create(
   }
 
   claim if succeeds {
-    (old self).address(result) is none
-      and every other: Resource { other == result or @leaves_alone(other, old self) }
+    (old self).address(result) is none and @arrival(result) is none
+  }
+
+  // It gives a move up only if no gap fitted, and changes no other.
+  claim if succeeds {
+    every other: Resource {
+      other == result
+        or @leaves_alone(other, old self)
+        or (@has_given_up(other, result, old self) and not (old self).has_gap_for(size, alignment))
+    }
   }
 
   claim if succeeds {
@@ -162,6 +170,10 @@ pub fn Collector.create(
   block = @placement.space.allocate(size, aligned_to)
     else @placement.take_from_split(size, aligned_to)
     else fail :no_room(size)
+  spec allocated = @placement
+  prove allocated.keeps_homes_of(old @placement)
+  prove allocated.keeps_uses_of(old @placement)
+  prove allocated.houses(@graph)
 
   node = @graph.add()
   resource = @graph.resource(node)
@@ -175,6 +187,26 @@ pub fn Collector.create(
   }
 
   @placement.move_in(block, tenant)
+  prove @placement.keeps_uses_of(old @placement)
+  prove @address(resource) == allocated.space.taken_span(block)
+  prove every other: Resource {
+    other == resource or @graph.has(other) == (old @graph).has(other)
+  }
+
+  prove every other: Resource {
+    other == resource or @address(other) == (old self).address(other)
+  }
+
+  spec moved = (old @placement).split_resource()
+  prove every other: Resource {
+    other == resource or other == moved or @leaves_alone(other, old self)
+  }
+
+  prove if moved is some(other) {
+    @leaves_alone(other, old self)
+      or (@has_given_up(other, resource, old self) and not (old self).has_gap_for(size, alignment))
+  }
+
   resource
 }
 

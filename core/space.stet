@@ -34,6 +34,8 @@ pub fn Span.end(self) -> Int { @offset + @size }
 pub fn Span.lowest_fit(self, size: Size, alignment: Alignment) -> Span? {
   claim if result is some(part) {
     part.size == size and part.offset % alignment == 0 and @contains(part)
+  } else {
+    not @can_hold(size, alignment)
   }
 
   offset = (@offset + alignment - 1) & ~(alignment - 1)
@@ -52,6 +54,13 @@ pub fn Span.highest_fit(self, size: Size, alignment: Alignment) -> Span? {
 }
 
 pub fn Span.contains(self, part: Span) -> Bool { @offset <= part.offset and part.end() <= @end() }
+
+pub spec fn Span.can_hold(self, size: Int, alignment: Alignment) -> Bool {
+  opaque
+  any part: Span {
+    part.size == size and part.offset % alignment == 0 and @contains(part)
+  }
+}
 
 pub spec fn Span.overlaps(self, other: Span) -> Bool {
   @offset < other.offset + other.size and other.offset < @offset + @size
@@ -76,6 +85,7 @@ pub type Space {
   bins: List<Bin> = List.filled(bin_count, Bin {}),
   filled_bins: BitSet = BitSet.new(),
   pub readonly free_bytes: Size,
+  ages: ProofOnly<Ages> = proof_only(Ages { by_block: [] }),
 }
 
 // A block's addresses, or none unless it's taken.
@@ -104,11 +114,34 @@ pub spec fn Space.has_room(self, gap: BlockId, part: Span) -> Bool {
       <= block.span.offset + block.span.size
 }
 
+pub spec fn Space.has_gap_for(self, size: Int, alignment: Alignment) -> Bool {
+  any block in @blocks { block.is_gap and block.span.can_hold(size, alignment) }
+}
+
 // Whether all the other blocks are taken just as they were before.
 pub spec fn Space.differs_only_at(self, block: BlockId, before: Space) -> Bool {
   @capacity == before.capacity and every other: BlockId {
     other == block or @taken_span(other) == before.taken_span(other)
   }
+}
+
+// Whether a block is now a gap, which has room for all that it and the gaps beside it had.
+pub spec fn Space.has_freed(self, block: BlockId, before: Space) -> Bool {
+  @differs_only_at(block, before) and @taken_span(block) is none and every part: Span {
+    if before.would_have_room(block, part) { @has_room(block, part) }
+  }
+}
+
+// Whether a span lies in a block together with the gaps on either side.
+pub spec fn Space.would_have_room(self, block: BlockId, part: Span) -> Bool {
+  opaque
+  @blocks.get(block) is some(middle)
+    and @blocks.get(middle.below) is some(below)
+    and @blocks.get(middle.above) is some(above)
+    and (if below.is_gap { below } else { middle }).span.offset
+      <= part.offset
+      < part.end()
+      <= (if above.is_gap { above } else { middle }).span.end()
 }
 
 pub fn Space.new(capacity: Size) -> Space {
@@ -149,13 +182,13 @@ pub fn Space.allocate(edit self, size: Size, alignment: Alignment) -> BlockId? {
       and span.offset % alignment == 0
       and (old self).is_free(span)
   } else {
-    identical(self, old self)
+    identical(self, old self) and not @has_gap_for(size, alignment)
   }
 
   // Only a heap that's nearly full needs more than the first search.
   found = @first_fit(size, alignment, quick_probes)
     else @first_fit(size, alignment, deep_probes)
-    else @first_fit(size, alignment, @blocks.size)
+    else @first_fit(size, alignment, probes: none)
   (gap, part) = try found
 
   // Otherwise the next search would begin with the gaps that this one passed over.
@@ -163,22 +196,32 @@ pub fn Space.allocate(edit self, size: Size, alignment: Alignment) -> BlockId? {
   @carve(gap, part)
 }
 
-// Looks at up to `probes` gaps of each bin that could hold the size.
-fn Space.first_fit(self, size: Size, alignment: Alignment, probes: Int) -> (BlockId, Span)? {
+// Looks at up to `probes` gaps of each bin that could hold the size, or with none, at them all.
+fn Space.first_fit(self, size: Size, alignment: Alignment, probes: Int?) -> (BlockId, Span)? {
   proved require @is_valid() and size > 0
   claim if result is some((gap, part)) {
     @has_room(gap, part) and part.size == size and part.offset % alignment == 0
   }
 
-  for bin in @filled_bins.iter_from(bin_of(size)) {
-    var gap = @bins[bin].newest
-    for _ in 0..probes {
-      invariant @is_gap_or_edge(gap)
+  claim if result is none and probes is none { not @has_gap_for(size, alignment) }
+
+  proof lower_bins_are_too_small(self, size, alignment)
+  var next_bin = bin_of(size)
+  while @filled_bins.first_from(next_bin) is some(bin) {
+    invariant probes is not none or @has_no_fit_below(next_bin, size, alignment)
+
+    var gap = @bins[bin].newest, probed = 0
+    proof ends_bound_ages(self, bin)
+    while gap != edge and probed != probes {
+      invariant gap == edge or @is_gap_for(bin, gap)
+      invariant probes is not none or @has_no_fit_before(gap, bin, size, alignment)
 
       if @span(gap).lowest_fit(size, alignment) is some(part) { return (gap, part) }
       gap = @blocks[gap].older
-      if gap == edge { break }
+      probed += 1
     }
+
+    next_bin = bin + 1
   }
 
   none
@@ -251,6 +294,10 @@ pub fn Space.carve(edit self, gap: BlockId, part: Span) -> BlockId {
 
 // The gap that freeing a block would leave, which includes any on either side of it.
 pub fn Space.span_if_freed(self, block: BlockId) -> Span {
+  claim every part: Span {
+    @would_have_room(block, part) == (part.size > 0 and result.contains(part))
+  }
+
   Block { below, above, .. } = @blocks[block]
   lowest = if @is_gap(below) { below } else { block }
   highest = if @is_gap(above) { above } else { block }
@@ -260,13 +307,16 @@ pub fn Space.span_if_freed(self, block: BlockId) -> Span {
 // The gap that this leaves has the block's id.
 pub fn Space.free(edit self, block: BlockId) {
   proved require @is_valid() and @taken_span(block) is not none
-  claim @is_valid() and @differs_only_at(block, old self) and @taken_span(block) is none
+  claim @is_valid() and @has_freed(block, old self)
 
   Block { span, below, above, .. } = @blocks[block]
   start = if @blocks[below].is_gap { @remove_gap(below).offset } else { span.offset }
   end = if @blocks[above].is_gap { @remove_gap(above).end() } else { span.end() }
   @blocks[block].span = between(start, end)
   @free_bytes += span.size
+  prove @lists_every_gap()
+  prove @is_sound()
+  prove are_adjacent(@blocks)
   @add_to_bin(block)
 }
 
@@ -349,19 +399,25 @@ fn Space.remove_gap(edit self, gap: BlockId) -> Span {
 // Makes a gap the newest in its bin. Those that were newer become the oldest.
 fn Space.turn_bin_to(edit self, gap: BlockId) {
   proved require @bins_agree() and @is_gap_or_edge(gap)
+  claim if (old self).lists_every_gap() { @lists_every_gap() }
   claim @bins_agree() and @has_layout_of(old self, edge)
 
   newer = @blocks[gap].newer
   if newer == edge { return }
-  was = replace(edit @bins[bin_of(@span(gap).size)], Bin { newest: gap, oldest: newer })
+  bin = bin_of(@span(gap).size)
+  was = replace(edit @bins[bin], Bin { newest: gap, oldest: newer })
   @blocks[was.oldest].older = was.newest
   @blocks[was.newest].newer = was.oldest
   @blocks[gap].newer = edge
   @blocks[newer].older = edge
+  spec lap = @ages.of(was.oldest) - @ages.of(was.newest) + 1
+  @ages = proof_only(@ages.turned(old @blocks, bin, @ages.of(gap), lap))
+  proof turning_keeps_order(old self, self, gap, bin)
 }
 
 fn Space.add_to_bin(edit self, gap: BlockId) {
   proved require @bins_agree() and edge < gap < @blocks.size and not @blocks[gap].is_gap
+  claim if (old self).lists_every_gap() { @lists_every_gap() }
   claim @bins_agree() and @has_layout_of(old self, gap) and @blocks[gap].is_gap
 
   bin = bin_of(@span(gap).size)
@@ -377,10 +433,13 @@ fn Space.add_to_bin(edit self, gap: BlockId) {
   block.is_gap = true
   block.newer = edge
   block.older = older
+  @ages = proof_only(@ages.with_age(gap, @ages.of(older) - 1))
+  proof adding_keeps_order(old self, self, gap, bin)
 }
 
 fn Space.remove_from_bin(edit self, gap: BlockId) {
   proved require @bins_agree() and gap < @blocks.size and @blocks[gap].is_gap
+  claim if (old self).lists_every_gap() { @lists_every_gap() }
   claim @bins_agree() and @has_layout_of(old self, gap) and not @blocks[gap].is_gap
 
   Block { span, newer, older, .. } = @blocks[gap]

@@ -26,6 +26,8 @@ spec fn Placement.unscheduled(self) -> Int {
   span.size - split.scheduled
 }
 
+spec fn Placement.split_resource(self) -> Resource? { @owner((try @split).source) }
+
 spec fn Placement.newest_fence(self, queue: Int) -> Fence {
   Fence { queue, value: @timeline.submitted(queue) }
 }
@@ -396,6 +398,34 @@ spec fn Placement.has_abandoned(self, node: NodeId, before: Placement) -> Bool {
     and @differs_only_at(node, before)
     and before.standing(node) is some(was)
     and @standing(node) == Standing { ..was, move: none }
+}
+
+// Whether a block has become a gap, and is no longer tied up.
+spec fn Placement.has_freed(self, block: BlockId, before: Placement) -> Bool {
+  @space.has_freed(block, before.space)
+    and @tied_up_bytes == before.tied_up_bytes - before.tied_up_at(block)
+}
+
+// Whether the split move has ended, and a span that overlaps its destination is clear of the rest.
+spec fn Placement.has_given_up_split_for(self, span: Span, before: Placement) -> Bool {
+  before.split is some(split)
+    and before.owner(split.source) is some(owner)
+    and before.standing(owner.node) is some(was)
+    and was.move is some(Arrival { to, scheduled, .. })
+    and scheduled < to.size
+    and span.overlaps(to)
+    and before.timeline.has_passed(split.destination)
+    and @has_abandoned(owner.node, before)
+    and @timeline.has_counts_of(before.timeline)
+    and @timeline.stays_drained(before.timeline)
+    and @split is none
+    and @tied_up_bytes == before.tied_up_bytes - to.size
+    and span.offset + span.size <= before.space.capacity
+    and every block: BlockId {
+      if before.space.taken_span(block) is some(taken) {
+        taken.overlaps(span) == (block == split.destination)
+      }
+    }
 }
 
 spec fn Placement.is_movable(self, block: BlockId) -> Bool {
