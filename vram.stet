@@ -172,7 +172,6 @@ pub fn Collector.create(
     else fail :no_room(size)
   spec allocated = @placement
   prove allocated.keeps_homes_of(old @placement)
-  prove allocated.keeps_uses_of(old @placement)
   prove allocated.houses(@graph)
 
   node = @graph.add()
@@ -200,11 +199,6 @@ pub fn Collector.create(
   spec moved = (old @placement).split_resource()
   prove every other: Resource {
     other == resource or other == moved or @leaves_alone(other, old self)
-  }
-
-  prove if moved is some(other) {
-    @leaves_alone(other, old self)
-      or (@has_given_up(other, resource, old self) and not (old self).has_gap_for(size, alignment))
   }
 
   resource

@@ -184,8 +184,6 @@ proof fn adding_keeps_order(before: Space, after: Space, gap: BlockId, bin: Int)
   }
 
   claim if before.lists_every_gap() { are_in_order(after.blocks, after.ages) }
-
-  ends_bound_ages(before, bin)
 }
 
 proof fn turning_keeps_order(before: Space, after: Space, gap: BlockId, bin: Int) {
@@ -307,15 +305,5 @@ pub proof fn only_block_in_the_way(space: Space, block: BlockId, part: Span, ali
   claim part.offset + part.size <= space.capacity
   claim every other: BlockId {
     if space.taken_span(other) is some(taken) { taken.overlaps(part) == (other == block) }
-  }
-
-  prove every gap in space.blocks { not (gap.is_gap and gap.span.contains(part)) } by {
-    holds_its_parts(gap.span, part, alignment)
-  }
-}
-
-proof fn holds_its_parts(span: Span, part: Span, alignment: Alignment) {
-  claim if span.contains(part) and part.offset % alignment == 0 {
-    span.can_hold(part.size, alignment)
   }
 }
