@@ -17,6 +17,7 @@ type Job =
   | refill_past_smaller_gaps
   | pass_one_by_one
   | copy_in_pieces
+  | give_up_moves
 
 fn main() -> u8 {
   limit = best_of_three(time_filling) * max_ratio
@@ -42,6 +43,7 @@ fn time_of(job: Job) -> Duration {
     :refill_past_smaller_gaps => time_refilling([300, 721, 721], size: 300, alignment: 1024)
     :pass_one_by_one => time_passing()
     :copy_in_pieces => time_pieces()
+    :give_up_moves => time_giving_up()
   }
 }
 
@@ -142,5 +144,28 @@ fn time_pieces() -> Duration {
 
   for fence in fences { heap.signal(fence) }
   if heap.largest_gap() != 3 * size { panic("the move takes effect") }
+  Clock.monotonic() - start
+}
+
+// The largest heap is full but for two gaps. Again and again, a quarter of it begins to move to one
+// of them, and a new buffer takes that back.
+fn time_giving_up() -> Duration {
+  size = 1 << 54
+  var heap = Collector.new(4 * size, 2)
+  heap.release(create_many(edit heap, 2, size)[0])
+  heap.release(heap.create(:buffer, 1, 1))
+  _ = heap.create(:buffer, heap.free_bytes() - block_count, 1)
+  _ = create_many(edit heap, block_count, 1)
+
+  start = Clock.monotonic()
+  var given_up = 0
+  for _ in 0..block_count / 10 {
+    copies = heap.end_frame(0, Budget { bytes: 16, unit: 16 }).copies else continue
+    heap.signal(copies.fence)
+    heap.release(heap.create(:buffer, size, 1))
+    given_up += 1
+  }
+
+  if given_up < block_count / 100 { panic("the move keeps beginning again") }
   Clock.monotonic() - start
 }
