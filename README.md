@@ -51,7 +51,7 @@ transfer       1/1       0      0 B      0 B       0 B
 | Call | What it does |
 |-|-|
 | `Collector.new(capacity, queue_count, id)` | Makes a heap. Its id is from 0 to 65,535, and is 0 if you leave it out. |
-| `create(kind, size, alignment, references)` | Makes a resource that the game holds once. It fails with `:no_room` only if no gap fits. |
+| `create(kind, size, alignment, references)` | Makes a resource that the game holds once. It fails with `:no_room` only if no gap fits, and no split move can be given up to make room. |
 | `hold(resource)`, `release(resource)` | Add and remove a root. |
 | `set_references(resource, references)` | Changes what a resource keeps alive. Cycles are fine. |
 | `submit(queue, reads, writes)` | Makes a list a root, and returns its fence and its bindings. |
@@ -76,7 +76,10 @@ A resource that's larger than a budget's `bytes` stays where it is, unless the b
 - The address changes in the signal after which every piece has finished. Until then, new work gets the old one.
 - Writing to the resource or retiring it abandons the move. A resource isn't split in the 16 frames that end after a write to it is submitted.
 
-**A waiting move keeps its whole destination.** It's reserved with the first piece, and the move keeps the unit that it began with. If later budgets have room for neither that unit nor the rest, or allow no moves, `create` can't use that memory and no other resource is split. That lasts until a budget has room, or the resource is written to or retired. The report counts the destination as arriving, even when no queue holds it, and its `unscheduled_bytes` says how much is left.
+**A waiting move keeps its whole destination until a new resource needs it.** It's reserved with the first piece, and the move keeps the unit that it began with. If later budgets have room for neither that unit nor the rest, or allow no moves, it waits, and no other resource is split. That lasts until a budget has room, the resource is written to or retired, or `create` gives the move up. The report counts the destination as arriving, even when no queue holds it, and its `unscheduled_bytes` says how much is left. `free_bytes` and `largest_gap` leave it out.
+- If no gap fits a new resource, but the destination does with the free memory on either side, `create` gives the move up and puts the resource there. The rest is free. The moved resource stays where it was, and a later frame may begin again from its first byte, without the 16 frames' wait.
+- **The pieces so far have to have finished,** or one could overwrite the new resource. Until they're signaled, `create` fails with `:no_room` and keeps the move. So when a load begins, give a budget of 0, and signal the last copies before you take `:no_room` as final.
+- A whole move is never given up, and nor is one whose last piece has been scheduled.
 
 ## Choosing a limit for moves
 A move ties up its resource's whole size from its first piece, until its copy and the lists that use the old place have finished. So behind a stalled queue, moves can use up the free memory. A budget's `tied_up_bytes` limits that, and there's no limit if you leave it out. It counts what the report lists as arriving, vacated or abandoned, but not dropped memory. Moves stop short of going over it, and resume as the queues catch up.
@@ -106,6 +109,7 @@ These are proved for any heap, any number of queues and any order of calls:
 - **Reuse.** The memory that `create` or a move is given lies in the heap. It shares no byte with another live resource, nor with a list's bindings or either end of a copy until their fence has been signaled. An unfinished piece keeps the whole of both places. No two lists get the same fence.
 - **Bindings.** A list gets the current address of all that it names, and of all that those reach.
 - **Moves.** A resource's address changes only in the `signal` after which all of its move's pieces have finished, and then it becomes their destination. By then, each of its bytes has been in exactly one piece, from its old place to its new one.
+- **Giving up.** `create` gives a move up only if it has unscheduled pieces, no gap fits, and the new resource then gets some of its destination. The resource that was being moved keeps its address, and the new one shares no byte with it. The destination is no longer tied up, and nothing is left to schedule.
 - **Writes.** While a write is unfinished, no copy of its resource is scheduled, and its address doesn't change. A write after a move's first piece keeps that move from ever taking effect.
 - **The budget.** No frame's copies exceed it, in bytes or in number, and each destination has its source's size. A budget with no unit begins no split move.
 - **The limit.** A frame that begins a move leaves the arriving, vacated and abandoned bytes within its limit, and nothing but beginning a move adds to them.
@@ -122,6 +126,7 @@ The proofs stop here:
 
 These are only tested:
 - `create` finds room whenever a gap fits, freed blocks join their neighbors, and no use is recorded needlessly.
+- `create` does give a move up whenever the rules above allow it, what it leaves of the destination is free, and the move can begin again without the 16 frames.
 - Moves keep their resources aligned, and open larger gaps. They go on while any within the budget and its limit would help, and come to an end in a heap that's left alone.
 - Which resources are split, how large each piece is, that it comes first in its frame, and the 16 frames after a write.
 - The same calls give the passed resources in the same order, and their nodes are reused.
@@ -129,4 +134,4 @@ These are only tested:
 - A list binds nothing but what it reaches, and each resource once.
 - `free_bytes`, `largest_gap`, the reports and the simulated device.
 
-tests/model.tests plays random games against a plain model of the rules in NOTES.md, in heaps of 400 bytes up to 2^56, and compares every address, binding, piece, collection, passed resource and report. tests/contents.tests runs a crowded heap on the simulated device, which faults if a list doesn't find what earlier lists wrote. tests/console_size.stet does that with 100,000 resources in 12 GiB, and also judges each address and node that's given out. tests/progress.tests searches random heaps for a useful move that's never made, and tests/scaling.stet times large jobs. Each of them runs with and without a unit, and tests/pieces.tests has examples of split moves.
+tests/model.tests plays random games against a plain model of the rules in NOTES.md, in heaps of 400 bytes up to 2^56, and compares every address, binding, piece, collection, passed resource and report. tests/contents.tests runs a crowded heap on the simulated device, which faults if a list doesn't find what earlier lists wrote. tests/console_size.stet does that with 100,000 resources in 12 GiB, and also judges each address and node that's given out. tests/progress.tests searches random heaps for a useful move that's never made, and tests/scaling.stet times large jobs. Each of them runs with and without a unit, and tests/pieces.tests has examples of split moves and of giving them up.
