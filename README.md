@@ -105,16 +105,17 @@ bench/main.stet streams through a heap of 12 GiB with about 100,000 resources an
 A collection's cost follows what was dropped, what that refers to and what's passed, and not the size of the heap. `create` takes constant time, unless so few gaps fit that it has to search them all. `largest_gap` looks at every gap of about the largest size, which took 1 ms for 50,000.
 
 ## What's proved and what's tested
-These are proved for any heap, any number of queues and any order of calls:
-- **Reuse.** The memory that `create` or a move is given lies in the heap. It shares no byte with another live resource, nor with a list's bindings or either end of a copy until their fence has been signaled. An unfinished piece keeps the whole of both places. No two lists get the same fence.
+These are proved for any heap, any number of queues and any order of calls. A list or a copy is *unfinished* until its fence has been signaled.
+- **Reuse.** The memory that `create` or a move is given lies in the heap. It shares no byte with a live resource, or with anything that an unfinished list or copy uses. A piece counts as using the whole of its resource's old and new places. No two lists get the same fence.
 - **Bindings.** A list gets the current address of all that it names, and of all that those reach.
 - **Moves.** A resource's address changes only in the `signal` after which all of its move's pieces have finished, and then it becomes their destination. By then, each of its bytes has been in exactly one piece, from its old place to its new one.
-- **Giving up.** `create` gives a move up only if it has unscheduled pieces, no gap fits, and the new resource then gets some of its destination. The resource that was being moved keeps its address, and the new one shares no byte with it. The destination is no longer tied up, and nothing is left to schedule.
+- **Giving up.** `create` gives a move up only if that move has unscheduled pieces, no gap fits, and the new resource then gets some of the destination. The resource that was being moved keeps its address, and the new one shares no byte with it. The destination is no longer tied up, and nothing is left to schedule.
 - **Writes.** While a write is unfinished, no copy of its resource is scheduled, and its address doesn't change. A write after a move's first piece keeps that move from ever taking effect.
 - **The budget.** No frame's copies exceed it, in bytes or in number, and each destination has its source's size. A budget with no unit begins no split move.
-- **The limit.** A frame that begins a move leaves the arriving, vacated and abandoned bytes within its limit, and nothing but beginning a move adds to them.
-- **Collection.** It retires exactly the resources that no chain of references reaches from a held one, and their handles never work again. Memory that no live resource is in is kept only while an unfinished list or copy is recorded as using it, or while it's the destination of a move with pieces to come. So an abandoned destination comes back once its pieces have finished.
-- **Passing.** A resource is given as passed at most once, and only if it's retired and no unfinished list or copy was given any of its places. No later one is, and until then no new resource gets its `node`. After `end_frame`, a retired resource is still waiting only if an unfinished list or copy is recorded as using it.
+- **The limit.** A frame that begins a move leaves the arriving, vacated and abandoned bytes within its budget's `tied_up_bytes`. Only beginning a move adds to them.
+- **Collection.** It retires exactly the resources that no chain of references reaches from a held one, and their handles never work again.
+- **Freeing.** Dropped, vacated and abandoned memory is freed once the lists and copies that are recorded as using it have finished.
+- **Passing.** A resource is given as passed at most once, and only if it's retired and no unfinished list or copy uses any place that it has had. It's in no later list or copy. Until it's passed, no new resource gets its `node`. A retired resource is passed in the first frame at which the lists and copies that are recorded as using it have finished.
 - **Heap ids.** Each handle that `create` returns has its heap's id. One with another id has no address, and every call that's given it is refused.
 - **Refusals.** A refused call changes nothing. Apart from `create`, a call is refused only for a stale handle, another heap's handle, a release without a hold, an unknown queue or a fence that wasn't submitted.
 
@@ -125,9 +126,11 @@ The proofs stop here:
 - They believe the game's signals, and know nothing of the device or of what the memory holds. See what the collector relies on the game for, above.
 
 These are only tested:
-- `create` finds room whenever a gap fits, freed blocks join their neighbors, and no use is recorded needlessly.
+- Memory comes back in full and on time: no free byte is lost, and no list or copy is recorded as using more than it does. So an abandoned destination is free as soon as its pieces have finished, and no resource is passed late.
+- `create` finds room whenever a gap fits, and freed blocks join their neighbors.
 - `create` does give a move up whenever the rules above allow it, what it leaves of the destination is free, and the move can begin again without the 16 frames.
-- Moves keep their resources aligned, and open larger gaps. They go on while any within the budget and its limit would help, and come to an end in a heap that's left alone.
+- Moves keep their resources aligned, open larger gaps, and come to an end in a heap that's left alone.
+- Moves go on while any within the budget and its limit would help. This has a known bug: a staging buffer in each frame, or a stalled list, can stop them. See REVIEWS.md.
 - Which resources are split, how large each piece is, that it comes first in its frame, and the 16 frames after a write.
 - The same calls give the passed resources in the same order, and their nodes are reused.
 - Each refusal gives the right reason, such as `:other_heap` and not `:stale`.
