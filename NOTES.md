@@ -1,8 +1,5 @@
 # Notes
 
-## Open questions
-- Should a new resource get a split move's destination while one of its pieces is unfinished? The ticket makes no exception, but that copy could overwrite the resource, against rule 1. So `create` is refused with `:no_room`, the move is kept, and the same call succeeds once the pieces are signaled. To give out just the bytes that no unfinished piece writes, rule 1's second sentence would have to change.
-
 ## Rules that always hold
 1. Memory is reused only after every queue that could touch it has passed its last use. A piece of a split move uses the whole of both places.
 2. Nothing that the game can still reach is retired, and no two resources share a byte.
@@ -16,6 +13,7 @@
 10. No move is begun that takes the tied-up bytes above that frame's limit. A later piece ties up nothing more.
 11. Creating gives a move up only for a resource that no gap fitted, and that's then created. It's never a whole move, or one whose last piece has been scheduled.
 12. A resource whose move is given up keeps its address and its contents.
+13. While any piece of a split move is unfinished, no new resource gets any of its destination.
 
 ## Other rules
 - A frame is one call of `end_frame`. Its unused budget isn't carried over, and an abandoned copy still counts against it.
