@@ -14,6 +14,7 @@
 11. Creating gives a move up only for a resource that no gap fitted, and that's then created. It's never a whole move, or one whose last piece has been scheduled.
 12. A resource whose move is given up keeps its address and its contents.
 13. While any piece of a split move is unfinished, no new resource gets any of its destination.
+14. The collector's own memory follows the most resources and references that the game has had at once, and not how long it has played. A retired resource counts until it's passed.
 
 ## Other rules
 - A frame is one call of `end_frame`. Its unused budget isn't carried over, and an abandoned copy still counts against it.

@@ -30,6 +30,7 @@ type Node {
   is_suspect: Bool = false,
   holds: Size = 0,
   referrers: Size = 0,  // How many times it appears in other nodes' references, or its own.
+  // This keeps no spare room, or in time every node would have enough for the longest list.
   references: List<NodeId> = [],
 }
 
@@ -211,6 +212,8 @@ pub fn Graph.set_references(edit self, node: NodeId, targets: [Resource]) {
     @suspect(target)
   }
 
+  @nodes[node].references = []
+  @nodes[node].references.reserve_exact(targets.size)
   for at, target in targets {
     invariant @is_relinking(node, old self)
     invariant @targets(node) == targets[..at].map(each => each.node)
@@ -361,6 +364,6 @@ fn Graph.remove(edit self, node: NodeId) {
   edit entry = @nodes[node]
   entry.is_live = false
   entry.is_suspect = false
-  entry.references.clear()
+  entry.references = []
   entry.generation += 1
 }
