@@ -1,0 +1,57 @@
+// Examples of heaps in which a larger gap has to be opened, and soon.
+
+import vram { Budget, Collector, Fence, Move, Resource }
+
+const kib = 1 << 10
+const mib = 1 << 20
+const graphics = 0
+const transfer = 1
+
+type Level {
+  heap: Collector,
+  kept: List<Resource> = [],
+  budget: Budget = Budget { bytes: 8 * mib },
+  moves: List<Move> = [],  // All that have been made.
+}
+
+// A full heap with a texture for each positive size, and a gap for each negative one.
+fn Level.new(sizes: [Int], alignment: Int) -> Level {
+  var level = Level { heap: Collector.new(sizes.sum(size => size.abs()), 2) }
+  for size in sizes {
+    resource = level.heap.create(if size > 0 { :texture } else { :buffer }, size.abs(), alignment)
+    if size > 0 { level.kept.push(resource) } else { level.heap.release(resource) }
+  }
+
+  _ = level.heap.collect()
+  level
+}
+
+// The copies are signaled at once.
+fn Level.end_frames(edit self, count: Size) {
+  for _ in 0..count {
+    copies = @heap.end_frame(transfer, @budget).copies else continue
+    @heap.signal(copies.fence)
+    @moves += copies.moves
+  }
+}
+
+// Each frame drops a new buffer that its list reads, and signals the list of `lag` frames ago.
+fn Level.stream(edit self, size: Size, lag: Int, frames: Size) {
+  for _ in 0..frames {
+    buffer = @heap.create(:buffer, size, 64 * kib)
+    read = @heap.submit(graphics, [buffer]).fence
+    @heap.release(buffer)
+    @heap.signal(Fence { queue: graphics, value: max(read.value - lag, 0) })
+    @end_frames(1)
+  }
+}
+
+test "a buffer in each frame doesn't hide the only gap that fits" {
+  gaps = List.filled_by(40, at => if at == 0 { 4160 } else if at == 20 { 4224 } else { 4096 })
+  sizes = gaps.flat_map(gap => [-gap, 16_384]) + [-4096, 4224, -4096]
+  var level = Level.new(sizes.map(size => size * kib), 64 * kib)
+  expect level.heap.capacity == 831_808 * kib
+  level.stream(4160 * kib, lag: 0, frames: 600)
+  expect level.heap.locate(level.kept[40])?.offset == 409_664 * kib
+  expect level.heap.largest_gap() == 12_416 * kib
+}
