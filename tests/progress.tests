@@ -23,6 +23,7 @@ type Game {
   max_size: Int = max_bytes,  // A resource that's larger than this needn't move.
   unfinished: Deque<(Int, Fence)> = Deque(),  // Each fence, with the frame in which it's reached.
   waiting: Move? = none,  // The first piece of a split move that never gets another.
+  streamed: List<Size> = [],  // Each frame creates, reads and drops buffers of these sizes.
 }
 
 // Lays the pieces out in a heap that has just enough room for them.
@@ -116,6 +117,7 @@ fn Game.play_frame(edit self, budget: Budget) -> ignorable Bool {
     }
   }
 
+  if not @streamed.is_empty() { @stream() }
   if @heap.end_frame(copy_queue, budget).copies is some(copies) {
     @unfinished.push_back((@frame + @lag, copies.fence))
   }
@@ -125,6 +127,17 @@ fn Game.play_frame(edit self, budget: Budget) -> ignorable Bool {
   @heap.signal(fence)
   _ = @unfinished.pop_front()
   true
+}
+
+fn Game.stream(edit self) {
+  var buffers = List<Resource>()
+  for size in @streamed {
+    buffers.push(@heap.create(:buffer, size, 1) catch :no_room(_) { continue })
+  }
+
+  read = @heap.submit(game_queue, buffers).fence
+  for buffer in buffers { @heap.release(buffer) }
+  @heap.signal(read)
 }
 
 // Some of these are too large to move.
@@ -209,6 +222,20 @@ test "no useful move is left when most gaps are a little too small, or misaligne
 
   var game = Game.new(pieces)
   game.expect_to_finish(Budget { bytes: max_bytes, gaps: each(2, 64) })
+}
+
+// The buffers keep taking gaps of about the size that the one useful move needs, and giving them
+// back.
+test "no useful move is left, whatever buffers come and go in each frame" (seed: u32) {
+  var rng = random.new(seed)
+  var sizes = List.filled_by(20 + rng.below(20), _ => if rng.chance(0.1) { 129 } else { 128 })
+  sizes[rng.below(sizes.size)] = 130
+  walled_in = sizes.flat_map(size => [Piece { size, is_dropped: true }, Piece { size: 200 }])
+  gap = Piece { size: 128, is_dropped: true }
+  var game = Game.new(walled_in + [gap, Piece { size: 130 }, gap])
+  game.max_size = 130
+  game.streamed = List.filled_by(each(1, 1 + rng.below(12)), _ => 128 + rng.below(3))
+  game.expect_to_finish(Budget { bytes: 130 })
 }
 
 // The moves needn't come to an end here, since each is planned as if those under way will take
