@@ -15,6 +15,7 @@ type Job =
   | refill_by_size
   | refill_by_alignment
   | refill_past_smaller_gaps
+  | refill_textures_and_buffers
   | pass_one_by_one
   | copy_in_pieces
   | give_up_moves
@@ -41,6 +42,7 @@ fn time_of(job: Job) -> Duration {
     :refill_by_size => time_refilling([1024, 1056], size: 1056, alignment: 1)
     :refill_by_alignment => time_refilling([1022, 1022], size: 1022, alignment: 1024)
     :refill_past_smaller_gaps => time_refilling([300, 721, 721], size: 300, alignment: 1024)
+    :refill_textures_and_buffers => time_textures_and_buffers()
     :pass_one_by_one => time_passing()
     :copy_in_pieces => time_pieces()
     :give_up_moves => time_giving_up()
@@ -107,6 +109,27 @@ fn time_refilling(gap_sizes: [Size], size: Size, alignment: Int) -> Duration {
   _ = heap.collect()
   start = Clock.monotonic()
   for _ in 0..count { _ = heap.create(:buffer, size, alignment) }
+  Clock.monotonic() - start
+}
+
+// Half of the gaps fit only a texture, and the other half only a buffer of about the same size.
+fn time_textures_and_buffers() -> Duration {
+  count = 40_000
+  var heap = Collector.new(count * (256 << 10), 2)
+  textures = List.filled_by(2 * count, _ => heap.create(:texture, 65_536, 65_536))
+  for at in 0..textures.size by 2 { heap.release(textures[at]) }
+  for _ in 0..count {
+    heap.release([32_768, 66_560, 31_744].map(size => heap.create(:buffer, size, 256))[1])
+  }
+
+  _ = heap.collect()
+  start = Clock.monotonic()
+  for _ in 0..count {
+    _ = heap.create(:texture, 65_536, 65_536)
+    _ = heap.create(:buffer, 66_560, 256)
+  }
+
+  if heap.free_bytes() > 0 { panic("the heap is full again") }
   Clock.monotonic() - start
 }
 
