@@ -2,6 +2,7 @@
 // filling such a heap does. A job that's linear takes about as long, and one that's quadratic takes
 // a hundred times longer. test/scaling.sh runs it, since it needs optimizing and a real clock.
 
+import random
 import vram { Budget, Collector, Resource }
 
 const block_count = 100_000
@@ -16,9 +17,13 @@ type Job =
   | refill_by_alignment
   | refill_past_smaller_gaps
   | refill_textures_and_buffers
+  | refill_kinds_in_any_order
   | pass_one_by_one
   | copy_in_pieces
   | give_up_moves
+
+// How the kinds of resource follow each other.
+type Order = grouped | in_turn | shuffled
 
 fn main() -> u8 {
   limit = best_of_three(time_filling) * max_ratio
@@ -43,6 +48,7 @@ fn time_of(job: Job) -> Duration {
     :refill_by_alignment => time_refilling([1022, 1022], size: 1022, alignment: 1024)
     :refill_past_smaller_gaps => time_refilling([300, 721, 721], size: 300, alignment: 1024)
     :refill_textures_and_buffers => time_textures_and_buffers()
+    :refill_kinds_in_any_order => time_slowest_order()
     :pass_one_by_one => time_passing()
     :copy_in_pieces => time_pieces()
     :give_up_moves => time_giving_up()
@@ -131,6 +137,50 @@ fn time_textures_and_buffers() -> Duration {
 
   if heap.free_bytes() > 0 { panic("the heap is full again") }
   Clock.monotonic() - start
+}
+
+fn time_slowest_order() -> Duration {
+  var slowest = 0s
+  for kind_count in [2, 3, 8] {
+    for dropping in Order.all {
+      for creating in Order.all {
+        slowest = max(slowest, time_kinds(kind_count, dropping, creating))
+      }
+    }
+  }
+
+  slowest
+}
+
+// Each kind is a byte larger than the one before, and half as aligned, so it fits only its own
+// gaps.
+fn time_kinds(kind_count: Size, dropping: Order, creating: Order) -> Duration {
+  stride = 16_384
+  count = block_count / 4
+  var heap = Collector.new(count * stride, 2), dropped = List<Resource>()
+  for kind in kinds_in(dropping, kind_count, count) {
+    _ = heap.create(:buffer, 4096 >> kind, 1)
+    dropped.push(heap.create(:texture, 4096 + kind, 4096 >> kind))
+    _ = heap.create(:buffer, heap.free_bytes() % stride, 1)
+  }
+
+  for resource in dropped { heap.release(resource) }
+  _ = heap.collect()
+  kinds = kinds_in(creating, kind_count, count)
+  start = Clock.monotonic()
+  for kind in kinds { _ = heap.create(:texture, 4096 + kind, 4096 >> kind) }
+  Clock.monotonic() - start
+}
+
+fn kinds_in(order: Order, kind_count: Size, count: Size) -> List<Int> {
+  var kinds = List.filled_by(count, at => at % kind_count), rng = random.new(count)
+  match order {
+    :grouped => kinds.sort()
+    :in_turn => {}
+    :shuffled => rng.shuffle(edit kinds)
+  }
+
+  kinds
 }
 
 // Half of the heap is live, and the rest is retired and waits for a queue. Each frame passes one.
