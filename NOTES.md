@@ -7,7 +7,7 @@
 4. A resource with unfinished writes is never moved, so no write is lost.
 5. No frame exceeds its copy budget, however large a resource is.
 6. What the game can't reach is retired by the next collection, and its memory comes back as soon as the queues have passed it. So does an abandoned destination.
-7. While some move, whole or split, within the budget, including its limit on tied-up bytes, would open a larger gap, moves go on being made.
+7. While some move, whole or split, within the budget, including its limit on tied-up bytes, would open a larger gap, moves go on being made, whatever else the game creates and drops in each frame.
 8. A heap never takes a handle from a heap with another id for one of its own.
 9. Once the game is told that a resource is passed, no queue can touch it, and until then no other resource has its `node`.
 10. No move is begun that takes the tied-up bytes above that frame's limit. A later piece ties up nothing more.

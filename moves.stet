@@ -217,6 +217,7 @@ fn Placement.schedule_moves(edit self, queue: Int, budget: Budget) -> Copies? {
       proposal = planner.widen(
         @space,
         opening,
+        @frame,
         block => @first_piece_size(block, budget, bytes_left) > 0,
         block => @status(block, min_age),
       ) else break
@@ -234,8 +235,6 @@ fn Placement.schedule_moves(edit self, queue: Int, budget: Budget) -> Copies? {
     @space.each_between(opening.below?.block, opening.above?.block, block => { tried.add(block) })
   }
 
-  // If no move has begun, the next search is offered other destinations.
-  if moves.all(move => move.start > 0) { @space.turn_bins() }
   proof pieces_change_no_home(old self, self, moves, queue)
   if moves.is_empty() { return none }
   Copies { fence: Fence { queue, value: @timeline.progress(queue).submitted }, moves }

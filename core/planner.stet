@@ -84,6 +84,7 @@ pub fn widened(
 pub fn widen(
   space: Space,
   opening: Opening,
+  frame: Int,
   can_afford: fn(BlockId) -> Bool,
   status: fn(BlockId) -> Status,
 ) -> Proposal? {
@@ -100,7 +101,7 @@ pub fn widen(
     :movable(alignment) = status(source) else continue
 
     joined = covering(opening.span, cleared)
-    proposal = move_out_of(space, joined, source, alignment, status) else continue
+    proposal = move_out_of(space, joined, source, alignment, frame, status) else continue
     if proposal.opened.size > (best?.opened.size else 0) { best = proposal }
   }
 
@@ -114,6 +115,7 @@ fn move_out_of(
   joined: Span,
   source: BlockId,
   alignment: Alignment,
+  frame: Int,
   status: fn(BlockId) -> Status,
 ) -> Proposal? {
   proved require space.is_valid()
@@ -124,7 +126,7 @@ fn move_out_of(
   }
 
   from = space.span(source)
-  (gap, destination) = try space.distant_fit(from.size, joined.size, avoid: from.offset, gap => {
+  (gap, destination) = try space.distant_fit(from.size, joined.size, from.offset, frame, gap => {
     room = space.span(gap)
     lowest = try room.lowest_fit(from.size, alignment)
     around = try settled_opening(space, gap, status)

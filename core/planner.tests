@@ -18,6 +18,7 @@ fn after_one_move(picture: Str, max_bytes: Int = 100) -> Text? {
   proposal = try widen(
     space,
     opening,
+    0,
     block => space.span(block).size <= max_bytes,
     block => status_in(picture, space, block),
   )
@@ -90,7 +91,7 @@ test "a widened opening is just what a fresh walk finds" (seed: u32) {
 
   var space = space_of(picture)
   var opening = opening_at(space, space.large_gaps(1)[0], block => status_in(picture, space, block))
-  while widen(space, opening, _ => true, block => status_in(picture, space, block))
+  while widen(space, opening, 0, _ => true, block => status_in(picture, space, block))
       is some(proposal) {
     picture = redrawn(picture, space, proposal)
     _ = space.carve(proposal.gap, proposal.destination)

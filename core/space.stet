@@ -7,23 +7,24 @@
 part proofs/space
 
 import bitset { BitSet }
+import random { Rng }
 
 pub type BlockId = u32
 pub type Alignment = Size where it.is_power_of_two()
 pub type Side = below | above
 
-// This block is empty and always taken. It closes the ring of blocks, and ends each bin's list.
+// This block is empty and always taken. It closes the ring of blocks.
 const edge: BlockId = 0
 
 // Each doubling of size has 2^4 bins, so the gaps in one bin differ by less than a sixteenth.
 const bin_bits = 4
 const bin_count = bin_of(1 << 56) + 1
 
-// How many gaps a quick search looks at, from one end of a bin.
-const quick_probes = 4
+// How many gaps of a bin a quick search looks at.
+const quick_probes = 8
 
-// How many `allocate` looks at next, before it resorts to all of them.
-const deep_probes = 64
+// A bin with room for no more gaps than this never gives that memory back.
+const small_bin = 64
 
 // A range of addresses.
 pub data Span { offset: Size, size: Size }
@@ -71,11 +72,16 @@ type Block {
   is_gap: Bool = false,
   below: BlockId = edge,
   above: BlockId = edge,
-  newer: BlockId = edge,  // A gap's neighbors in its bin.
-  older: BlockId = edge,
+  slot: Int = 0,  // A gap's place in its bin.
 }
 
-type Bin { newest: BlockId = edge, oldest: BlockId = edge }
+// The gaps run roughly from the oldest to the newest, and have the slots from `first_slot` up.
+type Bin {
+  gaps: Deque<BlockId> = Deque(),
+  first_slot: Int = 0,
+  last_removed: Int = 0,  // A slot, which may no longer be in use.
+  most: Size = 0,         // The most gaps that it has had since it last gave memory back.
+}
 
 // No two gaps are ever next to each other.
 pub type Space {
@@ -85,7 +91,6 @@ pub type Space {
   bins: List<Bin> = List.filled(bin_count, Bin {}),
   filled_bins: BitSet = BitSet.new(),
   pub readonly free_bytes: Size,
-  ages: ProofOnly<Ages> = proof_only(Ages { by_block: [] }),
 }
 
 // A block's addresses, or none unless it's taken.
@@ -185,93 +190,83 @@ pub fn Space.allocate(edit self, size: Size, alignment: Alignment) -> BlockId? {
     identical(self, old self) and not @has_gap_for(size, alignment)
   }
 
-  // Only a heap that's nearly full needs more than the first search.
-  found = @first_fit(size, alignment, quick_probes)
-    else @first_fit(size, alignment, deep_probes)
-    else @first_fit(size, alignment, probes: none)
-  (gap, part) = try found
-
-  // Otherwise the next search would begin with the gaps that this one passed over.
-  @turn_bin_to(gap)
+  (gap, part) = try @find_fit(size, alignment)
   @carve(gap, part)
 }
 
-// Looks at up to `probes` gaps of each bin that could hold the size, or with none, at them all.
-fn Space.first_fit(self, size: Size, alignment: Alignment, probes: Int?) -> (BlockId, Span)? {
+// Tries a few gaps of each bin that could hold the size, and then larger and larger samples, until
+// it has tried them all. Only a heap that's nearly full needs more than the first.
+fn Space.find_fit(self, size: Size, alignment: Alignment) -> (BlockId, Span)? {
   proved require @is_valid() and size > 0
   claim if result is some((gap, part)) {
     @has_room(gap, part) and part.size == size and part.offset % alignment == 0
+  } else {
+    not @has_gap_for(size, alignment)
   }
-
-  claim if result is none and probes is none { not @has_gap_for(size, alignment) }
 
   proof lower_bins_are_too_small(self, size, alignment)
-  var next_bin = bin_of(size)
-  while @filled_bins.first_from(next_bin) is some(bin) {
-    invariant probes is not none or @has_no_fit_below(next_bin, size, alignment)
+  var probes = quick_probes, rng = random.new(@free_bytes)
+  loop {
+    var next_bin = bin_of(size), has_tried_all = true
+    while @filled_bins.first_from(next_bin) is some(bin) {
+      invariant not has_tried_all or @has_no_fit_below(next_bin, size, alignment)
 
-    var gap = @bins[bin].newest, probed = 0
-    proof ends_bound_ages(self, bin)
-    while gap != edge and probed != probes {
-      invariant gap == edge or @is_gap_for(bin, gap)
-      invariant probes is not none or @has_no_fit_before(gap, bin, size, alignment)
+      gaps = @bins[bin].gaps
+      for probe in 0..min(probes, gaps.size) {
+        invariant gaps.size > probes or every tried in gaps.size - probe..gaps.size {
+          not @span(gaps[tried]).can_hold(size, alignment)
+        }
 
-      if @span(gap).lowest_fit(size, alignment) is some(part) { return (gap, part) }
-      gap = @blocks[gap].older
-      probed += 1
+        at = if gaps.size > probes {
+          @bins[bin].likely_fit(probe, edit rng)
+        } else {
+          gaps.size - 1 - probe
+        }
+
+        gap = gaps[at]
+        if @span(gap).lowest_fit(size, alignment) is some(part) { return (gap, part) }
+      }
+
+      if gaps.size > probes { has_tried_all = false }
+      next_bin = bin + 1
     }
 
-    next_bin = bin + 1
+    if has_tried_all { return none }
+    probes *= 16
   }
-
-  none
 }
 
 // Goes through the bins for the sizes from `smallest` to `largest`, and offers a few gaps of each
 // to `choose`. In the first bin where that picks any parts, it returns the farthest from `avoid`.
-//
-// Gaps that were freed together are often close together, so it tries both ends of each bin.
+// Over enough values of `seed`, it gets to see every gap.
 pub fn Space.distant_fit(
   self,
   smallest: Size,
   largest: Size,
   avoid: Size,
+  seed: Int,
   choose: fn(BlockId) -> Span?,
 ) -> (BlockId, Span)? {
   proved require @is_valid()
-  claim if result is some((gap, part)) { @is_gap_or_edge(gap) and choose(gap) == part }
+  claim if result is some((gap, part)) { @is_gap_id(gap) and choose(gap) == part }
 
-  var best: (BlockId, Span)? = none, best_distance = -1
+  var best: (BlockId, Span)? = none, best_distance = -1, rng = random.stream(seed, avoid)
   for bin in @filled_bins.iter_from(bin_of(smallest)) {
     if best is not none or bin > bin_of(largest) { break }
-    var Bin { newest, oldest } = @bins[bin]
-    for probe in 0..2 * quick_probes {
-      invariant @is_gap_or_edge(newest) and @is_gap_or_edge(oldest)
-      invariant if best is some((found, part)) { @is_gap_or_edge(found) and choose(found) == part }
+    gaps = @bins[bin].gaps
+    for probe in 0..min(quick_probes, gaps.size) {
+      invariant if best is some((found, part)) { @is_gap_id(found) and choose(found) == part }
 
-      gap = if probe % 2 == 0 { newest } else { oldest }
-      if choose(gap) is some(part) and (part.offset - avoid).abs() > best_distance {
+      gap = gaps[@bins[bin].spread_out(probe, edit rng)]
+      distance = max(avoid - @span(gap).offset, @span(gap).end() - smallest - avoid)
+      if distance > best_distance and choose(gap) is some(part) {
         best = (gap, part)
-        best_distance = (part.offset - avoid).abs()
+        best_distance = distance
       }
-
-      if newest == oldest { break }
-      if gap == newest { newest = @blocks[gap].older } else { oldest = @blocks[gap].newer }
     }
   }
 
   best
-}
-
-// Brings other gaps to the ends of each bin. Over enough calls, `distant_fit` gets to see them all.
-pub fn Space.turn_bins(edit self) {
-  proved require @is_valid()
-  claim @is_valid() and @capacity == old @capacity
-  claim every block: BlockId { @taken_span(block) == (old self).taken_span(block) }
-
-  for bin in @filled_bins.list() {
-    for _ in 0..quick_probes { @turn_bin_to(@bins[bin].oldest) }
-  }
 }
 
 // Takes a part of a gap. What's left on either side stays free.
@@ -314,7 +309,6 @@ pub fn Space.free(edit self, block: BlockId) {
   end = if @blocks[above].is_gap { @remove_gap(above).end() } else { span.end() }
   @blocks[block].span = between(start, end)
   @free_bytes += span.size
-  prove @lists_every_gap()
   prove @is_sound()
   prove are_adjacent(@blocks)
   @add_to_bin(block)
@@ -331,12 +325,8 @@ pub fn Space.each_between(self, below: BlockId?, above: BlockId?, visit: fn(Bloc
 
 pub fn Space.largest_gap(self) -> Size {
   bin = @filled_bins.last() else return 0
-  var largest: Size = 0, gap = @bins[bin].newest
-  while gap != edge {
-    largest = max(largest, @span(gap).size)
-    gap = @blocks[gap].older
-  }
-
+  var largest: Size = 0
+  for gap in @bins[bin].gaps { largest = max(largest, @span(gap).size) }
   largest
 }
 
@@ -344,11 +334,9 @@ pub fn Space.largest_gap(self) -> Size {
 pub fn Space.large_gaps(self, count: Size) -> List<BlockId> {
   var gaps = List<BlockId>()
   for bin in reverse @filled_bins.list() {
-    var gap = @bins[bin].newest
-    while gap != edge {
+    for at in reverse 0..@bins[bin].gaps.size {
       if gaps.size == count { return gaps }
-      gaps.push(gap)
-      gap = @blocks[gap].older
+      gaps.push(@bins[bin].gaps[at])
     }
   }
 
@@ -396,56 +384,76 @@ fn Space.remove_gap(edit self, gap: BlockId) -> Span {
   span
 }
 
-// Makes a gap the newest in its bin. Those that were newer become the oldest.
-fn Space.turn_bin_to(edit self, gap: BlockId) {
-  proved require @bins_agree() and @is_gap_or_edge(gap)
-  claim if (old self).lists_every_gap() { @lists_every_gap() }
-  claim @bins_agree() and @has_layout_of(old self, edge)
-
-  newer = @blocks[gap].newer
-  if newer == edge { return }
-  bin = bin_of(@span(gap).size)
-  was = replace(edit @bins[bin], Bin { newest: gap, oldest: newer })
-  @blocks[was.oldest].older = was.newest
-  @blocks[was.newest].newer = was.oldest
-  @blocks[gap].newer = edge
-  @blocks[newer].older = edge
-  spec lap = @ages.of(was.oldest) - @ages.of(was.newest) + 1
-  @ages = proof_only(@ages.turned(old @blocks, bin, @ages.of(gap), lap))
-  proof turning_keeps_order(old self, self, gap, bin)
-}
-
 fn Space.add_to_bin(edit self, gap: BlockId) {
   proved require @bins_agree() and edge < gap < @blocks.size and not @blocks[gap].is_gap
-  claim if (old self).lists_every_gap() { @lists_every_gap() }
   claim @bins_agree() and @has_layout_of(old self, gap) and @blocks[gap].is_gap
 
   bin = bin_of(@span(gap).size)
-  older = replace(edit @bins[bin].newest, gap)
-  if older != edge {
-    @blocks[older].newer = gap
-  } else {
-    @bins[bin].oldest = gap
-    @filled_bins.add(bin)
-  }
-
-  edit block = @blocks[gap]
-  block.is_gap = true
-  block.newer = edge
-  block.older = older
-  @ages = proof_only(@ages.with_age(gap, @ages.of(older) - 1))
-  proof adding_keeps_order(old self, self, gap, bin)
+  @blocks[gap].is_gap = true
+  @blocks[gap].slot = @bins[bin].push(gap)
+  @filled_bins.add(bin)
 }
 
 fn Space.remove_from_bin(edit self, gap: BlockId) {
   proved require @bins_agree() and gap < @blocks.size and @blocks[gap].is_gap
-  claim if (old self).lists_every_gap() { @lists_every_gap() }
   claim @bins_agree() and @has_layout_of(old self, gap) and not @blocks[gap].is_gap
 
-  Block { span, newer, older, .. } = @blocks[gap]
+  Block { span, slot, .. } = @blocks[gap]
   bin = bin_of(span.size)
   @blocks[gap].is_gap = false
-  if older == edge { @bins[bin].oldest = newer } else { @blocks[older].newer = newer }
-  if newer == edge { @bins[bin].newest = older } else { @blocks[newer].older = older }
-  if older == edge and newer == edge { @filled_bins.remove(bin) }
+  moved = @bins[bin].remove(slot)
+  @blocks[moved].slot = slot
+  if @bins[bin].gaps.is_empty() { @filled_bins.remove(bin) }
+}
+
+// The position that a search for a new block tries next. First come the newest gaps, and then those
+// from the last removal back, since gaps that were freed together are often alike. The rest are
+// random, because in any fixed order, each call might have to pass the same gaps that don't fit.
+fn Bin.likely_fit(self, probe: Int, edit rng: Rng) -> Int {
+  if probe >= quick_probes { return rng.below(@gaps.size) }
+  resumed = @last_removed - @first_slot + quick_probes / 2 - probe
+  if probe >= quick_probes / 2 and 0 <= resumed < @gaps.size {
+    resumed
+  } else {
+    @gaps.size - 1 - probe
+  }
+}
+
+// The position that a search for a distant gap tries next. First come both ends, since gaps that
+// were freed together are often close together. In a large bin the rest are random, so that no gap
+// stays hidden, whatever order the game leaves them in.
+fn Bin.spread_out(self, probe: Int, edit rng: Rng) -> Int {
+  if probe >= quick_probes / 2 and @gaps.size > quick_probes { return rng.below(@gaps.size) }
+  if probe % 2 == 0 { @gaps.size - 1 - probe / 2 } else { probe / 2 }
+}
+
+// Returns the gap's slot.
+fn Bin.push(edit self, gap: BlockId) -> Int {
+  @gaps.push_back(gap)
+  @most = max(@most, @gaps.size)
+  @first_slot + @gaps.size - 1
+}
+
+// Removes the gap in a slot, and returns the one from the nearer end, which takes its place. That's
+// the same gap if it was at an end.
+fn Bin.remove(edit self, slot: Int) -> BlockId {
+  @last_removed = slot
+  at = slot - @first_slot
+  is_older = at < @gaps.size / 2
+  moved = @gaps[if is_older { 0 } else { @gaps.size - 1 }]
+  @gaps[at] = moved
+  if is_older {
+    @gaps.pop_front()
+    @first_slot += 1
+  } else {
+    @gaps.pop_back()
+  }
+
+  // In a long game, each bin may take a turn at having most of the gaps.
+  if @most > max(4 * @gaps.size, small_bin) {
+    @gaps.shrink_to_fit()
+    @most = @gaps.size
+  }
+
+  moved
 }

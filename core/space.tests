@@ -35,6 +35,21 @@ test "the only gap that fits is found behind many that nearly do" {
   expect space.offset_for(1001) == 0
 }
 
+test "the only gap that fits is found wherever it is in a large bin" {
+  count = each(9, 129, 3000)
+  fitting = each(0, count / 3, count - 5)
+  var space = Space.new(count * 1001 + 1), blocks = List<BlockId>()
+  for at in 0..count {
+    blocks.push(space.taken(if at == fitting { 1001 } else { 1000 }))
+    _ = space.taken(1)
+  }
+
+  for block in blocks { space.free(block) }
+  expect space.offset_for(1001) == fitting * 1001 and space.offset_for(1001) is none
+  for _ in 1..count { expect space.offset_for(1000) is not none }
+  expect space.free_bytes == 0
+}
+
 test "the smallest and the largest heap can be filled" {
   var empty = Space.new(0), vast = Space.new(1 << 56)
   expect empty.offset_for(1) is none

@@ -13,7 +13,6 @@ spec fn Space.is_sound(self) -> Bool {
     and are_apart(@blocks, @capacity)
     and are_spare(@spare_ids, @blocks)
     and @bins_agree()
-    and @lists_every_gap()
 }
 
 spec fn is_linked(blocks: [Block], block: Int) -> Bool {
@@ -59,34 +58,25 @@ spec fn are_spare(ids: [BlockId], blocks: [Block]) -> Bool {
     }
 }
 
-// The bins' lists are linked both ways, and have only gaps of the right sizes.
+// Each gap is at its slot in the bin for its size, and the bins have nothing else.
 spec fn Space.bins_agree(self) -> Bool {
-  @blocks.first() is some(Block { is_gap: false, newer: 0, older: 0, .. })
+  @blocks.first() is some(Block { is_gap: false, .. })
     and (every id, block in @blocks {
       if block.is_gap { @is_in_bin(id, block) }
     })
-    and every bin, ends in @bins {
-      (ends.newest == edge and ends.oldest == edge)
-        or (@is_gap_for(bin, ends.newest)
-          and @blocks[ends.newest].newer == edge
-          and @is_gap_for(bin, ends.oldest)
-          and @blocks[ends.oldest].older == edge)
+    and every bin, entry in @bins {
+      every at in 0..entry.gaps.size {
+        @is_gap_for(bin, entry.gaps[at]) and @blocks[entry.gaps[at]].slot == entry.first_slot + at
+      }
     }
 }
 
 spec fn Space.is_in_bin(self, id: Int, gap: Block) -> Bool {
   bin = bin_for(gap.span.size)
   0 <= bin < @bins.size
-    and (if gap.newer == edge {
-      @bins[bin].newest == id
-    } else {
-      @is_gap_for(bin, gap.newer) and @blocks[gap.newer].older == id
-    })
-    and (if gap.older == edge {
-      @bins[bin].oldest == id
-    } else {
-      @is_gap_for(bin, gap.older) and @blocks[gap.older].newer == id
-    })
+    and @filled_bins.has(bin)
+    and 0 <= gap.slot - @bins[bin].first_slot < @bins[bin].gaps.size
+    and @bins[bin].gaps[gap.slot - @bins[bin].first_slot] == id
 }
 
 spec fn Space.is_gap_for(self, bin: Int, id: BlockId) -> Bool {
@@ -103,150 +93,9 @@ proof fn bins_are_in_order(smaller: Size, larger: Size) {
   claim if smaller <= larger { bin_of(smaller) <= bin_of(larger) } by bits
 }
 
-// A number for each gap, which grows from the newest in its bin to the oldest.
-spec data Ages { by_block: List<Int> }
-
-spec fn Ages.of(self, block: Int) -> Int { @by_block.get(block) else 0 }
-
-spec fn Ages.with_age(self, gap: Int, age: Int) -> Ages {
-  opaque
-
-  claim result.by_block.size == max(@by_block.size, gap + 1)
-  claim every id: Int {
-    id < 0 or result.of(id) == if id == gap { age } else { @of(id) }
-  }
-
-  ids = range_list(0, max(@by_block.size, gap + 1))
-  Ages { by_block: ids.map(id => if id == gap { age } else { @of(id) }) }
-}
-
-// Adds `lap` to the ages in one bin that are less than `least`.
-spec fn Ages.turned(self, blocks: [Block], bin: Int, least: Int, lap: Int) -> Ages {
-  opaque
-
-  claim every id, block in blocks {
-    result.of(id)
-      == @of(id) + if bin_for(block.span.size) == bin and @of(id) < least { lap } else { 0 }
-  }
-
-  Ages {
-    by_block: range_list(0, blocks.size).map(id => {
-      @of(id)
-        + if bin_for(blocks.get(id)?.span.size else 0) == bin and @of(id) < least { lap } else { 0 }
-    }),
-  }
-}
-
-// Whether a walk from the newest gap of each filled bin misses none.
-spec fn Space.lists_every_gap(self) -> Bool {
-  are_in_order(@blocks, @ages) and every block in @blocks {
-    if block.is_gap { @is_filled(bin_for(block.span.size)) }
-  }
-}
-
-spec fn Space.is_filled(self, bin: Int) -> Bool {
-  @filled_bins.has(bin) and @bins.get(bin) is some(ends) and ends.newest != edge
-}
-
-spec fn are_in_order(blocks: [Block], ages: Ages) -> Bool {
-  opaque
-  every id, gap in blocks {
-    every other_id, other in blocks {
-      if share_bin(gap, other) {
-        if ages.of(other_id) > ages.of(id) {
-          gap.older != edge and ages.of(gap.older) <= ages.of(other_id)
-        } else {
-          gap.older != other_id
-            and (other_id == id or (ages.of(other_id) < ages.of(id) and gap.newer != edge))
-        }
-      }
-    }
-  }
-}
-
-spec fn share_bin(a: Block, b: Block) -> Bool {
-  a.is_gap and b.is_gap and bin_for(a.span.size) == bin_for(b.span.size)
-}
-
-proof fn adding_keeps_order(before: Space, after: Space, gap: BlockId, bin: Int) {
-  require before.bins_agree(), after.has_layout_of(before, gap), gap != edge
-  require not before.blocks[gap].is_gap,
-    bin == bin_for(before.blocks[gap].span.size),
-    0 <= bin < before.bins.size
-
-  spec newest = before.bins[bin].newest
-
-  require identical(after.ages, before.ages.with_age(gap, before.ages.of(newest) - 1))
-  require every id, block in after.blocks {
-    block.older == (if id == gap { newest } else { before.blocks[id].older })
-      and (id == gap or block.newer == before.blocks[id].newer or id == newest)
-      and (id != newest or id == edge or block.newer == gap)
-  }
-
-  claim if before.lists_every_gap() { are_in_order(after.blocks, after.ages) }
-}
-
-proof fn turning_keeps_order(before: Space, after: Space, gap: BlockId, bin: Int) {
-  require before.bins_agree(), after.has_layout_of(before, edge), not after.blocks[edge].is_gap
-  require before.is_gap_for(bin, gap), before.blocks[gap].newer != edge, 0 <= bin < before.bins.size
-
-  spec was = before.bins[bin]
-  spec lap = before.ages.of(was.oldest) - before.ages.of(was.newest) + 1
-
-  require identical(after.ages, before.ages.turned(before.blocks, bin, before.ages.of(gap), lap))
-  require every id, block in after.blocks {
-    block.older
-        == (if id == before.blocks[gap].newer {
-          edge
-        } else if id == was.oldest {
-          was.newest
-        } else {
-          before.blocks[id].older
-        })
-      and block.newer
-        == (if id == gap {
-          edge
-        } else if id == was.newest {
-          was.oldest
-        } else {
-          before.blocks[id].newer
-        })
-  }
-
-  claim if before.lists_every_gap() { are_in_order(after.blocks, after.ages) }
-
-  ends_bound_ages(before, bin)
-}
-
-proof fn ends_bound_ages(space: Space, bin: Int) {
-  require space.bins_agree(), 0 <= bin < space.bins.size
-  claim every gap: BlockId {
-    if space.lists_every_gap() and space.is_gap_for(bin, gap) {
-      Bin { newest, oldest } = space.bins[bin]
-      space.is_gap_for(bin, newest)
-        and space.ages.of(newest) <= space.ages.of(gap) <= space.ages.of(oldest)
-    }
-  }
-}
-
 spec fn Space.has_no_fit_below(self, bin: Int, size: Size, alignment: Alignment) -> Bool {
   every block in @blocks {
     if block.is_gap and bin_for(block.span.size) < bin { not block.span.can_hold(size, alignment) }
-  }
-}
-
-// Whether nothing fits in the gaps that a walk through a bin passes on its way to `gap`.
-spec fn Space.has_no_fit_before(
-  self,
-  gap: BlockId,
-  bin: Int,
-  size: Size,
-  alignment: Alignment,
-) -> Bool {
-  every other: BlockId {
-    if @is_gap_for(bin, other) and (gap == edge or @ages.of(other) < @ages.of(gap)) {
-      not @blocks[other].span.can_hold(size, alignment)
-    }
   }
 }
 
@@ -260,10 +109,7 @@ proof fn lower_bins_are_too_small(space: Space, size: Size, alignment: Alignment
   }
 }
 
-// A walk through a bin may end on the edge, in which nothing fits.
-pub spec fn Space.is_gap_or_edge(self, id: BlockId) -> Bool {
-  id < @blocks.size and (@blocks[id].is_gap or (id == edge and @blocks[id].span.size == 0))
-}
+pub spec fn Space.is_gap_id(self, id: BlockId) -> Bool { id < @blocks.size and @blocks[id].is_gap }
 
 // Whether `more` is `fewer` with one more gap, which is linked in above `below`.
 spec fn has_extra_gap(more: [Block], fewer: [Block], below: BlockId, span: Span) -> Bool {
