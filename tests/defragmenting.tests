@@ -55,3 +55,22 @@ test "a buffer in each frame doesn't hide the only gap that fits" {
   expect level.heap.locate(level.kept[40])?.offset == 409_664 * kib
   expect level.heap.largest_gap() == 12_416 * kib
 }
+
+test "small neighbors cross a wide gap in a move or two each" {
+  (below, above) = each((512 * mib, 256 * mib), (256 * mib, 512 * mib))
+  count = each(2, 10)
+  var level = Level.new([-below] + List.filled(count, 256) + [-above], 256)
+  level.end_frames(60)
+  expect level.heap.largest_gap() == 768 * mib and level.moves.size <= 2 * count
+}
+
+test "a level's materials are gathered in a few moves each" {
+  pairs = List.filled_by(1000, at => [-(1 + 37 * at % 64) * 64 * kib, 256])
+  var level = Level.new(pairs.flat_map(pair => pair), 256)
+  expect level.heap.capacity == 2032 * mib + 256 * kib + 256_000
+  level.end_frames(2000)
+  count = level.moves.size
+  expect count <= 10_000 and level.heap.largest_gap() >= 2000 * mib
+  level.end_frames(500)
+  expect level.moves.size == count
+}
