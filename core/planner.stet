@@ -127,17 +127,15 @@ fn move_out_of(
 
   from = space.span(source)
   (gap, destination) = try space.distant_fit(from.size, joined.size, from.offset, frame, gap => {
+    // At a gap's near end, it could land just behind its neighbor, which would then hop over it.
     room = space.span(gap)
-    lowest = try room.lowest_fit(from.size, alignment)
-    around = try settled_opening(space, gap, status)
-
-    // A block that slides within the opening goes to the far end of it.
-    to = if around.offset == from.end() {
+    to = if room.offset > from.offset {
       try room.highest_fit(from.size, alignment)
     } else {
-      lowest
+      try room.lowest_fit(from.size, alignment)
     }
 
+    around = try settled_opening(space, gap, status)
     if is_gain(joined, from, around, to) { to } else { none }
   })
 

@@ -57,6 +57,11 @@ test "a block slides to the far end of the gap beside it" {
   expect after_one_move("xxee.......") == "xxxx....ee."
 }
 
+test "a block goes to the far end of any other gap too" {
+  expect after_one_move(".....ab...") == ".....xb..a"
+  expect after_one_move("...ab.....") == "b..ax....."
+}
+
 test "blocks that are clearing count as open, and nothing is put among them" {
   expect after_one_move("...xx.xaA.B") == "...xx.xxAaB"
   expect after_one_move("...aA.xB") is none
