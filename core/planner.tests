@@ -87,6 +87,12 @@ test "of equal gaps, a block goes to the farthest" {
   expect after_one_move("D.C.B.Aa...") == "DaC.B.Ax..."
 }
 
+test "a block that fits loosely goes to a larger gap, if that's farther" {
+  (opening, far) = (".".repeat(40), ".".repeat(30))
+  expect after_one_move("{opening}aA{".".repeat(15)}B{far}C")?.find('a') == 56
+  expect after_one_move("{opening}aA{".".repeat(16)}B{far}C")?.find('a') == 88
+}
+
 test "a widened opening is just what a fresh walk finds" (seed: u32) {
   var rng = random.new(seed), picture = "."
   letters = each("...xabeA", "...labeA")

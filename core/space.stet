@@ -237,8 +237,11 @@ fn Space.find_fit(self, size: Size, alignment: Alignment) -> (BlockId, Span)? {
 }
 
 // Goes through the bins for the sizes from `smallest` to `largest`, and offers a few gaps of each
-// to `choose`. In the first bin where that picks any parts, it returns the farthest from `avoid`.
-// Over enough values of `seed`, it gets to see every gap.
+// to `choose`, until that picks a part. It returns the farthest from `avoid` that was picked. Over
+// enough values of `seed`, it gets to see every gap.
+//
+// If the fit is loose, the gap's size hardly matters, so it looks for a farther one in a few of the
+// larger bins. Gaps of about one size may all be near each other.
 pub fn Space.distant_fit(
   self,
   smallest: Size,
@@ -251,8 +254,8 @@ pub fn Space.distant_fit(
   claim if result is some((gap, part)) { @is_gap_id(gap) and choose(gap) == part }
 
   var best: (BlockId, Span)? = none, best_distance = -1, rng = random.stream(seed, avoid)
-  for bin in @filled_bins.iter_from(bin_of(smallest)) {
-    if best is not none or bin > bin_of(largest) { break }
+  var next_bin = bin_of(smallest), stride = 1
+  while @filled_bins.first_from(next_bin) is some(bin) and bin <= bin_of(largest) {
     gaps = @bins[bin].gaps
     for probe in 0..min(quick_probes, gaps.size) {
       invariant if best is some((found, part)) { @is_gap_id(found) and choose(found) == part }
@@ -264,10 +267,20 @@ pub fn Space.distant_fit(
         best_distance = distance
       }
     }
+
+    if best is some((gap, _)) {
+      if not @is_loose_fit(gap, smallest) { break }
+      stride *= 2
+    }
+
+    next_bin = bin + stride
   }
 
   best
 }
+
+// Whether a gap is so much larger than a block that it hardly shrinks by taking it.
+pub fn Space.is_loose_fit(self, gap: BlockId, size: Size) -> Bool { @span(gap).size >= 16 * size }
 
 // Takes a part of a gap. What's left on either side stays free.
 pub fn Space.carve(edit self, gap: BlockId, part: Span) -> BlockId {
