@@ -33,6 +33,7 @@
 - The 16 frames in which a written resource isn't split count from the list's submission, even for an upload. It may still be copied whole in them.
 - The tied-up bytes are those that the report lists as arriving, vacated or abandoned, on all queues, and not the dropped ones. A frame's moves may reach its limit exactly. If they're above it already, the frame only collects, and moves under way carry on. With no limit, moves go on behind a stalled queue.
 - A move has to open a larger gap than each one that it joins or takes room from, supposing that the moves under way take effect. So the moves in a heap that's left alone come to an end, though they may leave more than one gap.
+- The number of moves follows the resources that are in the way, and not the width of the gaps. To keep it so, a resource that has moved before may wait for the moves around another gap to finish.
 - A frame that moves nothing doesn't mean that the next won't. Frames look at different gaps, and about half of them pass over what was created or copied lately. The same calls always give the same moves.
 - A resource takes up both its old and its new place until its copy, and the lists that use the old place, have finished.
 - Sizes aren't rounded up, and the padding before an aligned resource stays free. A heap has at most 2^56 bytes.

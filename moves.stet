@@ -221,6 +221,11 @@ fn Placement.schedule_moves(edit self, queue: Int, budget: Budget) -> Copies? {
         block => @first_piece_size(block, budget, bytes_left) > 0,
         block => @status(block, min_age),
       ) else break
+      if @is_repeat(proposal) {
+        if @is_repeating_outside(opening.span, min_age) { break }
+        @last_repeat = proposal.source
+      }
+
       size = @first_piece_size(proposal.source, budget, bytes_left)
       if moves.is_empty() { _ = @timeline.begin_list(queue) }
 
@@ -238,6 +243,22 @@ fn Placement.schedule_moves(edit self, queue: Int, budget: Budget) -> Copies? {
   proof pieces_change_no_home(old self, self, moves, queue)
   if moves.is_empty() { return none }
   Copies { fence: Fence { queue, value: @timeline.progress(queue).submitted }, moves }
+}
+
+// Whether a resource that has moved before would go to a gap that it hardly shrinks. Only one
+// opening at a time makes such moves. Otherwise two could keep putting resources in each other's
+// way, for as long as it takes to fill the gap between them.
+fn Placement.is_repeat(self, proposal: planner.Proposal) -> Bool {
+  @tenant(proposal.source).move_count > 0
+    and @space.is_loose_fit(proposal.gap, proposal.destination.size)
+}
+
+// The block's id may have been reused, which at worst delays a move until that block has cleared.
+fn Placement.is_repeating_outside(self, opening: Span, min_age: Int) -> Bool {
+  source = @last_repeat else return false
+  @tenants[source] is not none
+    and @status(source, min_age) is :clearing
+    and not opening.contains(@space.span(source))
 }
 
 fn Placement.status(self, block: BlockId, min_age: Int) -> planner.Status {
@@ -290,7 +311,12 @@ fn Placement.reserve(edit self, proposal: planner.Proposal) -> BlockId {
   tenant = @tenant(source)
   proof count_is_zero(self, tenant.resource.node)
   destination = @space.carve(gap, to)
-  @occupy(destination, Tenant { ..tenant, role: :arriving(proof_only(reserved(to))) })
+  @occupy(destination, Tenant {
+    ..tenant,
+    role: :arriving(proof_only(reserved(to))),
+    move_count: tenant.move_count + 1,
+  })
+
   prove lists_passed(@passed, @owners, @block_counts)
   @tenant(source).role = :leaving(destination)
   @tied_up_bytes += to.size

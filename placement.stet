@@ -18,6 +18,7 @@ type Tenant {
   role: Role,
   placed_in: Int,  // The frame in which the resource was created, or its last copy was scheduled.
   unsplit_until: Int = 0,  // The last frame in which a write keeps it from being split.
+  move_count: Int = 0,  // How many moves it took to bring the resource to this block.
 }
 
 type Placement {
@@ -30,6 +31,7 @@ type Placement {
   tied_up_bytes: Size = 0,       // Those of the blocks that are arriving, vacated or abandoned.
   frame: Int = 0,                // How many frames have ended.
   split: Transfer? = none,       // The one move that has unscheduled pieces.
+  last_repeat: BlockId? = none,  // The source of the last move for which `is_repeat` held.
   // The resources that have been created, and that no frame has given as passed.
   owners: ProofOnly<SpecSet<Resource>> = proof_only(SpecSet<Resource>()),
   counted: ProofOnly<List<Resource?>> = proof_only([]),  // By block, what `block_counts` counts.
