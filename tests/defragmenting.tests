@@ -74,3 +74,25 @@ test "a level's materials are gathered in a few moves each" {
   level.end_frames(500)
   expect level.moves.size == count
 }
+
+test "staging buffers in the one large gap don't stop the moves, at either end of the heap" {
+  textures = List.filled(200, [4 * mib, -mib]).flat_map(pair => pair)
+  var level = Level.new(each([-64 * mib] + textures, textures + [-64 * mib]), 64 * kib)
+  level.stream(2 * mib, lag: each(2, 1, 3), frames: 600)
+  expect level.heap.largest_gap() >= 250 * mib
+  expect level.heap.create(:buffer, 100 * mib, 64 * kib) succeeds
+}
+
+test "a stalled list that reads a dropped resource doesn't stop the moves" {
+  var level = Level.new([1, 100, 100, -50], 1)
+  [a, b, _] = level.kept else panic("three")
+  level.budget.bytes = 100
+  _ = level.heap.submit(graphics, [a])
+  for dropped in [a, b] { level.heap.release(dropped) }
+
+  level.end_frames(500)
+  count = level.moves.size
+  level.end_frames(500)
+  expect level.heap.largest_gap() == 150 and level.moves.size == count
+  expect level.moves.all(move => move.from.offset > 0 and move.to.offset > 0)
+}
