@@ -5,12 +5,14 @@ import vram { Budget, Collector, Fence, Move, Resource, Span }
 
 const copy_queue = 0
 const game_queue = 1
+const stalled_queue = 2
 const max_bytes = 40
 
 // Far more frames than a move should ever take to be found.
 const patience = 30_000
 
-data Piece { size: Size, alignment: Int = 1, is_dropped: Bool = false }
+// If it's stalled, a list that never finishes reads it.
+data Piece { size: Size, alignment: Int = 1, is_dropped: Bool = false, is_stalled: Bool = false }
 
 // The game writes to it once in each `period` frames, if it has one.
 data Kept { resource: Resource, alignment: Int, period: Int? = none }
@@ -24,6 +26,7 @@ type Game {
   unfinished: Deque<(Int, Fence)> = Deque(),  // Each fence, with the frame in which it's reached.
   waiting: Move? = none,  // The first piece of a split move that never gets another.
   streamed: List<Size> = [],  // Each frame creates, reads and drops buffers of these sizes.
+  read_lag: Int = 0,  // How many frames that list takes.
 }
 
 // Lays the pieces out in a heap that has just enough room for them.
@@ -31,9 +34,10 @@ fn Game.new(pieces: [Piece]) -> Game {
   var capacity = 0
   for piece in pieces { capacity = capacity.round_up(piece.alignment) + piece.size }
 
-  var game = Game { heap: Collector.new(capacity, 2) }
+  var game = Game { heap: Collector.new(capacity, 3) }
   for piece in pieces {
     resource = game.heap.create(:buffer, piece.size, piece.alignment)
+    if piece.is_stalled { _ = game.heap.submit(stalled_queue, [resource]) }
     if piece.is_dropped {
       game.heap.release(resource)
     } else {
@@ -61,9 +65,12 @@ fn Game.overlaps_waiting_source(self, offset: Int, size: Int) -> Bool {
   offset < source.end() and source.offset < offset + size
 }
 
+// What the game's unfinished lists use isn't free, however soon they may finish.
 fn Game.gaps(self) -> List<Span> {
+  held = @heap.report().queues[game_queue..].flat_map(queue => queue.holdings.map(h => h.span))
   var gaps = List<Span>(), at = 0
-  for span in @spans().sorted_by(span => span.offset) + [Span { offset: @heap.capacity, size: 0 }] {
+  for span in (@spans() + held).sorted_by(span => span.offset)
+      + [Span { offset: @heap.capacity, size: 0 }] {
     if at < span.offset { gaps.push(Span { offset: at, size: span.offset - at }) }
     at = span.end()
   }
@@ -97,6 +104,25 @@ fn Game.has_useful_move(self) -> Bool {
 
 fn Game.expect_to_finish(edit self, budget: Budget) {
   while @has_useful_move() { expect @moves_soon(budget) }
+}
+
+// Beside unfinished lists, a move may be useful in just some frames, and then needn't be made.
+fn Game.expect_to_keep_moving(edit self, budget: Budget) {
+  for _ in 0..50 {
+    before = @spans()
+    deadline = @frame + patience
+    while @spans() == before {
+      for _ in 0..8 { @play_frame(budget) }
+      if not @has_useful_move() { return }
+      expect @frame < deadline
+    }
+  }
+}
+
+// Begins the next few moves on a queue that never finishes them.
+fn Game.stall_copies(edit self, budget: Budget) {
+  copies = @heap.end_frame(stalled_queue, budget).copies else return
+  @kept.retain(kept => not copies.moves.any(move => move.resource == kept.resource))
 }
 
 fn Game.moves_soon(edit self, budget: Budget) -> Bool {
@@ -137,7 +163,7 @@ fn Game.stream(edit self) {
 
   read = @heap.submit(game_queue, buffers).fence
   for buffer in buffers { @heap.release(buffer) }
-  @heap.signal(read)
+  @heap.signal(Fence { ..read, value: max(read.value - @read_lag, 0) })
 }
 
 // Some of these are too large to move.
@@ -236,6 +262,48 @@ test "no useful move is left, whatever buffers come and go in each frame" (seed:
   game.max_size = 130
   game.streamed = List.filled_by(each(1, 1 + rng.below(12)), _ => 128 + rng.below(3))
   game.expect_to_finish(Budget { bytes: 130 })
+}
+
+// With few gaps, and one that's much the largest, there's often just one useful move.
+fn pieces_around_one_gap(edit rng: Rng) -> List<Piece> {
+  var pieces = List.filled_by(2 + rng.below(12), _ => random_piece(edit rng))
+  pieces.insert(rng.below(pieces.size + 1), Piece { size: 100 + rng.below(200), is_dropped: true })
+  pieces
+}
+
+test "useful moves go on, whatever is dropped under lists that are still running" (seed: u32) {
+  var rng = random.new(seed)
+  var game = Game.new(pieces_around_one_gap(edit rng))
+  game.lag = rng.below(4)
+  game.read_lag = each(1 + rng.below(3), 4 + rng.below(30))
+  game.streamed = List.filled_by(1 + rng.below(3), _ => 1 + rng.below(max_bytes))
+  game.expect_to_keep_moving(Budget { bytes: max_bytes, moves: 1 + rng.below(4) })
+}
+
+// The stalled queue holds memory that's dropped, that resources move from, or that's being copied.
+test "no useful move is left, whatever a stalled queue holds" (seed: u32) {
+  var rng = random.new(seed), pieces = pieces_around_one_gap(edit rng)
+  for edit piece in pieces { piece.is_stalled = piece.size < 100 and rng.chance(0.3) }
+  var game = Game.new(pieces)
+  game.lag = rng.below(4)
+  budget = Budget { bytes: max_bytes, moves: 1 + rng.below(4) }
+  if each(false, true) { game.stall_copies(budget) }
+  game.expect_to_finish(budget)
+}
+
+// A list that's late can't be told from one that has stalled, and that mustn't undo moves for ever.
+test "the moves come to an end, however late the lists that read the resources are" (seed: u32) {
+  var rng = random.new(seed), pieces = List.filled_by(30, _ => random_piece(edit rng))
+  for edit piece in pieces { piece.is_stalled = rng.chance(0.1) }
+  var game = Game.new(pieces), last_busy = 0
+  game.lag = rng.below(30)
+  read_lag = rng.below(60)
+  while game.frame < last_busy + 200 {
+    read = game.heap.submit(game_queue, game.kept.map(kept => kept.resource)).fence
+    game.heap.signal(Fence { ..read, value: max(read.value - read_lag, 0) })
+    if game.play_frame(Budget { bytes: max_bytes }) { last_busy = game.frame }
+    expect game.frame < 5000
+  }
 }
 
 // The moves needn't come to an end here, since each is planned as if those under way will take
