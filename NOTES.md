@@ -7,7 +7,7 @@
 4. A resource with unfinished writes is never moved, so no write is lost.
 5. No frame exceeds its copy budget, however large a resource is.
 6. What the game can't reach is retired by the next collection, and its memory comes back as soon as the queues have passed it. So does an abandoned destination.
-7. While some move, whole or split, within the budget, including its limit on tied-up bytes, would open a larger gap, moves go on being made, whatever else the game creates and drops in each frame.
+7. While some move, whole or split, within the budget, including its limit on tied-up bytes, would open a larger gap, moves go on being made, whatever else the game creates and drops in each frame, and whatever lists are unfinished.
 8. A heap never takes a handle from a heap with another id for one of its own.
 9. Once the game is told that a resource is passed, no queue can touch it, and until then no other resource has its `node`.
 10. No move is begun that takes the tied-up bytes above that frame's limit. A later piece ties up nothing more.
@@ -32,7 +32,8 @@
 - A resource that takes a split move's destination goes at the lowest aligned address of that and the free memory on either side. The pieces that were copied are wasted, so a game that keeps needing the memory may keep that move from ever finishing.
 - The 16 frames in which a written resource isn't split count from the list's submission, even for an upload. It may still be copied whole in them.
 - The tied-up bytes are those that the report lists as arriving, vacated or abandoned, on all queues, and not the dropped ones. A frame's moves may reach its limit exactly. If they're above it already, the frame only collects, and moves under way carry on. With no limit, moves go on behind a stalled queue.
-- A move has to open a larger gap than each one that it joins or takes room from, supposing that the moves under way take effect. So the moves in a heap that's left alone come to an end, though they may leave more than one gap.
+- A move has to open a larger gap than each one that it joins or takes room from, supposing that the moves under way take effect and that retired memory comes back. So the moves in a heap that's left alone come to an end, though they may leave more than one gap.
+- Moves count on memory that's waiting for the queues for 16 frames, and 16 more for each move that its resource has made. After that they go around it, as if it were staying. They always count on a copy that's on the frame's own copy queue, since no later one could finish first.
 - The number of moves follows the resources that are in the way, and not the width of the gaps. To keep it so, a resource that has moved before may wait for the moves around another gap to finish.
 - A frame that moves nothing doesn't mean that the next won't. Frames look at different gaps, and about half of them pass over what was created or copied lately. The same calls always give the same moves.
 - A resource takes up both its old and its new place until its copy, and the lists that use the old place, have finished.

@@ -6,6 +6,12 @@
 
 part of vram
 
+// For how many frames the planner counts on memory that's waiting for the queues.
+const patience = 16
+
+// What a frame's search for moves goes by.
+data Search { queue: Int, min_age: Int }
+
 // What one frame may spend on defragmenting.
 pub data Budget {
   bytes: Size,  // A resource that's larger than this stays where it is, unless there's a unit.
@@ -191,7 +197,7 @@ fn Placement.schedule_moves(edit self, queue: Int, budget: Budget) -> Copies? {
     @differs_only_at(none, old self) and @tied_up_bytes == old @tied_up_bytes
   }
 
-  min_age = planner.min_age(@frame)
+  search = Search { queue, min_age: planner.min_age(@frame) }
   var moves = List<Move>(), bytes_left = budget.bytes, tried = BitSet.new()
   if @continue_split(queue, budget) is some(piece) {
     bytes_left -= piece.to.size
@@ -212,17 +218,17 @@ fn Placement.schedule_moves(edit self, queue: Int, budget: Budget) -> Copies? {
     is_open = @space.is_gap(candidate) or candidate == @split?.source
     if not is_open or tried.has(candidate) { continue }
 
-    var opening = planner.opening_at(@space, candidate, block => @status(block, min_age))
+    var opening = planner.opening_at(@space, candidate, block => @status(block, search))
     while moves.size < budget.moves {
       proposal = planner.widen(
         @space,
         opening,
         @frame,
         block => @first_piece_size(block, budget, bytes_left) > 0,
-        block => @status(block, min_age),
+        block => @status(block, search),
       ) else break
       if @is_repeat(proposal) {
-        if @is_repeating_outside(opening.span, min_age) { break }
+        if @is_repeating_outside(opening.span, search) { break }
         @last_repeat = proposal.source
       }
 
@@ -234,7 +240,7 @@ fn Placement.schedule_moves(edit self, queue: Int, budget: Budget) -> Copies? {
       proof one_more_move(old self, partway, self, moves, move, queue)
       bytes_left -= move.to.size
       moves.push(move)
-      opening = planner.widened(@space, opening, proposal, block => @status(block, min_age))
+      opening = planner.widened(@space, opening, proposal, block => @status(block, search))
     }
 
     @space.each_between(opening.below?.block, opening.above?.block, block => { tried.add(block) })
@@ -254,24 +260,38 @@ fn Placement.is_repeat(self, proposal: planner.Proposal) -> Bool {
 }
 
 // The block's id may have been reused, which at worst delays a move until that block has cleared.
-fn Placement.is_repeating_outside(self, opening: Span, min_age: Int) -> Bool {
+fn Placement.is_repeating_outside(self, opening: Span, search: Search) -> Bool {
   source = @last_repeat else return false
   @tenants[source] is not none
-    and @status(source, min_age) is :clearing
+    and @status(source, search) is :clearing
     and not opening.contains(@space.span(source))
 }
 
-fn Placement.status(self, block: BlockId, min_age: Int) -> planner.Status {
+fn Placement.status(self, block: BlockId, search: Search) -> planner.Status {
   claim if result is :movable(_) { @is_movable(block) }
 
   tenant = @tenant(block)
   match tenant.role {
-    :home if @frame - tenant.placed_in < min_age => :fixed
+    :home if @frame - tenant.placed_in < search.min_age => :fixed
     :home => if @timeline.has_unfinished_write(block) { :fixed } else { :movable(tenant.alignment) }
     :arriving(_) => :fixed
     :leaving(_) if @split?.source == block => :lingering
-    :leaving(_) | :dropped | :vacated | :abandoned => :clearing
+    // However late that copy is, no new one on the same queue could finish sooner.
+    :leaving(to) if @timeline.unfinished_use(search.queue, to) is not none => :clearing
+    :leaving(_) | :dropped | :vacated | :abandoned => if tenant.is_overdue(@frame) {
+      :fixed
+    } else {
+      :clearing
+    }
   }
+}
+
+// Whether a block has waited so long that its queue may have stalled, and moves have to go around.
+//
+// If the queue was only slow, those moves may be undone when it clears, and then wait as long
+// themselves. So each move that a resource has made earns it more time, and they come to an end.
+fn Tenant.is_overdue(self, frame: Int) -> Bool {
+  frame - max(@placed_in, @retired_in) > patience * (@move_count + 1)
 }
 
 // Reserves a move's whole destination, and adds its first `size` bytes to the queue's newest list.

@@ -19,6 +19,7 @@ type Tenant {
   placed_in: Int,  // The frame in which the resource was created, or its last copy was scheduled.
   unsplit_until: Int = 0,  // The last frame in which a write keeps it from being split.
   move_count: Int = 0,  // How many moves it took to bring the resource to this block.
+  retired_in: Int = 0,  // The frame in which the block was dropped or vacated.
 }
 
 type Placement {
@@ -158,6 +159,7 @@ fn Placement.occupy(edit self, block: BlockId, tenant: Tenant) {
 // No later list uses a retired block, so its last uses are final.
 inline fn Placement.retire(edit self, block: BlockId, role: Role) {
   @tenant(block).role = role
+  @tenant(block).retired_in = @frame
   @free_when_idle(block)
 }
 

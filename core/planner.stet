@@ -3,7 +3,8 @@
 // An opening is a run of gaps and of blocks that only wait for the queues, so it's the gap that
 // there will be once they catch up. The planner widens one by moving the block at either end of it.
 // A move has to leave an opening that's larger than each one that it joins or takes room from. So
-// the largest opening never shrinks, and the moves in a heap that's left alone come to an end.
+// the largest opening never shrinks, and the moves in a heap that's left alone come to an end. A
+// block that the caller has given up waiting for is just one that can't be moved.
 
 import random
 import ./space { Alignment, BlockId, Side, Space, Span, between }

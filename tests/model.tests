@@ -8,7 +8,14 @@ import vram { Binding, Budget, Collector, Fence, Holding, Kind, Move, Resource, 
 const small_capacity = 400
 const queue_count = 3
 
-data Alive { kind: Kind, span: Span, alignment: Int, holds: Int, references: List<Resource> }
+data Alive {
+  kind: Kind,
+  span: Span,
+  alignment: Int,
+  holds: Int,
+  references: List<Resource>,
+  move_count: Int = 0,
+}
 
 // A move, with the whole of both places. It's spoiled if its resource has been written to or
 // retired since its first piece.
@@ -36,10 +43,14 @@ type Model {
   unfinished: List<Submission> = [],
   copying: List<Copying> = [],
   vacated: List<(Resource, Span)> = [],  // Where resources have moved from, while lists use it.
+  frame: Int = 0,
+  due: Map<Span, Int> = Map(),  // The last frame in which moves count on a place being cleared.
   frames_since_write: Map<Resource, Int> = Map(),
   submitted: [Int; queue_count] = [0; queue_count],
   completed: [Int; queue_count] = [0; queue_count],
 }
+
+fn patience(move_count: Int) -> Int { 16 + 16 * move_count }
 
 fn overlap(a: Span, b: Span) -> Bool {
   a.offset < b.offset + b.size and b.offset < a.offset + a.size
@@ -187,7 +198,9 @@ fn Game.signal(edit self, fence: Fence) {
   for edit job in @model.copying { job.unfinished.retain(piece => not is_passed(piece, fence)) }
   for job in @model.copying.filter(job => job.is_over() and not job.is_spoiled) {
     edit entry = @model.alive.get(job.resource) else continue
+    @model.due[job.from] = @model.frame + patience(entry.move_count)
     entry.span = job.to
+    entry.move_count += 1
     @model.vacated.push((job.resource, job.from))
   }
 
@@ -206,6 +219,7 @@ fn Game.end_frame(edit self, queue: Int, budget: Budget) -> ignorable Bool {
   frame = @heap.end_frame(queue, budget)
   @model.expect_retired(frame.retired)
   @model.expect_passed(frame.passed)
+  @model.frame += 1
   for _, edit frames in @model.frames_since_write { frames += 1 }
 
   // A split move's next piece comes first, if any of it fits.
@@ -217,8 +231,14 @@ fn Game.end_frame(edit self, queue: Int, budget: Budget) -> ignorable Bool {
   expect copies.moves.sum(move => move.to.size) <= budget.bytes
   var bytes_left = budget.bytes
   for at, move in copies.moves {
-    job = if at == 0 and due is some(split) { split } else { @model.expect_to_begin(move, budget) }
+    job = if at == 0 and due is some(split) {
+      split
+    } else {
+      @model.expect_to_begin(move, queue, budget)
+    }
+
     @model.copying[job].expect_piece(move, copies.fence, bytes_left)
+    @model.note_piece(job)
     bytes_left -= move.to.size
   }
 
@@ -226,7 +246,7 @@ fn Game.end_frame(edit self, queue: Int, budget: Budget) -> ignorable Bool {
 }
 
 // Judges the move that a first piece begins, and returns its position in `copying`.
-fn Model.expect_to_begin(edit self, first: Move, budget: Budget) -> Size {
+fn Model.expect_to_begin(edit self, first: Move, queue: Int, budget: Budget) -> Size {
   resource = first.resource
   Alive { span: from, alignment, .. } = @entry(resource)
   to = Span { offset: first.to.offset, size: from.size }
@@ -238,11 +258,19 @@ fn Model.expect_to_begin(edit self, first: Move, budget: Budget) -> Size {
     if @frames_since_write.get(resource) is some(frames) { expect frames > 16 }
   }
 
-  before = @eventual_gaps()
+  walls = @overdue_spans(queue)
+  before = @eventual_gaps(walls)
   @copying.push(Copying { resource, from, to, unit: budget.unit })
-  expect @eventual_gaps() > before
+  expect @eventual_gaps(walls) > before
   if budget.tied_up_bytes is some(limit) { expect @tied_up_bytes() <= limit }
   @copying.size - 1
+}
+
+fn Model.note_piece(edit self, job: Size) {
+  Copying { resource, from, to, .. } = @copying[job]
+  move_count = @entry(resource).move_count
+  @due[from] = @frame + patience(move_count)
+  @due[to] = @frame + patience(move_count + 1)
 }
 
 fn Copying.next_size(self, bytes_left: Size) -> Int {
@@ -265,14 +293,29 @@ fn Model.is_being_written(self, resource: Resource) -> Bool {
   )
 }
 
-// The sizes of the gaps that there will be once the queues catch up, from the largest down.
-fn Model.eventual_gaps(self) -> List<Size> {
-  spans = @alive.map((resource, entry) => {
+// Where the live resources will be once the moves under way take effect.
+fn Model.eventual_spans(self) -> List<Span> {
+  @alive.map((resource, entry) => {
     pending = @copying.first_where(job => job.resource == resource and not job.is_spoiled)
     pending?.to else entry.span
   })
+}
 
-  @gaps_between(spans).map(gap => gap.size).sorted().reversed()
+// The sizes of the gaps that there will be once the queues have cleared all but `walls`, from the
+// largest down.
+fn Model.eventual_gaps(self, walls: [Span]) -> List<Size> {
+  @gaps_between(@eventual_spans() + walls).map(gap => gap.size).sorted().reversed()
+}
+
+// The memory that a frame with this copy queue no longer counts on getting back.
+fn Model.overdue_spans(self, queue: Int) -> List<Span> {
+  exempt = @eventual_spans() + @copying.filter(job => job.is_awaited_by(queue)).map(job => job.from)
+  @spans_in_use()
+    .filter(span => not exempt.has(span) and @due.get(span) is some(last) and @frame > last)
+}
+
+fn Copying.is_awaited_by(self, queue: Int) -> Bool {
+  not @is_spoiled and (@unscheduled() > 0 or @unfinished.any(fence => fence.queue == queue))
 }
 
 fn is_passed(fence: Fence, signaled: Fence) -> Bool {
@@ -283,7 +326,12 @@ fn Model.expect_retired(edit self, retired: [Resource]) {
   reached = @reached_from(@alive.filter((_, entry) => entry.holds > 0).keys())
   dead = @alive.keys().filter(resource => not reached.has(resource))
   expect retired.size == dead.size and Set.of(retired) == Set.of(dead)
-  for resource in dead { @retired[resource] = @entry(resource).kind }
+  for resource in dead {
+    Alive { kind, span, move_count, .. } = @entry(resource)
+    @retired[resource] = kind
+    @due[span] = @frame + patience(move_count)
+  }
+
   @alive.retain((resource, _) => reached.has(resource))
   @unpassed.extend(dead)
   @spoil_moves_of(dead)
