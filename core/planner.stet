@@ -64,16 +64,14 @@ pub fn widened(
   begun: Proposal,
   status: fn(BlockId) -> Status,
 ) -> Opening {
-  // Only an opening that's settled is used as a destination, so these walks are short.
-  if opening.span.contains(begun.destination) { return opening_at(space, begun.source, status) }
-
   var Opening { below, above, .. } = opening
   for side in Side.all {
     edit wall = if side == :below { below } else { above }
-    Wall { block, cleared } = wall else continue
-    if block == begun.source {
-      wall = wall_from(space, block, side, status)
-    } else if cleared.contains(begun.destination) {
+    if wall?.block == begun.source {
+      wall = wall_from(space, begun.source, side, status)
+    } else if opening.span.contains(begun.destination) {
+      wall = wall_at(space, begun.gap, side, status)
+    } else if wall is some(Wall { block, cleared }) and cleared.contains(begun.destination) {
       wall = wall_at(space, block, side, status)
     }
   }
@@ -102,17 +100,19 @@ pub fn widen(
     :movable(alignment) = status(source) else continue
 
     joined = covering(opening.span, cleared)
-    proposal = move_out_of(space, joined, source, alignment, frame, status) else continue
+    proposal =
+      move_out_of(space, opening.span, joined, source, alignment, frame, status) else continue
     if proposal.opened.size > (best?.opened.size else 0) { best = proposal }
   }
 
   best
 }
 
-// Finds a small gap for `source`, whose leaving would make `joined` one opening. A distant gap is
+// Finds a small gap for `source`, whose leaving would widen `opening` to `joined`. A distant gap is
 // better, since the opening may grow over a near one, and the block would have to move again.
 fn move_out_of(
   space: Space,
+  opening: Span,
   joined: Span,
   source: BlockId,
   alignment: Alignment,
@@ -130,13 +130,14 @@ fn move_out_of(
   (gap, destination) = try space.distant_fit(from.size, joined.size, from.offset, frame, gap => {
     // At a gap's near end, it could land just behind its neighbor, which would then hop over it.
     room = space.span(gap)
-    to = if room.offset > from.offset {
-      try room.highest_fit(from.size, alignment)
+    (to, ends_opening) = if room.offset > from.offset {
+      (try room.highest_fit(from.size, alignment), room.end() == opening.end())
     } else {
-      try room.lowest_fit(from.size, alignment)
+      (try room.lowest_fit(from.size, alignment), room.offset == opening.offset)
     }
 
-    around = try settled_opening(space, gap, status)
+    // Sliding to the other end of the opening splits nothing, so it needn't wait for the queues.
+    around = if ends_opening { opening } else { try settled_opening(space, gap, status) }
     if is_gain(joined, from, around, to) { to } else { none }
   })
 

@@ -67,6 +67,12 @@ test "blocks that are clearing count as open, and nothing is put among them" {
   expect after_one_move("...aA.xB") is none
 }
 
+test "a block slides past those that are clearing, if the far end is free" {
+  expect after_one_move(".aaxx.....") == ".xxxx...aa"
+  expect after_one_move(".....xxaa.") == "aa...xxxx."
+  expect after_one_move(".aa.....xx") is none
+}
+
 test "a gap beside a lingering block is used, but only to open more than they would together" {
   expect after_one_move("...aA.llB") == "...xAallB"
   expect after_one_move("...aA.ll.B") is none

@@ -282,7 +282,7 @@ pub fn Space.distant_fit(
 // Whether a gap is so much larger than a block that it hardly shrinks by taking it.
 pub fn Space.is_loose_fit(self, gap: BlockId, size: Size) -> Bool { @span(gap).size >= 16 * size }
 
-// Takes a part of a gap. What's left on either side stays free.
+// Takes a part of a gap, which keeps the gap's id. What's left on either side stays free.
 pub fn Space.carve(edit self, gap: BlockId, part: Span) -> BlockId {
   proved require @is_valid() and @has_room(gap, part)
   claim @is_valid() and @differs_only_at(result, old self)
