@@ -34,6 +34,7 @@
 - The tied-up bytes are those that the report lists as arriving, vacated or abandoned, on all queues, and not the dropped ones. A frame's moves may reach its limit exactly. If they're above it already, the frame only collects, and moves under way carry on. With no limit, moves go on behind a stalled queue.
 - A move has to open a larger gap than each one that it joins or takes room from, supposing that the moves under way take effect and that retired memory comes back. So the moves in a heap that's left alone come to an end, though they may leave more than one gap.
 - Moves count on memory that's waiting for the queues for 16 frames, and 16 more for each move that its resource has made. After that they go around it, as if it were staying. They always count on a copy that's on the frame's own copy queue, since no later one could finish first.
+- Once 16 frames have gone by without moving anything that had been in place that long, about half of the frames also go around dropped or abandoned memory that was filled lately, such as staging buffers. That may split a gap that's about to open, and so cost another move.
 - The number of moves follows the resources that are in the way, and not the width of the gaps. To keep it so, a resource that has moved before may wait for the moves around another gap to finish.
 - A frame that moves nothing doesn't mean that the next won't. Frames look at different gaps, and about half of them pass over what was created or copied lately. The same calls always give the same moves.
 - A resource takes up both its old and its new place until its copy, and the lists that use the old place, have finished.

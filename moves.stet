@@ -9,8 +9,9 @@ part of vram
 // For how many frames the planner counts on memory that's waiting for the queues.
 const patience = 16
 
-// What a frame's search for moves goes by.
-data Search { queue: Int, min_age: Int }
+// What a frame's search for moves goes by. It's stuck if `patience` frames have gone by without
+// moving anything that had been in its place for that long.
+data Search { queue: Int, min_age: Int, is_stuck: Bool }
 
 // What one frame may spend on defragmenting.
 pub data Budget {
@@ -197,7 +198,12 @@ fn Placement.schedule_moves(edit self, queue: Int, budget: Budget) -> Copies? {
     @differs_only_at(none, old self) and @tied_up_bytes == old @tied_up_bytes
   }
 
-  search = Search { queue, min_age: planner.min_age(@frame) }
+  search = Search {
+    queue,
+    min_age: planner.min_age(@frame),
+    is_stuck: @frame - @progressed_in > patience,
+  }
+
   var moves = List<Move>(), bytes_left = budget.bytes, tried = BitSet.new()
   if @continue_split(queue, budget) is some(piece) {
     bytes_left -= piece.to.size
@@ -232,6 +238,7 @@ fn Placement.schedule_moves(edit self, queue: Int, budget: Budget) -> Copies? {
         @last_repeat = proposal.source
       }
 
+      if @frame - @tenant(proposal.source).placed_in >= patience { @progressed_in = @frame }
       size = @first_piece_size(proposal.source, budget, bytes_left)
       if moves.is_empty() { _ = @timeline.begin_list(queue) }
 
@@ -271,13 +278,17 @@ fn Placement.status(self, block: BlockId, search: Search) -> planner.Status {
   claim if result is :movable(_) { @is_movable(block) }
 
   tenant = @tenant(block)
+  is_recent = @frame - tenant.placed_in < search.min_age
   match tenant.role {
-    :home if @frame - tenant.placed_in < search.min_age => :fixed
+    :home if is_recent => :fixed
     :home => if @timeline.has_unfinished_write(block) { :fixed } else { :movable(tenant.alignment) }
     :arriving(_) => :fixed
     :leaving(_) if @split?.source == block => :lingering
     // However late that copy is, no new one on the same queue could finish sooner.
     :leaving(to) if @timeline.unfinished_use(search.queue, to) is not none => :clearing
+    // It will clear, but the game may keep putting others there, as with staging buffers. Going
+    // around them leaves a hole, so that's a last resort.
+    :dropped | :abandoned if is_recent and search.is_stuck => :fixed
     :leaving(_) | :dropped | :vacated | :abandoned => if tenant.is_overdue(@frame) {
       :fixed
     } else {

@@ -14,6 +14,7 @@ data Alive {
   alignment: Int,
   holds: Int,
   references: List<Resource>,
+  placed_in: Int,  // The frame in which it was created, or last had a piece scheduled.
   move_count: Int = 0,
 }
 
@@ -35,6 +36,10 @@ fn Copying.unscheduled(self) -> Int {
 
 fn Copying.is_over(self) -> Bool { @unscheduled() == 0 and @unfinished.is_empty() }
 
+// Moves count on a place being cleared until the frame `due`. If it was dropped or abandoned, they
+// may also go around it for having been filled lately.
+data Wait { due: Int, filled_in: Int? = none }
+
 type Model {
   capacity: Size,
   alive: Map<Resource, Alive> = Map(),
@@ -44,7 +49,8 @@ type Model {
   copying: List<Copying> = [],
   vacated: List<(Resource, Span)> = [],  // Where resources have moved from, while lists use it.
   frame: Int = 0,
-  due: Map<Span, Int> = Map(),  // The last frame in which moves count on a place being cleared.
+  progressed_in: Int = 0,  // The last frame to move a resource that had been in place for 16.
+  waits: Map<Span, Wait> = Map(),
   frames_since_write: Map<Resource, Int> = Map(),
   submitted: [Int; queue_count] = [0; queue_count],
   completed: [Int; queue_count] = [0; queue_count],
@@ -139,7 +145,14 @@ fn Game.create(edit self, kind: Kind, size: Int, alignment: Int, references: [Re
   expect not @model.retired.has(resource)
   expect (@model.alive.keys() + @model.unpassed).all(other => other.node != resource.node)
   expect @model.can_place(span, size, alignment)
-  @model.alive[resource] = Alive { kind, span, alignment, holds: 1, references: copy references }
+  @model.alive[resource] = Alive {
+    kind,
+    span,
+    alignment,
+    holds: 1,
+    references: copy references,
+    placed_in: @model.frame,
+  }
 }
 
 fn Game.release(edit self, resource: Resource) {
@@ -198,7 +211,7 @@ fn Game.signal(edit self, fence: Fence) {
   for edit job in @model.copying { job.unfinished.retain(piece => not is_passed(piece, fence)) }
   for job in @model.copying.filter(job => job.is_over() and not job.is_spoiled) {
     edit entry = @model.alive.get(job.resource) else continue
-    @model.due[job.from] = @model.frame + patience(entry.move_count)
+    @model.waits[job.from] = Wait { due: @model.frame + patience(entry.move_count) }
     entry.span = job.to
     entry.move_count += 1
     @model.vacated.push((job.resource, job.from))
@@ -220,6 +233,7 @@ fn Game.end_frame(edit self, queue: Int, budget: Budget) -> ignorable Bool {
   @model.expect_retired(frame.retired)
   @model.expect_passed(frame.passed)
   @model.frame += 1
+  ages = @model.ages_to_go_around()
   for _, edit frames in @model.frames_since_write { frames += 1 }
 
   // A split move's next piece comes first, if any of it fits.
@@ -234,7 +248,7 @@ fn Game.end_frame(edit self, queue: Int, budget: Budget) -> ignorable Bool {
     job = if at == 0 and due is some(split) {
       split
     } else {
-      @model.expect_to_begin(move, queue, budget)
+      @model.expect_to_begin(move, queue, ages, budget)
     }
 
     @model.copying[job].expect_piece(move, copies.fence, bytes_left)
@@ -246,9 +260,9 @@ fn Game.end_frame(edit self, queue: Int, budget: Budget) -> ignorable Bool {
 }
 
 // Judges the move that a first piece begins, and returns its position in `copying`.
-fn Model.expect_to_begin(edit self, first: Move, queue: Int, budget: Budget) -> Size {
+fn Model.expect_to_begin(edit self, first: Move, queue: Int, ages: [Int], budget: Budget) -> Size {
   resource = first.resource
-  Alive { span: from, alignment, .. } = @entry(resource)
+  Alive { span: from, alignment, placed_in, .. } = @entry(resource)
   to = Span { offset: first.to.offset, size: from.size }
   expect @can_place(to, from.size, alignment) and not @is_being_written(resource)
   expect not @copying.any(job => job.resource == resource and not job.is_spoiled)
@@ -258,10 +272,11 @@ fn Model.expect_to_begin(edit self, first: Move, queue: Int, budget: Budget) -> 
     if @frames_since_write.get(resource) is some(frames) { expect frames > 16 }
   }
 
-  walls = @overdue_spans(queue)
-  before = @eventual_gaps(walls)
+  views = ages.map(age => @spans_to_go_around(queue, age))
+  before = views.map(walls => @eventual_gaps(walls))
   @copying.push(Copying { resource, from, to, unit: budget.unit })
-  expect @eventual_gaps(walls) > before
+  expect any at, walls in views { @eventual_gaps(walls) > before[at] }
+  if @frame - placed_in >= 16 { @progressed_in = @frame }
   if budget.tied_up_bytes is some(limit) { expect @tied_up_bytes() <= limit }
   @copying.size - 1
 }
@@ -269,8 +284,9 @@ fn Model.expect_to_begin(edit self, first: Move, queue: Int, budget: Budget) -> 
 fn Model.note_piece(edit self, job: Size) {
   Copying { resource, from, to, .. } = @copying[job]
   move_count = @entry(resource).move_count
-  @due[from] = @frame + patience(move_count)
-  @due[to] = @frame + patience(move_count + 1)
+  @entry(resource).placed_in = @frame
+  @waits[from] = Wait { due: @frame + patience(move_count) }
+  @waits[to] = Wait { due: @frame + patience(move_count + 1), filled_in: @frame }
 }
 
 fn Copying.next_size(self, bytes_left: Size) -> Int {
@@ -307,11 +323,25 @@ fn Model.eventual_gaps(self, walls: [Span]) -> List<Size> {
   @gaps_between(@eventual_spans() + walls).map(gap => gap.size).sorted().reversed()
 }
 
-// The memory that a frame with this copy queue no longer counts on getting back.
-fn Model.overdue_spans(self, queue: Int) -> List<Span> {
+// How lately memory may have been filled for this frame to go around it. The collector picks one.
+fn Model.ages_to_go_around(self) -> List<Int> {
+  var ages: List<Int> = [0], age = 16
+  while @frame - @progressed_in > 16 and age <= @frame {
+    ages.push(age)
+    age *= 2
+  }
+
+  ages
+}
+
+// The memory that a frame with this copy queue doesn't count on getting back.
+fn Model.spans_to_go_around(self, queue: Int, age: Int) -> List<Span> {
   exempt = @eventual_spans() + @copying.filter(job => job.is_awaited_by(queue)).map(job => job.from)
-  @spans_in_use()
-    .filter(span => not exempt.has(span) and @due.get(span) is some(last) and @frame > last)
+  @spans_in_use().filter(span => {
+    not exempt.has(span)
+      and @waits.get(span) is some(wait)
+      and (@frame > wait.due or (wait.filled_in is some(filled) and @frame - filled < age))
+  })
 }
 
 fn Copying.is_awaited_by(self, queue: Int) -> Bool {
@@ -327,9 +357,9 @@ fn Model.expect_retired(edit self, retired: [Resource]) {
   dead = @alive.keys().filter(resource => not reached.has(resource))
   expect retired.size == dead.size and Set.of(retired) == Set.of(dead)
   for resource in dead {
-    Alive { kind, span, move_count, .. } = @entry(resource)
+    Alive { kind, span, placed_in, move_count, .. } = @entry(resource)
     @retired[resource] = kind
-    @due[span] = @frame + patience(move_count)
+    @waits[span] = Wait { due: @frame + patience(move_count), filled_in: placed_in }
   }
 
   @alive.retain((resource, _) => reached.has(resource))
