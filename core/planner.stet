@@ -128,12 +128,14 @@ fn move_out_of(
 
   from = space.span(source)
   (gap, destination) = try space.distant_fit(from.size, joined.size, from.offset, frame, gap => {
-    // At a gap's near end, it could land just behind its neighbor, which would then hop over it.
     room = space.span(gap)
+    lowest = try room.lowest_fit(from.size, alignment)
+
+    // At a gap's near end, it could land just behind its neighbor, which would then hop over it.
     (to, ends_opening) = if room.offset > from.offset {
       (try room.highest_fit(from.size, alignment), room.end() == opening.end())
     } else {
-      (try room.lowest_fit(from.size, alignment), room.offset == opening.offset)
+      (lowest, room.offset == opening.offset)
     }
 
     // Sliding to the other end of the opening splits nothing, so it needn't wait for the queues.

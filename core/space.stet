@@ -23,6 +23,9 @@ const bin_count = bin_of(1 << 56) + 1
 // How many gaps of a bin a quick search looks at.
 const quick_probes = 8
 
+// How finely a sample of a bin can be placed, which is enough to reach each of 2^30 gaps.
+const phase_count = 1 << 28
+
 // A bin with room for no more gaps than this never gives that memory back.
 const small_bin = 64
 
@@ -78,7 +81,7 @@ type Block {
 // The gaps run roughly from the oldest to the newest, and have the slots from `first_slot` up.
 type Bin {
   gaps: Deque<BlockId> = Deque(),
-  first_slot: Int = 0,
+  first_slot: Size = 0,
   last_removed: Int = 0,  // A slot, which may no longer be in use.
   most: Size = 0,         // The most gaps that it has had since it last gave memory back.
 }
@@ -212,6 +215,7 @@ fn Space.find_fit(self, size: Size, alignment: Alignment) -> (BlockId, Span)? {
       invariant not has_tried_all or @has_no_fit_below(next_bin, size, alignment)
 
       gaps = @bins[bin].gaps
+      proof bin_has_gaps(self, bin)
       for probe in 0..min(probes, gaps.size) {
         invariant gaps.size > probes or every tried in gaps.size - probe..gaps.size {
           not @span(gaps[tried]).can_hold(size, alignment)
@@ -253,19 +257,22 @@ pub fn Space.distant_fit(
   proved require @is_valid()
   claim if result is some((gap, part)) { @is_gap_id(gap) and choose(gap) == part }
 
-  var best: (BlockId, Span)? = none, best_distance = -1, rng = random.stream(seed, avoid)
+  var best: (BlockId, Span)? = none, rng = random.stream(seed, 2)
+  phase = rng.below(phase_count)
   var next_bin = bin_of(smallest), stride = 1
   while @filled_bins.first_from(next_bin) is some(bin) and bin <= bin_of(largest) {
     gaps = @bins[bin].gaps
+    proof bin_has_gaps(self, bin)
     for probe in 0..min(quick_probes, gaps.size) {
       invariant if best is some((found, part)) { @is_gap_id(found) and choose(found) == part }
 
-      gap = gaps[@bins[bin].spread_out(probe, edit rng)]
-      distance = max(avoid - @span(gap).offset, @span(gap).end() - smallest - avoid)
-      if distance > best_distance and choose(gap) is some(part) {
-        best = (gap, part)
-        best_distance = distance
+      gap = gaps[@bins[bin].spread_out(probe, phase)]
+      if best is some((found, _))
+          and @reach(gap, avoid, smallest) <= @reach(found, avoid, smallest) {
+        continue
       }
+
+      if choose(gap) is some(part) { best = (gap, part) }
     }
 
     if best is some((gap, _)) {
@@ -277,6 +284,11 @@ pub fn Space.distant_fit(
   }
 
   best
+}
+
+// The farthest that a block could be from an offset, if it were in this gap.
+fn Space.reach(self, gap: BlockId, from: Size, size: Size) -> Int {
+  max(from - @span(gap).offset, @span(gap).end() - size - from)
 }
 
 // Whether a gap is so much larger than a block that it hardly shrinks by taking it.
@@ -417,6 +429,7 @@ fn Space.remove_from_bin(edit self, gap: BlockId) {
   moved = @bins[bin].remove(slot)
   @blocks[moved].slot = slot
   if @bins[bin].gaps.is_empty() { @filled_bins.remove(bin) }
+  proof removal_keeps_bins(old self, self, gap, moved, bin)
 }
 
 // The position that a search for a new block tries next. First come the newest gaps, and then those
@@ -433,15 +446,24 @@ fn Bin.likely_fit(self, probe: Int, edit rng: Rng) -> Int {
 }
 
 // The position that a search for a distant gap tries next. First come both ends, since gaps that
-// were freed together are often close together. In a large bin the rest are random, so that no gap
-// stays hidden, whatever order the game leaves them in.
-fn Bin.spread_out(self, probe: Int, edit rng: Rng) -> Int {
-  if probe >= quick_probes / 2 and @gaps.size > quick_probes { return rng.below(@gaps.size) }
+// were freed together are often close together. In a large bin the rest are evenly spaced
+// from a random `phase`, so that no gap stays hidden, whatever order the game leaves them in.
+fn Bin.spread_out(self, probe: Size, phase: Size) -> Int {
+  half = quick_probes / 2
+  if probe >= half and @gaps.size > quick_probes {
+    return ((probe - half) * phase_count + phase) * @gaps.size / (half * phase_count)
+  }
+
   if probe % 2 == 0 { @gaps.size - 1 - probe / 2 } else { probe / 2 }
 }
 
 // Returns the gap's slot.
 fn Bin.push(edit self, gap: BlockId) -> Int {
+  claim (old self).gap_in(result) is none
+  claim every slot: Int {
+    @gap_in(slot) == if slot == result { gap } else { (old self).gap_in(slot) }
+  }
+
   @gaps.push_back(gap)
   @most = max(@most, @gaps.size)
   @first_slot + @gaps.size - 1
@@ -450,6 +472,9 @@ fn Bin.push(edit self, gap: BlockId) -> Int {
 // Removes the gap in a slot, and returns the one from the nearer end, which takes its place. That's
 // the same gap if it was at an end.
 fn Bin.remove(edit self, slot: Int) -> BlockId {
+  proved require @gap_in(slot) is not none
+  claim @has_removed(slot, result, old self)
+
   @last_removed = slot
   at = slot - @first_slot
   is_older = at < @gaps.size / 2

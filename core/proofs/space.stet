@@ -64,19 +64,39 @@ spec fn Space.bins_agree(self) -> Bool {
     and (every id, block in @blocks {
       if block.is_gap { @is_in_bin(id, block) }
     })
-    and every bin, entry in @bins {
-      every at in 0..entry.gaps.size {
-        @is_gap_for(bin, entry.gaps[at]) and @blocks[entry.gaps[at]].slot == entry.first_slot + at
+    and every bin in 0..@bins.size {
+      every slot: Int {
+        if @bins[bin].gap_in(slot) is some(gap) {
+          @is_gap_for(bin, gap) and @blocks[gap].slot == slot
+        }
       }
     }
 }
 
 spec fn Space.is_in_bin(self, id: Int, gap: Block) -> Bool {
   bin = bin_for(gap.span.size)
-  0 <= bin < @bins.size
-    and @filled_bins.has(bin)
-    and 0 <= gap.slot - @bins[bin].first_slot < @bins[bin].gaps.size
-    and @bins[bin].gaps[gap.slot - @bins[bin].first_slot] == id
+  0 <= bin < @bins.size and @filled_bins.has(bin) and @bins[bin].gap_in(gap.slot) == id
+}
+
+spec fn Bin.gap_in(self, slot: Int) -> BlockId? {
+  opaque
+  at = slot - @first_slot
+  if 0 <= at < @gaps.size { @gaps[at] } else { none }
+}
+
+// Whether one slot has gone out of use, and the gap that it had is in `slot`, unless that's the
+// one.
+spec fn Bin.has_removed(self, slot: Int, moved: BlockId, before: Bin) -> Bool {
+  emptied = if @first_slot > before.first_slot {
+    before.first_slot
+  } else {
+    @first_slot + @gaps.size
+  }
+
+  before.gap_in(emptied) == moved and every other: Int {
+    @gap_in(other)
+      == if other == emptied { none } else if other == slot { moved } else { before.gap_in(other) }
+  }
 }
 
 spec fn Space.is_gap_for(self, bin: Int, id: BlockId) -> Bool {
@@ -91,6 +111,48 @@ spec fn bin_for(size: Size) -> Int {
 
 proof fn bins_are_in_order(smaller: Size, larger: Size) {
   claim if smaller <= larger { bin_of(smaller) <= bin_of(larger) } by bits
+}
+
+proof fn bin_has_gaps(space: Space, bin: Int) {
+  require space.bins_agree(), 0 <= bin < space.bins.size
+
+  spec entry = space.bins[bin]
+
+  claim every at in 0..entry.gaps.size { space.is_gap_for(bin, entry.gaps[at]) } by {
+    prove entry.gap_in(entry.first_slot + at) == entry.gaps[at]
+  }
+}
+
+proof fn removal_keeps_bins(before: Space, after: Space, gap: BlockId, moved: BlockId, bin: Int) {
+  require before.bins_agree(), before.is_gap_for(bin, gap), after.has_layout_of(before, gap)
+  require 0 <= bin < before.bins.size == after.bins.size, not after.blocks[gap].is_gap
+
+  spec slot = before.blocks[gap].slot
+
+  require after.bins[bin].has_removed(slot, moved, before.bins[bin])
+  require every id, block in after.blocks {
+    block.slot == if id == moved { slot } else { before.blocks[id].slot }
+  }
+
+  require every other, entry in after.bins {
+    if other == bin {
+      entry.gaps.is_empty() or after.filled_bins.has(bin)
+    } else {
+      identical(entry, before.bins[other])
+        and after.filled_bins.has(other) == before.filled_bins.has(other)
+    }
+  }
+
+  claim after.bins_agree()
+
+  prove before.is_gap_for(bin, moved)
+  prove before.bins[bin].gap_in(slot) == gap
+  prove every id, block in after.blocks {
+    if block.is_gap { after.is_in_bin(id, block) }
+  } by {
+    prove if block.is_gap { before.is_in_bin(id, before.blocks[id]) }
+    cases bin_for(block.span.size) == bin
+  }
 }
 
 spec fn Space.has_no_fit_below(self, bin: Int, size: Size, alignment: Alignment) -> Bool {
