@@ -118,9 +118,7 @@ proof fn bin_has_gaps(space: Space, bin: Int) {
 
   spec entry = space.bins[bin]
 
-  claim every at in 0..entry.gaps.size { space.is_gap_for(bin, entry.gaps[at]) } by {
-    prove entry.gap_in(entry.first_slot + at) == entry.gaps[at]
-  }
+  claim every at in 0..entry.gaps.size { space.is_gap_for(bin, entry.gaps[at]) }
 }
 
 proof fn removal_keeps_bins(before: Space, after: Space, gap: BlockId, moved: BlockId, bin: Int) {
@@ -146,12 +144,8 @@ proof fn removal_keeps_bins(before: Space, after: Space, gap: BlockId, moved: Bl
   claim after.bins_agree()
 
   prove before.is_gap_for(bin, moved)
-  prove before.bins[bin].gap_in(slot) == gap
   prove every id, block in after.blocks {
     if block.is_gap { after.is_in_bin(id, block) }
-  } by {
-    prove if block.is_gap { before.is_in_bin(id, before.blocks[id]) }
-    cases bin_for(block.span.size) == bin
   }
 }
 
