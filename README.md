@@ -70,7 +70,7 @@ The collector relies on the game for these:
 - Keep its own objects for a retired resource, such as a descriptor, until `end_frame` gives it as *passed*. That happens once, in the first frame at which no unfinished list or copy uses any place that it has had. No new resource gets its `node` before then, so a game that only ever calls `collect` never reuses one.
 
 ## Moving large resources in pieces
-A resource that's larger than a budget's `bytes` stays where it is, unless the budget gives a `unit`, such as a 64 KiB tile. Then it may be *split*. With the budget above, a 32 MiB texture moves in four or five frames. In a 2 GiB level with 568 MiB free, that unit took the largest gap from 89 MiB to 567.
+A resource that's larger than a budget's `bytes` stays where it is, unless the budget gives a `unit`, such as a 64 KiB tile. Then it may be *split*. With the budget above, a 32 MiB texture moves in four or five frames. In a 2 GiB level with 568 MiB free, that unit took the largest gap from 89 MiB to 535.
 - Each piece is a `Move`, to be copied like any other. Its `from` and `to` are just that piece's bytes, `start` is how far into the resource they are, and `is_last` ends the move. A whole move starts at 0 and is the last.
 - One move at a time has unscheduled pieces, and its next one comes first in each frame. That's all the rest if it fits, and otherwise as many units as do. Each piece goes on its own frame's copy queue.
 - The address changes in the signal after which every piece has finished. Until then, new work gets the old one.
@@ -94,15 +94,17 @@ A move ties up its resource's whole size from its first piece, until its copy an
 # live   + being copied to   ~ waiting for a queue   . free
 01 #######~~#~~~~~####~#####~#~~##~~~####~##~~~~####~~###~~~#~~##.. copied 0 MiB, gap 7 MiB
 03 #######~~#~~~~~####+#####+#..##...####.##....####..###...#..##.. copied 8 MiB, gap 16 MiB
-07 #######..~.....~###########++##...####~........~#..###...######. copied 8 MiB, gap 33 MiB
+07 #######..~.....~###########++##...####~........~#..###...#####.# copied 8 MiB, gap 33 MiB
 11 #######.........##############~...~~...............~~########### copied 0 MiB, gap 60 MiB
-15 #######++.......##############.......................########### copied 8 MiB, gap 89 MiB
+15 #######.........##############.......................########### copied 0 MiB, gap 89 MiB
 ```
 
 ## Speed
 bench/main.stet streams through a heap of 12 GiB with about 100,000 resources and four queues. In a typical frame on our test machine, submitting lists with 8,000 bindings took 170 µs, replacing 200 resources 20 µs, `end_frame` 40 µs and the signals 6 µs. Collecting 50,000 resources at once took about 8 ms.
 
-A collection's cost follows what was dropped, what that refers to and what's passed, and not the size of the heap. `create` takes constant time, unless so few gaps fit that it has to search them all. `largest_gap` looks at every gap of about the largest size, which took 1 ms for 50,000.
+A collection's cost follows what was dropped, what that refers to and what's passed, and not the size of the heap. `create` takes constant time on average, in any order of calls, unless so few gaps fit that it has to search most of them. `largest_gap` looks at every gap of about the largest size, which took 1 ms for 50,000.
+
+The collector's own memory follows the most resources and references that the game has had at once. With 100,000 textures and a new table of 8,000 references in each frame, the process stayed at 21 MiB.
 
 ## What's proved and what's tested
 These are proved for any heap, any number of queues and any order of calls. A list or a copy is *unfinished* until its fence has been signaled.
@@ -130,11 +132,13 @@ These are only tested:
 - `create` finds room whenever a gap fits, and freed blocks join their neighbors.
 - `create` does give a move up whenever the rules above allow it, what it leaves of the destination is free, and the move can begin again without the 16 frames.
 - Moves keep their resources aligned, open larger gaps, and come to an end in a heap that's left alone.
-- Moves go on while any within the budget and its limit would help. This has a known bug: a staging buffer in each frame, or a stalled list, can stop them. See REVIEWS.md.
+- Moves go on while any within the budget and its limit would help, whatever else is created and dropped in each frame, and whatever lists are unfinished.
+- Each resource in the way is moved only a few times, however wide the gaps are.
+- The collector's own memory doesn't grow in a steady game, and `create` stays quick with several kinds of resource in turn.
 - Which resources are split, how large each piece is, that it comes first in its frame, and the 16 frames after a write.
 - The same calls give the passed resources in the same order, and their nodes are reused.
 - Each refusal gives the right reason, such as `:other_heap` and not `:stale`.
 - A list binds nothing but what it reaches, and each resource once.
 - `free_bytes`, `largest_gap`, the reports and the simulated device.
 
-tests/model.tests plays random games against a plain model of the rules in NOTES.md, in heaps of 400 bytes up to 2^56, and compares every address, binding, piece, collection, passed resource and report. tests/contents.tests runs a crowded heap on the simulated device, which faults if a list doesn't find what earlier lists wrote. tests/console_size.stet does that with 100,000 resources in 12 GiB, and also judges each address and node that's given out. tests/progress.tests searches random heaps for a useful move that's never made, and tests/scaling.stet times large jobs. Each of them runs with and without a unit, and tests/pieces.tests has examples of split moves and of giving them up.
+tests/model.tests plays random games against a plain model of the rules in NOTES.md, in heaps of 400 bytes up to 2^56, and compares every address, binding, piece, collection, passed resource and report. tests/contents.tests runs a crowded heap on the simulated device, which faults if a list doesn't find what earlier lists wrote. tests/console_size.stet does that with 100,000 resources in 12 GiB, and also judges each address and node that's given out. tests/progress.tests searches random heaps for a useful move that's never made, and tests/scaling.stet times large jobs. Each of them runs with and without a unit, and tests/pieces.tests has examples of split moves and of giving them up. tests/effort.tests counts the moves across very wide gaps, tests/defragmenting.tests has examples of heaps that are hard to defragment, and tests/memory.stet measures the process through long games.

@@ -6,13 +6,6 @@
 
 part of vram
 
-// For how many frames the planner counts on memory that's waiting for the queues.
-const patience = 16
-
-// What a frame's search for moves goes by. It's stuck if `patience` frames have gone by without
-// moving anything that had been in its place for that long.
-data Search { queue: Int, min_age: Int, is_stuck: Bool }
-
 // What one frame may spend on defragmenting.
 pub data Budget {
   bytes: Size,  // A resource that's larger than this stays where it is, unless there's a unit.
@@ -47,6 +40,14 @@ pub data Frame {
   passed: List<Resource>,
   copies: Copies?,  // It's none if the frame moves nothing.
 }
+
+// For how many frames the planner counts on memory that's waiting for the queues.
+const patience = 16
+
+// What a frame's search for moves goes by. It's stuck if `patience` frames have gone by without
+// moving anything that had been in its place for that long. Moves of newer resources don't count,
+// since the game may keep spoiling those.
+data Search { queue: Int, min_age: Int, is_stuck: Bool }
 
 // Collects, and then schedules this frame's moves on `copy_queue`. Call it once in each frame.
 pub fn Collector.end_frame(edit self, copy_queue: Int, budget: Budget) -> Frame fails Refusal {
@@ -266,10 +267,10 @@ fn Placement.is_repeat(self, proposal: planner.Proposal) -> Bool {
     and @space.is_loose_fit(proposal.gap, proposal.destination.size)
 }
 
-// The block's id may have been reused, which at worst delays a move until that block has cleared.
+// The source's id may have gone to another move's, which only delays a move until that has cleared.
 fn Placement.is_repeating_outside(self, opening: Span, search: Search) -> Bool {
   source = @last_repeat else return false
-  @tenants[source] is not none
+  @tenants[source] is some(Tenant { role: :leaving(_) | :vacated, .. })
     and @status(source, search) is :clearing
     and not opening.contains(@space.span(source))
 }
@@ -289,11 +290,8 @@ fn Placement.status(self, block: BlockId, search: Search) -> planner.Status {
     // It will clear, but the game may keep putting others there, as with staging buffers. Going
     // around them leaves a hole, so that's a last resort.
     :dropped | :abandoned if is_recent and search.is_stuck => :fixed
-    :leaving(_) | :dropped | :vacated | :abandoned => if tenant.is_overdue(@frame) {
-      :fixed
-    } else {
-      :clearing
-    }
+    _ if tenant.is_overdue(@frame) => :fixed
+    :leaving(_) | :dropped | :vacated | :abandoned => :clearing
   }
 }
 

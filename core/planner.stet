@@ -3,7 +3,7 @@
 // An opening is a run of gaps and of blocks that only wait for the queues, so it's the gap that
 // there will be once they catch up. The planner widens one by moving the block at either end of it.
 // A move has to leave an opening that's larger than each one that it joins or takes room from. So
-// the largest opening never shrinks, and the moves in a heap that's left alone come to an end. A
+// no move shrinks the largest opening, and the moves in a heap that's left alone come to an end. A
 // block that the caller has given up waiting for is just one that can't be moved.
 
 import random
@@ -70,7 +70,7 @@ pub fn widened(
     if wall?.block == begun.source {
       wall = wall_from(space, begun.source, side, status)
     } else if opening.span.contains(begun.destination) {
-      wall = wall_at(space, begun.gap, side, status)
+      wall = wall_at(space, begun.gap, side, status)  // The destination has its gap's id.
     } else if wall is some(Wall { block, cleared }) and cleared.contains(begun.destination) {
       wall = wall_at(space, block, side, status)
     }
