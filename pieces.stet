@@ -87,6 +87,7 @@ fn Placement.schedule_piece(edit self, queue: Int, transfer: Transfer, size: Siz
   @tenant(destination).role = :arriving(proof_only(@with_piece(destination, queue, size)))
   @timeline.record_use(queue, source)
   @timeline.record_write(queue, destination)
+  prove @is_valid_but_for(none, destination)
   if piece.is_last {
     @finish_move_when_copied(destination)
   } else {

@@ -90,6 +90,7 @@ fn Placement.record_write(edit self, queue: Int, node: NodeId) -> Bool {
   home = @homes[node]
   @abandon_move(home)  // The copy might miss this write.
   @tenant(home).unsplit_until = @frame + frames_after_write
+  prove @timeline.has_counts_of(old @timeline) and @homes[node] == home
   @timeline.record_write(queue, home)
 }
 
