@@ -56,18 +56,18 @@ transfer       1/1       0      0 B      0 B       0 B
 | `set_references(resource, references)` | Changes what a resource keeps alive. Cycles are fine. |
 | `submit(queue, reads, writes)` | Makes a list a root, and returns its fence and its bindings. |
 | `signal(fence)` | Records a queue's progress, which finishes moves and frees memory. |
-| `end_frame(copy_queue, budget)` | Collects, and returns the retired handles, the passed ones and this frame's copies. |
+| `end_frame(copy_queue, budget)` | Ends a frame: collects, and returns the retired handles, the passed ones and this frame's copies. |
 | `collect()` | Only collects, as you might after `:no_room`. |
 | `locate(resource)`, `free_bytes()`, `largest_gap()` | Say where things are now. |
 | `report()` | Lists what each queue is holding, why, and until which fence, and the bytes still to be scheduled. |
 
 The collector relies on the game for these:
 - Give the device every submission and every frame's copies, in the order of each queue's fences, and signal a fence only once the device has reached it.
-- Take a list's addresses from its own bindings, and name everything that it writes to.
+- Take a list's addresses from its own bindings, and name everything that it writes to. It may only read what those refer to.
 - If the processor touches the memory too, give it a queue of its own, and submit and signal its accesses.
-- Order its own lists across queues, such as an upload before a draw, and call `submit` in that order too. The collector's copies need no such waits.
-- If it has several heaps, number them, as in `Collector.new(64 << 20, 2, id: 1)`. A handle from a heap with another id is refused with `:other_heap`. Heaps that share an id can't be told apart, so one may take the other's handle for a resource of its own.
-- Keep its own objects for a retired resource, such as a descriptor, until `end_frame` gives it as *passed*. That happens once, in the first frame at which no unfinished list or copy uses any place that it has had. No new resource gets its `node` before then, so a game that only ever calls `collect` never reuses one.
+- Order its own lists across queues, such as an upload before a draw, and call `submit` in that order too. Otherwise the resource may move in between, and the two get different addresses. The collector's copies need no such waits.
+- If it has several heaps, number them, as in `Collector.new(64 << 20, 2, id: 1)`. A handle from a heap with another id is refused with `:other_heap`, even if it's stale there, and never equals one of this heap's. Heaps that share an id can't be told apart, so one may take the other's handle for a resource of its own.
+- Keep its own objects for a retired resource, such as a descriptor, until `end_frame` gives it as *passed*. That happens once, in the first frame at which no unfinished list or copy uses any place that it has had, even if it was `collect` that retired it. No new resource gets its `node` before then, so a game that only ever calls `collect` never reuses one.
 
 ## Moving large resources in pieces
 A resource that's larger than a budget's `bytes` stays where it is, unless the budget gives a `unit`, such as a 64 KiB tile. Then it may be *split*. With the budget above, a 32 MiB texture moves in four or five frames. In a 2 GiB level with 568 MiB free, that unit took the largest gap from 89 MiB to 535.
@@ -82,7 +82,7 @@ A resource that's larger than a budget's `bytes` stays where it is, unless the b
 - A whole move is never given up, and nor is one whose last piece has been scheduled.
 
 ## Choosing a limit for moves
-A move ties up its resource's whole size from its first piece, until its copy and the lists that use the old place have finished. So behind a stalled queue, moves can use up the free memory. A budget's `tied_up_bytes` limits that, and there's no limit if you leave it out. It counts what the report lists as arriving, vacated or abandoned, but not dropped memory. Moves stop short of going over it, and resume as the queues catch up.
+A move ties up its resource's whole size from its first piece, until its copy and the lists that use the old place have finished. So behind a stalled queue, moves can use up the free memory. A budget's `tied_up_bytes` limits that, and there's no limit if you leave it out. It counts what the report lists as arriving, vacated or abandoned, but not dropped memory. Moves may reach it exactly, and resume as the queues catch up. A frame that's above it already begins no move, and those under way carry on.
 - Start with the budget's `bytes`, times the frames that a copy takes plus the frames that your slowest queue runs behind. At 8 MiB a frame, with copies that take 2 frames and draws that run 3 behind, that's 40 MiB. Much less than that slows defragmenting even when nothing stalls.
 - With a unit, add the size of the largest resource that should move. For 32 MiB textures, that makes 72 MiB. A split move begins only if all of it is within the limit, and its later pieces go on whatever the limit is.
 - Keep it within the free memory that `create` can do without during a stall. Each frame may give its own limit.
