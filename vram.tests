@@ -1,3 +1,5 @@
+import ./tests/helpers { heap_of, heap_of_thirds }
+
 const graphics = 0
 const compute = 1
 const transfer = 2
@@ -149,11 +151,8 @@ test "numbers that are out of range are refused" {
 
 // The heap has a gap of 40, a texture of 20 and a gap of 30, so the texture is worth moving.
 fn split_heap() -> (Collector, Resource) {
-  var heap = Collector.new(90, 3)
-  [filler, texture] = [heap.create(:buffer, 40, 1), heap.create(:texture, 20, 1)]
-  heap.release(filler)
-  _ = heap.collect()
-  (heap, texture)
+  (heap, textures) = heap_of([-40, 20, -30])
+  (heap, textures[0])
 }
 
 fn Collector.copies_within(edit self, bytes: Size) -> Copies? {
@@ -266,15 +265,13 @@ test "what `collect` retires gives up its memory at once, and its node in the ne
   expect heap.end_idle_frame() == ([second], [first, second])
 }
 
-// The heap has two queues, and a texture of 100 bytes between two gaps of that size.
-fn heap_of_thirds() -> (Collector, Resource) {
+test "a frame passes what it retires, if no list uses that" {
   var heap = Collector.new(300, 2)
-  [low, middle, high] = List.filled_by(3, _ => heap.create(:texture, 100, 1)) else panic("three")
+  [low, _, high] = List.filled_by(3, _ => heap.create(:texture, 100, 1)) else panic("three")
   heap.release(low)
   heap.release(high)
   (retired, passed) = heap.end_idle_frame()
   expect retired.size == 2 and Set.of(retired) == Set.of([low, high]) and passed == retired
-  (heap, middle)
 }
 
 fn Collector.copies_tying_up(edit self, limit: Size?) -> Copies? {
@@ -354,9 +351,8 @@ test "an abandoned destination counts against the limit, and dropped memory does
 
 test "a checkerboard becomes one gap, however far behind the copies run" {
   lag = each(0, 3)
-  var heap = Collector.new(2000, 3), frames = 0, fences = Deque<Fence>()
-  textures = List.filled_by(200, _ => heap.create(:texture, 10, 1))
-  for at in 0..200 by 2 { heap.release(textures[at]) }
+  var (heap, _) = heap_of(List.filled(100, [-10, 10]).flat_map(pair => pair))
+  var frames = 0, fences = Deque<Fence>()
   while heap.largest_gap() < 1000 {
     if heap.copies_within(50) is some(copies) { fences.push_back(copies.fence) }
     if frames >= lag and fences.pop_front() is some(fence) { heap.signal(fence) }
@@ -396,18 +392,6 @@ test "a frame can try every gap of a large heap in which nothing fits" {
 }
 
 const mib = 1 << 20
-
-// A full heap with a texture for each positive size, and a gap for each negative one.
-fn heap_of(sizes: [Int], queue_count: Size = 3) -> (Collector, List<Resource>) {
-  var heap = Collector.new(sizes.sum(size => size.abs()), queue_count), textures = List<Resource>()
-  for size in sizes {
-    texture = heap.create(:texture, size.abs(), 1)
-    if size > 0 { textures.push(texture) } else { heap.release(texture) }
-  }
-
-  _ = heap.collect()
-  (heap, textures)
-}
 
 fn Collector.defragment(edit self, frames: Int) {
   for _ in 0..frames {

@@ -1,6 +1,7 @@
 // Examples of heaps in which a larger gap has to be opened, and soon.
 
 import vram { Budget, Collector, Fence, Move, Resource }
+import ./helpers { heap_of }
 
 const kib = 1 << 10
 const mib = 1 << 20
@@ -14,16 +15,9 @@ type Level {
   moves: List<Move> = [],  // All that have been made.
 }
 
-// A full heap with a texture for each positive size, and a gap for each negative one.
 fn Level.new(sizes: [Int], alignment: Int) -> Level {
-  var level = Level { heap: Collector.new(sizes.sum(size => size.abs()), 2) }
-  for size in sizes {
-    resource = level.heap.create(if size > 0 { :texture } else { :buffer }, size.abs(), alignment)
-    if size > 0 { level.kept.push(resource) } else { level.heap.release(resource) }
-  }
-
-  _ = level.heap.collect()
-  level
+  (heap, kept) = heap_of(sizes, alignment)
+  Level { heap, kept }
 }
 
 // The copies are signaled at once.

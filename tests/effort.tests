@@ -3,6 +3,7 @@
 
 import random
 import vram { Budget, Collector, Fence }
+import ./helpers { heap_of }
 
 const width = 1 << 30
 const material_size = 256
@@ -10,12 +11,7 @@ const material_size = 256
 // Defragments a full heap with a resource for each positive size and a gap for each negative one,
 // whose copies take `lag` frames. Returns the heap, once nothing has moved for a while.
 fn settled(sizes: [Int], budget: Budget, lag: Int, max_moves: Int) -> Collector {
-  var heap = Collector.new(sizes.sum(size => size.abs()), 1)
-  for size in sizes {
-    resource = heap.create(:material, size.abs(), 256)
-    if size < 0 { heap.release(resource) }
-  }
-
+  var (heap, _) = heap_of(sizes, alignment: 256, queue_count: 1)
   var unfinished = Deque<(Int, Fence)>(), move_count = 0, frame = 0, last_busy = 0
   while frame < last_busy + lag + 50 {
     frame += 1

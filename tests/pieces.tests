@@ -2,27 +2,11 @@
 
 import device { Device }
 import vram { Budget, Collector, Copies, Fence, Frame, Move, Report, Resource, Span }
+import ./helpers { heap_of, heap_of_thirds }
 
 const budget = Budget { bytes: 40, unit: 16 }
 const old_home = Span { offset: 100, size: 100 }
 const new_home = Span { offset: 0, size: 100 }  // The gap at 200 would do as well.
-
-// A full heap with a texture for each positive size, and a gap for each negative one.
-fn heap_of(sizes: [Int]) -> (Collector, List<Resource>) {
-  var heap = Collector.new(sizes.sum(size => size.abs()), 3), textures = List<Resource>()
-  for size in sizes {
-    texture = heap.create(:texture, size.abs(), 1)
-    if size > 0 { textures.push(texture) } else { heap.release(texture) }
-  }
-
-  _ = heap.end_frame(1, Budget { bytes: 0 })
-  (heap, textures)
-}
-
-fn heap_of_thirds() -> (Collector, Resource) {
-  (heap, textures) = heap_of([-100, 100, -100])
-  (heap, textures[0])
-}
 
 fn next_copies(edit heap: Collector, spending: Budget = budget, queue: Int = 1) -> Copies {
   heap.end_frame(queue, spending).copies else panic("nothing moved")

@@ -1,0 +1,28 @@
+// The heaps and the habits of a game that several files of tests share.
+
+import vram { Budget, Collector, Resource }
+
+// Returns a full heap with a texture for each positive size and a gap for each negative one, and
+// its textures. No frame has ended yet, so the first one gives the gaps' old resources as passed.
+pub fn heap_of(
+  sizes: [Int],
+  alignment: Int = 1,
+  queue_count: Size = 3,
+) -> (Collector, List<Resource>) {
+  var heap = Collector.new(sizes.sum(size => size.abs()), queue_count), textures = List<Resource>()
+  for size in sizes {
+    texture = heap.create(:texture, size.abs(), alignment)
+    if size > 0 { textures.push(texture) } else { heap.release(texture) }
+  }
+
+  _ = heap.collect()
+  (heap, textures)
+}
+
+// Returns a heap with a texture of 100 bytes between two gaps of that size, and the texture. One
+// frame has ended, so that later ones give as passed only what the test itself drops.
+pub fn heap_of_thirds() -> (Collector, Resource) {
+  var (heap, textures) = heap_of([-100, 100, -100])
+  _ = heap.end_frame(0, Budget { bytes: 0 })
+  (heap, textures[0])
+}
