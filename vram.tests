@@ -1,4 +1,4 @@
-import ./tests/helpers { heap_of, heap_of_thirds }
+import ./tests/helpers { Copier, heap_of, heap_of_thirds }
 
 const graphics = 0
 const compute = 1
@@ -350,14 +350,11 @@ test "an abandoned destination counts against the limit, and dropped memory does
 }
 
 test "a checkerboard becomes one gap, however far behind the copies run" {
-  lag = each(0, 3)
   var (heap, _) = heap_of(List.filled(100, [-10, 10]).flat_map(pair => pair))
-  var frames = 0, fences = Deque<Fence>()
+  var copier = Copier { queue: transfer, lag: each(0, 3) }
   while heap.largest_gap() < 1000 {
-    if heap.copies_within(50) is some(copies) { fences.push_back(copies.fence) }
-    if frames >= lag and fences.pop_front() is some(fence) { heap.signal(fence) }
-    frames += 1
-    expect frames <= 16
+    copier.end_frame(edit heap, Budget { bytes: 50 })
+    expect copier.frame <= 16
   }
 }
 
@@ -389,62 +386,4 @@ test "a frame can try every gap of a large heap in which nothing fits" {
   pairs = List.filled_by(50_000, _ => (heap.create(:buffer, 1, 1), heap.create(:texture, 4, 1)))
   for (filler, _) in pairs { heap.release(filler) }
   expect heap.end_frame(transfer, Budget { bytes: 100, gaps: 50_000 }).copies is none
-}
-
-const mib = 1 << 20
-
-fn Collector.defragment(edit self, frames: Int) {
-  for _ in 0..frames {
-    if @copies_within(8 * mib) is some(copies) { @signal(copies.fence) }
-  }
-}
-
-test "small gaps are joined even if the largest ones can't be widened" {
-  walled_in = List.filled(64, [-3 * mib, 32 * mib]).flat_map(pair => pair)
-  checkerboard = List.filled(200, [mib, -mib]).flat_map(pair => pair)
-  var (heap, _) = heap_of(walled_in + checkerboard)
-  heap.defragment(frames: 30)
-  expect heap.largest_gap() >= 200 * mib
-}
-
-test "a move finds the only gap that fits among many that nearly do" {
-  near_misses = List.filled(10, [-4 * mib, 32 * mib]).flat_map(pair => pair)
-  size = 4 * mib + 65_536
-  var (heap, _) =
-    heap_of(near_misses + [-size, 32 * mib] + near_misses + [-3 * mib, size, -3 * mib])
-  heap.defragment(frames: 10)
-  expect heap.largest_gap() == 6 * mib + size
-}
-
-// Ends a frame, and signals the copies of the one before.
-fn Collector.end_late_frame(edit self, edit unfinished: Deque<Fence?>) {
-  unfinished.push_back(@copies_within(8 * mib)?.fence)
-  if unfinished.size > 1 and unfinished.pop_front() is some(some(fence)) { @signal(fence) }
-}
-
-test "a texture that's written in every frame doesn't keep the others from moving" {
-  checkerboard = List.filled(50, [8 * mib, -8 * mib]).flat_map(pair => pair)
-  var (heap, textures) = heap_of([-16 * mib, 8 * mib] + checkerboard), unfinished = Deque<Fence?>()
-  for _ in 0..100 {
-    heap.signal(heap.submit(compute, writes: [textures[0]]).fence)
-    heap.end_late_frame(edit unfinished)
-  }
-
-  expect heap.largest_gap() >= 350 * mib
-}
-
-test "buffers that are dropped before their copies finish don't keep the others from moving" {
-  checkerboard = List.filled(400, [mib, -mib]).flat_map(pair => pair)
-  var (heap, _) = heap_of([-128 * mib] + checkerboard), unfinished = Deque<Fence?>()
-  var buffers = Deque<Resource>()
-  for frame in 0..200 {
-    heap.signal(Fence { queue: graphics, value: max(frame - 1, 0) })
-    buffer = heap.create(:buffer, 8 * mib, 1)
-    _ = heap.submit(graphics, [buffer])
-    buffers.push_back(buffer)
-    if buffers.size > 2 and buffers.pop_front() is some(oldest) { heap.release(oldest) }
-    heap.end_late_frame(edit unfinished)
-  }
-
-  expect heap.largest_gap() >= 350 * mib
 }

@@ -1,25 +1,15 @@
 // Examples that give exact addresses, frames and texts, so that a change to any of them is noticed.
 
 import device { Device }
-import vram { Budget, Collector, Fence, Move, Resource }
+import vram { Budget, Collector, Fence, Resource }
+import ./helpers { Copier }
 
 const graphics = 0
 const transfer = 1
+const budget = Budget { bytes: 100 }
 
 fn create_each(edit heap: Collector, sizes: [Int]) -> List<Resource> {
   sizes.map(size => heap.create(:buffer, size, 1))
-}
-
-// Signals the copies at once. Returns each move, with which of these frames made it, from 1.
-fn moves_in(edit heap: Collector, frames: Int) -> List<(Int, Move)> {
-  var moves = List<(Int, Move)>()
-  for frame in 1..=frames {
-    copies = heap.end_frame(transfer, Budget { bytes: 100 }).copies else continue
-    heap.signal(copies.fence)
-    moves += copies.moves.map(move => (frame, move))
-  }
-
-  moves
 }
 
 fn refusal_text<E: Shown>(call: fn() fails E) -> Text {
@@ -28,27 +18,33 @@ fn refusal_text<E: Shown>(call: fn() fails E) -> Text {
 }
 
 test "moves end once no single one would help, though the free bytes aren't in one gap" {
-  var heap = Collector.new(28, 2)
+  var heap = Collector.new(28, 2), copier = Copier { queue: transfer }
   resources = create_each(edit heap, [10, 4, 4, 1, 4, 1, 4])
   for at in [0, 3, 5] { heap.release(resources[at]) }
   _ = heap.collect()
-  expect moves_in(edit heap, frames: 1000).is_empty()
+  copier.end_frames(edit heap, budget, 1000)
+  expect copier.moves.is_empty()
   expect heap.free_bytes() == 12 and heap.largest_gap() == 10
   expect heap.create(:buffer, 11, 1) fails :no_room(11)
 }
 
 test "a move goes around a stalled list in the 17th frame, and another follows once it finishes" {
-  var heap = Collector.new(251, 2)
+  var heap = Collector.new(251, 2), copier = Copier { queue: transfer }
   [a, b, c] = create_each(edit heap, [1, 100, 100]) else panic("three")
   read = heap.submit(graphics, [a]).fence
   for dropped in [a, b] { heap.release(dropped) }
   _ = heap.collect()
 
-  [(frame, around)] = moves_in(edit heap, frames: 100) else panic("there's one move")
-  expect (frame, around.resource, around.from.offset, around.to.offset) == (17, c, 101, 1)
+  for frame in 1..=100 {
+    copier.end_frame(edit heap, budget)
+    expect copier.moves.size == if frame < 17 { 0 } else { 1 }
+  }
+
   heap.signal(read)
-  [(_, back)] = moves_in(edit heap, frames: 100) else panic("there's one more")
-  expect (back.resource, back.to.offset) == (c, 151) and heap.largest_gap() == 151
+  copier.end_frames(edit heap, budget, 100)
+  expect copier.moves.map(move => (move.resource, move.from.offset, move.to.offset))
+    == [(c, 101, 1), (c, 1, 151)]
+  expect heap.largest_gap() == 151
 }
 
 test "a refusal's text gives the first thing that's wrong" {
@@ -77,7 +73,7 @@ test "a heap with no queues creates and collects, but has no lists or frames" {
   buffer = heap.create(:buffer, 100, 1)
   expect heap.locate(buffer)?.offset == 0
   expect heap.submit(0) fails :unknown_queue(0)
-  expect heap.end_frame(0, Budget { bytes: 100 }) fails :unknown_queue(0)
+  expect heap.end_frame(0, budget) fails :unknown_queue(0)
   heap.release(buffer)
   expect heap.collect() == [buffer] and heap.free_bytes() == 100
 }

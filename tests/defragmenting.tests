@@ -1,33 +1,27 @@
 // Examples of heaps in which a larger gap has to be opened, and soon.
 
-import vram { Budget, Collector, Fence, Move, Resource }
-import ./helpers { heap_of }
+import vram { Budget, Collector, Fence, Resource }
+import ./helpers { Copier, heap_of }
 
 const kib = 1 << 10
 const mib = 1 << 20
 const graphics = 0
 const transfer = 1
+const compute = 2
 
 type Level {
   heap: Collector,
-  kept: List<Resource> = [],
+  kept: List<Resource>,
   budget: Budget = Budget { bytes: 8 * mib },
-  moves: List<Move> = [],  // All that have been made.
+  copier: Copier = Copier { queue: transfer },
 }
 
-fn Level.new(sizes: [Int], alignment: Int) -> Level {
+fn Level.new(sizes: [Int], alignment: Int = 1) -> Level {
   (heap, kept) = heap_of(sizes, alignment)
   Level { heap, kept }
 }
 
-// The copies are signaled at once.
-fn Level.end_frames(edit self, count: Size) {
-  for _ in 0..count {
-    copies = @heap.end_frame(transfer, @budget).copies else continue
-    @heap.signal(copies.fence)
-    @moves += copies.moves
-  }
-}
+fn Level.end_frames(edit self, count: Size) { @copier.end_frames(edit @heap, @budget, count) }
 
 // Each frame drops a new buffer that its list reads, and signals the list of `lag` frames ago.
 fn Level.stream(edit self, size: Size, lag: Int, frames: Size) {
@@ -55,7 +49,7 @@ test "small neighbors cross a wide gap in a move or two each" {
   count = each(2, 10)
   var level = Level.new([-below] + List.filled(count, 256) + [-above], 256)
   level.end_frames(60)
-  expect level.heap.largest_gap() == 768 * mib and level.moves.size <= 2 * count
+  expect level.heap.largest_gap() == 768 * mib and level.copier.moves.size <= 2 * count
 }
 
 test "a level's materials are gathered in a few moves each" {
@@ -63,10 +57,10 @@ test "a level's materials are gathered in a few moves each" {
   var level = Level.new(pairs.flat_map(pair => pair), 256)
   expect level.heap.capacity == 2032 * mib + 256 * kib + 256_000
   level.end_frames(2000)
-  count = level.moves.size
+  count = level.copier.moves.size
   expect count <= 10_000 and level.heap.largest_gap() >= 2000 * mib
   level.end_frames(500)
-  expect level.moves.size == count
+  expect level.copier.moves.size == count
 }
 
 test "staging buffers in the one large gap don't stop the moves, at either end of the heap" {
@@ -78,15 +72,59 @@ test "staging buffers in the one large gap don't stop the moves, at either end o
 }
 
 test "a stalled list that reads a dropped resource doesn't stop the moves" {
-  var level = Level.new([1, 100, 100, -50], 1)
+  var level = Level.new([1, 100, 100, -50])
   [a, b, _] = level.kept else panic("three")
   level.budget.bytes = 100
   _ = level.heap.submit(graphics, [a])
   for dropped in [a, b] { level.heap.release(dropped) }
 
   level.end_frames(500)
-  count = level.moves.size
+  count = level.copier.moves.size
   level.end_frames(500)
-  expect level.heap.largest_gap() == 150 and level.moves.size == count
-  expect level.moves.all(move => move.from.offset > 0 and move.to.offset > 0)
+  expect level.heap.largest_gap() == 150 and level.copier.moves.size == count
+  expect level.copier.moves.all(move => move.from.offset > 0 and move.to.offset > 0)
+}
+
+test "small gaps are joined even if the largest ones can't be widened" {
+  walled_in = List.filled(64, [-3 * mib, 32 * mib]).flat_map(pair => pair)
+  checkerboard = List.filled(200, [mib, -mib]).flat_map(pair => pair)
+  var level = Level.new(walled_in + checkerboard)
+  level.end_frames(30)
+  expect level.heap.largest_gap() >= 200 * mib
+}
+
+test "a move finds the only gap that fits among many that nearly do" {
+  near_misses = List.filled(10, [-4 * mib, 32 * mib]).flat_map(pair => pair)
+  size = 4 * mib + 65_536
+  var level = Level.new(near_misses + [-size, 32 * mib] + near_misses + [-3 * mib, size, -3 * mib])
+  level.end_frames(10)
+  expect level.heap.largest_gap() == 6 * mib + size
+}
+
+test "a texture that's written in every frame doesn't keep the others from moving" {
+  checkerboard = List.filled(50, [8 * mib, -8 * mib]).flat_map(pair => pair)
+  var level = Level.new([-16 * mib, 8 * mib] + checkerboard)
+  level.copier.lag = 1
+  for _ in 0..100 {
+    level.heap.signal(level.heap.submit(compute, writes: [level.kept[0]]).fence)
+    level.end_frames(1)
+  }
+
+  expect level.heap.largest_gap() >= 350 * mib
+}
+
+test "buffers that are dropped before their copies finish don't keep the others from moving" {
+  checkerboard = List.filled(400, [mib, -mib]).flat_map(pair => pair)
+  var level = Level.new([-128 * mib] + checkerboard), buffers = Deque<Resource>()
+  level.copier.lag = 1
+  for frame in 0..200 {
+    level.heap.signal(Fence { queue: graphics, value: max(frame - 1, 0) })
+    buffer = level.heap.create(:buffer, 8 * mib, 1)
+    _ = level.heap.submit(graphics, [buffer])
+    buffers.push_back(buffer)
+    if buffers.size > 2 and buffers.pop_front() is some(oldest) { level.heap.release(oldest) }
+    level.end_frames(1)
+  }
+
+  expect level.heap.largest_gap() >= 350 * mib
 }

@@ -2,8 +2,8 @@
 // millions of times as wide as those, so any way of crawling across one is far over the limit.
 
 import random
-import vram { Budget, Collector, Fence }
-import ./helpers { heap_of }
+import vram { Budget, Collector }
+import ./helpers { Copier, heap_of }
 
 const width = 1 << 30
 const material_size = 256
@@ -12,20 +12,12 @@ const material_size = 256
 // whose copies take `lag` frames. Returns the heap, once nothing has moved for a while.
 fn settled(sizes: [Int], budget: Budget, lag: Int, max_moves: Int) -> Collector {
   var (heap, _) = heap_of(sizes, alignment: 256, queue_count: 1)
-  var unfinished = Deque<(Int, Fence)>(), move_count = 0, frame = 0, last_busy = 0
-  while frame < last_busy + lag + 50 {
-    frame += 1
-    if heap.end_frame(0, budget).copies is some(copies) {
-      unfinished.push_back((frame + lag, copies.fence))
-      move_count += copies.moves.size
-      last_busy = frame
-      expect move_count <= max_moves
-    }
-
-    if unfinished.first() is some((due, fence)) and due == frame {
-      heap.signal(fence)
-      _ = unfinished.pop_front()
-    }
+  var copier = Copier { queue: 0, lag }, last_busy = 0
+  while copier.frame < last_busy + lag + 50 {
+    move_count = copier.moves.size
+    copier.end_frame(edit heap, budget)
+    if copier.moves.size > move_count { last_busy = copier.frame }
+    expect copier.moves.size <= max_moves
   }
 
   heap

@@ -1,6 +1,6 @@
 // The heaps and the habits of a game that several files of tests share.
 
-import vram { Budget, Collector, Resource }
+import vram { Budget, Collector, Fence, Move, Resource }
 
 // Returns a full heap with a texture for each positive size and a gap for each negative one, and
 // its textures. No frame has ended yet, so the first one gives the gaps' old resources as passed.
@@ -25,4 +25,32 @@ pub fn heap_of_thirds() -> (Collector, Resource) {
   var (heap, textures) = heap_of([-100, 100, -100])
   _ = heap.end_frame(0, Budget { bytes: 0 })
   (heap, textures[0])
+}
+
+// Ends a game's frames, and signals each one's copies `lag` frames later. With 0, that's at once.
+pub data Copier {
+  queue: Int,
+  lag: Int = 0,
+  frame: Int = 0,                             // How many frames it has ended.
+  moves: List<Move> = [],                     // All that those have scheduled.
+  unfinished: Deque<(Int, Fence)> = Deque(),  // Each fence, with the frame in which it's reached.
+}
+
+// Returns whether any copies finished.
+pub fn Copier.end_frame(edit self, edit heap: Collector, budget: Budget) -> ignorable Bool {
+  @frame += 1
+  if heap.end_frame(@queue, budget).copies is some(copies) {
+    @unfinished.push_back((@frame + @lag, copies.fence))
+    @moves += copies.moves
+  }
+
+  (due, fence) = @unfinished.first() else return false
+  if due > @frame { return false }
+  heap.signal(fence)
+  _ = @unfinished.pop_front()
+  true
+}
+
+pub fn Copier.end_frames(edit self, edit heap: Collector, budget: Budget, count: Size) {
+  for _ in 0..count { @end_frame(edit heap, budget) }
 }

@@ -2,6 +2,7 @@
 
 import random { Rng }
 import vram { Budget, Collector, Fence, Move, Resource, Span }
+import ./helpers { Copier }
 
 const copy_queue = 0
 const game_queue = 1
@@ -20,13 +21,11 @@ data Kept { resource: Resource, alignment: Int, period: Int? = none }
 type Game {
   heap: Collector,
   kept: List<Kept> = [],
-  frame: Int = 0,
-  lag: Int = 0,  // How many frames a copy takes.
+  copier: Copier = Copier { queue: copy_queue },
   max_size: Int = max_bytes,  // A resource that's larger than this needn't move.
-  unfinished: Deque<(Int, Fence)> = Deque(),  // Each fence, with the frame in which it's reached.
-  waiting: Move? = none,  // The first piece of a split move that never gets another.
+  waiting: Move? = none,      // The first piece of a split move that never gets another.
   streamed: List<Size> = [],  // Each frame creates, reads and drops buffers of these sizes.
-  read_lag: Int = 0,  // How many frames that list takes.
+  read_lag: Int = 0,          // How many frames that list takes.
 }
 
 // Lays the pieces out in a heap that has just enough room for them.
@@ -110,11 +109,11 @@ fn Game.expect_to_finish(edit self, budget: Budget) {
 fn Game.expect_to_keep_moving(edit self, budget: Budget) {
   for _ in 0..50 {
     before = @spans()
-    deadline = @frame + patience
+    deadline = @copier.frame + patience
     while @spans() == before {
       for _ in 0..8 { @play_frame(budget) }
       if not @has_useful_move() { return }
-      expect @frame < deadline
+      expect @copier.frame < deadline
     }
   }
 }
@@ -136,23 +135,15 @@ fn Game.moves_soon(edit self, budget: Budget) -> Bool {
 
 // Returns whether any copies finished.
 fn Game.play_frame(edit self, budget: Budget) -> ignorable Bool {
-  @frame += 1
+  frame = @copier.frame + 1
   for kept in @kept {
-    if kept.period is some(period) and @frame % period == 0 {
+    if kept.period is some(period) and frame % period == 0 {
       @heap.signal(@heap.submit(game_queue, writes: [kept.resource]).fence)
     }
   }
 
   if not @streamed.is_empty() { @stream() }
-  if @heap.end_frame(copy_queue, budget).copies is some(copies) {
-    @unfinished.push_back((@frame + @lag, copies.fence))
-  }
-
-  (due, fence) = @unfinished.first() else return false
-  if due > @frame { return false }
-  @heap.signal(fence)
-  _ = @unfinished.pop_front()
-  true
+  @copier.end_frame(edit @heap, budget)
 }
 
 fn Game.stream(edit self) {
@@ -185,7 +176,7 @@ test "no useful move that's within a limit is left, however late the copies fini
   var rng = random.new(seed)
   var game = Game.new(List.filled_by(30, _ => random_piece(edit rng)))
   limit = 1 + rng.below(2 * max_bytes)
-  game.lag = rng.below(6)
+  game.copier.lag = rng.below(6)
   game.max_size = min(limit, max_bytes)
   game.expect_to_finish(Budget { bytes: max_bytes, gaps: 1 + rng.below(4), tied_up_bytes: limit })
 }
@@ -194,7 +185,7 @@ test "no useful split move is left, whatever the limit and the lag" (seed: u32) 
   var rng = random.new(seed)
   var game = Game.new(List.filled_by(30, _ => random_piece(edit rng)))
   tied_up_bytes = each(none, some(1 + rng.below(2 * max_bytes)))
-  game.lag = rng.below(6)
+  game.copier.lag = rng.below(6)
   game.max_size = tied_up_bytes else game.heap.capacity
   bytes = 1 + rng.below(max_bytes)
   game.expect_to_finish(Budget {
@@ -274,7 +265,7 @@ fn pieces_around_one_gap(edit rng: Rng) -> List<Piece> {
 test "useful moves go on, whatever is dropped under lists that are still running" (seed: u32) {
   var rng = random.new(seed)
   var game = Game.new(pieces_around_one_gap(edit rng))
-  game.lag = rng.below(4)
+  game.copier.lag = rng.below(4)
   game.read_lag = each(1 + rng.below(3), 4 + rng.below(30))
   game.streamed = List.filled_by(1 + rng.below(3), _ => 1 + rng.below(max_bytes))
   game.expect_to_keep_moving(Budget { bytes: max_bytes, moves: 1 + rng.below(4) })
@@ -285,7 +276,7 @@ test "no useful move is left, whatever a stalled queue holds" (seed: u32) {
   var rng = random.new(seed), pieces = pieces_around_one_gap(edit rng)
   for edit piece in pieces { piece.is_stalled = piece.size < 100 and rng.chance(0.3) }
   var game = Game.new(pieces)
-  game.lag = rng.below(4)
+  game.copier.lag = rng.below(4)
   budget = Budget { bytes: max_bytes, moves: 1 + rng.below(4) }
   if each(false, true) { game.stall_copies(budget) }
   game.expect_to_finish(budget)
@@ -296,13 +287,13 @@ test "the moves come to an end, however late the lists that read the resources a
   var rng = random.new(seed), pieces = List.filled_by(30, _ => random_piece(edit rng))
   for edit piece in pieces { piece.is_stalled = rng.chance(0.1) }
   var game = Game.new(pieces), last_busy = 0
-  game.lag = rng.below(30)
+  game.copier.lag = rng.below(30)
   read_lag = rng.below(60)
-  while game.frame < last_busy + 200 {
+  while game.copier.frame < last_busy + 200 {
     read = game.heap.submit(game_queue, game.kept.map(kept => kept.resource)).fence
     game.heap.signal(Fence { ..read, value: max(read.value - read_lag, 0) })
-    if game.play_frame(Budget { bytes: max_bytes }) { last_busy = game.frame }
-    expect game.frame < 5000
+    if game.play_frame(Budget { bytes: max_bytes }) { last_busy = game.copier.frame }
+    expect game.copier.frame < 5000
   }
 }
 
@@ -311,7 +302,7 @@ test "the moves come to an end, however late the lists that read the resources a
 test "useful moves take effect, however often the game spoils other copies" (seed: u32) {
   var rng = random.new(seed)
   var game = Game.new(List.filled_by(30, _ => random_piece(edit rng)))
-  game.lag = 1 + rng.below(4)
+  game.copier.lag = 1 + rng.below(4)
   for edit kept in game.kept {
     if rng.chance(0.3) { kept.period = 1 + rng.below(4) }
   }
@@ -328,7 +319,7 @@ test "useful moves take effect, however often the game spoils other copies" (see
 test "useful split moves take effect, however often the game spoils others" (seed: u32) {
   var rng = random.new(seed)
   var game = Game.new(List.filled_by(30, _ => random_piece(edit rng)))
-  game.lag = rng.below(4)
+  game.copier.lag = rng.below(4)
   game.max_size = game.heap.capacity
   for edit kept in game.kept {
     if rng.chance(0.3) { kept.period = 17 + rng.below(16) }
@@ -347,14 +338,14 @@ test "gaps are joined beside a stream of buffers, however long each one lives" {
   room = Piece { size: each(16, 21) * max_bytes, is_dropped: true }
   checkerboard = List.filled_by(600, at => Piece { size: 5, is_dropped: at % 2 == 1 })
   var game = Game.new([room] + checkerboard), buffers = Deque<Resource>()
-  game.lag = each(0..=6)
+  game.copier.lag = each(0..=6)
   while game.heap.largest_gap() < 1500 {
-    game.heap.signal(Fence { queue: game_queue, value: max(game.frame - read_lag, 0) })
+    game.heap.signal(Fence { queue: game_queue, value: max(game.copier.frame - read_lag, 0) })
     buffer = game.heap.create(:buffer, max_bytes, 1)
     _ = game.heap.submit(game_queue, [buffer])
     buffers.push_back(buffer)
     if buffers.size > lifetime and buffers.pop_front() is some(oldest) { game.heap.release(oldest) }
     game.play_frame(Budget { bytes: max_bytes, tied_up_bytes })
-    expect game.frame < 1000
+    expect game.copier.frame < 1000
   }
 }
