@@ -1,7 +1,7 @@
 // Examples of heaps in which a larger gap has to be opened, and soon.
 
-import vram { Budget, Collector, Fence, Resource }
-import ./helpers { Copier, heap_of }
+import vram { Budget, Collector, Resource }
+import ./helpers { Copier, Staging, heap_of }
 
 const kib = 1 << 10
 const mib = 1 << 20
@@ -25,11 +25,10 @@ fn Level.end_frames(edit self, count: Size) { @copier.end_frames(edit @heap, @bu
 
 // Each frame drops a new buffer that its list reads, and signals the list of `lag` frames ago.
 fn Level.stream(edit self, size: Size, lag: Int, frames: Size) {
+  var staging = Staging { queue: graphics, sizes: [size], alignment: 64 * kib, lag }
   for _ in 0..frames {
-    buffer = @heap.create(:buffer, size, 64 * kib)
-    read = @heap.submit(graphics, [buffer]).fence
-    @heap.release(buffer)
-    @heap.signal(Fence { queue: graphics, value: max(read.value - lag, 0) })
+    staging.submit(edit @heap)
+    staging.signal(edit @heap)
     @end_frames(1)
   }
 }
@@ -115,14 +114,12 @@ test "a texture that's written in every frame doesn't keep the others from movin
 
 test "buffers that are dropped before their copies finish don't keep the others from moving" {
   checkerboard = List.filled(400, [mib, -mib]).flat_map(pair => pair)
-  var level = Level.new([-128 * mib] + checkerboard), buffers = Deque<Resource>()
+  var level = Level.new([-128 * mib] + checkerboard)
+  var staging = Staging { queue: graphics, sizes: [8 * mib], lifetime: 2, lag: 1 }
   level.copier.lag = 1
-  for frame in 0..200 {
-    level.heap.signal(Fence { queue: graphics, value: max(frame - 1, 0) })
-    buffer = level.heap.create(:buffer, 8 * mib, 1)
-    _ = level.heap.submit(graphics, [buffer])
-    buffers.push_back(buffer)
-    if buffers.size > 2 and buffers.pop_front() is some(oldest) { level.heap.release(oldest) }
+  for _ in 0..200 {
+    staging.signal(edit level.heap)
+    staging.submit(edit level.heap)
     level.end_frames(1)
   }
 

@@ -54,3 +54,38 @@ pub fn Copier.end_frame(edit self, edit heap: Collector, budget: Budget) -> igno
 pub fn Copier.end_frames(edit self, edit heap: Collector, budget: Budget, count: Size) {
   for _ in 0..count { @end_frame(edit heap, budget) }
 }
+
+// Staging buffers, which a game creates for one list to read and drops soon after. A test calls
+// `submit` and `signal` in each frame. If it signals first, new buffers can reuse what that frees.
+pub data Staging {
+  queue: Int,
+  sizes: List<Int>,
+  alignment: Int = 1,
+  lifetime: Int = 0,             // For how many more frames the game holds each buffer.
+  lag: Int = 0,                  // How many of the newest lists `signal` leaves unfinished.
+  may_be_refused: Bool = false,  // Whether to go on without a buffer that there's no room for.
+  held: Deque<List<Resource>> = Deque(),
+  last_list: Size = 0,
+}
+
+pub fn Staging.submit(edit self, edit heap: Collector) {
+  var buffers = List<Resource>()
+  for size in @sizes {
+    buffer = heap.create(:buffer, size, @alignment) catch :no_room(_) {
+      expect @may_be_refused
+      continue
+    }
+
+    buffers.push(buffer)
+  }
+
+  @last_list = heap.submit(@queue, buffers).fence.value
+  @held.push_back(buffers)
+  if @held.size > @lifetime and @held.pop_front() is some(oldest) {
+    for buffer in oldest { heap.release(buffer) }
+  }
+}
+
+pub fn Staging.signal(self, edit heap: Collector) {
+  heap.signal(Fence { queue: @queue, value: max(@last_list - @lag, 0) })
+}

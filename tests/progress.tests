@@ -2,7 +2,7 @@
 
 import random { Rng }
 import vram { Budget, Collector, Fence, Move, Resource, Span }
-import ./helpers { Copier }
+import ./helpers { Copier, Staging }
 
 const copy_queue = 0
 const game_queue = 1
@@ -24,8 +24,7 @@ type Game {
   copier: Copier = Copier { queue: copy_queue },
   max_size: Int = max_bytes,  // A resource that's larger than this needn't move.
   waiting: Move? = none,      // The first piece of a split move that never gets another.
-  streamed: List<Size> = [],  // Each frame creates, reads and drops buffers of these sizes.
-  read_lag: Int = 0,          // How many frames that list takes.
+  staging: Staging? = none,
 }
 
 // Lays the pieces out in a heap that has just enough room for them.
@@ -142,19 +141,12 @@ fn Game.play_frame(edit self, budget: Budget) -> ignorable Bool {
     }
   }
 
-  if not @streamed.is_empty() { @stream() }
-  @copier.end_frame(edit @heap, budget)
-}
-
-fn Game.stream(edit self) {
-  var buffers = List<Resource>()
-  for size in @streamed {
-    buffers.push(@heap.create(:buffer, size, 1) catch :no_room(_) { continue })
+  if edit @staging is some(staging) {
+    staging.submit(edit @heap)
+    staging.signal(edit @heap)
   }
 
-  read = @heap.submit(game_queue, buffers).fence
-  for buffer in buffers { @heap.release(buffer) }
-  @heap.signal(Fence { ..read, value: max(read.value - @read_lag, 0) })
+  @copier.end_frame(edit @heap, budget)
 }
 
 // Some of these are too large to move.
@@ -251,7 +243,8 @@ test "no useful move is left, whatever buffers come and go in each frame" (seed:
   gap = Piece { size: 128, is_dropped: true }
   var game = Game.new(walled_in + [gap, Piece { size: 130 }, gap])
   game.max_size = 130
-  game.streamed = List.filled_by(each(1, 1 + rng.below(12)), _ => 128 + rng.below(3))
+  streamed = List.filled_by(each(1, 1 + rng.below(12)), _ => 128 + rng.below(3))
+  game.staging = Staging { queue: game_queue, sizes: streamed, may_be_refused: true }
   game.expect_to_finish(Budget { bytes: 130 })
 }
 
@@ -266,8 +259,9 @@ test "useful moves go on, whatever is dropped under lists that are still running
   var rng = random.new(seed)
   var game = Game.new(pieces_around_one_gap(edit rng))
   game.copier.lag = rng.below(4)
-  game.read_lag = each(1 + rng.below(3), 4 + rng.below(30))
-  game.streamed = List.filled_by(1 + rng.below(3), _ => 1 + rng.below(max_bytes))
+  lag = each(1 + rng.below(3), 4 + rng.below(30))
+  sizes = List.filled_by(1 + rng.below(3), _ => 1 + rng.below(max_bytes))
+  game.staging = Staging { queue: game_queue, sizes, lag, may_be_refused: true }
   game.expect_to_keep_moving(Budget { bytes: max_bytes, moves: 1 + rng.below(4) })
 }
 
@@ -332,19 +326,21 @@ test "useful split moves take effect, however often the game spoils others" (see
 }
 
 test "gaps are joined beside a stream of buffers, however long each one lives" {
-  lifetime = each(1..=6)
-  read_lag = each(0..=2)
+  var staging = Staging {
+    queue: game_queue,
+    sizes: [max_bytes],
+    lifetime: each(1..=6),
+    lag: each(0..=2),
+  }
+
   tied_up_bytes = each(none, some(max_bytes))
   room = Piece { size: each(16, 21) * max_bytes, is_dropped: true }
   checkerboard = List.filled_by(600, at => Piece { size: 5, is_dropped: at % 2 == 1 })
-  var game = Game.new([room] + checkerboard), buffers = Deque<Resource>()
+  var game = Game.new([room] + checkerboard)
   game.copier.lag = each(0..=6)
   while game.heap.largest_gap() < 1500 {
-    game.heap.signal(Fence { queue: game_queue, value: max(game.copier.frame - read_lag, 0) })
-    buffer = game.heap.create(:buffer, max_bytes, 1)
-    _ = game.heap.submit(game_queue, [buffer])
-    buffers.push_back(buffer)
-    if buffers.size > lifetime and buffers.pop_front() is some(oldest) { game.heap.release(oldest) }
+    staging.signal(edit game.heap)
+    staging.submit(edit game.heap)
     game.play_frame(Budget { bytes: max_bytes, tied_up_bytes })
     expect game.copier.frame < 1000
   }
