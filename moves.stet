@@ -157,42 +157,15 @@ fn Collector.recycle_passed(edit self) -> List<Resource> {
   passed
 }
 
-// Whether a move copies a resource's next bytes from its home to a destination that was unused
-// before the first piece, and both places are kept until its fence. It has no unfinished write.
-pub spec fn Collector.has_scheduled(self, move: Move, fence: Fence, before: Collector) -> Bool {
-  @address(move.resource) is some(home)
-    and @arrival(move.resource) is some(arrival)
-    and move.advances(home, before.arrival(move.resource) else reserved(arrival.to), arrival, fence)
-    and (move.start == 0) == (before.arrival(move.resource) is none)
-    and @is_clear_of_resources(arrival.to)
-    and (move.start > 0 or before.is_clear_of_lists(arrival.to))
-    and @is_using(fence, home)
-    and @is_using(fence, arrival.to)
-    and @can_touch(fence, move.resource)
-    and every write: Fence { not @is_writing(write, move.resource) }
-}
-
-spec fn begins_any(moves: [Move]) -> Bool {
-  any move in moves { move.start == 0 }
-}
-
-spec fn splits_only_if_asked(moves: [Move], budget: Budget) -> Bool {
-  budget.unit > 0 or every move in moves { move.start > 0 or move.is_last }
-}
-
-spec fn is_within(moves: [Move], budget: Budget) -> Bool {
-  moves.size <= budget.moves and moves.sum(move => move.to.size) <= budget.bytes
-}
-
 fn Placement.schedule_moves(edit self, queue: Int, budget: Budget) -> Copies? {
   proved require @is_valid() and @is_drained()
   claim @is_valid() and @is_drained() and @has_only_taken(old self) and @keeps_homes_of(old self)
   claim if result is some(copies) {
     is_within(copies.moves, budget)
       and splits_only_if_asked(copies.moves, budget)
-      and @has_tied_up(copies.moves.sum(move => move.to.size), old self)
+      and @has_scheduled_bytes(copies.moves.sum(move => move.to.size), old self)
       and @keeps_to_limit(copies.moves, budget, old self)
-      and @has_begun(copies.moves, queue, old self)
+      and @has_scheduled_just(copies.moves, queue, old self)
       and copies.fence.queue == queue
       and copies.fence.value == @timeline.submitted(queue) == (old @timeline).submitted(queue) + 1
   } else {
@@ -239,7 +212,10 @@ fn Placement.schedule_moves(edit self, queue: Int, budget: Budget) -> Copies? {
         @last_repeat = proposal.source
       }
 
-      if @frame - @tenant(proposal.source).placed_in >= patience { @progressed_in = @frame }
+      if @frame - @tenant(proposal.source).created_or_copied_in >= patience {
+        @progressed_in = @frame
+      }
+
       size = @first_piece_size(proposal.source, budget, bytes_left)
       if moves.is_empty() { _ = @timeline.begin_list(queue) }
 
@@ -279,7 +255,7 @@ fn Placement.status(self, block: BlockId, search: Search) -> planner.Status {
   claim if result is :movable(_) { @is_movable(block) }
 
   tenant = @tenant(block)
-  is_recent = @frame - tenant.placed_in < search.min_age
+  is_recent = @frame - tenant.created_or_copied_in < search.min_age
   match tenant.role {
     :home if is_recent => :fixed
     :home => if @timeline.has_unfinished_write(block) { :fixed } else { :movable(tenant.alignment) }
@@ -300,7 +276,7 @@ fn Placement.status(self, block: BlockId, search: Search) -> planner.Status {
 // If the queue was only slow, those moves may be undone when it clears, and then wait as long
 // themselves. So each move that a resource has made earns it more time, and they come to an end.
 fn Tenant.is_overdue(self, frame: Int) -> Bool {
-  frame - max(@placed_in, @retired_in) > patience * (@move_count + 1)
+  frame - max(@created_or_copied_in, @retired_in) > patience * (@move_count + 1)
 }
 
 // Reserves a move's whole destination, and adds its first `size` bytes to the queue's newest list.
@@ -316,7 +292,7 @@ fn Placement.begin_move(
   proved require @is_movable(proposal.source) and planner.fits(@space, proposal)
   proved require @can_schedule(size, proposal.destination.size)
   claim @is_valid() and @has_only_taken(old self) and @timeline.has_progress_of(old @timeline)
-  claim result.start == 0 and result.to.size == size and @has_tied_up(size, old self)
+  claim result.start == 0 and result.to.size == size and @has_scheduled_bytes(size, old self)
   claim result.is_last == (size == proposal.destination.size)
   claim @tied_up_bytes == old @tied_up_bytes + proposal.destination.size
   claim @differs_only_at(result.resource.node, old self) and @is_new_piece(result, queue, old self)

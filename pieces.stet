@@ -82,8 +82,8 @@ fn Placement.schedule_piece(edit self, queue: Int, transfer: Transfer, size: Siz
     is_last: start + size == @space.span(destination).size,
   }
 
-  @tenant(source).placed_in = @frame
-  @tenant(destination).placed_in = @frame
+  @tenant(source).created_or_copied_in = @frame
+  @tenant(destination).created_or_copied_in = @frame
   @tenant(destination).role = :arriving(proof_only(@with_piece(destination, queue, size)))
   @timeline.record_use(queue, source)
   @timeline.record_write(queue, destination)

@@ -16,10 +16,12 @@ type Tenant {
   kind: Kind,
   alignment: Alignment,
   role: Role,
-  placed_in: Int,  // The frame in which the resource was created, or its last copy was scheduled.
+  // The frame in which the resource was created, or last had a piece scheduled. A piece sets this
+  // on both of its blocks.
+  created_or_copied_in: Int,
   unsplit_until: Int = 0,  // The last frame in which a write keeps it from being split.
-  move_count: Int = 0,  // How many moves it took to bring the resource to this block.
-  retired_in: Int = 0,  // The frame in which the block was dropped or vacated.
+  move_count: Int = 0,     // How many moves it took to bring the resource to this block.
+  retired_in: Int = 0,     // The frame in which the block was dropped or vacated.
 }
 
 type Placement {

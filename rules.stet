@@ -190,6 +190,33 @@ pub spec fn Collector.has_collected(self, retired: [Resource], before: Collector
   }
 }
 
+// Whether a move copies a resource's next bytes from its home to a destination that was unused
+// before the first piece, and both places are kept until its fence. It has no unfinished write.
+pub spec fn Collector.has_scheduled(self, move: Move, fence: Fence, before: Collector) -> Bool {
+  @address(move.resource) is some(home)
+    and @arrival(move.resource) is some(arrival)
+    and move.advances(home, before.arrival(move.resource) else reserved(arrival.to), arrival, fence)
+    and (move.start == 0) == (before.arrival(move.resource) is none)
+    and @is_clear_of_resources(arrival.to)
+    and (move.start > 0 or before.is_clear_of_lists(arrival.to))
+    and @is_using(fence, home)
+    and @is_using(fence, arrival.to)
+    and @can_touch(fence, move.resource)
+    and every write: Fence { not @is_writing(write, move.resource) }
+}
+
+spec fn begins_any(moves: [Move]) -> Bool {
+  any move in moves { move.start == 0 }
+}
+
+spec fn splits_only_if_asked(moves: [Move], budget: Budget) -> Bool {
+  budget.unit > 0 or every move in moves { move.start > 0 or move.is_last }
+}
+
+spec fn is_within(moves: [Move], budget: Budget) -> Bool {
+  moves.size <= budget.moves and moves.sum(move => move.to.size) <= budget.bytes
+}
+
 // `tied_up_bytes_are_counted` shows that these are the arriving, vacated and abandoned bytes.
 pub spec fn Collector.tied_up_bytes(self) -> Int { @placement.tied_up_bytes }
 

@@ -182,7 +182,7 @@ pub fn Collector.create(
     kind,
     alignment: aligned_to,
     role: :home,
-    placed_in: @placement.frame,
+    created_or_copied_in: @placement.frame,
   }
 
   @placement.move_in(block, tenant)

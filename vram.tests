@@ -150,7 +150,7 @@ test "numbers that are out of range are refused" {
 }
 
 // The heap has a gap of 40, a texture of 20 and a gap of 30, so the texture is worth moving.
-fn split_heap() -> (Collector, Resource) {
+fn heap_with_one_move() -> (Collector, Resource) {
   (heap, textures) = heap_of([-40, 20, -30])
   (heap, textures[0])
 }
@@ -167,7 +167,7 @@ const old_home = Span { offset: 40, size: 20 }
 const new_home = Span { offset: 70, size: 20 }
 
 test "new work sees a move once it's copied, and the old home waits for its readers" {
-  var (heap, texture) = split_heap()
+  var (heap, texture) = heap_with_one_move()
   copied = Fence { queue: transfer, value: 1 }
   move = Move { resource: texture, from: old_home, to: new_home }
   expect heap.copies_within(20) == Copies { fence: copied, moves: [move] }
@@ -182,7 +182,7 @@ test "new work sees a move once it's copied, and the old home waits for its read
 }
 
 test "a resource is moved while it's being read, but not while it's being written" {
-  var (heap, texture) = split_heap()
+  var (heap, texture) = heap_with_one_move()
   written = heap.submit(each(graphics, compute, transfer), writes: [texture]).fence
   _ = heap.submit(graphics, reads: [texture])
   expect heap.copies_within(20) is none
@@ -191,7 +191,7 @@ test "a resource is moved while it's being read, but not while it's being writte
 }
 
 test "a write during a move abandons it, even if the write finishes first" {
-  var (heap, texture) = split_heap()
+  var (heap, texture) = heap_with_one_move()
   copied = heap.start_copy()
   write = heap.submit(compute, writes: [texture])
   expect write.bindings[0].span == old_home
@@ -202,7 +202,7 @@ test "a write during a move abandons it, even if the write finishes first" {
 }
 
 test "an abandoned copy isn't mistaken for the next one" {
-  var (heap, texture) = split_heap()
+  var (heap, texture) = heap_with_one_move()
   abandoned = heap.start_copy()
   heap.signal(heap.submit(compute, writes: [texture]).fence)
   copied = heap.start_copy()
@@ -213,7 +213,7 @@ test "an abandoned copy isn't mistaken for the next one" {
 }
 
 test "both ends of a dead resource's move wait for the copy" {
-  var (heap, texture) = split_heap()
+  var (heap, texture) = heap_with_one_move()
   copied = heap.start_copy()
   heap.release(texture)
   expect heap.collect() == [texture] and heap.free_bytes() == 50
@@ -222,14 +222,14 @@ test "both ends of a dead resource's move wait for the copy" {
 }
 
 test "a frame that can't afford a move uses no fence" {
-  var (heap, _) = split_heap()
+  var (heap, _) = heap_with_one_move()
   budget = each(Budget { bytes: 19 }, Budget { bytes: 20, moves: 0 }, Budget { bytes: 20, gaps: 0 })
   expect heap.end_frame(transfer, budget).copies is none
   expect heap.submit(transfer).fence.value == 1
 }
 
 test "a frame with an unknown copy queue collects nothing" {
-  var (heap, texture) = split_heap()
+  var (heap, texture) = heap_with_one_move()
   heap.release(texture)
   expect heap.end_frame(3, Budget { bytes: 20 }) fails :unknown_queue(3)
   expect heap.locate(texture) == old_home

@@ -268,7 +268,7 @@ pub fn Space.distant_fit(
 
       gap = gaps[@bins[bin].spread_out(probe, phase)]
       if best is some((found, _))
-          and @reach(gap, avoid, smallest) <= @reach(found, avoid, smallest) {
+          and @max_distance(gap, avoid, smallest) <= @max_distance(found, avoid, smallest) {
         continue
       }
 
@@ -287,7 +287,7 @@ pub fn Space.distant_fit(
 }
 
 // The farthest that a block could be from an offset, if it were in this gap.
-fn Space.reach(self, gap: BlockId, from: Size, size: Size) -> Int {
+fn Space.max_distance(self, gap: BlockId, from: Size, size: Size) -> Int {
   max(from - @span(gap).offset, @span(gap).end() - size - from)
 }
 

@@ -476,7 +476,7 @@ spec fn Placement.with_piece(self, destination: BlockId, queue: Int, size: Int) 
 }
 
 // Whether the tied-up bytes that have been scheduled have grown by this many.
-spec fn Placement.has_tied_up(self, bytes: Int, before: Placement) -> Bool {
+spec fn Placement.has_scheduled_bytes(self, bytes: Int, before: Placement) -> Bool {
   @tied_up_bytes - @unscheduled() == before.tied_up_bytes - before.unscheduled() + bytes
 }
 
@@ -539,7 +539,7 @@ spec fn Placement.keeps_to_limit(self, moves: [Move], budget: Budget, before: Pl
 }
 
 // Whether these are just the pieces that have been scheduled, each of a different resource.
-spec fn Placement.has_begun(self, moves: [Move], queue: Int, before: Placement) -> Bool {
+spec fn Placement.has_scheduled_just(self, moves: [Move], queue: Int, before: Placement) -> Bool {
   (every move in moves { @is_new_piece(move, queue, before) })
     and (every j in 0..moves.size {
       every i in 0..j { moves[i].resource.node != moves[j].resource.node }
@@ -559,7 +559,7 @@ spec fn Placement.keeps_homes_of(self, before: Placement) -> Bool {
 }
 
 proof fn pieces_change_no_home(before: Placement, after: Placement, moves: [Move], queue: Int) {
-  require after.has_begun(moves, queue, before)
+  require after.has_scheduled_just(moves, queue, before)
   claim after.keeps_homes_of(before)
 }
 
@@ -572,13 +572,13 @@ proof fn one_more_move(
   move: Move,
   queue: Int,
 ) {
-  require partway.has_only_taken(before), partway.has_begun(moves, queue, before)
+  require partway.has_only_taken(before), partway.has_scheduled_just(moves, queue, before)
   require after.timeline.is_valid(),
     after.keeps_uses_of(partway),
     after.timeline.has_progress_of(partway.timeline)
   require after.differs_only_at(move.resource.node, partway)
   require after.is_new_piece(move, queue, partway), move.start == 0
-  claim after.has_begun(moves + [move], queue, before)
+  claim after.has_scheduled_just(moves + [move], queue, before)
 
   prove every earlier in moves { earlier.resource.node != move.resource.node }
   prove every earlier in moves { after.is_new_piece(earlier, queue, before) }
@@ -588,8 +588,8 @@ proof fn one_more_move(
 spec fn Placement.is_scheduling(self, moves: [Move], queue: Int, before: Placement) -> Bool {
   @is_valid()
     and @has_only_taken(before)
-    and @has_begun(moves, queue, before)
-    and @has_tied_up(moves.sum(move => move.to.size), before)
+    and @has_scheduled_just(moves, queue, before)
+    and @has_scheduled_bytes(moves.sum(move => move.to.size), before)
     and @timeline.submitted(queue) == before.timeline.submitted(queue) + Int(not moves.is_empty())
 }
 

@@ -14,7 +14,7 @@ data Alive {
   alignment: Int,
   holds: Int,
   references: List<Resource>,
-  placed_in: Int,  // The frame in which it was created, or last had a piece scheduled.
+  created_or_copied_in: Int,  // The frame in which it was created, or last had a piece scheduled.
   move_count: Int = 0,
 }
 
@@ -151,7 +151,7 @@ fn Game.create(edit self, kind: Kind, size: Int, alignment: Int, references: [Re
     alignment,
     holds: 1,
     references: copy references,
-    placed_in: @model.frame,
+    created_or_copied_in: @model.frame,
   }
 }
 
@@ -262,7 +262,7 @@ fn Game.end_frame(edit self, queue: Int, budget: Budget) -> ignorable Bool {
 // Judges the move that a first piece begins, and returns its position in `copying`.
 fn Model.expect_to_begin(edit self, first: Move, queue: Int, ages: [Int], budget: Budget) -> Size {
   resource = first.resource
-  Alive { span: from, alignment, placed_in, .. } = @entry(resource)
+  Alive { span: from, alignment, created_or_copied_in, .. } = @entry(resource)
   to = Span { offset: first.to.offset, size: from.size }
   expect @can_place(to, from.size, alignment) and not @is_being_written(resource)
   expect not @copying.any(job => job.resource == resource and not job.is_spoiled)
@@ -276,7 +276,7 @@ fn Model.expect_to_begin(edit self, first: Move, queue: Int, ages: [Int], budget
   before = views.map(walls => @eventual_gaps(walls))
   @copying.push(Copying { resource, from, to, unit: budget.unit })
   expect any at, walls in views { @eventual_gaps(walls) > before[at] }
-  if @frame - placed_in >= 16 { @progressed_in = @frame }
+  if @frame - created_or_copied_in >= 16 { @progressed_in = @frame }
   if budget.tied_up_bytes is some(limit) { expect @tied_up_bytes() <= limit }
   @copying.size - 1
 }
@@ -284,7 +284,7 @@ fn Model.expect_to_begin(edit self, first: Move, queue: Int, ages: [Int], budget
 fn Model.note_piece(edit self, job: Size) {
   Copying { resource, from, to, .. } = @copying[job]
   move_count = @entry(resource).move_count
-  @entry(resource).placed_in = @frame
+  @entry(resource).created_or_copied_in = @frame
   @waits[from] = Wait { due: @frame + patience(move_count) }
   @waits[to] = Wait { due: @frame + patience(move_count + 1), filled_in: @frame }
 }
@@ -357,9 +357,9 @@ fn Model.expect_retired(edit self, retired: [Resource]) {
   dead = @alive.keys().filter(resource => not reached.has(resource))
   expect retired.size == dead.size and Set.of(retired) == Set.of(dead)
   for resource in dead {
-    Alive { kind, span, placed_in, move_count, .. } = @entry(resource)
+    Alive { kind, span, created_or_copied_in, move_count, .. } = @entry(resource)
     @retired[resource] = kind
-    @waits[span] = Wait { due: @frame + patience(move_count), filled_in: placed_in }
+    @waits[span] = Wait { due: @frame + patience(move_count), filled_in: created_or_copied_in }
   }
 
   @alive.retain((resource, _) => reached.has(resource))

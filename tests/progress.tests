@@ -10,10 +10,10 @@ const stalled_queue = 2
 const max_bytes = 40
 
 // Far more frames than a move should ever take to be found.
-const patience = 30_000
+const max_wait_frames = 30_000
 
-// If it's stalled, a list that never finishes reads it.
-data Piece { size: Size, alignment: Int = 1, is_dropped: Bool = false, is_stalled: Bool = false }
+// A part of a heap's first layout. If it's stalled, a list that never finishes reads it.
+data Block { size: Size, alignment: Int = 1, is_dropped: Bool = false, is_stalled: Bool = false }
 
 // The game writes to it once in each `period` frames, if it has one.
 data Kept { resource: Resource, alignment: Int, period: Int? = none }
@@ -27,19 +27,19 @@ type Game {
   staging: Staging? = none,
 }
 
-// Lays the pieces out in a heap that has just enough room for them.
-fn Game.new(pieces: [Piece]) -> Game {
+// Lays the blocks out in a heap that has just enough room for them.
+fn Game.new(blocks: [Block]) -> Game {
   var capacity = 0
-  for piece in pieces { capacity = capacity.round_up(piece.alignment) + piece.size }
+  for block in blocks { capacity = capacity.round_up(block.alignment) + block.size }
 
   var game = Game { heap: Collector.new(capacity, 3) }
-  for piece in pieces {
-    resource = game.heap.create(:buffer, piece.size, piece.alignment)
-    if piece.is_stalled { _ = game.heap.submit(stalled_queue, [resource]) }
-    if piece.is_dropped {
+  for block in blocks {
+    resource = game.heap.create(:buffer, block.size, block.alignment)
+    if block.is_stalled { _ = game.heap.submit(stalled_queue, [resource]) }
+    if block.is_dropped {
       game.heap.release(resource)
     } else {
-      game.kept.push(Kept { resource, alignment: piece.alignment })
+      game.kept.push(Kept { resource, alignment: block.alignment })
     }
   }
 
@@ -108,7 +108,7 @@ fn Game.expect_to_finish(edit self, budget: Budget) {
 fn Game.expect_to_keep_moving(edit self, budget: Budget) {
   for _ in 0..50 {
     before = @spans()
-    deadline = @copier.frame + patience
+    deadline = @copier.frame + max_wait_frames
     while @spans() == before {
       for _ in 0..8 { @play_frame(budget) }
       if not @has_useful_move() { return }
@@ -125,7 +125,7 @@ fn Game.stall_copies(edit self, budget: Budget) {
 
 fn Game.moves_soon(edit self, budget: Budget) -> Bool {
   before = @spans()
-  for _ in 0..patience {
+  for _ in 0..max_wait_frames {
     if @play_frame(budget) and @spans() != before { return true }
   }
 
@@ -150,13 +150,13 @@ fn Game.play_frame(edit self, budget: Budget) -> ignorable Bool {
 }
 
 // Some of these are too large to move.
-fn random_piece(edit rng: Rng) -> Piece {
-  Piece { size: 1 + rng.below(60), alignment: 1 << rng.below(4), is_dropped: rng.chance(0.4) }
+fn random_block(edit rng: Rng) -> Block {
+  Block { size: 1 + rng.below(60), alignment: 1 << rng.below(4), is_dropped: rng.chance(0.4) }
 }
 
 test "no useful move is left, however few gaps a frame may try" (seed: u32) {
   var rng = random.new(seed)
-  var game = Game.new(List.filled_by(30, _ => random_piece(edit rng)))
+  var game = Game.new(List.filled_by(30, _ => random_block(edit rng)))
   game.expect_to_finish(Budget {
     bytes: max_bytes,
     moves: 1 + rng.below(4),
@@ -166,7 +166,7 @@ test "no useful move is left, however few gaps a frame may try" (seed: u32) {
 
 test "no useful move that's within a limit is left, however late the copies finish" (seed: u32) {
   var rng = random.new(seed)
-  var game = Game.new(List.filled_by(30, _ => random_piece(edit rng)))
+  var game = Game.new(List.filled_by(30, _ => random_block(edit rng)))
   limit = 1 + rng.below(2 * max_bytes)
   game.copier.lag = rng.below(6)
   game.max_size = min(limit, max_bytes)
@@ -175,7 +175,7 @@ test "no useful move that's within a limit is left, however late the copies fini
 
 test "no useful split move is left, whatever the limit and the lag" (seed: u32) {
   var rng = random.new(seed)
-  var game = Game.new(List.filled_by(30, _ => random_piece(edit rng)))
+  var game = Game.new(List.filled_by(30, _ => random_block(edit rng)))
   tied_up_bytes = each(none, some(1 + rng.below(2 * max_bytes)))
   game.copier.lag = rng.below(6)
   game.max_size = tied_up_bytes else game.heap.capacity
@@ -190,24 +190,24 @@ test "no useful split move is left, whatever the limit and the lag" (seed: u32) 
 }
 
 test "no useful move is left while a split move waits" (seed: u32) {
-  finish_beside_waiting_move(seed, piece_count: each(10, 30))
+  finish_beside_waiting_move(seed, block_count: each(10, 30))
 }
 
 test "a waiting move's source is widened, even with no gap beside it" {
-  finish_beside_waiting_move(3_931_562_776, piece_count: 30)
+  finish_beside_waiting_move(3_931_562_776, block_count: 30)
 }
 
-fn finish_beside_waiting_move(seed: u32, piece_count: Size) {
+fn finish_beside_waiting_move(seed: u32, block_count: Size) {
   var rng = random.new(seed)
-  var pieces = List.filled_by(piece_count, _ => random_piece(edit rng))
+  var blocks = List.filled_by(block_count, _ => random_block(edit rng))
 
   // Neither a unit nor what's left after one fits the later budgets.
   splitting = Budget { bytes: max_bytes + 1, moves: 1, unit: max_bytes + 1 }
-  for edit piece in pieces {
-    if piece.size > max_bytes { piece.size *= 2 }
+  for edit block in blocks {
+    if block.size > max_bytes { block.size *= 2 }
   }
 
-  var game = Game.new(pieces)
+  var game = Game.new(blocks)
   while game.waiting is none and game.heap.end_frame(copy_queue, splitting).copies is some(copies) {
     game.heap.signal(copies.fence)
     if not copies.moves[0].is_last { game.waiting = copies.moves[0] }
@@ -218,18 +218,18 @@ fn finish_beside_waiting_move(seed: u32, piece_count: Size) {
 }
 
 test "no useful move is left when most gaps are a little too small, or misaligned" (seed: u32) {
-  var rng = random.new(seed), pieces = List<Piece>()
+  var rng = random.new(seed), blocks = List<Block>()
   for _ in 0..24 {
-    pieces.push(Piece { size: if rng.chance(0.2) { 33 } else { 32 }, is_dropped: true })
-    pieces.push(Piece { size: max_bytes + 1 + rng.below(8) })
+    blocks.push(Block { size: if rng.chance(0.2) { 33 } else { 32 }, is_dropped: true })
+    blocks.push(Block { size: max_bytes + 1 + rng.below(8) })
   }
 
   for _ in 0..3 {
-    pieces.push(Piece { size: 32 + rng.below(2), alignment: 1 << rng.below(4) })
-    pieces.push(Piece { size: 1 + rng.below(30), is_dropped: true })
+    blocks.push(Block { size: 32 + rng.below(2), alignment: 1 << rng.below(4) })
+    blocks.push(Block { size: 1 + rng.below(30), is_dropped: true })
   }
 
-  var game = Game.new(pieces)
+  var game = Game.new(blocks)
   game.expect_to_finish(Budget { bytes: max_bytes, gaps: each(2, 64) })
 }
 
@@ -239,9 +239,9 @@ test "no useful move is left, whatever buffers come and go in each frame" (seed:
   var rng = random.new(seed)
   var sizes = List.filled_by(20 + rng.below(20), _ => if rng.chance(0.1) { 129 } else { 128 })
   sizes[rng.below(sizes.size)] = 130
-  walled_in = sizes.flat_map(size => [Piece { size, is_dropped: true }, Piece { size: 200 }])
-  gap = Piece { size: 128, is_dropped: true }
-  var game = Game.new(walled_in + [gap, Piece { size: 130 }, gap])
+  walled_in = sizes.flat_map(size => [Block { size, is_dropped: true }, Block { size: 200 }])
+  gap = Block { size: 128, is_dropped: true }
+  var game = Game.new(walled_in + [gap, Block { size: 130 }, gap])
   game.max_size = 130
   streamed = List.filled_by(each(1, 1 + rng.below(12)), _ => 128 + rng.below(3))
   game.staging = Staging { queue: game_queue, sizes: streamed, may_be_refused: true }
@@ -249,15 +249,15 @@ test "no useful move is left, whatever buffers come and go in each frame" (seed:
 }
 
 // With few gaps, and one that's much the largest, there's often just one useful move.
-fn pieces_around_one_gap(edit rng: Rng) -> List<Piece> {
-  var pieces = List.filled_by(2 + rng.below(12), _ => random_piece(edit rng))
-  pieces.insert(rng.below(pieces.size + 1), Piece { size: 100 + rng.below(200), is_dropped: true })
-  pieces
+fn blocks_around_one_gap(edit rng: Rng) -> List<Block> {
+  var blocks = List.filled_by(2 + rng.below(12), _ => random_block(edit rng))
+  blocks.insert(rng.below(blocks.size + 1), Block { size: 100 + rng.below(200), is_dropped: true })
+  blocks
 }
 
 test "useful moves go on, whatever is dropped under lists that are still running" (seed: u32) {
   var rng = random.new(seed)
-  var game = Game.new(pieces_around_one_gap(edit rng))
+  var game = Game.new(blocks_around_one_gap(edit rng))
   game.copier.lag = rng.below(4)
   lag = each(1 + rng.below(3), 4 + rng.below(30))
   sizes = List.filled_by(1 + rng.below(3), _ => 1 + rng.below(max_bytes))
@@ -267,9 +267,9 @@ test "useful moves go on, whatever is dropped under lists that are still running
 
 // The stalled queue holds memory that's dropped, that resources move from, or that's being copied.
 test "no useful move is left, whatever a stalled queue holds" (seed: u32) {
-  var rng = random.new(seed), pieces = pieces_around_one_gap(edit rng)
-  for edit piece in pieces { piece.is_stalled = piece.size < 100 and rng.chance(0.3) }
-  var game = Game.new(pieces)
+  var rng = random.new(seed), blocks = blocks_around_one_gap(edit rng)
+  for edit block in blocks { block.is_stalled = block.size < 100 and rng.chance(0.3) }
+  var game = Game.new(blocks)
   game.copier.lag = rng.below(4)
   budget = Budget { bytes: max_bytes, moves: 1 + rng.below(4) }
   if each(false, true) { game.stall_copies(budget) }
@@ -278,9 +278,9 @@ test "no useful move is left, whatever a stalled queue holds" (seed: u32) {
 
 // A list that's late can't be told from one that has stalled, and that mustn't undo moves for ever.
 test "the moves come to an end, however late the lists that read the resources are" (seed: u32) {
-  var rng = random.new(seed), pieces = List.filled_by(30, _ => random_piece(edit rng))
-  for edit piece in pieces { piece.is_stalled = rng.chance(0.1) }
-  var game = Game.new(pieces), last_busy = 0
+  var rng = random.new(seed), blocks = List.filled_by(30, _ => random_block(edit rng))
+  for edit block in blocks { block.is_stalled = rng.chance(0.1) }
+  var game = Game.new(blocks), last_busy = 0
   game.copier.lag = rng.below(30)
   read_lag = rng.below(60)
   while game.copier.frame < last_busy + 200 {
@@ -295,7 +295,7 @@ test "the moves come to an end, however late the lists that read the resources a
 // effect.
 test "useful moves take effect, however often the game spoils other copies" (seed: u32) {
   var rng = random.new(seed)
-  var game = Game.new(List.filled_by(30, _ => random_piece(edit rng)))
+  var game = Game.new(List.filled_by(30, _ => random_block(edit rng)))
   game.copier.lag = 1 + rng.below(4)
   for edit kept in game.kept {
     if rng.chance(0.3) { kept.period = 1 + rng.below(4) }
@@ -312,7 +312,7 @@ test "useful moves take effect, however often the game spoils other copies" (see
 // These are written seldom enough to be split, and too often for their moves to finish.
 test "useful split moves take effect, however often the game spoils others" (seed: u32) {
   var rng = random.new(seed)
-  var game = Game.new(List.filled_by(30, _ => random_piece(edit rng)))
+  var game = Game.new(List.filled_by(30, _ => random_block(edit rng)))
   game.copier.lag = rng.below(4)
   game.max_size = game.heap.capacity
   for edit kept in game.kept {
@@ -334,8 +334,8 @@ test "gaps are joined beside a stream of buffers, however long each one lives" {
   }
 
   tied_up_bytes = each(none, some(max_bytes))
-  room = Piece { size: each(16, 21) * max_bytes, is_dropped: true }
-  checkerboard = List.filled_by(600, at => Piece { size: 5, is_dropped: at % 2 == 1 })
+  room = Block { size: each(16, 21) * max_bytes, is_dropped: true }
+  checkerboard = List.filled_by(600, at => Block { size: 5, is_dropped: at % 2 == 1 })
   var game = Game.new([room] + checkerboard)
   game.copier.lag = each(0..=6)
   while game.heap.largest_gap() < 1500 {
