@@ -9,80 +9,74 @@ const block_count = 100_000
 const max_ratio = 10
 const any_number_of_moves = Budget { bytes: 1 << 30, moves: block_count }
 
-type Job =
-  | join_checkerboard
-  | widen_retired_run
-  | widen_near_retired_run
-  | refill_by_size
-  | refill_by_alignment
-  | refill_past_smaller_gaps
-  | refill_textures_and_buffers
-  | refill_kinds_in_any_order
-  | pass_one_by_one
-  | copy_in_pieces
-  | give_up_moves
-
 // How the kinds of resource follow each other.
 type Order = grouped | in_turn | shuffled
 
-fn main() -> u8 {
-  limit = best_of_three(time_filling) * max_ratio
-  var code: u8 = 0
-  for job in Job.all {
-    time = best_of_three(() => time_of(job))
-    Console.print("{job.name} took {time}, and may take {limit}")
-    if time > limit { code = 1 }
-  }
+type Judge { limit: Duration, has_failed: Bool = false }
 
-  code
+// A job's name starts with that of its function, which sets up a heap and times only the work.
+fn main() -> u8 {
+  var judge = Judge { limit: best_of_three(fill) * max_ratio }
+  judge.check("join_checkerboard", join_checkerboard)
+  judge.check("widen_retired_run", () => widen_retired_run(is_walled_off: false))
+  judge.check("widen_retired_run behind a wall", () => widen_retired_run(is_walled_off: true))
+  judge.check("refill_gaps by size", () => refill_gaps([1024, 1056], size: 1056, alignment: 1))
+  judge.check(
+    "refill_gaps by alignment",
+    () => refill_gaps([1022, 1022], size: 1022, alignment: 1024),
+  )
+  judge.check(
+    "refill_gaps past smaller ones",
+    () => refill_gaps([300, 721, 721], size: 300, alignment: 1024),
+  )
+  judge.check("refill_textures_and_buffers", refill_textures_and_buffers)
+  judge.check("refill_kinds_in_any_order", refill_kinds_in_any_order)
+  judge.check("pass_one_by_one", pass_one_by_one)
+  judge.check("copy_in_pieces", copy_in_pieces)
+  judge.check("give_up_moves", give_up_moves)
+  if judge.has_failed { 1 } else { 0 }
 }
 
-fn best_of_three<E>(time: fn() -> Duration fails E) -> Duration { min(time(), min(time(), time())) }
+fn Judge.check<E>(edit self, name: Str, job: fn() -> Duration fails E) {
+  time = best_of_three(job)
+  Console.print("{name} took {time}, and may take {@limit}")
+  if time > @limit { @has_failed = true }
+}
 
-fn time_of(job: Job) -> Duration {
-  match job {
-    :join_checkerboard => time_checkerboard()
-    :widen_retired_run => time_retired_run(is_walled_off: false)
-    :widen_near_retired_run => time_retired_run(is_walled_off: true)
-    :refill_by_size => time_refilling([1024, 1056], size: 1056, alignment: 1)
-    :refill_by_alignment => time_refilling([1022, 1022], size: 1022, alignment: 1024)
-    :refill_past_smaller_gaps => time_refilling([300, 721, 721], size: 300, alignment: 1024)
-    :refill_textures_and_buffers => time_textures_and_buffers()
-    :refill_kinds_in_any_order => time_slowest_order()
-    :pass_one_by_one => time_passing()
-    :copy_in_pieces => time_pieces()
-    :give_up_moves => time_giving_up()
-  }
+fn best_of_three<E>(job: fn() -> Duration fails E) -> Duration { min(job(), min(job(), job())) }
+
+fn timed<E>(work: fn() fails E) -> Duration {
+  start = Clock.monotonic()
+  work()
+  Clock.monotonic() - start
 }
 
 fn create_many(edit heap: Collector, count: Size, size: Size) -> List<Resource> {
   List.filled_by(count, _ => heap.create(:buffer, size, 1))
 }
 
-fn time_filling() -> Duration {
+fn fill() -> Duration {
   var heap = Collector.new(block_count, 2)
-  start = Clock.monotonic()
-  _ = create_many(edit heap, block_count, 1)
-  Clock.monotonic() - start
+  timed(() => { _ = create_many(edit heap, block_count, 1) })
 }
 
-fn time_frame(edit heap: Collector) -> Duration {
+fn time_busy_frame(edit heap: Collector) -> Duration {
   _ = heap.collect()
-  start = Clock.monotonic()
-  copies = heap.end_frame(0, any_number_of_moves).copies
-  if (copies?.moves.size else 0) < block_count / 10 { panic("the frame makes many moves") }
-  Clock.monotonic() - start
+  timed(() => {
+    copies = heap.end_frame(0, any_number_of_moves).copies
+    if (copies?.moves.size else 0) < block_count / 10 { panic("the frame makes many moves") }
+  })
 }
 
-fn time_checkerboard() -> Duration {
+fn join_checkerboard() -> Duration {
   var heap = Collector.new(block_count * 256, 2)
   buffers = create_many(edit heap, block_count, 256)
   for at in 0..block_count by 2 { heap.release(buffers[at]) }
-  time_frame(edit heap)
+  time_busy_frame(edit heap)
 }
 
 // Many retired blocks wait for a queue, below a checkerboard. The wall between them fits in no gap.
-fn time_retired_run(is_walled_off: Bool) -> Duration {
+fn widen_retired_run(is_walled_off: Bool) -> Duration {
   half = block_count / 2
   var heap = Collector.new(half * 257 + 400 + 300, 2)
   retired = create_many(edit heap, half, 1)
@@ -94,12 +88,12 @@ fn time_retired_run(is_walled_off: Bool) -> Duration {
   for resource in retired { heap.release(resource) }
   if not is_walled_off { heap.release(wall) }
   for at in 1..half by 2 { heap.release(buffers[at]) }
-  time_frame(edit heap)
+  time_busy_frame(edit heap)
 }
 
 // A full heap has these gaps over and over, a byte apart, and the last of them fits the new
 // buffers.
-fn time_refilling(gap_sizes: [Size], size: Size, alignment: Int) -> Duration {
+fn refill_gaps(gap_sizes: [Size], size: Size, alignment: Int) -> Duration {
   stride = 4096
   count = block_count / (2 * gap_sizes.size)
   var heap = Collector.new(count * stride, 2)
@@ -113,13 +107,13 @@ fn time_refilling(gap_sizes: [Size], size: Size, alignment: Int) -> Duration {
   }
 
   _ = heap.collect()
-  start = Clock.monotonic()
-  for _ in 0..count { _ = heap.create(:buffer, size, alignment) }
-  Clock.monotonic() - start
+  timed(() => {
+    for _ in 0..count { _ = heap.create(:buffer, size, alignment) }
+  })
 }
 
 // Half of the gaps fit only a texture, and the other half only a buffer of about the same size.
-fn time_textures_and_buffers() -> Duration {
+fn refill_textures_and_buffers() -> Duration {
   count = 40_000
   var heap = Collector.new(count * (256 << 10), 2)
   textures = List.filled_by(2 * count, _ => heap.create(:texture, 65_536, 65_536))
@@ -129,22 +123,23 @@ fn time_textures_and_buffers() -> Duration {
   }
 
   _ = heap.collect()
-  start = Clock.monotonic()
-  for _ in 0..count {
-    _ = heap.create(:texture, 65_536, 65_536)
-    _ = heap.create(:buffer, 66_560, 256)
-  }
+  timed(() => {
+    for _ in 0..count {
+      _ = heap.create(:texture, 65_536, 65_536)
+      _ = heap.create(:buffer, 66_560, 256)
+    }
 
-  if heap.free_bytes() > 0 { panic("the heap is full again") }
-  Clock.monotonic() - start
+    if heap.free_bytes() > 0 { panic("the heap is full again") }
+  })
 }
 
-fn time_slowest_order() -> Duration {
+// Returns the slowest order's time.
+fn refill_kinds_in_any_order() -> Duration {
   var slowest = 0s
   for kind_count in [2, 3, 8] {
     for dropping in Order.all {
       for creating in Order.all {
-        slowest = max(slowest, time_kinds(kind_count, dropping, creating))
+        slowest = max(slowest, refill_kinds(kind_count, dropping, creating))
       }
     }
   }
@@ -154,7 +149,7 @@ fn time_slowest_order() -> Duration {
 
 // Each kind is a byte larger than the one before, and half as aligned, so it fits only its own
 // gaps.
-fn time_kinds(kind_count: Size, dropping: Order, creating: Order) -> Duration {
+fn refill_kinds(kind_count: Size, dropping: Order, creating: Order) -> Duration {
   stride = 16_384
   count = block_count / 4
   var heap = Collector.new(count * stride, 2), dropped = List<Resource>()
@@ -167,9 +162,9 @@ fn time_kinds(kind_count: Size, dropping: Order, creating: Order) -> Duration {
   for resource in dropped { heap.release(resource) }
   _ = heap.collect()
   kinds = kinds_in(creating, kind_count, count)
-  start = Clock.monotonic()
-  for kind in kinds { _ = heap.create(:texture, 4096 + kind, 4096 >> kind) }
-  Clock.monotonic() - start
+  timed(() => {
+    for kind in kinds { _ = heap.create(:texture, 4096 + kind, 4096 >> kind) }
+  })
 }
 
 fn kinds_in(order: Order, kind_count: Size, count: Size) -> List<Int> {
@@ -184,7 +179,7 @@ fn kinds_in(order: Order, kind_count: Size, count: Size) -> List<Int> {
 }
 
 // Half of the heap is live, and the rest is retired and waits for a queue. Each frame passes one.
-fn time_passing() -> Duration {
+fn pass_one_by_one() -> Duration {
   var heap = Collector.new(block_count, 2)
   retired = create_many(edit heap, block_count / 2, 1)
   _ = create_many(edit heap, block_count / 2, 1)
@@ -192,37 +187,36 @@ fn time_passing() -> Duration {
   for resource in retired { heap.release(resource) }
   _ = heap.collect()
 
-  start = Clock.monotonic()
-  for fence in fences[..block_count / 10] {
-    heap.signal(fence)
-    if heap.end_frame(0, Budget { bytes: 0 }).passed.size != 1 { panic("each frame passes one") }
-  }
-
-  Clock.monotonic() - start
+  timed(() => {
+    for fence in fences[..block_count / 10] {
+      heap.signal(fence)
+      if heap.end_frame(0, Budget { bytes: 0 }).passed.size != 1 { panic("each frame passes one") }
+    }
+  })
 }
 
 // A quarter of the largest heap moves in many pieces, and none is signaled until the last.
-fn time_pieces() -> Duration {
+fn copy_in_pieces() -> Duration {
   size = 1 << 54
   var heap = Collector.new(4 * size, 2)
   heap.release(create_many(edit heap, 2, size)[0])
   piece_count = block_count / 10
   unit = size.ceil_div(piece_count)
 
-  start = Clock.monotonic()
-  fences = List.filled_by(piece_count, frame => {
-    copies = heap.end_frame(frame % 2, Budget { bytes: unit, unit }).copies
-    copies?.fence else panic("each frame copies a piece")
-  })
+  timed(() => {
+    fences = List.filled_by(piece_count, frame => {
+      copies = heap.end_frame(frame % 2, Budget { bytes: unit, unit }).copies
+      copies?.fence else panic("each frame copies a piece")
+    })
 
-  for fence in fences { heap.signal(fence) }
-  if heap.largest_gap() != 3 * size { panic("the move takes effect") }
-  Clock.monotonic() - start
+    for fence in fences { heap.signal(fence) }
+    if heap.largest_gap() != 3 * size { panic("the move takes effect") }
+  })
 }
 
 // The largest heap is full but for two gaps. Again and again, a quarter of it begins to move to one
 // of them, and a new buffer takes that back.
-fn time_giving_up() -> Duration {
+fn give_up_moves() -> Duration {
   size = 1 << 54
   var heap = Collector.new(4 * size, 2)
   heap.release(create_many(edit heap, 2, size)[0])
@@ -230,15 +224,15 @@ fn time_giving_up() -> Duration {
   _ = heap.create(:buffer, heap.free_bytes() - block_count, 1)
   _ = create_many(edit heap, block_count, 1)
 
-  start = Clock.monotonic()
-  var given_up = 0
-  for _ in 0..block_count / 10 {
-    copies = heap.end_frame(0, Budget { bytes: 16, unit: 16 }).copies else continue
-    heap.signal(copies.fence)
-    heap.release(heap.create(:buffer, size, 1))
-    given_up += 1
-  }
+  timed(() => {
+    var given_up = 0
+    for _ in 0..block_count / 10 {
+      copies = heap.end_frame(0, Budget { bytes: 16, unit: 16 }).copies else continue
+      heap.signal(copies.fence)
+      heap.release(heap.create(:buffer, size, 1))
+      given_up += 1
+    }
 
-  if given_up < block_count / 100 { panic("the move keeps beginning again") }
-  Clock.monotonic() - start
+    if given_up < block_count / 100 { panic("the move keeps beginning again") }
+  })
 }
