@@ -13,14 +13,15 @@ import unicode
 import ./core/graph { Graph, NodeId }
 import ./core/planner
 import ./core/space { BlockId, Space }
+import ./core/span
 import ./core/timeline { Timeline }
 
 claim never uses Space.free except [Placement.free_when_idle]
 
-pub type Alignment = space.Alignment
+pub type Alignment = span.Alignment
 pub type HeapId = graph.HeapId
 pub type Resource = graph.Resource
-pub type Span = space.Span
+pub type Span = span.Span
 pub type Kind = material | texture | buffer
 
 // A point in a queue's progress. Queues are numbered from 0, and each one's lists from 1.

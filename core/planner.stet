@@ -7,7 +7,8 @@
 // block that the caller has given up waiting for is just one that can't be moved.
 
 import random
-import ./space { Alignment, BlockId, Side, Space, Span, between }
+import ./space { BlockId, Side, Space }
+import ./span { Alignment, Span, between }
 
 // What the planner needs to know about a taken block. One that's lingering will clear too, but not
 // until the game's budgets have let the rest of its pieces be copied.

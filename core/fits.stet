@@ -1,0 +1,101 @@
+// Searches the bins for a gap. A new block wants a small one, and a block that's moving wants one
+// that's also far away.
+
+part of space
+
+// Tries a few gaps of each bin that could hold the size, and then larger and larger samples, until
+// it has tried them all. Only a heap that's nearly full needs more than the first.
+fn Space.find_fit(self, size: Size, alignment: Alignment) -> (BlockId, Span)? {
+  proved require @is_valid() and size > 0
+  claim if result is some((gap, part)) {
+    @has_room(gap, part) and part.size == size and part.offset % alignment == 0
+  } else {
+    not @has_gap_for(size, alignment)
+  }
+
+  proof lower_bins_are_too_small(self, size, alignment)
+  var probes = quick_probes, rng = random.new(@free_bytes)
+  loop {
+    var next_bin = bin_of(size), has_tried_all = true
+    while @filled_bins.first_from(next_bin) is some(bin) {
+      invariant not has_tried_all or @has_no_fit_below(next_bin, size, alignment)
+
+      gaps = @bins[bin].gaps
+      proof bin_has_gaps(self, bin)
+      for probe in 0..min(probes, gaps.size) {
+        invariant gaps.size > probes or every tried in gaps.size - probe..gaps.size {
+          not @span(gaps[tried]).can_hold(size, alignment)
+        }
+
+        at = if gaps.size > probes {
+          @bins[bin].likely_fit(probe, edit rng)
+        } else {
+          gaps.size - 1 - probe
+        }
+
+        gap = gaps[at]
+        if @span(gap).lowest_fit(size, alignment) is some(part) { return (gap, part) }
+      }
+
+      if gaps.size > probes { has_tried_all = false }
+      next_bin = bin + 1
+    }
+
+    if has_tried_all { return none }
+    probes *= 16
+  }
+}
+
+// Goes through the bins for the sizes from `smallest` to `largest`, and offers a few gaps of each
+// to `choose`, until that picks a part. It returns the farthest from `avoid` that was picked. Over
+// enough values of `seed`, it gets to see every gap.
+//
+// If the fit is loose, the gap's size hardly matters, so it looks for a farther one in a few of the
+// larger bins. Gaps of about one size may all be near each other.
+pub fn Space.distant_fit(
+  self,
+  smallest: Size,
+  largest: Size,
+  avoid: Size,
+  seed: Int,
+  choose: fn(BlockId) -> Span?,
+) -> (BlockId, Span)? {
+  proved require @is_valid()
+  claim if result is some((gap, part)) { @is_gap_id(gap) and choose(gap) == part }
+
+  var best: (BlockId, Span)? = none, rng = random.stream(seed, 2)
+  phase = rng.below(phase_count)
+  var next_bin = bin_of(smallest), stride = 1
+  while @filled_bins.first_from(next_bin) is some(bin) and bin <= bin_of(largest) {
+    gaps = @bins[bin].gaps
+    proof bin_has_gaps(self, bin)
+    for probe in 0..min(quick_probes, gaps.size) {
+      invariant if best is some((found, part)) { @is_gap_id(found) and choose(found) == part }
+
+      gap = gaps[@bins[bin].spread_out(probe, phase)]
+      if best is some((found, _))
+          and @max_distance(gap, avoid, smallest) <= @max_distance(found, avoid, smallest) {
+        continue
+      }
+
+      if choose(gap) is some(part) { best = (gap, part) }
+    }
+
+    if best is some((gap, _)) {
+      if not @is_loose_fit(gap, smallest) { break }
+      stride *= 2
+    }
+
+    next_bin = bin + stride
+  }
+
+  best
+}
+
+// The farthest that a block could be from an offset, if it were in this gap.
+fn Space.max_distance(self, gap: BlockId, from: Size, size: Size) -> Int {
+  max(from - @span(gap).offset, @span(gap).end() - size - from)
+}
+
+// Whether a gap is so much larger than a block that it hardly shrinks by taking it.
+pub fn Space.is_loose_fit(self, gap: BlockId, size: Size) -> Bool { @span(gap).size >= 16 * size }
