@@ -6,12 +6,6 @@ part of space
 const bin_bits = 4
 const bin_count = bin_of(1 << 56) + 1
 
-// How many gaps of a bin a quick search looks at.
-const quick_probes = 8
-
-// How finely a sample of a bin can be placed, which is enough to reach each of 2^30 gaps.
-const phase_count = 1 << 28
-
 // A bin with room for no more gaps than this never gives that memory back.
 const small_bin = 64
 
@@ -62,26 +56,39 @@ fn Bin.remove(edit self, slot: Int) -> BlockId {
   moved
 }
 
+// How many of `likely_fit`'s positions are the newest gaps, and how many go on from the last
+// removal.
+const newest_probes = 4
+const resumed_probes = 4
+const likely_probes = newest_probes + resumed_probes
+
 // The position that a search for a new block tries next. First come the newest gaps, and then those
 // from the last removal back, since gaps that were freed together are often alike. The rest are
 // random, because in any fixed order, each call might have to pass the same gaps that don't fit.
 fn Bin.likely_fit(self, probe: Int, edit rng: Rng) -> Int {
-  if probe >= quick_probes { return rng.below(@gaps.size) }
-  resumed = @last_removed - @first_slot + quick_probes / 2 - probe
-  if probe >= quick_probes / 2 and 0 <= resumed < @gaps.size {
+  if probe >= likely_probes { return rng.below(@gaps.size) }
+  resumed = @last_removed - @first_slot - (probe - newest_probes)
+  if probe >= newest_probes and 0 <= resumed < @gaps.size {
     resumed
   } else {
     @gaps.size - 1 - probe
   }
 }
 
+// How many of `spread_out`'s positions are at a bin's two ends, and how many are spaced through it.
+const end_probes = 4
+const spaced_probes = 4
+const spread_probes = end_probes + spaced_probes
+
+// How finely the spaced positions can be placed. Four of them can then get to each of 2^30 gaps.
+const phase_count = 1 << 28
+
 // The position that a search for a distant gap tries next. First come both ends, since gaps that
 // were freed together are often close together. In a large bin the rest are evenly spaced
 // from a random `phase`, so that no gap stays hidden, whatever order the game leaves them in.
 fn Bin.spread_out(self, probe: Size, phase: Size) -> Int {
-  half = quick_probes / 2
-  if probe >= half and @gaps.size > quick_probes {
-    return ((probe - half) * phase_count + phase) * @gaps.size / (half * phase_count)
+  if probe >= end_probes and @gaps.size > spread_probes {
+    return ((probe - end_probes) * phase_count + phase) * @gaps.size / (spaced_probes * phase_count)
   }
 
   if probe % 2 == 0 { @gaps.size - 1 - probe / 2 } else { probe / 2 }

@@ -3,8 +3,13 @@
 
 part of space
 
-// Tries a few gaps of each bin that could hold the size, and then larger and larger samples, until
-// it has tried them all. Only a heap that's nearly full needs more than the first.
+// How many times as large each of `find_fit`'s samples is as the last. Each round goes through the
+// small bins again, so there should be few, and with 16 the fifth covers half a million gaps. A
+// much larger step would spend longer on a bin in which nothing fits, before trying the next.
+const sample_growth = 16
+
+// Tries the likely gaps of each bin that could hold the size, and then larger and larger samples,
+// until it has tried them all. Only a heap that's nearly full needs more than the first round.
 fn Space.find_fit(self, size: Size, alignment: Alignment) -> (BlockId, Span)? {
   proved require @is_valid() and size > 0
   claim if result is some((gap, part)) {
@@ -14,7 +19,10 @@ fn Space.find_fit(self, size: Size, alignment: Alignment) -> (BlockId, Span)? {
   }
 
   proof lower_bins_are_too_small(self, size, alignment)
-  var probes = quick_probes, rng = random.new(@free_bytes)
+
+  // Taking or freeing a block changes the free bytes, so calls in a row get different samples. A
+  // generator kept in the Space would do that too, but then a refused call would change it.
+  var probes = likely_probes, rng = random.new(@free_bytes)
   loop {
     var next_bin = bin_of(size), has_tried_all = true
     while @filled_bins.first_from(next_bin) is some(bin) {
@@ -42,7 +50,7 @@ fn Space.find_fit(self, size: Size, alignment: Alignment) -> (BlockId, Span)? {
     }
 
     if has_tried_all { return none }
-    probes *= 16
+    probes *= sample_growth
   }
 }
 
@@ -69,7 +77,7 @@ pub fn Space.distant_fit(
   while @filled_bins.first_from(next_bin) is some(bin) and bin <= bin_of(largest) {
     gaps = @bins[bin].gaps
     proof bin_has_gaps(self, bin)
-    for probe in 0..min(quick_probes, gaps.size) {
+    for probe in 0..min(spread_probes, gaps.size) {
       invariant if best is some((found, part)) { @is_gap_id(found) and choose(found) == part }
 
       gap = gaps[@bins[bin].spread_out(probe, phase)]
@@ -83,6 +91,8 @@ pub fn Space.distant_fit(
 
     if best is some((gap, _)) {
       if not @is_loose_fit(gap, smallest) { break }
+
+      // There may be hundreds of larger bins. Ever longer steps cross them in about ten visits.
       stride *= 2
     }
 
