@@ -41,14 +41,6 @@ pub data Frame {
   copies: Copies?,  // It's none if the frame moves nothing.
 }
 
-// For how many frames the planner counts on memory that's waiting for the queues.
-const patience = 16
-
-// What a frame's search for moves goes by. It's stuck if `patience` frames have gone by without
-// moving anything that had been in its place for that long. Moves of newer resources don't count,
-// since the game may keep spoiling those.
-data Search { queue: Int, min_age: Int, is_stuck: Bool }
-
 // Collects, and then schedules this frame's moves on `copy_queue`. Call it once in each frame.
 pub fn Collector.end_frame(edit self, copy_queue: Int, budget: Budget) -> Frame fails Refusal {
   claim succeeds == (old self).has_queue(copy_queue)
@@ -172,22 +164,14 @@ fn Placement.schedule_moves(edit self, queue: Int, budget: Budget) -> Copies? {
     @differs_only_at(none, old self) and @tied_up_bytes == old @tied_up_bytes
   }
 
-  search = Search {
-    queue,
-    min_age: planner.min_age(@frame),
-    is_stuck: @frame - @progressed_in > patience,
-  }
-
+  search = Search.new(self, queue)
   var moves = List<Move>(), bytes_left = budget.bytes, tried = BitSet.new()
   if @continue_split(queue, budget) is some(piece) {
     bytes_left -= piece.to.size
     moves.push(piece)
   }
 
-  // A split move's source is in an opening too, and there may be no gap in that while it waits.
-  var candidates = planner.candidates(@space, budget.gaps, @frame)
-  if @split is some(split) and budget.gaps > 0 { candidates.push(split.source) }
-  for candidate in candidates {
+  for candidate in @candidates(budget.gaps) {
     invariant @is_scheduling(moves, queue, old self) and @keeps_to_limit(moves, budget, old self)
     invariant moves.size <= budget.moves and moves.sum(m => m.to.size) + bytes_left == budget.bytes
 
@@ -203,7 +187,7 @@ fn Placement.schedule_moves(edit self, queue: Int, budget: Budget) -> Copies? {
       proposal = planner.widen(
         @space,
         opening,
-        @frame,
+        search.phase,
         block => @first_piece_size(block, budget, bytes_left) > 0,
         block => @status(block, search),
       ) else break
@@ -233,50 +217,6 @@ fn Placement.schedule_moves(edit self, queue: Int, budget: Budget) -> Copies? {
   proof pieces_change_no_home(old self, self, moves, queue)
   if moves.is_empty() { return none }
   Copies { fence: Fence { queue, value: @timeline.progress(queue).submitted }, moves }
-}
-
-// Whether a resource that has moved before would go to a gap that it hardly shrinks. Only one
-// opening at a time makes such moves. Otherwise two could keep putting resources in each other's
-// way, for as long as it takes to fill the gap between them.
-fn Placement.is_repeat(self, proposal: planner.Proposal) -> Bool {
-  @tenant(proposal.source).move_count > 0
-    and @space.is_loose_fit(proposal.gap, proposal.destination.size)
-}
-
-// The source's id may have gone to another move's, which only delays a move until that has cleared.
-fn Placement.is_repeating_outside(self, opening: Span, search: Search) -> Bool {
-  source = @last_repeat else return false
-  @tenants[source] is some(Tenant { role: :leaving(_) | :vacated, .. })
-    and @status(source, search) is :clearing
-    and not opening.contains(@space.span(source))
-}
-
-fn Placement.status(self, block: BlockId, search: Search) -> planner.Status {
-  claim if result is :movable(_) { @is_movable(block) }
-
-  tenant = @tenant(block)
-  is_recent = @frame - tenant.created_or_copied_in < search.min_age
-  match tenant.role {
-    :home if is_recent => :fixed
-    :home => if @timeline.has_unfinished_write(block) { :fixed } else { :movable(tenant.alignment) }
-    :arriving(_) => :fixed
-    :leaving(_) if @split?.source == block => :lingering
-    // However late that copy is, no new one on the same queue could finish sooner.
-    :leaving(to) if @timeline.unfinished_use(search.queue, to) is not none => :clearing
-    // It will clear, but the game may keep putting others there, as with staging buffers. Going
-    // around them leaves a hole, so that's a last resort.
-    :dropped | :abandoned if is_recent and search.is_stuck => :fixed
-    _ if tenant.is_overdue(@frame) => :fixed
-    :leaving(_) | :dropped | :vacated | :abandoned => :clearing
-  }
-}
-
-// Whether a block has waited so long that its queue may have stalled, and moves have to go around.
-//
-// If the queue was only slow, those moves may be undone when it clears, and then wait as long
-// themselves. So each move that a resource has made earns it more time, and they come to an end.
-fn Tenant.is_overdue(self, frame: Int) -> Bool {
-  frame - max(@created_or_copied_in, @retired_in) > patience * (@move_count + 1)
 }
 
 // Reserves a move's whole destination, and adds its first `size` bytes to the queue's newest list.

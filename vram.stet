@@ -5,13 +5,14 @@
 
 pub module
 
-part placement, moves, pieces, report, rules, proofs/placement
+part placement, moves, pieces, report, rules, choosing/search, proofs/placement
 
 import bitset { BitSet }
 import printf
+import random
 import unicode
 import ./core/graph { Graph, NodeId }
-import ./core/planner
+import ./choosing/planner
 import ./core/space { BlockId, Space }
 import ./core/span
 import ./core/timeline { Timeline }

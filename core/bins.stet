@@ -81,7 +81,7 @@ const spaced_probes = 4
 const spread_probes = end_probes + spaced_probes
 
 // How finely the spaced positions can be placed. Four of them can then get to each of 2^30 gaps.
-const phase_count = 1 << 28
+pub const phase_count = 1 << 28
 
 // The position that a search for a distant gap tries next. First come both ends, since gaps that
 // were freed together are often close together. In a large bin the rest are evenly spaced

@@ -56,24 +56,23 @@ fn Space.find_fit(self, size: Size, alignment: Alignment) -> (BlockId, Span)? {
 
 // Goes through the bins for the sizes from `smallest` to `largest`, and offers a few gaps of each
 // to `choose`, until that picks a part. It returns the farthest from `avoid` that was picked. Over
-// enough values of `seed`, it gets to see every gap.
+// the values of `phase`, which is less than `phase_count`, it gets to see every gap.
 //
-// If the fit is loose, the gap's size hardly matters, so it looks for a farther one in a few of the
+// If that gap `is_loose`, its size hardly matters, so it looks for a farther one in a few of the
 // larger bins. Gaps of about one size may all be near each other.
 pub fn Space.distant_fit(
   self,
   smallest: Size,
   largest: Size,
   avoid: Size,
-  seed: Int,
+  phase: Size,
+  is_loose: fn(BlockId) -> Bool,
   choose: fn(BlockId) -> Span?,
 ) -> (BlockId, Span)? {
   proved require @is_valid()
   claim if result is some((gap, part)) { @is_gap_id(gap) and choose(gap) == part }
 
-  var best: (BlockId, Span)? = none, rng = random.stream(seed, 2)
-  phase = rng.below(phase_count)
-  var next_bin = bin_of(smallest), stride = 1
+  var best: (BlockId, Span)? = none, next_bin = bin_of(smallest), stride = 1
   while @filled_bins.first_from(next_bin) is some(bin) and bin <= bin_of(largest) {
     gaps = @bins[bin].gaps
     proof bin_has_gaps(self, bin)
@@ -90,7 +89,7 @@ pub fn Space.distant_fit(
     }
 
     if best is some((gap, _)) {
-      if not @is_loose_fit(gap, smallest) { break }
+      if not is_loose(gap) { break }
 
       // There may be hundreds of larger bins. Ever longer steps cross them in about ten visits.
       stride *= 2
@@ -106,6 +105,3 @@ pub fn Space.distant_fit(
 fn Space.max_distance(self, gap: BlockId, from: Size, size: Size) -> Int {
   max(from - @span(gap).offset, @span(gap).end() - size - from)
 }
-
-// Whether a gap is so much larger than a block that it hardly shrinks by taking it.
-pub fn Space.is_loose_fit(self, gap: BlockId, size: Size) -> Bool { @span(gap).size >= 16 * size }

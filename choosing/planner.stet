@@ -1,4 +1,4 @@
-// Chooses moves that open larger gaps.
+// Works out which move would widen a gap. search.stet says where to look, and what to count on.
 //
 // An opening is a run of gaps and of blocks that only wait for the queues, so it's the gap that
 // there will be once they catch up. The planner widens one by moving the block at either end of it.
@@ -6,9 +6,8 @@
 // no move shrinks the largest opening, and the moves in a heap that's left alone come to an end. A
 // block that the caller has given up waiting for is just one that can't be moved.
 
-import random
-import ./space { BlockId, Side, Space }
-import ./span { Alignment, Span, between }
+import ../core/space { BlockId, Side, Space }
+import ../core/span { Alignment, Span, between }
 
 // What the planner needs to know about a taken block. One that's lingering will clear too, but not
 // until the game's budgets have let the rest of its pieces be copied.
@@ -30,26 +29,13 @@ pub spec fn fits(space: Space, proposal: Proposal) -> Bool {
   }
 }
 
-// Returns the blocks at which a frame should look for openings. The largest gaps come first. They
-// may all be stuck, so a different sample of the other blocks follows them in each frame.
-pub fn candidates(space: Space, count: Size, frame: Int) -> List<BlockId> {
-  largest = space.large_gaps(count)
-  if largest.size < count { return largest }
+// A gap that's this many times a block's size keeps nearly all of its own when it takes the block.
+// With less, blocks would stray into gaps that larger ones need. With more, they'd stay near the
+// opening more often, and be moved again when it grows over them.
+const loose_ratio = 16
 
-  var rng = random.new(frame)
-  largest + List.filled_by(count, _ => u32(rng.below(space.id_count())))
-}
-
-// How many frames ago a block has to have been created, or last copied, for a frame to move it.
-//
-// The best moves may come to nothing again and again, as when the game keeps writing to a resource
-// or replacing it. So that the others get a turn, half of all frames ask for at least 16, a quarter
-// for at least 32, and so on. They follow no pattern, since a game could fall into step with one.
-pub fn min_age(frame: Int) -> Int {
-  var rng = random.stream(frame, 1), age = 0
-  while rng.below(2) == 0 and max(2 * age, 16) <= frame { age = max(2 * age, 16) }
-  age
-}
+// Whether a gap is so much larger than a block that it hardly shrinks by taking it.
+pub fn is_loose_fit(gap: Span, size: Size) -> Bool { gap.size >= loose_ratio * size }
 
 // Returns the opening that a block is in, or would be in if it were moved.
 pub fn opening_at(space: Space, block: BlockId, status: fn(BlockId) -> Status) -> Opening {
@@ -80,11 +66,12 @@ pub fn widened(
   opening_between(space, below, above)
 }
 
-// Of the moves that the frame can afford, proposes the one that widens an opening the most.
+// Of the moves that the frame can afford, proposes the one that widens an opening the most. `phase`
+// picks the gaps that it samples.
 pub fn widen(
   space: Space,
   opening: Opening,
-  frame: Int,
+  phase: Size,
   can_afford: fn(BlockId) -> Bool,
   status: fn(BlockId) -> Status,
 ) -> Proposal? {
@@ -102,7 +89,7 @@ pub fn widen(
 
     joined = covering(opening.span, cleared)
     proposal =
-      move_out_of(space, opening.span, joined, source, alignment, frame, status) else continue
+      move_out_of(space, opening.span, joined, source, alignment, phase, status) else continue
     if proposal.opened.size > (best?.opened.size else 0) { best = proposal }
   }
 
@@ -117,7 +104,7 @@ fn move_out_of(
   joined: Span,
   source: BlockId,
   alignment: Alignment,
-  frame: Int,
+  phase: Size,
   status: fn(BlockId) -> Status,
 ) -> Proposal? {
   proved require space.is_valid()
@@ -128,21 +115,28 @@ fn move_out_of(
   }
 
   from = space.span(source)
-  (gap, destination) = try space.distant_fit(from.size, joined.size, from.offset, frame, gap => {
-    room = space.span(gap)
-    lowest = try room.lowest_fit(from.size, alignment)
+  (gap, destination) = try space.distant_fit(
+    from.size,
+    joined.size,
+    from.offset,
+    phase,
+    gap => is_loose_fit(space.span(gap), from.size),
+    gap => {
+      room = space.span(gap)
+      lowest = try room.lowest_fit(from.size, alignment)
 
-    // At a gap's near end, it could land just behind its neighbor, which would then hop over it.
-    (to, ends_opening) = if room.offset > from.offset {
-      (try room.highest_fit(from.size, alignment), room.end() == opening.end())
-    } else {
-      (lowest, room.offset == opening.offset)
-    }
+      // At a gap's near end, it could land just behind its neighbor, which would then hop over it.
+      (to, ends_opening) = if room.offset > from.offset {
+        (try room.highest_fit(from.size, alignment), room.end() == opening.end())
+      } else {
+        (lowest, room.offset == opening.offset)
+      }
 
-    // Sliding to the other end of the opening splits nothing, so it needn't wait for the queues.
-    around = if ends_opening { opening } else { try settled_opening(space, gap, status) }
-    if is_gain(joined, from, around, to) { to } else { none }
-  })
+      // Sliding to the other end of the opening splits nothing, so it needn't wait for the queues.
+      around = if ends_opening { opening } else { try settled_opening(space, gap, status) }
+      if is_gain(joined, from, around, to) { to } else { none }
+    },
+  )
 
   Proposal { source, gap, destination, opened: left_open(joined, destination) }
 }

@@ -1,3 +1,5 @@
+import random
+
 // A picture has a letter for each byte, and a run of one letter is a block. A dot is free, an x is
 // clearing, an l is lingering, a capital is fixed, and an e can only move to an even offset.
 fn space_of(picture: Str) -> Space {
