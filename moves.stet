@@ -3,6 +3,8 @@
 // A move reserves a destination, and new work goes on using the source until all of the copy's
 // pieces have finished. Then the resource's home changes, and the source waits for its readers like
 // any other retired block.
+//
+// This file keeps the moves safe and within the budget. Which ones to make is up to choosing/.
 
 part of vram
 
@@ -40,6 +42,9 @@ pub data Frame {
   passed: List<Resource>,
   copies: Copies?,  // It's none if the frame moves nothing.
 }
+
+// The list of copies that a frame is filling, and what's left of its budget's bytes.
+type Batch { queue: Int, budget: Budget, bytes_left: Size, moves: List<Move> = [] }
 
 // Collects, and then schedules this frame's moves on `copy_queue`. Call it once in each frame.
 pub fn Collector.end_frame(edit self, copy_queue: Int, budget: Budget) -> Frame fails Refusal {
@@ -164,69 +169,69 @@ fn Placement.schedule_moves(edit self, queue: Int, budget: Budget) -> Copies? {
     @differs_only_at(none, old self) and @tied_up_bytes == old @tied_up_bytes
   }
 
-  search = Search.new(self, queue)
-  var moves = List<Move>(), bytes_left = budget.bytes, tried = BitSet.new()
-  if @continue_split(queue, budget) is some(piece) {
-    bytes_left -= piece.to.size
-    moves.push(piece)
+  var batch = Batch { queue, budget, bytes_left: budget.bytes }
+  if @continue_split(queue, budget) is some(piece) { batch.add(piece) }
+
+  var search = Search.new(self, queue, budget.gaps)
+  while @has_room_in(batch) {
+    invariant batch.queue == queue and batch.budget == budget and @is_filling(batch, old self)
+
+    proposal = search.next_move(self, block => @may_move(block, batch)) else break
+    @add_move(edit batch, proposal, proof_only(old self))
   }
 
-  for candidate in @candidates(budget.gaps) {
-    invariant @is_scheduling(moves, queue, old self) and @keeps_to_limit(moves, budget, old self)
-    invariant moves.size <= budget.moves and moves.sum(m => m.to.size) + bytes_left == budget.bytes
-
-    if moves.size == budget.moves or bytes_left == 0 { break }
-    if budget.tied_up_bytes is some(limit) and @tied_up_bytes >= limit { break }
-
-    // This block may be taken, or in an opening that has had its turn.
-    is_open = @space.is_gap(candidate) or candidate == @split?.source
-    if not is_open or tried.has(candidate) { continue }
-
-    var opening = planner.opening_at(@space, candidate, block => @status(block, search))
-    while moves.size < budget.moves {
-      proposal = planner.widen(
-        @space,
-        opening,
-        search.phase,
-        block => @first_piece_size(block, budget, bytes_left) > 0,
-        block => @status(block, search),
-      ) else break
-      if @is_repeat(proposal) {
-        if @is_repeating_outside(opening.span, search) { break }
-        @last_repeat = proposal.source
-      }
-
-      if @frame - @tenant(proposal.source).created_or_copied_in >= patience {
-        @progressed_in = @frame
-      }
-
-      size = @first_piece_size(proposal.source, budget, bytes_left)
-      if moves.is_empty() { _ = @timeline.begin_list(queue) }
-
-      spec partway = self
-      move = @begin_move(queue, proposal, size, budget.unit)
-      proof one_more_move(old self, partway, self, moves, move, queue)
-      bytes_left -= move.to.size
-      moves.push(move)
-      opening = planner.widened(@space, opening, proposal, block => @status(block, search))
-    }
-
-    @space.each_between(opening.below?.block, opening.above?.block, block => { tried.add(block) })
+  @search_history = search.history
+  proof pieces_change_no_home(old self, self, batch.moves, queue)
+  if batch.moves.is_empty() { return none }
+  Copies {
+    fence: Fence { queue, value: @timeline.progress(queue).submitted },
+    moves: take batch.moves,
   }
+}
 
-  proof pieces_change_no_home(old self, self, moves, queue)
-  if moves.is_empty() { return none }
-  Copies { fence: Fence { queue, value: @timeline.progress(queue).submitted }, moves }
+fn Batch.add(edit self, piece: Move) {
+  @bytes_left -= piece.to.size
+  @moves.push(piece)
+}
+
+fn Placement.has_room_in(self, batch: Batch) -> Bool {
+  if batch.budget.tied_up_bytes is some(limit) and @tied_up_bytes >= limit { return false }
+  batch.moves.size < batch.budget.moves and batch.bytes_left > 0
+}
+
+// Whether a taken block is a home that nothing is writing to, and the batch can afford to move it.
+fn Placement.may_move(self, block: BlockId, batch: Batch) -> Bool {
+  claim if result { @is_movable(block) }
+
+  @first_piece_size(block, batch.budget, batch.bytes_left) > 0
+    and @tenant(block).role is :home
+    and not @timeline.has_unfinished_write(block)
+}
+
+// Begins a move in the batch, and the batch's list if this is its first.
+fn Placement.add_move(
+  edit self,
+  edit batch: Batch,
+  proposal: Proposal,
+  before: ProofOnly<Placement>,
+) {
+  proved require @is_filling(batch, before) and batch.moves.size < batch.budget.moves
+  proved require @may_move(proposal.source, batch) and planner.fits(@space, proposal)
+  claim @is_filling(batch, before)
+    and batch.queue == old batch.queue
+    and batch.budget == old batch.budget
+
+  size = @first_piece_size(proposal.source, batch.budget, batch.bytes_left)
+  if batch.moves.is_empty() { _ = @timeline.begin_list(batch.queue) }
+
+  spec partway = self
+  move = @begin_move(batch.queue, proposal, size, batch.budget.unit)
+  proof one_more_move(before, partway, self, batch.moves, move, batch.queue)
+  batch.add(move)
 }
 
 // Reserves a move's whole destination, and adds its first `size` bytes to the queue's newest list.
-fn Placement.begin_move(
-  edit self,
-  queue: Int,
-  proposal: planner.Proposal,
-  size: Size,
-  unit: Size,
-) -> Move {
+fn Placement.begin_move(edit self, queue: Int, proposal: Proposal, size: Size, unit: Size) -> Move {
   proved require @is_valid() and @is_drained()
   proved require @timeline.submitted(queue) > @timeline.completed(queue)
   proved require @is_movable(proposal.source) and planner.fits(@space, proposal)
@@ -242,7 +247,7 @@ fn Placement.begin_move(
 }
 
 // Takes a move's destination, and links it to the source.
-fn Placement.reserve(edit self, proposal: planner.Proposal) -> BlockId {
+fn Placement.reserve(edit self, proposal: Proposal) -> BlockId {
   proved require @is_valid() and @is_drained()
   proved require @is_movable(proposal.source) and planner.fits(@space, proposal)
   claim @is_valid_but_for(none, result)
@@ -252,7 +257,7 @@ fn Placement.reserve(edit self, proposal: planner.Proposal) -> BlockId {
   claim @tied_up_bytes == old @tied_up_bytes + proposal.destination.size
   claim @has_reserved(proposal.source, proposal.destination, old self)
 
-  planner.Proposal { source, gap, destination: to, .. } = proposal
+  Proposal { source, gap, destination: to, .. } = proposal
   tenant = @tenant(source)
   proof count_is_zero(self, tenant.resource.node)
   destination = @space.carve(gap, to)

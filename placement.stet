@@ -27,15 +27,14 @@ type Tenant {
 type Placement {
   space: Space,
   timeline: Timeline,
-  homes: List<BlockId> = [],  // By node.
+  homes: List<BlockId> = [],     // By node.
   block_counts: List<u32> = [],  // By node, how many blocks its resource has.
-  tenants: List<Tenant?> = [],  // By block. A gap has none.
-  passed: List<Resource> = [],  // Those that have lost their last block in this frame.
-  tied_up_bytes: Size = 0,  // Those of the blocks that are arriving, vacated or abandoned.
-  frame: Int = 0,  // How many frames have ended.
-  progressed_in: Int = 0,  // The last frame to move a resource that had long been in its place.
-  split: Transfer? = none,  // The one move that has unscheduled pieces.
-  last_repeat: BlockId? = none,  // The source of the last move for which `is_repeat` held.
+  tenants: List<Tenant?> = [],   // By block. A gap has none.
+  passed: List<Resource> = [],   // Those that have lost their last block in this frame.
+  tied_up_bytes: Size = 0,       // Those of the blocks that are arriving, vacated or abandoned.
+  frame: Int = 0,                // How many frames have ended.
+  split: Transfer? = none,       // The one move that has unscheduled pieces.
+  search_history: SearchHistory = SearchHistory {},
   // The resources that have been created, and that no frame has given as passed.
   owners: ProofOnly<SpecSet<Resource>> = proof_only(SpecSet<Resource>()),
   counted: ProofOnly<List<Resource?>> = proof_only([]),  // By block, what `block_counts` counts.

@@ -12,7 +12,7 @@ import printf
 import random
 import unicode
 import ./core/graph { Graph, NodeId }
-import ./choosing/planner
+import ./choosing/planner { Opening, Proposal }
 import ./core/space { BlockId, Space }
 import ./core/span
 import ./core/timeline { Timeline }

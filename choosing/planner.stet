@@ -66,25 +66,25 @@ pub fn widened(
   opening_between(space, below, above)
 }
 
-// Of the moves that the frame can afford, proposes the one that widens an opening the most. `phase`
+// Of the moves that `may_move` allows, proposes the one that widens an opening the most. `phase`
 // picks the gaps that it samples.
 pub fn widen(
   space: Space,
   opening: Opening,
   phase: Size,
-  can_afford: fn(BlockId) -> Bool,
+  may_move: fn(BlockId) -> Bool,
   status: fn(BlockId) -> Status,
 ) -> Proposal? {
   proved require space.is_valid()
   claim if result is some(proposal) {
-    can_afford(proposal.source) and fits(space, proposal) and status(proposal.source) is :movable(_)
+    may_move(proposal.source) and fits(space, proposal) and status(proposal.source) is :movable(_)
   }
 
   var best: Proposal? = none
   for side in Side.all {
     Wall { block: source, cleared } =
       (if side == :below { opening.below } else { opening.above }) else continue
-    if not can_afford(source) { continue }
+    if not may_move(source) { continue }
     :movable(alignment) = status(source) else continue
 
     joined = covering(opening.span, cleared)

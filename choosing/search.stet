@@ -1,4 +1,8 @@
-// Decides where a frame looks for moves, and which memory it counts on getting back.
+// Chooses a frame's moves: where to look for them, and which memory to count on getting back.
+//
+// All of this folder is safe to tune. It only reads the Placement, and moves.stet takes nothing
+// from it but proposals that are proved to be allowed and to fit. A slip here can waste moves,
+// stall them or misalign one, which the tests in tests/ look for.
 
 part of vram
 
@@ -17,20 +21,92 @@ table Choice | stream: Int {
 
 fn Choice.rng(self, frame: Int) -> random.Rng { random.stream(frame, @stream) }
 
-// What a frame's search for moves goes by. It's stuck if `patience` frames have gone by without
-// moving anything that had been in its place for that long. Moves of newer resources don't count,
-// since the game may keep spoiling those.
-data Search { queue: Int, min_age: Int, phase: Size, is_stuck: Bool }
+// What one frame's search leaves for the next.
+data SearchHistory {
+  // The last frame to move a resource that had been in its place for `patience` frames. Moves of
+  // newer ones don't count, since the game may keep spoiling those.
+  progressed_in: Int = 0,
+  last_repeat: BlockId? = none,  // The source of the last move for which `is_repeat` held.
+}
 
-fn Search.new(placement: Placement, queue: Int) -> Search {
+// One frame's search. It widens one opening for as long as it can, and then goes on to the next.
+type Search {
+  history: SearchHistory,
+  copy_queue: Int,
+  min_age: Int,
+  phase: Size,
+  is_stuck: Bool,  // Whether more than `patience` frames have gone by without progress.
+  candidates: List<BlockId>,
+  next_candidate: Size = 0,
+  tried: BitSet = BitSet.new(),            // The blocks of the openings that have had their turn.
+  last_move: (Opening, Proposal)? = none,  // The opening is as it was before that move.
+}
+
+fn Search.new(placement: Placement, copy_queue: Int, gap_count: Size) -> Search {
   var rng = Choice.phase.rng(placement.frame)
   Search {
-    queue,
+    history: placement.search_history,
+    copy_queue,
     min_age: min_age(placement.frame),
     phase: rng.below(space.phase_count),
-    is_stuck: placement.frame - placement.progressed_in > patience,
+    is_stuck: placement.frame - placement.search_history.progressed_in > patience,
+    candidates: candidates(placement, gap_count),
   }
 }
+
+// Proposes a move of a block that `may_move` allows, or returns none if the frame has no more. The
+// caller has to begin each one before it asks for the next.
+fn Search.next_move(edit self, placement: Placement, may_move: fn(BlockId) -> Bool) -> Proposal? {
+  proved require placement.space.is_valid()
+  claim if result is some(proposal) {
+    may_move(proposal.source) and planner.fits(placement.space, proposal)
+  }
+
+  var opening = try (@widened_opening(placement) else @next_opening(placement))
+  loop {
+    found =
+      planner.widen(placement.space, opening, @phase, may_move, block => @status(placement, block))
+    if found is some(proposal) and not @has_to_wait(placement, opening, proposal) {
+      @note_move(placement, opening, proposal)
+      return proposal
+    }
+
+    placement.space.each_between(opening.below?.block, opening.above?.block, block => {
+      @tried.add(block)
+    })
+
+    opening = try @next_opening(placement)
+  }
+}
+
+// What the last move has made of its opening, or none before the first move.
+fn Search.widened_opening(self, placement: Placement) -> Opening? {
+  (opening, begun) = try @last_move
+  planner.widened(placement.space, opening, begun, block => @status(placement, block))
+}
+
+fn Search.next_opening(edit self, placement: Placement) -> Opening? {
+  while @candidates.get(@next_candidate) is some(candidate) {
+    @next_candidate += 1
+
+    // This block may be taken, or in an opening that has had its turn.
+    is_open = placement.space.is_gap(candidate) or candidate == placement.split?.source
+    if is_open and not @tried.has(candidate) {
+      return planner.opening_at(placement.space, candidate, block => @status(placement, block))
+    }
+  }
+
+  none
+}
+
+fn Search.note_move(edit self, placement: Placement, opening: Opening, proposal: Proposal) {
+  @last_move = (opening, proposal)
+  if is_repeat(placement, proposal) { @history.last_repeat = proposal.source }
+  age = placement.tenant(proposal.source).age(placement.frame)
+  if age >= patience { @history.progressed_in = placement.frame }
+}
+
+fn Tenant.age(self, frame: Int) -> Int { frame - @created_or_copied_in }
 
 // How many frames ago a block has to have been created, or last copied, for a frame to move it.
 //
@@ -46,53 +122,55 @@ fn min_age(frame: Int) -> Int {
 
 // Returns the blocks at which a frame should look for openings. The largest gaps come first. They
 // may all be stuck, so a different sample of the other blocks follows them in each frame.
-fn Placement.candidates(self, count: Size) -> List<BlockId> {
-  var blocks = @space.large_gaps(count), rng = Choice.candidates.rng(@frame)
+fn candidates(placement: Placement, count: Size) -> List<BlockId> {
+  var blocks = placement.space.large_gaps(count), rng = Choice.candidates.rng(placement.frame)
   if blocks.size == count {
-    blocks += List.filled_by(count, _ => u32(rng.below(@space.id_count())))
+    blocks += List.filled_by(count, _ => u32(rng.below(placement.space.id_count())))
   }
 
   // A split move's source is in an opening too, and there may be no gap in that while it waits.
-  if @split is some(split) and count > 0 { blocks.push(split.source) }
+  if placement.split is some(split) and count > 0 { blocks.push(split.source) }
   blocks
 }
 
-// Whether a resource that has moved before would go to a gap that it hardly shrinks. Only one
-// opening at a time makes such moves. Otherwise two could keep putting resources in each other's
-// way, for as long as it takes to fill the gap between them.
-fn Placement.is_repeat(self, proposal: planner.Proposal) -> Bool {
-  @tenant(proposal.source).move_count > 0
-    and planner.is_loose_fit(@space.span(proposal.gap), proposal.destination.size)
+// Only one opening at a time makes repeated moves. Otherwise two could keep putting resources in
+// each other's way, for as long as it takes to fill the gap between them.
+fn Search.has_to_wait(self, placement: Placement, opening: Opening, proposal: Proposal) -> Bool {
+  is_repeat(placement, proposal) and @is_repeating_outside(placement, opening.span)
+}
+
+// Whether a resource that has moved before would go to a gap that it hardly shrinks.
+fn is_repeat(placement: Placement, proposal: Proposal) -> Bool {
+  placement.tenant(proposal.source).move_count > 0
+    and planner.is_loose_fit(placement.space.span(proposal.gap), proposal.destination.size)
 }
 
 // The source's id may have gone to another move's, which only delays a move until that has cleared.
-fn Placement.is_repeating_outside(self, opening: Span, search: Search) -> Bool {
-  source = @last_repeat else return false
-  @tenants[source] is some(Tenant { role: :leaving(_) | :vacated, .. })
-    and @status(source, search) is :clearing
-    and not opening.contains(@space.span(source))
+fn Search.is_repeating_outside(self, placement: Placement, opening: Span) -> Bool {
+  source = @history.last_repeat else return false
+  placement.tenants[source] is some(Tenant { role: :leaving(_) | :vacated, .. })
+    and @status(placement, source) is :clearing
+    and not opening.contains(placement.space.span(source))
 }
 
-fn Placement.status(self, block: BlockId, search: Search) -> planner.Status {
-  claim if result is :movable(_) { @is_movable(block) }
-
-  tenant = @tenant(block)
-  is_recent = @frame - tenant.created_or_copied_in < search.min_age
+// How the planner should treat a taken block. A movable one still has to pass `may_move`.
+fn Search.status(self, placement: Placement, block: BlockId) -> planner.Status {
+  tenant = placement.tenant(block)
+  is_recent = tenant.age(placement.frame) < @min_age
 
   // The first arm that matches wins, so their order matters. The first two for a source that's
   // leaving have to come before `is_overdue`, since they hold however long it has waited.
   match tenant.role {
-    :home if is_recent => :fixed
-    :home => if @timeline.has_unfinished_write(block) { :fixed } else { :movable(tenant.alignment) }
+    :home => if is_recent { :fixed } else { :movable(tenant.alignment) }
     :arriving(_) => :fixed
     // This comes before the next, since a split move may not clear even when its queue catches up.
-    :leaving(_) if @split?.source == block => :lingering
+    :leaving(_) if placement.split?.source == block => :lingering
     // However late that copy is, no new one on the same queue could finish sooner.
-    :leaving(to) if @timeline.unfinished_use(search.queue, to) is not none => :clearing
+    :leaving(to) if placement.timeline.unfinished_use(@copy_queue, to) is not none => :clearing
     // It will clear, but the game may keep putting others there, as with staging buffers. Going
     // around them leaves a hole, so that's a last resort.
-    :dropped | :abandoned if is_recent and search.is_stuck => :fixed
-    _ if tenant.is_overdue(@frame) => :fixed
+    :dropped | :abandoned if is_recent and @is_stuck => :fixed
+    _ if tenant.is_overdue(placement.frame) => :fixed
     :leaving(_) | :dropped | :vacated | :abandoned => :clearing
   }
 }

@@ -593,6 +593,18 @@ spec fn Placement.is_scheduling(self, moves: [Move], queue: Int, before: Placeme
     and @timeline.submitted(queue) == before.timeline.submitted(queue) + Int(not moves.is_empty())
 }
 
+// Whether a batch has just what's been scheduled since `before`, and keeps to its budget.
+spec fn Placement.is_filling(self, batch: Batch, before: Placement) -> Bool {
+  Batch { queue, budget, bytes_left, moves } = batch
+  before.is_valid()
+    and before.is_drained()
+    and @is_scheduling(moves, queue, before)
+    and @keeps_to_limit(moves, budget, before)
+    and splits_only_if_asked(moves, budget)
+    and moves.size <= budget.moves
+    and moves.sum(move => move.to.size) + bytes_left == budget.bytes
+}
+
 // Puts what `schedule_moves` claims of a piece in the collector's words.
 proof fn new_piece_is_scheduled(
   before: Collector,
