@@ -306,7 +306,11 @@ pub fn Collector.submit(
   spec begun = @placement
   for at, resource in writes {
     invariant @placement.has_written(queue, nodes, begun)
+
+    // Each write that's done is listed,
     invariant every i in 0..at { nodes.has(writes[i].node) }
+
+    // and nothing but a write is.
     invariant every node in nodes {
       any written in writes { written.node == node }
     }

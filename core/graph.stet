@@ -216,6 +216,8 @@ pub fn Graph.set_references(edit self, node: NodeId, targets: [Resource]) {
   @nodes[node].references.reserve_exact(targets.size)
   for at, target in targets {
     invariant @is_relinking(node, old self)
+
+    // The node refers to just the targets that are done.
     invariant @targets(node) == targets[..at].map(each => each.node)
 
     @nodes[node].references.push(target.node)

@@ -159,6 +159,7 @@ proof fn recount(before: [Resource?], after: [Resource?], block: Int) {
     tally(after, node) - Int(after[block]?.node == node)
       == tally(before, node) - Int(owner_in(before, block)?.node == node)
   } by {
+    // This is an induction on the blocks, for one node at a time.
     recount_node(before, after, block, node)
   }
 }
@@ -643,8 +644,9 @@ proof fn retired_block_is_in_use(heap: Collector, resource: Resource, block: Blo
   require heap.has_retired(resource), heap.placement.owner(block) == resource
   claim heap.is_in_use(resource)
 
-  // The block isn't a home, so it waits behind a queue, whose last use of it gives the fence.
   queues = heap.placement.timeline
+
+  // The block isn't a home, so it waits behind a queue, whose last use of it gives the fence.
   timeline.waiting_block_is_in_use(queues, block)
   prove every queue: Int {
     used = queues.last_use(queue, block)
