@@ -1,10 +1,18 @@
 # vram
-A collector for graphics memory, for a device that runs several frames behind the game.
+This package manages a heap of graphics memory for a game. The graphics processor, or *device*, runs several frames behind the game, so a texture that the game has dropped may still be in use. The collector finds the resources that the game can't reach any more, and reuses their memory once the device is done with them. In each frame it also schedules a few copies, which join small gaps of free memory into larger ones.
 
-It traces materials, textures and buffers from what the game holds and from the command lists that it has submitted. It retires the dead ones, and reuses their memory once every queue has passed them. In each frame it schedules a few copies to open larger gaps, and it can spread a large one over several frames. It deals only in offsets and counters, so it works with any graphics API, and it comes with a simulated device.
+It deals only in offsets and counters, and never touches the memory or the device, so it works with any graphics API. It comes with a simulated device, on which you can try it.
+
+## The words that it uses
+- A *resource* is a material, a texture or a buffer. The game names it by a *handle*, since its address may change. It stays alive while the game *holds* it, or while a live resource refers to it.
+- The device has several *queues*, and each runs its command *lists* in order. A list's *bindings* are the addresses of the resources that it uses.
+- A *fence* is a list's queue and its number on that queue. The game *signals* a fence to tell the collector that the queue has got that far. Until then, the list is *unfinished*.
+- A collection *retires* the resources that aren't alive, and their handles become *stale*. A retired resource is *passed* once no unfinished list or copy uses it. Only then may a new resource get its `node`, the number in its handle that a game can use as a descriptor's slot.
+- A *move* copies a resource to a gap, so that its old place joins the gaps beside it. A *split* move copies a large resource in *pieces*, over several frames.
+- Memory that waits for the queues is *dropped* if its resource was retired, or *vacated* if that moved away. A move's destination is *arriving*, or *abandoned* if the move was called off.
 
 ## Using it
-Add this folder to a program with `stet add DIR gfx/vram`.
+Add this folder to a program with `stet add DIR gfx/vram`. Put this in its src/main.stet, and run it with `stet run src/main.stet`. A wall is in the middle of the heap, and has to move before a level of 48 MiB fits.
 
 ```stet
 import gfx/vram { Budget, Collector }
@@ -12,65 +20,102 @@ import gfx/vram/device { Device }
 
 const graphics = 0
 const transfer = 1
-const budget = Budget { bytes: 8 << 20, tied_up_bytes: 72 << 20, unit: 64 << 10 }
+const mib = 1 << 20
 
 fn main() {
-  var heap = Collector.new(capacity: 64 << 20, queue_count: 2), gpu = Device.new(2)
-  bricks = heap.create(:texture, size: 4 << 20, alignment: 65_536)
+  var heap = Collector.new(capacity: 64 * mib, queue_count: 2), gpu = Device.new(2)
+  menu = heap.create(:texture, size: 32 * mib, alignment: 65_536)
+  bricks = heap.create(:texture, size: 4 * mib, alignment: 65_536)
   wall = heap.create(:material, size: 256, alignment: 256, references: [bricks])
   heap.release(bricks)  // The material keeps it alive.
-  gpu.submit(heap.submit(transfer, writes: [bricks, wall]))
 
-  for frame in 0..5 {
+  // Upload all three. A submission has the list's fence and its bindings.
+  gpu.submit(heap.submit(transfer, writes: [menu, bricks, wall]))
+  heap.signal(gpu.run(transfer))
+
+  // Draw the menu once, and drop it while that list is still unfinished.
+  gpu.submit(heap.submit(graphics, reads: [menu]))
+  heap.release(menu)
+
+  for frame in 1..=5 {
     // Tell the collector how far each queue has got. A real game reads these from its fences.
     heap.signal(gpu.run(transfer))
-    heap.signal(gpu.run(graphics, lag: 2))
+    heap.signal(gpu.run(graphics, lag: 1))
+    gpu.submit(heap.submit(graphics, reads: [wall]))
 
-    // A submission has the list's fence, and the address of everything that it can reach.
-    if frame < 2 { gpu.submit(heap.submit(graphics, reads: [wall])) }
-    if frame == 1 { heap.release(wall) }
-
-    ended = heap.end_frame(transfer, budget)
-    if ended.copies is some(copies) { gpu.submit_copies(copies) }
+    ended = heap.end_frame(transfer, Budget { bytes: 8 * mib })
+    Console.print("frame {frame}: the largest gap is {heap.largest_gap() / mib} MiB")
+    if ended.copies is some(copies) {
+      gpu.submit_copies(copies)
+      for move in copies.moves {
+        Console.print("  copy {move.to.size} bytes from {move.from.offset} to {move.to.offset}")
+      }
+    }
 
     // No queue can touch these any more, so a real game destroys their descriptors here.
-    for resource in ended.passed { Console.print("slot {resource.node} is free") }
+    for resource in ended.passed { Console.print("  slot {resource.node} is free") }
   }
 
+  _ = heap.create(:buffer, size: 48 * mib, alignment: 256)
   Console.print(heap.report().summary(["graphics", "transfer"]))
 }
 ```
-The wall is dead, but the graphics queue hasn't drawn it yet:
+It prints this:
 ```text
-live 0 B, arriving 0 B, retired 4.0 MiB, free 60.0 MiB, largest gap 60.0 MiB
+frame 1: the largest gap is 27 MiB
+frame 2: the largest gap is 31 MiB
+  copy 4194304 bytes from 33554432 to 62914560
+  copy 256 bytes from 37748736 to 0
+  slot 0 is free
+frame 3: the largest gap is 31 MiB
+frame 4: the largest gap is 59 MiB
+frame 5: the largest gap is 59 MiB
+live 52.0 MiB, arriving 0 B, retired 0 B, free 12.0 MiB, largest gap 12.0 MiB
 queue     finished  blocks     held  retired  freeable
-graphics       0/2       2  4.0 MiB  4.0 MiB   4.0 MiB
-transfer       1/1       0      0 B      0 B       0 B
+graphics       4/6       2  4.0 MiB      0 B       0 B
+transfer       2/2       0      0 B      0 B       0 B
 ```
+The menu's memory comes back in frame 2, once its draw has finished, and that frame schedules two moves. The copies have finished by frame 3, but a draw still uses the wall's old place. The gap opens in frame 4, when that has finished too.
 
 | Call | What it does |
 |-|-|
-| `Collector.new(capacity, queue_count, id)` | Makes a heap. Its id is from 0 to 65,535, and is 0 if you leave it out. |
-| `create(kind, size, alignment, references)` | Makes a resource that the game holds once. It fails with `:no_room` only if no gap fits, and no split move can be given up to make room. |
-| `hold(resource)`, `release(resource)` | Add and remove a root. |
-| `set_references(resource, references)` | Changes what a resource keeps alive. Cycles are fine. |
-| `submit(queue, reads, writes)` | Makes a list a root, and returns its fence and its bindings. |
-| `signal(fence)` | Records a queue's progress, which finishes moves and frees memory. |
-| `end_frame(copy_queue, budget)` | Ends a frame: collects, and returns the retired handles, the passed ones and this frame's copies. |
-| `collect()` | Only collects, as you might after `:no_room`. |
-| `locate(resource)`, `free_bytes()`, `largest_gap()` | Say where things are now. |
-| `report()` | Lists what each queue is holding, why, and until which fence, and the bytes still to be scheduled. |
+| `Collector.new(capacity, queue_count, id)` | It makes a heap. The id is from 0 to 65,535, and is 0 if you leave it out. |
+| `create(kind, size, alignment, references)` | It makes a resource that the game holds once. It fails with `:no_room` only if no gap fits, and no split move can be given up to make room. |
+| `hold(resource)`, `release(resource)` | They add and remove one hold. |
+| `set_references(resource, references)` | It changes what a resource keeps alive. Cycles are fine. |
+| `submit(queue, reads, writes)` | It returns a list's fence and bindings, and keeps that memory until the fence is signaled. |
+| `signal(fence)` | It records a queue's progress, which finishes moves and frees memory. |
+| `end_frame(copy_queue, budget)` | It collects, and returns the retired handles, the passed ones and this frame's copies. Each call is one *frame*. |
+| `collect()` | It only collects, as you might after `:no_room`. |
+| `locate(resource)`, `free_bytes()`, `largest_gap()` | They say where things are now. |
+| `report()` | It lists what each queue is holding, why, and until which fence, and the bytes still to be scheduled. |
+
+A `Budget` says what one frame may spend on moves. Only `bytes` has to be given.
+
+| Field | Default | What it means |
+|-|-|-|
+| `bytes` | | The frame copies at most this many bytes. |
+| `moves` | 8 | The frame schedules at most this many copies. A piece counts as one. |
+| `gaps` | 64 | The frame tries to widen this many of the largest gaps, and then looks for more among as many random blocks. It limits the time that `end_frame` takes, and with 0 no move begins. |
+| `unit` | 0 | A resource that's larger than `bytes` may be split into multiples of this. See "Moving large resources in pieces". |
+| `tied_up_bytes` | none | Unfinished moves may keep at most this much memory from the game. See "Choosing a limit for moves". |
 
 The collector relies on the game for these:
 - Give the device every submission and every frame's copies, in the order of each queue's fences, and signal a fence only once the device has reached it.
-- Take a list's addresses from its own bindings, and name everything that it writes to. It may only read what those refer to.
-- If the processor touches the memory too, give it a queue of its own, and submit and signal its accesses.
+- Take a list's addresses from its own bindings, and name everything that it writes to. A list only reads what its written resources refer to, unless it names those too.
+- If the CPU touches the memory too, give it a queue of its own, and submit and signal its accesses.
 - Order its own lists across queues, such as an upload before a draw, and call `submit` in that order too. Otherwise the resource may move in between, and the two get different addresses. The collector's copies need no such waits.
 - If it has several heaps, number them, as in `Collector.new(64 << 20, 2, id: 1)`. A handle from a heap with another id is refused with `:other_heap`, even if it's stale there, and never equals one of this heap's. Heaps that share an id can't be told apart, so one may take the other's handle for a resource of its own.
-- Keep its own objects for a retired resource, such as a descriptor, until `end_frame` gives it as *passed*. That happens once, in the first frame at which no unfinished list or copy uses any place that it has had, even if it was `collect` that retired it. No new resource gets its `node` before then, so a game that only ever calls `collect` never reuses one.
+- Keep its own objects for a retired resource, such as a descriptor, until `end_frame` gives it as passed. That happens once, in the first frame at which no unfinished list or copy uses any place that it has had, even if it was `collect` that retired it. No new resource gets its `node` before then, so a game that only ever calls `collect` never reuses one.
+
+## Limits
+- **Each heap numbers its own lists,** even if the heaps have different ids. A heap takes another's fence for its own, which would free memory early, so signal each fence only to the heap that gave it. A simulated device serves just one heap.
+- **A collection's cost covers what the dropped resources refer to, even where that stays alive.** If many materials share a large table that only they keep alive, each collection that retires one goes through the whole table. Holding the table avoids that.
+- **A frame that moves nothing can cost several times the typical figure** that's given under "Speed". With 1,000 resources whose padding left small gaps that nothing fitted, `end_frame` took 0.3 to 0.5 ms.
+- **Moves end once no single one would help,** which can leave much of the free memory in small gaps. Say that a heap has a gap of 10 bytes, two resources of 4, and then twice a gap of 1 and a resource of 4. Nothing moves, and 11 bytes are refused though 12 are free.
 
 ## Moving large resources in pieces
-A resource that's larger than a budget's `bytes` stays where it is, unless the budget gives a `unit`, such as a 64 KiB tile. Then it may be *split*. With the budget above, a 32 MiB texture moves in four or five frames. In a 2 GiB level with 568 MiB free, that unit took the largest gap from 89 MiB to 535.
+A resource that's larger than a budget's `bytes` stays where it is, unless the budget gives a `unit`, such as a 64 KiB tile. Then it may be split. With `Budget { bytes: 8 << 20, unit: 64 << 10 }`, a 32 MiB texture moves in four or five frames. In a 2 GiB level with 568 MiB free, that unit took the largest gap from 89 MiB to 535.
 - Each piece is a `Move`, to be copied like any other. Its `from` and `to` are just that piece's bytes, `start` is how far into the resource they are, and `is_last` ends the move. A whole move starts at 0 and is the last.
 - One move at a time has unscheduled pieces, and its next one comes first in each frame. That's all the rest if it fits, and otherwise as many units as do. Each piece goes on its own frame's copy queue.
 - The address changes in the signal after which every piece has finished. Until then, new work gets the old one.
@@ -107,7 +152,7 @@ A collection's cost follows what was dropped, what that refers to and what's pas
 The collector's own memory follows the most resources and references that the game has had at once. With 100,000 textures and a new table of 8,000 references in each frame, the process stayed at 21 MiB.
 
 ## What's proved and what's tested
-These are proved for any heap, any number of queues and any order of calls. A list or a copy is *unfinished* until its fence has been signaled.
+These are proved for any heap, any number of queues and any order of calls.
 - **Reuse.** The memory that `create` or a move is given lies in the heap. It shares no byte with a live resource, or with anything that an unfinished list or copy uses. A piece counts as using the whole of its resource's old and new places. No two lists get the same fence.
 - **Bindings.** A list gets the current address of all that it names, and of all that those reach.
 - **Moves.** A resource's address changes only in the `signal` after which all of its move's pieces have finished, and then it becomes their destination. By then, each of its bytes has been in exactly one piece, from its old place to its new one.
@@ -141,4 +186,22 @@ These are only tested:
 - A list binds nothing but what it reaches, and each resource once.
 - `free_bytes`, `largest_gap`, the reports and the simulated device.
 
-tests/model.tests plays random games against a plain model of the rules in NOTES.md, in heaps of 400 bytes up to 2^56, and compares every address, binding, piece, collection, passed resource and report. tests/contents.tests runs a crowded heap on the simulated device, which faults if a list doesn't find what earlier lists wrote. tests/console_size.stet does that with 100,000 resources in 12 GiB, and also judges each address and node that's given out. tests/progress.tests searches random heaps for a useful move that's never made, and tests/scaling.stet times large jobs. Each of them runs with and without a unit, and tests/pieces.tests has examples of split moves and of giving them up. tests/effort.tests counts the moves across very wide gaps, tests/defragmenting.tests has examples of heaps that are hard to defragment, and tests/memory.stet measures the process through long games.
+## Where the tests are
+`stet prove` checks the proofs, and `stet test --scripts` runs the tests. The first five here run both with and without a unit.
+
+| File | What it does |
+|-|-|
+| tests/model.tests | It plays random games against a plain model of the rules, in heaps of 400 bytes up to 2^56. It compares every address, binding, piece, collection, passed resource and report. |
+| tests/contents.tests | It runs a crowded heap on the simulated device, which faults if a list doesn't find what earlier lists wrote. |
+| tests/console_size.stet | It does the same with 100,000 resources in 12 GiB, and judges each address and node that's given out. |
+| tests/progress.tests | It searches random heaps for a useful move that's never made. |
+| tests/scaling.stet | It times large jobs. |
+| tests/effort.tests | It counts the moves across very wide gaps. |
+| tests/memory.stet | It measures the process's memory through long games. |
+| vram.tests | It has examples of each call. |
+| tests/pieces.tests | It has examples of split moves, and of giving them up. |
+| tests/defragmenting.tests | It has examples of heaps that are hard to defragment. |
+| tests/answers.tests | It has examples that give exact addresses, frames and refusals' texts. |
+| test/readme.sh | It runs the example above, and compares what that prints. |
+
+tests/helpers.tests has the heaps, late copies and staging buffers that these share. To change which moves are made, start at choosing/search.stet.

@@ -10,8 +10,8 @@ part of vram
 
 // What one frame may spend on defragmenting.
 pub data Budget {
-  bytes: Size,  // A resource that's larger than this stays where it is, unless there's a unit.
-  moves: Size = 8,
+  bytes: Size,      // A resource that's larger than this stays where it is, unless there's a unit.
+  moves: Size = 8,  // The most copies, of which each piece is one.
   // How many of the largest gaps to try to widen, and how many other blocks to look at after those.
   // This limits the processor's time.
   gaps: Size = 64,

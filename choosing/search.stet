@@ -1,8 +1,8 @@
 // Chooses a frame's moves: where to look for them, and which memory to count on getting back.
 //
 // All of this folder is safe to tune. It only reads the Placement, and moves.stet takes nothing
-// from it but proposals that are proved to be allowed and to fit. A slip here can waste moves,
-// stall them or misalign one, which the tests in tests/ look for.
+// from it but proposals that are proved to be allowed and to fit. A slip here can still panic,
+// waste moves, stall them or misalign one, which the tests in tests/ look for.
 
 part of vram
 
